@@ -1,0 +1,48 @@
+// The tabs from left to right, and which of them is active. Nothing here knows about pixels.
+
+import ./tab { Tab, TabId, index_of, is_open }
+
+// Whether a new tab becomes the active one.
+pub type Focus = foreground | background
+
+pub type Row {
+  pub readonly tabs: List<Tab> = [],
+  pub readonly active: TabId? = none,
+  issued: Int = 0,
+}
+  claim if @active is some(id) { is_open(@tabs, id) } else { @tabs.is_empty() }
+  claim every tab in @tabs { tab.id.number <= @issued }
+  claim every i in 0..@tabs.size {
+    every j in 0..i { @tabs[i].id != @tabs[j].id }
+  }
+
+pub fn Row.new() -> Row { Row {} }
+
+pub fn Row.open(edit self, focus: Focus) -> TabId {
+  claim not is_open(old @tabs, result) and is_open(@tabs, result)
+  claim @active
+    == if focus is :foreground or (old @tabs).is_empty() { some(result) } else { old @active }
+
+  @issued += 1
+  id = TabId { number: @issued }
+  @tabs.push(Tab { id })
+  if focus is :foreground or @active is none { @active = id }
+  id
+}
+
+pub fn Row.activate(edit self, id: TabId) {
+  claim @tabs == old @tabs
+  claim @active == if succeeds { some(id) } else { old @active }
+
+  _ = index_of(@tabs, id)
+  @active = id
+}
+
+pub fn Row.close(edit self, at: Int) {
+  require 0 <= at < @tabs.size
+  claim @tabs == (old @tabs)[..at] + (old @tabs)[at + 1..]
+  claim if old @active != (old @tabs)[at].id { @active == old @active }
+
+  closed = @tabs.remove(at)
+  if @active == closed.id { @active = (@tabs.get(at) else @tabs.last())?.id }
+}

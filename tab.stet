@@ -1,0 +1,22 @@
+// What the package knows about one tab. Its title and contents stay with the caller.
+
+// A strip never gives out the same id twice, so a late event can't reach the wrong tab.
+pub data TabId { number: Int }
+
+pub data Tab { id: TabId }
+
+// The tab has been closed, or was never in this strip.
+pub data NotOpen { id: TabId }
+
+NotOpen is Shown {
+  fn text(self) -> Text { "tab {@id.number} isn't open" }
+}
+
+pub fn is_open(tabs: [Tab], id: TabId) -> Bool { tabs.any(tab => tab.id == id) }
+
+pub fn index_of(tabs: [Tab], id: TabId) -> Int {
+  claim fails == not is_open(tabs, id)
+  claim if succeeds { 0 <= result < tabs.size and tabs[result].id == id }
+
+  tabs.find_where(tab => tab.id == id) else fail NotOpen { id }
+}
