@@ -1,5 +1,6 @@
 // The tabs from left to right, and which of them is active. Nothing here knows about pixels.
 
+import ./succession { heir }
 import ./tab { Tab, TabId, index_of, is_open }
 
 // Whether a new tab becomes the active one.
@@ -18,14 +19,14 @@ pub type Row {
 
 pub fn Row.new() -> Row { Row {} }
 
-pub fn Row.open(edit self, focus: Focus) -> TabId {
+pub fn Row.open(edit self, opener: TabId?, focus: Focus) -> TabId {
   claim not is_open(old @tabs, result) and is_open(@tabs, result)
   claim @active
     == if focus is :foreground or (old @tabs).is_empty() { some(result) } else { old @active }
 
   @issued += 1
   id = TabId { number: @issued }
-  @tabs.push(Tab { id })
+  @tabs.push(Tab { id, opener })
   if focus is :foreground or @active is none { @active = id }
   id
 }
@@ -43,6 +44,19 @@ pub fn Row.close(edit self, at: Int) {
   claim @tabs == (old @tabs)[..at] + (old @tabs)[at + 1..]
   claim if old @active != (old @tabs)[at].id { @active == old @active }
 
+  // The active tab is followed by a sibling, or else by its opener, or else by a neighbor.
+  spec before = old @tabs
+  spec opener = before[at].opener
+  claim if old @active == before[at].id and before.size > 1 {
+    if opener is not none and @tabs.any(tab => tab.opener == opener) {
+      @tabs.any(tab => @active == tab.id and tab.opener == opener)
+    } else if @tabs.any(tab => opener == tab.id) {
+      @active == opener
+    } else {
+      @active == before[if at + 1 < before.size { at + 1 } else { at - 1 }].id
+    }
+  }
+
   closed = @tabs.remove(at)
-  if @active == closed.id { @active = (@tabs.get(at) else @tabs.last())?.id }
+  if @active == closed.id { @active = heir(@tabs, closed, at) }
 }

@@ -3,7 +3,10 @@
 // A strip never gives out the same id twice, so a late event can't reach the wrong tab.
 pub data TabId { number: Int }
 
-pub data Tab { id: TabId }
+pub data Tab {
+  id: TabId,
+  opener: TabId?,  // The tab that opened this one, which may have closed since.
+}
 
 // The tab has been closed, or was never in this strip.
 pub data NotOpen { id: TabId }

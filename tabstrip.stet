@@ -23,7 +23,9 @@ pub fn Strip.tabs(self) -> [Tab] { @row.tabs }
 pub fn Strip.active(self) -> TabId? { @row.active }
 
 // Opens a tab. The first tab becomes active even if it opens in the background.
-pub fn Strip.open(edit self, focus: Focus = :foreground) -> TabId { @row.open(focus) }
+pub fn Strip.open(edit self, opener: TabId? = none, focus: Focus = :foreground) -> TabId {
+  @row.open(opener, focus)
+}
 
 pub fn Strip.activate(edit self, id: TabId) fails tab.NotOpen { @row.activate(id) }
 

@@ -25,3 +25,40 @@ test "a closed tab can't be closed or activated" {
   expect strip.activate(tab(2)) fails NotOpen { id: tab(2) }
   expect sketch(strip) == "1 3*"
 }
+
+test "closing the active tab picks a sibling, then the opener, then a neighbor" {
+  var strip = strip_of(2)
+  for _ in 0..3 { _ = strip.open(opener: tab(1)) }
+  for (closed, next) in [(4, 5), (5, 3), (3, 1), (1, 2)] {
+    strip.activate(tab(closed))
+    strip.close(tab(closed))
+    expect strip.active() == tab(next)
+  }
+}
+
+test "a distant sibling comes before a nephew next door" {
+  var strip = strip_of(1)
+  first = strip.open(opener: tab(1))
+  _ = strip.open(opener: first)
+  second = strip.open(opener: tab(1))
+  strip.activate(first)
+  strip.close(first)
+  expect strip.active() == second
+}
+
+test "tabs are still siblings after their opener has closed" {
+  var strip = strip_of(1)
+  first = strip.open(opener: tab(1))
+  second = strip.open(opener: tab(1))
+  _ = strip.open(focus: :background)
+  strip.close(tab(1))
+  strip.close(second)
+  expect strip.active() == first
+}
+
+test "tabs that had no opener aren't siblings" {
+  var strip = strip_of(1)
+  child = strip.open(opener: tab(1))
+  strip.close(strip.open())
+  expect strip.active() == child
+}
