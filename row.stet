@@ -1,5 +1,7 @@
 // The tabs from left to right, and which of them is active. Nothing here knows about pixels.
 
+import ./lineage { Lineage }
+import ./placement { place_for_new }
 import ./succession { heir }
 import ./tab { Tab, TabId, index_of, is_open }
 
@@ -10,6 +12,7 @@ pub type Row {
   pub readonly tabs: List<Tab> = [],
   pub readonly active: TabId? = none,
   issued: Int = 0,
+  lineage: Lineage,
 }
   claim if @active is some(id) { is_open(@tabs, id) } else { @tabs.is_empty() }
   claim every tab in @tabs { tab.id.number <= @issued }
@@ -17,7 +20,7 @@ pub type Row {
     every j in 0..i { @tabs[i].id != @tabs[j].id }
   }
 
-pub fn Row.new() -> Row { Row {} }
+pub fn Row.new() -> Row { Row { lineage: Lineage.new() } }
 
 pub fn Row.open(edit self, opener: TabId?, focus: Focus) -> TabId {
   claim not is_open(old @tabs, result) and is_open(@tabs, result)
@@ -26,7 +29,8 @@ pub fn Row.open(edit self, opener: TabId?, focus: Focus) -> TabId {
 
   @issued += 1
   id = TabId { number: @issued }
-  @tabs.push(Tab { id, opener })
+  @tabs.insert(place_for_new(@tabs, @lineage, opener), Tab { id, opener })
+  if opener is some(parent) and is_open(@tabs, parent) { @lineage.add(id, parent) }
   if focus is :foreground or @active is none { @active = id }
   id
 }
@@ -58,5 +62,6 @@ pub fn Row.close(edit self, at: Int) {
   }
 
   closed = @tabs.remove(at)
+  @lineage.remove(closed.id)
   if @active == closed.id { @active = heir(@tabs, closed, at) }
 }

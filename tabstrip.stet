@@ -22,7 +22,8 @@ pub fn Strip.tabs(self) -> [Tab] { @row.tabs }
 // Returns the active tab, or none if the strip is empty.
 pub fn Strip.active(self) -> TabId? { @row.active }
 
-// Opens a tab. The first tab becomes active even if it opens in the background.
+// Opens a tab beside its opener's family, or at the end if it has no opener. The first tab becomes
+// active even if it opens in the background.
 pub fn Strip.open(edit self, opener: TabId? = none, focus: Focus = :foreground) -> TabId {
   @row.open(opener, focus)
 }

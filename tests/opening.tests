@@ -20,3 +20,30 @@ test "a closed tab's id isn't used again" {
   strip.close(tab(2))
   expect strip.open() == tab(3)
 }
+
+test "links open after their opener, in the order in which they were opened" {
+  var strip = strip_of(2)
+  for _ in 0..2 { _ = strip.open(opener: tab(1), focus: :background) }
+  expect sketch(strip) == "1 3 4 2*"
+}
+
+test "a new tab doesn't come between a sibling and its children, even once that has closed" {
+  var strip = strip_of(2)
+  child = strip.open(opener: tab(1))
+  _ = strip.open(opener: child)
+  _ = strip.open(opener: tab(1))
+  expect sketch(strip) == "1 3 4 5* 2"
+  strip.close(child)
+  _ = strip.open(opener: tab(1))
+  expect sketch(strip) == "1 4 5 6* 2"
+}
+
+test "a tab whose opener has just closed joins its siblings, or else goes at the end" {
+  var strip = strip_of(3)
+  _ = strip.open(opener: tab(1))
+  strip.close(tab(1))
+  strip.close(tab(2))
+  _ = strip.open(opener: tab(1))
+  _ = strip.open(opener: tab(2))
+  expect sketch(strip) == "4 5 3 6*"
+}
