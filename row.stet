@@ -2,8 +2,9 @@
 
 import ./lineage { Lineage }
 import ./placement { place_for_new }
+import ./sections { groups_are_whole, nearest_fit, pinned_come_first }
 import ./succession { heir }
-import ./tab { Tab, TabId, index_of, is_open }
+import ./tab { Section, Tab, TabId, index_of, is_open }
 
 // Whether a new tab becomes the active one.
 pub type Focus = foreground | background
@@ -14,6 +15,8 @@ pub type Row {
   issued: Int = 0,
   lineage: Lineage,
 }
+  claim pinned_come_first(@tabs)
+  claim groups_are_whole(@tabs)
   claim if @active is some(id) { is_open(@tabs, id) } else { @tabs.is_empty() }
   claim every tab in @tabs { tab.id.number <= @issued }
   claim every i in 0..@tabs.size {
@@ -29,7 +32,8 @@ pub fn Row.open(edit self, opener: TabId?, focus: Focus) -> TabId {
 
   @issued += 1
   id = TabId { number: @issued }
-  @tabs.insert(place_for_new(@tabs, @lineage, opener), Tab { id, opener })
+  (slot, section) = place_for_new(@tabs, @lineage, opener)
+  sections.insert(edit @tabs, slot, Tab { id, opener, section })
   if opener is some(parent) and is_open(@tabs, parent) { @lineage.add(id, parent) }
   if focus is :foreground or @active is none { @active = id }
   id
@@ -64,4 +68,15 @@ pub fn Row.close(edit self, at: Int) {
   closed = @tabs.remove(at)
   @lineage.remove(closed.id)
   if @active == closed.id { @active = heir(@tabs, closed, at) }
+}
+
+// Puts a tab in a section, and moves it no further than that takes.
+pub fn Row.set_section(edit self, at: Int, section: Section) {
+  require 0 <= at < @tabs.size
+  claim @tabs.has(Tab { ..(old @tabs)[at], section })
+  claim @active == old @active
+
+  tab = @tabs.remove(at)
+  slot = nearest_fit(@tabs, at, section)
+  sections.insert(edit @tabs, slot, Tab { ..tab, section })
 }

@@ -3,9 +3,15 @@
 // A strip never gives out the same id twice, so a late event can't reach the wrong tab.
 pub data TabId { number: Int }
 
+// The caller picks a group's number. The group lasts for as long as it has a tab.
+pub data GroupId { number: Int }
+
+pub type Section = pinned | loose | grouped(GroupId)
+
 pub data Tab {
   id: TabId,
   opener: TabId?,  // The tab that opened this one, which may have closed since.
+  section: Section,
 }
 
 // The tab has been closed, or was never in this strip.

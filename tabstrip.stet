@@ -7,7 +7,9 @@ import ./row { Row }
 import ./tab { index_of }
 
 pub type Focus = row.Focus
+pub type GroupId = tab.GroupId
 pub type NotOpen = tab.NotOpen
+pub type Section = tab.Section
 pub type Tab = tab.Tab
 pub type TabId = tab.TabId
 
@@ -28,6 +30,12 @@ pub fn Strip.open(edit self, opener: TabId? = none, focus: Focus = :foreground) 
   @row.open(opener, focus)
 }
 
-pub fn Strip.activate(edit self, id: TabId) fails tab.NotOpen { @row.activate(id) }
+pub fn Strip.activate(edit self, id: TabId) fails NotOpen { @row.activate(id) }
 
-pub fn Strip.close(edit self, id: TabId) fails tab.NotOpen { @row.close(index_of(@row.tabs, id)) }
+pub fn Strip.close(edit self, id: TabId) fails NotOpen { @row.close(index_of(@row.tabs, id)) }
+
+// Pins a tab, puts it in a group, or with `:loose` undoes either. It moves no further than it has
+// to.
+pub fn Strip.set_section(edit self, id: TabId, section: Section) fails NotOpen {
+  @row.set_section(index_of(@row.tabs, id), section)
+}

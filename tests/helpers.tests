@@ -1,4 +1,4 @@
-import tabstrip { Strip, TabId }
+import tabstrip { GroupId, Section, Strip, TabId }
 
 // Tabs are numbered from 1, in the order in which they were opened.
 pub fn tab(number: Int) -> TabId { TabId { number } }
@@ -10,12 +10,22 @@ pub fn strip_of(count: Int) -> Strip {
   strip
 }
 
-// Shows the tabs in order, with * after the active one.
+pub fn group(number: Int) -> Section { :grouped(GroupId { number }) }
+
+// Shows the tabs in order, with ^ before a pinned one, g1: before a member of group 1, and * after
+// the active one.
 pub fn sketch(strip: Strip) -> Text {
-  strip.tabs()
-    .map(each_tab => {
-      active = if strip.active() == each_tab.id { "*" } else { "" }
-      "{each_tab.id.number}{active}"
-    })
-    .join(" ")
+  var words = List<Text>()
+  for shown in strip.tabs() {
+    section = match shown.section {
+      :pinned => "^"
+      :loose => ""
+      :grouped(id) => "g{id.number}:"
+    }
+
+    active = if strip.active() == shown.id { "*" } else { "" }
+    words.push("{section}{shown.id.number}{active}")
+  }
+
+  words.join(" ")
 }

@@ -1,5 +1,5 @@
 import tabstrip { Strip }
-import ./helpers { sketch, strip_of, tab }
+import ./helpers { group, sketch, strip_of, tab }
 
 test "a new tab opens at the end, and is active unless it opens in the background" {
   var strip = strip_of(2)
@@ -46,4 +46,28 @@ test "a tab whose opener has just closed joins its siblings, or else goes at the
   _ = strip.open(opener: tab(1))
   _ = strip.open(opener: tab(2))
   expect sketch(strip) == "4 5 3 6*"
+}
+
+test "a pinned tab's links open after all the pinned tabs" {
+  var strip = strip_of(3)
+  for number in [1, 2] { strip.set_section(tab(number), :pinned) }
+  for _ in 0..2 { _ = strip.open(opener: tab(1)) }
+  expect sketch(strip) == "^1 ^2 4 5* 3"
+}
+
+test "a link opens in its opener's group" {
+  var strip = strip_of(3)
+  for number in [1, 2] { strip.set_section(tab(number), group(1)) }
+  _ = strip.open(opener: tab(1))
+  expect sketch(strip) == "g1:1 g1:4* g1:2 3"
+}
+
+test "a link passes a group of its relatives, but never splits one" {
+  var strip = strip_of(2)
+  strip.set_section(strip.open(opener: tab(1)), group(1))
+  _ = strip.open(opener: tab(1))
+  expect sketch(strip) == "1 g1:3 4* 2"
+  strip.set_section(tab(2), group(1))
+  _ = strip.open(opener: tab(1))
+  expect sketch(strip) == "1 5* g1:3 g1:2 4"
 }

@@ -1,0 +1,86 @@
+// Where a pinned, grouped or loose tab may stand. A slot is a place to insert a tab: slot 0 is
+// before the first tab, and slot `tabs.size` is after the last.
+
+import ./tab { Section, Tab }
+
+pub spec fn pinned_come_first(tabs: [Tab]) -> Bool {
+  every j in 0..tabs.size {
+    every i in 0..j {
+      if tabs[j].section is :pinned { tabs[i].section is :pinned }
+    }
+  }
+}
+
+// Whatever stands between two members of a group is in that group too.
+pub spec fn groups_are_whole(tabs: [Tab]) -> Bool {
+  every k in 0..tabs.size {
+    every i in 0..k {
+      if tabs[i].section is :grouped(_) and tabs[i].section == tabs[k].section {
+        every j in i..k { tabs[j].section == tabs[k].section }
+      }
+    }
+  }
+}
+
+// Whether a tab of this section can be inserted at the slot without breaking either rule.
+pub fn fits(tabs: [Tab], slot: Int, section: Section) -> Bool {
+  require 0 <= slot <= tabs.size
+
+  if group_around(tabs, slot) is some(group) { return section == group }
+  left = tabs.get(slot - 1)?.section
+  right = tabs.get(slot)?.section
+  match section {
+    :pinned => slot == 0 or left == :pinned
+    :loose => right != :pinned
+    :grouped(_) => right != :pinned
+      and (left == section or right == section or not tabs.any(tab => tab.section == section))
+  }
+}
+
+// Returns the group that has a member on each side of the slot.
+pub fn group_around(tabs: [Tab], slot: Int) -> Section? {
+  require 0 <= slot <= tabs.size
+
+  section = try tabs.get(slot)?.section
+  if section is :grouped(_) and tabs.get(slot - 1)?.section == section { section } else { none }
+}
+
+pub fn pinned_count(tabs: [Tab]) -> Int {
+  tabs.find_where(tab => tab.section is not :pinned) else tabs.size
+}
+
+// Returns the closest slot that fits a tab of this section. A tie goes to the right.
+pub fn nearest_fit(tabs: [Tab], slot: Int, section: Section) -> Int {
+  require 0 <= slot <= tabs.size
+  proved require pinned_come_first(tabs) and groups_are_whole(tabs)
+  claim 0 <= result <= tabs.size and fits(tabs, result, section)
+  claim if fits(tabs, slot, section) { result == slot }
+
+  if section is :pinned { return min(slot, pinned_count(tabs)) }
+  if section is :grouped(_) and span(tabs, section) is some((start, end)) {
+    return slot.clamp(start, end)
+  }
+
+  if group_around(tabs, slot) is some(group) and span(tabs, group) is some((start, end)) {
+    return if slot - start < end - slot { start } else { end }
+  }
+
+  max(slot, pinned_count(tabs))
+}
+
+// Returns the slots before a group's first member and after its last.
+fn span(tabs: [Tab], group: Section) -> (Int, Int)? {
+  first = try tabs.find_where(tab => tab.section == group)
+  last = try tabs.find_last_where(tab => tab.section == group)
+  (first, last + 1)
+}
+
+pub fn insert(edit tabs: List<Tab>, slot: Int, tab: Tab) {
+  require 0 <= slot <= tabs.size
+  proved require pinned_come_first(tabs) and groups_are_whole(tabs)
+  proved require fits(tabs, slot, tab.section)
+  claim tabs == (old tabs)[..slot] + [tab] + (old tabs)[slot..]
+  claim pinned_come_first(tabs) and groups_are_whole(tabs)
+
+  tabs.insert(slot, tab)
+}
