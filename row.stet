@@ -80,3 +80,10 @@ pub fn Row.set_section(edit self, at: Int, section: Section) {
   slot = nearest_fit(@tabs, at, section)
   sections.insert(edit @tabs, slot, Tab { ..tab, section })
 }
+
+pub fn Row.move(edit self, from: Int, to: Int) {
+  require 0 <= from < @tabs.size
+  claim @active == old @active
+
+  _ = sections.move(edit @tabs, from, to)
+}

@@ -75,6 +75,30 @@ fn span(tabs: [Tab], group: Section) -> (Int, Int)? {
   (first, last + 1)
 }
 
+// Moves a tab as near to index `to` as it may go, and returns where it landed. A move never pins or
+// unpins a tab. It joins a group by landing inside it, and leaves its own by landing apart from it.
+pub fn move(edit tabs: List<Tab>, from: Int, to: Int) -> Int {
+  require 0 <= from < tabs.size
+  proved require pinned_come_first(tabs) and groups_are_whole(tabs)
+  claim pinned_come_first(tabs) and groups_are_whole(tabs)
+  claim tabs.size == old tabs.size and 0 <= result < tabs.size
+  claim tabs[..result] + tabs[result + 1..] == (old tabs)[..from] + (old tabs)[from + 1..]
+  claim tabs[result] == Tab { ..(old tabs)[from], section: tabs[result].section }
+  claim (tabs[result].section is :pinned) == ((old tabs)[from].section is :pinned)
+
+  tab = tabs.remove(from)
+  pinned = pinned_count(tabs)
+  slot = if tab.section is :pinned { to.clamp(0, pinned) } else { to.clamp(pinned, tabs.size) }
+  section = if fits(tabs, slot, tab.section) {
+    tab.section
+  } else {
+    group_around(tabs, slot) else :loose
+  }
+
+  insert(edit tabs, slot, Tab { ..tab, section })
+  slot
+}
+
 pub fn insert(edit tabs: List<Tab>, slot: Int, tab: Tab) {
   require 0 <= slot <= tabs.size
   proved require pinned_come_first(tabs) and groups_are_whole(tabs)

@@ -39,3 +39,9 @@ pub fn Strip.close(edit self, id: TabId) fails NotOpen { @row.close(index_of(@ro
 pub fn Strip.set_section(edit self, id: TabId, section: Section) fails NotOpen {
   @row.set_section(index_of(@row.tabs, id), section)
 }
+
+// Moves a tab as near to an index as it may go, without pinning or unpinning it. It joins a group
+// if it lands inside one, and leaves its own group if it lands apart from it.
+pub fn Strip.move(edit self, id: TabId, to: Int) fails NotOpen {
+  @row.move(index_of(@row.tabs, id), to)
+}

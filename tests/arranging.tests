@@ -32,3 +32,34 @@ test "pinning takes a tab out of its group, and grouping unpins it" {
   strip.set_section(tab(2), group(2))
   expect sketch(strip) == "^3* g2:2 g1:1"
 }
+
+test "a move stops at the ends, and at the line between pinned tabs and the rest" {
+  var strip = strip_of(4)
+  for number in [1, 2] { strip.set_section(tab(number), :pinned) }
+  strip.move(tab(1), 3)
+  strip.move(tab(4), 0)
+  expect sketch(strip) == "^2 ^1 4* 3"
+  strip.move(tab(1), Int.min_value())
+  strip.move(tab(4), Int.max_value())
+  expect sketch(strip) == "^1 ^2 3 4*"
+}
+
+test "a tab joins a group inside it, stays at its edge, and leaves beyond that" {
+  var strip = strip_of(4)
+  for number in [2, 3] { strip.set_section(tab(number), group(1)) }
+  strip.move(tab(1), 2)
+  expect sketch(strip) == "g1:2 g1:3 1 4*"
+  strip.move(tab(1), 1)
+  expect sketch(strip) == "g1:2 g1:1 g1:3 4*"
+  strip.move(tab(1), 2)
+  expect sketch(strip) == "g1:2 g1:3 g1:1 4*"
+  strip.move(tab(1), 3)
+  expect sketch(strip) == "g1:2 g1:3 4* 1"
+}
+
+test "a group's only tab takes the group along" {
+  var strip = strip_of(3)
+  strip.set_section(tab(1), group(1))
+  strip.move(tab(1), 2)
+  expect sketch(strip) == "2 3* g1:1"
+}
