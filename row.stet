@@ -9,6 +9,9 @@ import ./tab { Section, Tab, TabId, index_of, is_open }
 // Whether a new tab becomes the active one.
 pub type Focus = foreground | background
 
+// If `replaced` is a tab, then it was the preview until now, and is no longer open.
+pub data Previewed { id: TabId, replaced: TabId? }
+
 pub type Row {
   pub readonly tabs: List<Tab> = [],
   pub readonly active: TabId? = none,
@@ -22,21 +25,76 @@ pub type Row {
   claim every i in 0..@tabs.size {
     every j in 0..i { @tabs[i].id != @tabs[j].id }
   }
+  claim every i in 0..@tabs.size {
+    every j in 0..i { not (@tabs[i].is_preview and @tabs[j].is_preview) }
+  }
+  // Nothing but a close takes away a tab that isn't a preview, or makes a preview of it.
+  claim every method except [close] {
+    every id: TabId {
+      if is_kept(old @tabs, id) { is_kept(@tabs, id) }
+    }
+  }
+
+// Whether the tab is open, and isn't a preview.
+pub spec fn is_kept(tabs: [Tab], id: TabId) -> Bool {
+  any tab in tabs { tab.id == id and not tab.is_preview }
+}
 
 pub fn Row.new() -> Row { Row { lineage: Lineage.new() } }
 
 pub fn Row.open(edit self, opener: TabId?, focus: Focus) -> TabId {
-  claim not is_open(old @tabs, result) and is_open(@tabs, result)
+  claim not is_open(old @tabs, result) and is_kept(@tabs, result)
+  claim every tab in old @tabs { @tabs.has(tab) }
+  claim every tab in @tabs { tab.id == result or (old @tabs).has(tab) }
   claim @active
     == if focus is :foreground or (old @tabs).is_empty() { some(result) } else { old @active }
 
   @issued += 1
   id = TabId { number: @issued }
   (slot, section) = place_for_new(@tabs, @lineage, opener)
-  sections.insert(edit @tabs, slot, Tab { id, opener, section })
+  sections.insert(edit @tabs, slot, Tab { id, opener, section, is_preview: false })
   if opener is some(parent) and is_open(@tabs, parent) { @lineage.add(id, parent) }
   if focus is :foreground or @active is none { @active = id }
   id
+}
+
+// Activates a new preview, which takes the place and the section of the old one if there is one.
+pub fn Row.preview(edit self, opener: TabId?) -> Previewed {
+  claim @active == result.id and not is_open(old @tabs, result.id)
+  claim any tab in @tabs { tab.id == result.id and tab.is_preview }
+  claim (result.replaced is none) == every tab in old @tabs { not tab.is_preview }
+  claim every at, tab in old @tabs {
+    if tab.is_preview {
+      result.replaced == tab.id and @tabs.size == old @tabs.size and @tabs[at].id == result.id
+    }
+  }
+
+  at = @tabs.find_where(tab => tab.is_preview) else {
+    id = @open(opener, :foreground)
+    added = index_of(@tabs, id) catch _ { panic("the tab has just been opened") }
+    @tabs[added].is_preview = true
+    return Previewed { id, replaced: none }
+  }
+
+  // A link that's followed within the preview still leads back to whatever opened the preview.
+  replaced = @tabs[at]
+  parent = if opener == replaced.id { replaced.opener } else { opener }
+  @issued += 1
+  id = TabId { number: @issued }
+  @tabs[at] = Tab { ..replaced, id, opener: parent }
+  @lineage.remove(replaced.id)
+  if parent is some(ancestor) and is_open(@tabs, ancestor) { @lineage.add(id, ancestor) }
+  @active = id
+  Previewed { id, replaced: replaced.id }
+}
+
+// Makes an ordinary tab of a preview.
+pub fn Row.keep(edit self, at: Int) {
+  require 0 <= at < @tabs.size
+  claim is_kept(@tabs, (old @tabs)[at].id)
+  claim @active == old @active
+
+  @tabs[at].is_preview = false
 }
 
 pub fn Row.activate(edit self, id: TabId) {
@@ -73,17 +131,18 @@ pub fn Row.close(edit self, at: Int) {
 // Puts a tab in a section, and moves it no further than that takes.
 pub fn Row.set_section(edit self, at: Int, section: Section) {
   require 0 <= at < @tabs.size
-  claim @tabs.has(Tab { ..(old @tabs)[at], section })
+  claim @tabs.has(Tab { ..(old @tabs)[at], section, is_preview: false })
   claim @active == old @active
 
   tab = @tabs.remove(at)
   slot = nearest_fit(@tabs, at, section)
-  sections.insert(edit @tabs, slot, Tab { ..tab, section })
+  sections.insert(edit @tabs, slot, Tab { ..tab, section, is_preview: false })
 }
 
 pub fn Row.move(edit self, from: Int, to: Int) {
   require 0 <= from < @tabs.size
   claim @active == old @active
 
-  _ = sections.move(edit @tabs, from, to)
+  landed = sections.move(edit @tabs, from, to)
+  @tabs[landed].is_preview = false
 }

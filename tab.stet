@@ -12,6 +12,7 @@ pub data Tab {
   id: TabId,
   opener: TabId?,  // The tab that opened this one, which may have closed since.
   section: Section,
+  is_preview: Bool,  // The next preview takes this tab's place.
 }
 
 // The tab has been closed, or was never in this strip.

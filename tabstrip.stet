@@ -9,6 +9,7 @@ import ./tab { index_of }
 pub type Focus = row.Focus
 pub type GroupId = tab.GroupId
 pub type NotOpen = tab.NotOpen
+pub type Previewed = row.Previewed
 pub type Section = tab.Section
 pub type Tab = tab.Tab
 pub type TabId = tab.TabId
@@ -29,6 +30,16 @@ pub fn Strip.active(self) -> TabId? { @row.active }
 pub fn Strip.open(edit self, opener: TabId? = none, focus: Focus = :foreground) -> TabId {
   @row.open(opener, focus)
 }
+
+// Opens and activates a temporary tab, in the place of the last one if that's still a preview.
+pub fn Strip.preview(edit self, opener: TabId? = none) -> Previewed { @row.preview(opener) }
+
+// Makes an ordinary tab of a preview, as on a double click. So does moving it or setting its
+// section.
+pub fn Strip.keep(edit self, id: TabId) fails NotOpen { @row.keep(index_of(@row.tabs, id)) }
+
+// Reports an edit. From then on the tab is never replaced, even if the edit is saved or undone.
+pub fn Strip.mark_edited(edit self, id: TabId) fails NotOpen { @keep(id) }
 
 pub fn Strip.activate(edit self, id: TabId) fails NotOpen { @row.activate(id) }
 

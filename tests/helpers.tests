@@ -12,8 +12,8 @@ pub fn strip_of(count: Int) -> Strip {
 
 pub fn group(number: Int) -> Section { :grouped(GroupId { number }) }
 
-// Shows the tabs in order, with ^ before a pinned one, g1: before a member of group 1, and * after
-// the active one.
+// Shows the tabs in order, with ^ before a pinned one, g1: before a member of group 1, ? after the
+// preview, and * after the active one.
 pub fn sketch(strip: Strip) -> Text {
   var words = List<Text>()
   for shown in strip.tabs() {
@@ -23,8 +23,9 @@ pub fn sketch(strip: Strip) -> Text {
       :grouped(id) => "g{id.number}:"
     }
 
+    preview = if shown.is_preview { "?" } else { "" }
     active = if strip.active() == shown.id { "*" } else { "" }
-    words.push("{section}{shown.id.number}{active}")
+    words.push("{section}{shown.id.number}{preview}{active}")
   }
 
   words.join(" ")
