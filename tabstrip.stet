@@ -3,21 +3,38 @@
 
 pub module
 
+import ./geometry
+import ./layout
 import ./row { Row }
 import ./tab { index_of }
+import ./view { View }
 
+pub type Coordinate = geometry.Coordinate
 pub type Focus = row.Focus
 pub type GroupId = tab.GroupId
+pub type Hit = layout.Hit
+pub type Layout = layout.Layout
+pub type Length = geometry.Length
+pub type Metrics = geometry.Metrics
 pub type NotOpen = tab.NotOpen
+pub type PlacedTab = layout.PlacedTab
+pub type Point = geometry.Point
 pub type Previewed = row.Previewed
+pub type Rect = geometry.Rect
 pub type Section = tab.Section
 pub type Tab = tab.Tab
 pub type TabId = tab.TabId
 
 // A call that fails leaves the strip as it was.
-pub type Strip { row: Row }
+pub type Strip { row: Row, view: View }
 
-pub fn Strip.new() -> Strip { Strip { row: Row.new() } }
+// Makes an empty strip. Its width is the room that the tabs have on the screen.
+pub fn Strip.new(width: Length, metrics: Metrics = Metrics {}) -> Strip {
+  Strip { row: Row.new(), view: View.new(width, metrics) }
+}
+
+// Returns what to draw.
+pub fn Strip.layout(self) -> Layout { @view.layout(@row) }
 
 // Returns the open tabs from left to right.
 pub fn Strip.tabs(self) -> [Tab] { @row.tabs }
@@ -56,3 +73,5 @@ pub fn Strip.set_section(edit self, id: TabId, section: Section) fails NotOpen {
 pub fn Strip.move(edit self, id: TabId, to: Int) fails NotOpen {
   @row.move(index_of(@row.tabs, id), to)
 }
+
+pub fn Strip.resize(edit self, width: Length) { @view.resize(width) }

@@ -1,11 +1,14 @@
-import tabstrip { GroupId, Section, Strip, TabId }
+import tabstrip { GroupId, Length, Metrics, Section, Strip, TabId }
 
 // Tabs are numbered from 1, in the order in which they were opened.
 pub fn tab(number: Int) -> TabId { TabId { number } }
 
+// With no gap, positions are easy to work out by hand.
+pub const plain = Metrics { pinned_width: 40, min_width: 50, max_width: 200, gap: 0 }
+
 // Returns a strip of unrelated tabs, with the last one active.
-pub fn strip_of(count: Int) -> Strip {
-  var strip = Strip.new()
+pub fn strip_of(count: Int, width: Length = 600, metrics: Metrics = plain) -> Strip {
+  var strip = Strip.new(width, metrics)
   for _ in 0..count { _ = strip.open() }
   strip
 }
@@ -29,4 +32,9 @@ pub fn sketch(strip: Strip) -> Text {
   }
 
   words.join(" ")
+}
+
+// Returns each tab's left edge and width.
+pub fn spans(strip: Strip) -> List<(Int, Int)> {
+  strip.layout().tabs.map(placed => (placed.rect.x, placed.rect.width))
 }

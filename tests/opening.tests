@@ -9,7 +9,7 @@ test "a new tab opens at the end, and is active unless it opens in the backgroun
 }
 
 test "the first tab is active even if it opens in the background" {
-  var strip = Strip.new()
+  var strip = Strip.new(600)
   expect strip.active() is none
   _ = strip.open(focus: :background)
   expect sketch(strip) == "1*"

@@ -1,0 +1,64 @@
+// Sizes and positions, in whole pixels or any finer unit that the caller likes.
+
+// What comes from the caller fits in 32 bits, as it does in a window system.
+pub type Coordinate = Int where -0x8000_0000 <= it <= 0x7fff_ffff
+pub type Length = Int where 0 <= it <= 0x7fff_ffff
+
+// Measured from the top left corner of the strip as it's seen, whatever the scroll offset.
+pub data Point { x: Coordinate, y: Coordinate }
+
+pub data Rect { x: Int, y: Int, width: Int, height: Int }
+
+// The right and bottom edges are outside.
+pub fn Rect.contains(self, point: Point) -> Bool {
+  @x <= point.x < @x + @width and @y <= point.y < @y + @height
+}
+
+pub data Metrics {
+  height: Length = 32,
+  pinned_width: Length = 40,
+  min_width: Length = 72,  // Tabs that would be narrower than this scroll instead.
+  max_width: Length = 240,
+  gap: Length = 2,          // Between one tab and the next.
+  close_size: Length = 16,  // The side of the square close button.
+  close_inset: Length = 8,  // From the close button to the tab's right edge.
+}
+  where 0 < height
+    and 0 < pinned_width
+    and 0 < min_width <= max_width
+    and close_size <= height
+    and close_size + close_inset <= min_width
+
+// Returns the widest that the unpinned tabs can be and still fit, within the metrics' limits. Spare
+// pixels aren't shared out, because only equal tabs put each close button where the last one was.
+pub fn Metrics.fitted_width(self, strip_width: Length, pinned: Int, unpinned: Int) -> Length {
+  require pinned >= 0, unpinned >= 0
+  claim @min_width <= result <= @max_width
+
+  spec others = pinned * @pinned_width + (pinned + unpinned - 1) * @gap
+  claim if unpinned > 0 and result > @min_width { others + unpinned * result <= strip_width }
+  claim if unpinned > 0 and result < @max_width { others + unpinned * (result + 1) > strip_width }
+
+  if unpinned == 0 { return @max_width }
+  room = strip_width + @gap - pinned * (@pinned_width + @gap)
+  (room / unpinned - @gap).clamp(@min_width, @max_width)
+}
+
+// Where each index of a row is, measured from the start of the first tab.
+pub data Grid { metrics: Metrics, count: Int, pinned: Int, tab_width: Length }
+  where 0 <= pinned <= count
+
+pub fn Grid.left(self, at: Int) -> Int {
+  min(at, @pinned) * (@metrics.pinned_width + @metrics.gap)
+    + max(at - @pinned, 0) * (@tab_width + @metrics.gap)
+}
+
+pub fn Grid.width(self, at: Int) -> Length {
+  if at < @pinned { @metrics.pinned_width } else { @tab_width }
+}
+
+pub fn Grid.right(self, at: Int) -> Int { @left(at) + @width(at) }
+
+pub fn Grid.content_width(self) -> Int {
+  if @count == 0 { 0 } else { @right(@count - 1) }
+}

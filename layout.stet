@@ -1,0 +1,51 @@
+// What the caller draws.
+
+import ./geometry { Grid, Metrics, Point, Rect }
+import ./tab { Tab, TabId }
+
+// A pinned tab has no close button.
+pub data PlacedTab { tab: Tab, rect: Rect, close_button: Rect? }
+
+pub data Layout {
+  tabs: List<PlacedTab>,  // From left to right, including any that are out of view.
+  active: TabId?,
+  content_width: Int,
+}
+
+pub type Hit = tab(TabId) | close_button(TabId)
+
+pub fn lay_out(tabs: [Tab], active: TabId?, grid: Grid) -> Layout {
+  Layout {
+    tabs: List.filled_by(
+      tabs.size,
+      at => place(tabs[at], grid.left(at), grid.width(at), grid.metrics),
+    ),
+    active,
+    content_width: grid.content_width(),
+  }
+}
+
+fn place(tab: Tab, x: Int, width: Int, metrics: Metrics) -> PlacedTab {
+  close_button = Rect {
+    x: x + width - metrics.close_inset - metrics.close_size,
+    y: (metrics.height - metrics.close_size) / 2,
+    width: metrics.close_size,
+    height: metrics.close_size,
+  }
+
+  PlacedTab {
+    tab,
+    rect: Rect { x, y: 0, width, height: metrics.height },
+    close_button: if tab.section is :pinned { none } else { close_button },
+  }
+}
+
+// Returns what a click at this point would land on.
+pub fn Layout.hit(self, point: Point) -> Hit? {
+  placed = try @tabs.first_where(other => other.rect.contains(point))
+  if placed.close_button is some(button) and button.contains(point) {
+    return :close_button(placed.tab.id)
+  }
+
+  :tab(placed.tab.id)
+}
