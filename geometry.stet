@@ -62,3 +62,14 @@ pub fn Grid.right(self, at: Int) -> Int { @left(at) + @width(at) }
 pub fn Grid.content_width(self) -> Int {
   if @count == 0 { 0 } else { @right(@count - 1) }
 }
+
+pub fn Grid.max_scroll(self, strip_width: Length) -> Int { max(@content_width() - strip_width, 0) }
+
+// Returns the nearest scroll offset that shows the whole tab, or its start if it's too wide.
+pub fn Grid.scroll_to_show(self, at: Int, scroll: Int, strip_width: Length) -> Int {
+  claim result <= @left(at)
+  claim if @width(at) <= strip_width { @right(at) <= result + strip_width }
+  claim if scroll <= @left(at) and @right(at) <= scroll + strip_width { result == scroll }
+
+  min(max(scroll, @right(at) - strip_width), @left(at))
+}

@@ -9,20 +9,18 @@ pub data PlacedTab { tab: Tab, rect: Rect, close_button: Rect? }
 pub data Layout {
   tabs: List<PlacedTab>,  // From left to right, including any that are out of view.
   active: TabId?,
+  scroll: Int,  // How far the row has moved to the left. The rectangles already allow for it.
   content_width: Int,
 }
 
 pub type Hit = tab(TabId) | close_button(TabId)
 
-pub fn lay_out(tabs: [Tab], active: TabId?, grid: Grid) -> Layout {
-  Layout {
-    tabs: List.filled_by(
-      tabs.size,
-      at => place(tabs[at], grid.left(at), grid.width(at), grid.metrics),
-    ),
-    active,
-    content_width: grid.content_width(),
-  }
+pub fn lay_out(tabs: [Tab], active: TabId?, grid: Grid, scroll: Int) -> Layout {
+  placed = List.filled_by(
+    tabs.size,
+    at => place(tabs[at], grid.left(at) - scroll, grid.width(at), grid.metrics),
+  )
+  Layout { tabs: placed, active, scroll, content_width: grid.content_width() }
 }
 
 fn place(tab: Tab, x: Int, width: Int, metrics: Metrics) -> PlacedTab {

@@ -42,6 +42,8 @@ pub spec fn is_kept(tabs: [Tab], id: TabId) -> Bool {
 
 pub fn Row.new() -> Row { Row { lineage: Lineage.new() } }
 
+pub fn Row.active_index(self) -> Int? { @tabs.find_where(tab => @active == tab.id) }
+
 pub fn Row.open(edit self, opener: TabId?, focus: Focus) -> TabId {
   claim not is_open(old @tabs, result) and is_kept(@tabs, result)
   claim every tab in old @tabs { @tabs.has(tab) }

@@ -45,11 +45,17 @@ pub fn Strip.active(self) -> TabId? { @row.active }
 // Opens a tab beside its opener's family, or at the end if it has no opener. The first tab becomes
 // active even if it opens in the background.
 pub fn Strip.open(edit self, opener: TabId? = none, focus: Focus = :foreground) -> TabId {
-  @row.open(opener, focus)
+  id = @row.open(opener, focus)
+  @update_view(id)
+  id
 }
 
 // Opens and activates a temporary tab, in the place of the last one if that's still a preview.
-pub fn Strip.preview(edit self, opener: TabId? = none) -> Previewed { @row.preview(opener) }
+pub fn Strip.preview(edit self, opener: TabId? = none) -> Previewed {
+  previewed = @row.preview(opener)
+  @view.show_active(@row)
+  previewed
+}
 
 // Makes an ordinary tab of a preview, as on a double click. So does moving it or setting its
 // section.
@@ -58,20 +64,38 @@ pub fn Strip.keep(edit self, id: TabId) fails NotOpen { @row.keep(index_of(@row.
 // Reports an edit. From then on the tab is never replaced, even if the edit is saved or undone.
 pub fn Strip.mark_edited(edit self, id: TabId) fails NotOpen { @keep(id) }
 
-pub fn Strip.activate(edit self, id: TabId) fails NotOpen { @row.activate(id) }
+// Makes a tab active, and scrolls it into view.
+pub fn Strip.activate(edit self, id: TabId) fails NotOpen {
+  @row.activate(id)
+  @view.show_active(@row)
+}
 
-pub fn Strip.close(edit self, id: TabId) fails NotOpen { @row.close(index_of(@row.tabs, id)) }
+pub fn Strip.close(edit self, id: TabId) fails NotOpen {
+  was_active = @row.active == id
+  @row.close(index_of(@row.tabs, id))
+  if was_active { @view.show_active(@row) } else { @view.settle(@row) }
+}
 
 // Pins a tab, puts it in a group, or with `:loose` undoes either. It moves no further than it has
 // to.
 pub fn Strip.set_section(edit self, id: TabId, section: Section) fails NotOpen {
   @row.set_section(index_of(@row.tabs, id), section)
+  @update_view(id)
 }
 
 // Moves a tab as near to an index as it may go, without pinning or unpinning it. It joins a group
 // if it lands inside one, and leaves its own group if it lands apart from it.
 pub fn Strip.move(edit self, id: TabId, to: Int) fails NotOpen {
   @row.move(index_of(@row.tabs, id), to)
+  @update_view(id)
 }
 
-pub fn Strip.resize(edit self, width: Length) { @view.resize(width) }
+pub fn Strip.resize(edit self, width: Length) { @view.resize(@row, width) }
+
+// Scrolls towards the last tab, or if the distance is negative, towards the first.
+pub fn Strip.scroll_by(edit self, distance: Coordinate) { @view.scroll_by(@row, distance) }
+
+// Updates the view after a tab has been put in a new place, and follows the tab if it's active.
+fn Strip.update_view(edit self, placed: TabId) {
+  if @row.active == placed { @view.show_active(@row) } else { @view.settle(@row) }
+}
