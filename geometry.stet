@@ -19,9 +19,10 @@ pub data Metrics {
   pinned_width: Length = 40,
   min_width: Length = 72,  // Tabs that would be narrower than this scroll instead.
   max_width: Length = 240,
-  gap: Length = 2,          // Between one tab and the next.
+  gap: Length = 2,  // Between one tab and the next.
   close_size: Length = 16,  // The side of the square close button.
   close_inset: Length = 8,  // From the close button to the tab's right edge.
+  slack: Length = 16,  // How far outside the strip the pointer may stray without ending a spree.
 }
   where 0 < height
     and 0 < pinned_width
@@ -46,7 +47,7 @@ pub fn Metrics.fitted_width(self, strip_width: Length, pinned: Int, unpinned: In
 
 // Where each index of a row is, measured from the start of the first tab.
 pub data Grid { metrics: Metrics, count: Int, pinned: Int, tab_width: Length }
-  where 0 <= pinned <= count
+  where 0 <= pinned <= count and tab_width >= metrics.min_width
 
 pub fn Grid.left(self, at: Int) -> Int {
   min(at, @pinned) * (@metrics.pinned_width + @metrics.gap)
@@ -58,6 +59,17 @@ pub fn Grid.width(self, at: Int) -> Length {
 }
 
 pub fn Grid.right(self, at: Int) -> Int { @left(at) + @width(at) }
+
+// Returns the index of the tab at this position. A gap counts as part of the tab before it.
+pub fn Grid.index_at(self, x: Int) -> Int? {
+  claim if result is some(at) { 0 <= at < @count and @left(at) <= x < @left(at + 1) }
+  claim (result is none) == (x < 0 or x >= @left(@count))
+
+  if x < 0 or x >= @left(@count) { return none }
+  past_pinned = x - @left(@pinned)
+  if past_pinned < 0 { return x / (@metrics.pinned_width + @metrics.gap) }
+  @pinned + past_pinned / (@tab_width + @metrics.gap)
+}
 
 pub fn Grid.content_width(self) -> Int {
   if @count == 0 { 0 } else { @right(@count - 1) }

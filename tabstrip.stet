@@ -25,6 +25,9 @@ pub type Section = tab.Section
 pub type Tab = tab.Tab
 pub type TabId = tab.TabId
 
+// What closed a tab: a click or a tap on that tab, or anything else, such as a key or a menu.
+pub type Cause = pointer | command
+
 // A call that fails leaves the strip as it was.
 pub type Strip { row: Row, view: View }
 
@@ -45,15 +48,16 @@ pub fn Strip.active(self) -> TabId? { @row.active }
 // Opens a tab beside its opener's family, or at the end if it has no opener. The first tab becomes
 // active even if it opens in the background.
 pub fn Strip.open(edit self, opener: TabId? = none, focus: Focus = :foreground) -> TabId {
+  anchor = @view.anchor(@row)
   id = @row.open(opener, focus)
-  @update_view(id)
+  if focus is :foreground { @after_placing(id) } else { @view.settle(@row, anchor) }
   id
 }
 
 // Opens and activates a temporary tab, in the place of the last one if that's still a preview.
 pub fn Strip.preview(edit self, opener: TabId? = none) -> Previewed {
   previewed = @row.preview(opener)
-  @view.show_active(@row)
+  @after_placing(previewed.id)
   previewed
 }
 
@@ -66,28 +70,38 @@ pub fn Strip.mark_edited(edit self, id: TabId) fails NotOpen { @keep(id) }
 
 // Makes a tab active, and scrolls it into view.
 pub fn Strip.activate(edit self, id: TabId) fails NotOpen {
+  // A caller may echo back the tab that a close has just activated, which mustn't move the row.
+  if @view.is_in_spree() and @row.active == id { return }
   @row.activate(id)
   @view.show_active(@row)
 }
 
-pub fn Strip.close(edit self, id: TabId) fails NotOpen {
+// Closes a tab. If the pointer did it, a spree begins: the tabs keep their widths, and the next one
+// takes this one's place on the screen.
+pub fn Strip.close(edit self, id: TabId, by: Cause) fails NotOpen {
+  at = index_of(@row.tabs, id)
   was_active = @row.active == id
-  @row.close(index_of(@row.tabs, id))
-  if was_active { @view.show_active(@row) } else { @view.settle(@row) }
+  if by is :pointer { @view.start_spree(@row, at) }
+  anchor = @view.anchor(@row, closing: id)
+  @row.close(at)
+  @view.settle(@row, anchor)
+  if was_active {
+    if by is :pointer { @view.show_active_later() } else { @view.show_active(@row) }
+  }
 }
 
 // Pins a tab, puts it in a group, or with `:loose` undoes either. It moves no further than it has
 // to.
 pub fn Strip.set_section(edit self, id: TabId, section: Section) fails NotOpen {
   @row.set_section(index_of(@row.tabs, id), section)
-  @update_view(id)
+  @after_placing(id)
 }
 
 // Moves a tab as near to an index as it may go, without pinning or unpinning it. It joins a group
 // if it lands inside one, and leaves its own group if it lands apart from it.
 pub fn Strip.move(edit self, id: TabId, to: Int) fails NotOpen {
   @row.move(index_of(@row.tabs, id), to)
-  @update_view(id)
+  @after_placing(id)
 }
 
 pub fn Strip.resize(edit self, width: Length) { @view.resize(@row, width) }
@@ -95,7 +109,17 @@ pub fn Strip.resize(edit self, width: Length) { @view.resize(@row, width) }
 // Scrolls towards the last tab, or if the distance is negative, towards the first.
 pub fn Strip.scroll_by(edit self, distance: Coordinate) { @view.scroll_by(@row, distance) }
 
-// Updates the view after a tab has been put in a new place, and follows the tab if it's active.
-fn Strip.update_view(edit self, placed: TabId) {
-  if @row.active == placed { @view.show_active(@row) } else { @view.settle(@row) }
+// Reports where the pointer is. A spree ends when it strays from the strip.
+pub fn Strip.pointer_moved(edit self, point: Point) { @view.pointer_moved(@row, point) }
+
+// Ends a spree. Call it when the pointer leaves the window, or a moment after a finger's last tap.
+pub fn Strip.pointer_left(edit self) { @view.end_spree(@row) }
+
+// Whether the widths are being held for a closing spree.
+pub fn Strip.is_in_spree(self) -> Bool { @view.is_in_spree() }
+
+// The user has put a tab in a new place, so they've stopped closing tabs.
+fn Strip.after_placing(edit self, placed: TabId) {
+  @view.end_spree(@row)
+  if @row.active == placed { @view.show_active(@row) }
 }

@@ -1,40 +1,109 @@
-// How a row is shown: how wide its tabs are, and how far it has scrolled.
+// How a row is shown: how wide its tabs are, when that may change, and how far it has scrolled.
 
-import ./geometry { Coordinate, Grid, Length, Metrics }
+import ./geometry { Coordinate, Grid, Length, Metrics, Point }
 import ./layout { Layout, lay_out }
 import ./row { Row }
 import ./sections { pinned_count }
+import ./tab { TabId }
+
+// A gesture holds the unpinned tabs at the width that they had when it began.
+type Gesture = idle | spree(Length)
 
 pub type View {
   metrics: Metrics,
   width: Length,
   scroll: Int = 0,
   follows_active: Bool = true,  // False once the user has scrolled away from the active tab.
+  pointer_x: Int = 0,
+  gesture: Gesture = :idle,
 }
+
+// A tab whose left edge should be at `x` once the row has changed.
+pub data Anchor { id: TabId, x: Int }
 
 pub fn View.new(width: Length, metrics: Metrics) -> View { View { metrics, width } }
 
 pub fn View.layout(self, row: Row) -> Layout { lay_out(row.tabs, row.active, @grid(row), @scroll) }
 
-// Brings the scroll offset up to date after a change to the row.
-pub fn View.settle(edit self, row: Row) {
-  @scroll = @scroll.clamp(0, @grid(row).max_scroll(@width))
-  if @follows_active { @scroll = @scroll_to_active(row) }
+pub fn View.is_in_spree(self) -> Bool { @gesture is :spree(_) }
+
+// Brings the scroll offset up to date after a change to the row. Keeping an anchor in place comes
+// first, even if that scrolls past an end of the row.
+pub fn View.settle(edit self, row: Row, anchor: Anchor? = none) {
+  if row.tabs.is_empty() { @gesture = :idle }
+  grid = @grid(row)
+  if anchor is some(held) and row.tabs.find_where(tab => tab.id == held.id) is some(at) {
+    @scroll = grid.left(at) - held.x
+    return
+  }
+
+  @scroll = @scroll.clamp(0, grid.max_scroll(@width))
+  if @follows_active and @gesture is :idle { @scroll = @scroll_to_active(row) }
 }
 
 pub fn View.show_active(edit self, row: Row) {
   @follows_active = true
-  @settle(row)
+  @scroll = @scroll_to_active(row)
 }
 
+// The active tab will be shown when the spree is over.
+pub fn View.show_active_later(edit self) { @follows_active = true }
+
 pub fn View.scroll_by(edit self, row: Row, distance: Coordinate) {
-  @scroll = (@scroll + distance).clamp(0, @grid(row).max_scroll(@width))
+  // If a spree has gone past an end, a nudge of the wheel mustn't snap the row back.
+  highest = max(@grid(row).max_scroll(@width), @scroll)
+  @scroll = (@scroll + distance).clamp(min(0, @scroll), highest)
   @follows_active = @scroll == @scroll_to_active(row)
 }
 
 pub fn View.resize(edit self, row: Row, width: Length) {
+  if width == @width { return }  // Some callers report their width on every frame.
   @width = width
+  @end_spree(row)
+}
+
+pub fn View.pointer_moved(edit self, row: Row, point: Point) {
+  @pointer_x = point.x
+  slack = @metrics.slack
+  is_near = -slack <= point.x < @width + slack and -slack <= point.y < @metrics.height + slack
+  if @is_in_spree() and not is_near { @end_spree(row) }
+}
+
+// Starts or continues a spree, just before the pointer closes the tab at this index.
+pub fn View.start_spree(edit self, row: Row, at: Int) {
+  require 0 <= at < row.tabs.size
+
+  grid = @grid(row)
+  @gesture = :spree(grid.tab_width)
+
+  // The pointer has to be on that tab, even if its last move wasn't reported, as with a finger.
+  @pointer_x = @pointer_x.clamp(grid.left(at) - @scroll, grid.right(at) - @scroll - 1)
+}
+
+// Ends the spree, if there is one, and settles.
+pub fn View.end_spree(edit self, row: Row) {
+  if @is_in_spree() { @gesture = :idle }
   @settle(row)
+}
+
+// Returns what a change to the row has to leave under the pointer, which only matters in a spree.
+// If the tab that's there now is `closing`, the next one takes its place, or at the end of the row,
+// the one before. A pinned tab isn't brought over, since it's not one to close in passing.
+pub fn View.anchor(self, row: Row, closing: TabId? = none) -> Anchor? {
+  if not @is_in_spree() { return none }
+  grid = @grid(row)
+  at = try grid.index_at(@pointer_x + @scroll)
+  arriving = if closing != row.tabs[at].id {
+    at
+  } else if at + 1 < grid.count {
+    at + 1
+  } else if at > grid.pinned {
+    at - 1
+  } else {
+    return none
+  }
+
+  Anchor { id: row.tabs[arriving].id, x: grid.left(at) - @scroll }
 }
 
 fn View.scroll_to_active(self, row: Row) -> Int {
@@ -44,6 +113,10 @@ fn View.scroll_to_active(self, row: Row) -> Int {
 
 fn View.grid(self, row: Row) -> Grid {
   pinned = pinned_count(row.tabs)
-  tab_width = @metrics.fitted_width(@width, pinned, row.tabs.size - pinned)
+  tab_width = match @gesture {
+    :idle => @metrics.fitted_width(@width, pinned, row.tabs.size - pinned)
+    :spree(held) => held
+  }
+
   Grid { metrics: @metrics, count: row.tabs.size, pinned, tab_width }
 }

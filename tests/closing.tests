@@ -4,24 +4,24 @@ import ./helpers { sketch, strip_of, tab }
 test "closing the active tab picks its right neighbor, or else its left" {
   var strip = strip_of(3)
   strip.activate(tab(2))
-  strip.close(tab(2))
+  strip.close(tab(2), :command)
   expect sketch(strip) == "1 3*"
-  strip.close(tab(3))
+  strip.close(tab(3), :command)
   expect sketch(strip) == "1*"
-  strip.close(tab(1))
+  strip.close(tab(1), :command)
   expect strip.active() is none and strip.tabs().is_empty()
 }
 
 test "closing another tab leaves the active one alone" {
   var strip = strip_of(3)
-  strip.close(tab(1))
+  strip.close(tab(1), :command)
   expect sketch(strip) == "2 3*"
 }
 
 test "a closed tab can't be closed or activated" {
   var strip = strip_of(3)
-  strip.close(tab(2))
-  expect strip.close(tab(2)) fails NotOpen { id: tab(2) }
+  strip.close(tab(2), :command)
+  expect strip.close(tab(2), :command) fails NotOpen { id: tab(2) }
   expect strip.activate(tab(2)) fails NotOpen { id: tab(2) }
   expect sketch(strip) == "1 3*"
 }
@@ -31,7 +31,7 @@ test "closing the active tab picks a sibling, then the opener, then a neighbor" 
   for _ in 0..3 { _ = strip.open(opener: tab(1)) }
   for (closed, next) in [(4, 5), (5, 3), (3, 1), (1, 2)] {
     strip.activate(tab(closed))
-    strip.close(tab(closed))
+    strip.close(tab(closed), :command)
     expect strip.active() == tab(next)
   }
 }
@@ -42,7 +42,7 @@ test "a distant sibling comes before a nephew next door" {
   _ = strip.open(opener: first)
   second = strip.open(opener: tab(1))
   strip.activate(first)
-  strip.close(first)
+  strip.close(first, :command)
   expect strip.active() == second
 }
 
@@ -51,14 +51,14 @@ test "tabs are still siblings after their opener has closed" {
   first = strip.open(opener: tab(1))
   second = strip.open(opener: tab(1))
   _ = strip.open(focus: :background)
-  strip.close(tab(1))
-  strip.close(second)
+  strip.close(tab(1), :command)
+  strip.close(second, :command)
   expect strip.active() == first
 }
 
 test "tabs that had no opener aren't siblings" {
   var strip = strip_of(1)
   child = strip.open(opener: tab(1))
-  strip.close(strip.open())
+  strip.close(strip.open(), :command)
   expect strip.active() == child
 }

@@ -1,4 +1,4 @@
-import tabstrip { GroupId, Length, Metrics, Section, Strip, TabId }
+import tabstrip { GroupId, Length, Metrics, Point, Section, Strip, TabId }
 
 // Tabs are numbered from 1, in the order in which they were opened.
 pub fn tab(number: Int) -> TabId { TabId { number } }
@@ -37,4 +37,13 @@ pub fn sketch(strip: Strip) -> Text {
 // Returns each tab's left edge and width.
 pub fn spans(strip: Strip) -> List<(Int, Int)> {
   strip.layout().tabs.map(placed => (placed.rect.x, placed.rect.width))
+}
+
+// Moves the pointer to the middle of a tab's close button, and returns that point.
+pub fn aim_at(edit strip: Strip, id: TabId) -> Point {
+  placed = strip.layout().tabs.first_where(other => other.tab.id == id)
+  button = placed?.close_button else panic("the tab has a close button")
+  point = Point { x: button.x + button.width / 2, y: button.y + button.height / 2 }
+  strip.pointer_moved(point)
+  point
 }

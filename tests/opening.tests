@@ -17,7 +17,7 @@ test "the first tab is active even if it opens in the background" {
 
 test "a closed tab's id isn't used again" {
   var strip = strip_of(2)
-  strip.close(tab(2))
+  strip.close(tab(2), :command)
   expect strip.open() == tab(3)
 }
 
@@ -33,7 +33,7 @@ test "a new tab doesn't come between a sibling and its children, even once that 
   _ = strip.open(opener: child)
   _ = strip.open(opener: tab(1))
   expect sketch(strip) == "1 3 4 5* 2"
-  strip.close(child)
+  strip.close(child, :command)
   _ = strip.open(opener: tab(1))
   expect sketch(strip) == "1 4 5 6* 2"
 }
@@ -41,8 +41,8 @@ test "a new tab doesn't come between a sibling and its children, even once that 
 test "a tab whose opener has just closed joins its siblings, or else goes at the end" {
   var strip = strip_of(3)
   _ = strip.open(opener: tab(1))
-  strip.close(tab(1))
-  strip.close(tab(2))
+  strip.close(tab(1), :command)
+  strip.close(tab(2), :command)
   _ = strip.open(opener: tab(1))
   _ = strip.open(opener: tab(2))
   expect sketch(strip) == "4 5 3 6*"

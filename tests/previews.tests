@@ -38,7 +38,7 @@ test "closing a preview returns to the tab that it was last opened from" {
   var strip = strip_of(3)
   _ = strip.preview(opener: tab(3))
   second = strip.preview(opener: tab(1)).id
-  strip.close(strip.preview(opener: second).id)
+  strip.close(strip.preview(opener: second).id, :command)
   expect sketch(strip) == "1* 2 3"
 }
 

@@ -29,10 +29,10 @@ test "a user who has scrolled away isn't pulled back until the active tab change
   var strip = strip_of(20)
   strip.scroll_by(-300)
   _ = strip.open(focus: :background)
-  strip.close(tab(19))
+  strip.close(tab(19), :command)
   strip.resize(550)
   expect strip.layout().scroll == 100
-  strip.close(tab(20))
+  strip.close(tab(20), :command)
   expect strip.layout().scroll == 400
 }
 

@@ -1,0 +1,117 @@
+import tabstrip { Metrics, Point, Strip }
+import ./helpers { aim_at, group, sketch, spans, strip_of, tab }
+
+// Six tabs of 100 pixels, of which the pointer has just closed the third.
+fn in_spree() -> Strip {
+  var strip = strip_of(6)
+  _ = aim_at(edit strip, tab(3))
+  strip.close(tab(3), :pointer)
+  strip
+}
+
+fn width(strip: Strip) -> Int { spans(strip).last()?.1 else panic("the strip has a tab") }
+
+test "clicking in one place closes every tab, and no width changes" {
+  count = each(1, 2, 7, 20)
+  target = tab(each(1..=count))
+  var strip = strip_of(count, 600, Metrics {})
+  strip.activate(target)
+  held = width(strip)
+  point = aim_at(edit strip, target)
+  for _ in 0..count {
+    expect width(strip) == held
+    :close_button(id) = strip.layout().hit(point) else panic("no close button arrived")
+    strip.close(id, :pointer)
+  }
+
+  expect not strip.is_in_spree() and strip.layout().scroll == 0
+}
+
+test "closing the last tab slides the row over until the pointer leaves" {
+  var strip = strip_of(4)
+  strip.close(tab(4), :pointer)
+  expect spans(strip) == [(150, 150), (300, 150), (450, 150)] and strip.layout().scroll == -150
+  strip.scroll_by(-1)
+  expect strip.layout().scroll == -150
+  strip.scroll_by(1)
+  expect strip.layout().scroll == -149
+  strip.pointer_left()
+  expect spans(strip) == [(0, 200), (200, 200), (400, 200)]
+}
+
+test "a pinned tab isn't brought under the pointer" {
+  var strip = strip_of(2)
+  strip.set_section(tab(1), :pinned)
+  strip.close(tab(2), :pointer)
+  expect spans(strip) == [(0, 40)]
+}
+
+test "a key doesn't start a spree, even with the pointer on the tab" {
+  var strip = strip_of(6)
+  _ = aim_at(edit strip, tab(3))
+  strip.close(tab(3), :command)
+  expect width(strip) == 120
+}
+
+test "a spree lasts while the user could still be closing tabs" {
+  var strip = in_spree()
+  match each(0..8) {
+    0 => strip.pointer_moved(Point { x: -16, y: -16 })
+    1 => strip.pointer_moved(Point { x: 615, y: 47 })
+    2 => strip.resize(600)
+    3 => strip.activate(tab(1))
+    4 => strip.close(tab(1), :command)
+    5 => for _ in 0..3 { _ = strip.open(focus: :background) }
+    6 => strip.mark_edited(tab(1))
+    else => strip.scroll_by(10)
+  }
+
+  expect strip.is_in_spree() and width(strip) == 100
+}
+
+test "a spree ends when the pointer leaves, or the user turns to something else" {
+  var strip = in_spree()
+  match each(0..7) {
+    0 => strip.pointer_moved(each(Point { x: -17, y: 0 }, Point { x: 616, y: 0 }))
+    1 => strip.pointer_moved(each(Point { x: 0, y: -17 }, Point { x: 0, y: 48 }))
+    2 => strip.pointer_left()
+    3 => strip.resize(601)
+    4 => strip.move(tab(1), 1)
+    5 => strip.set_section(tab(1), group(1))
+    else => {
+      strip.close(tab(1), :pointer)
+      _ = if each(true, false) { strip.open() } else { strip.preview().id }
+    }
+  }
+
+  expect not strip.is_in_spree() and width(strip) == 120
+}
+
+test "tabs that open or close by themselves don't move the one that's aimed at" {
+  var strip = in_spree()
+  point = aim_at(edit strip, tab(5))
+  _ = strip.open(opener: tab(1), focus: :background)
+  expect strip.layout().hit(point) == :close_button(tab(5))
+  for number in [1, 2, 4] { strip.close(tab(number), :command) }
+  expect strip.layout().hit(point) == :close_button(tab(5))
+}
+
+test "a distant heir is only scrolled to when the spree is over" {
+  var strip = strip_of(20)
+  child = strip.open(opener: tab(1))
+  strip.move(child, 18)
+  point = aim_at(edit strip, child)
+  strip.close(child, :pointer)
+  strip.activate(tab(1))
+  expect sketch(strip).starts_with("1* ") and strip.layout().hit(point) == :close_button(tab(19))
+  strip.pointer_left()
+  expect strip.layout().scroll == 0
+}
+
+test "a spree far from the active tab doesn't end by jumping to it" {
+  var strip = strip_of(20)
+  strip.scroll_by(-400)
+  strip.close(tab(2), :pointer)
+  strip.pointer_left()
+  expect strip.layout().scroll == 0
+}
