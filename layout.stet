@@ -9,7 +9,8 @@ pub data PlacedTab { tab: Tab, rect: Rect, close_button: Rect? }
 pub data Layout {
   tabs: List<PlacedTab>,  // From left to right, including any that are out of view.
   active: TabId?,
-  scroll: Int,  // How far the row has moved to the left. The rectangles already allow for it.
+  dragged: TabId?,  // This tab follows the pointer, so draw it over the others.
+  scroll: Int,      // How far the row has moved to the left. The rectangles already allow for it.
   content_width: Int,
 }
 
@@ -20,10 +21,10 @@ pub fn lay_out(tabs: [Tab], active: TabId?, grid: Grid, scroll: Int) -> Layout {
     tabs.size,
     at => place(tabs[at], grid.left(at) - scroll, grid.width(at), grid.metrics),
   )
-  Layout { tabs: placed, active, scroll, content_width: grid.content_width() }
+  Layout { tabs: placed, active, dragged: none, scroll, content_width: grid.content_width() }
 }
 
-fn place(tab: Tab, x: Int, width: Int, metrics: Metrics) -> PlacedTab {
+pub fn place(tab: Tab, x: Int, width: Int, metrics: Metrics) -> PlacedTab {
   close_button = Rect {
     x: x + width - metrics.close_inset - metrics.close_size,
     y: (metrics.height - metrics.close_size) / 2,
@@ -40,7 +41,8 @@ fn place(tab: Tab, x: Int, width: Int, metrics: Metrics) -> PlacedTab {
 
 // Returns what a click at this point would land on.
 pub fn Layout.hit(self, point: Point) -> Hit? {
-  placed = try @tabs.first_where(other => other.rect.contains(point))
+  on_top = @tabs.first_where(other => @dragged == other.tab.id and other.rect.contains(point))
+  placed = try (on_top else @tabs.first_where(other => other.rect.contains(point)))
   if placed.close_button is some(button) and button.contains(point) {
     return :close_button(placed.tab.id)
   }

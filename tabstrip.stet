@@ -70,8 +70,8 @@ pub fn Strip.mark_edited(edit self, id: TabId) fails NotOpen { @keep(id) }
 
 // Makes a tab active, and scrolls it into view.
 pub fn Strip.activate(edit self, id: TabId) fails NotOpen {
-  // A caller may echo back the tab that a close has just activated, which mustn't move the row.
-  if @view.is_in_spree() and @row.active == id { return }
+  // A caller may echo back the tab that a close or a drag just activated, which mustn't scroll.
+  if not @view.is_idle() and @row.active == id { return }
   @row.activate(id)
   @view.show_active(@row)
 }
@@ -82,6 +82,7 @@ pub fn Strip.close(edit self, id: TabId, by: Cause) fails NotOpen {
   at = index_of(@row.tabs, id)
   was_active = @row.active == id
   if by is :pointer { @view.start_spree(@row, at) }
+  if @view.dragged() == id { @view.cancel_drag(@row) }
   anchor = @view.anchor(@row, closing: id)
   @row.close(at)
   @view.settle(@row, anchor)
@@ -113,13 +114,33 @@ pub fn Strip.scroll_by(edit self, distance: Coordinate) { @view.scroll_by(@row, 
 pub fn Strip.pointer_moved(edit self, point: Point) { @view.pointer_moved(@row, point) }
 
 // Ends a spree. Call it when the pointer leaves the window, or a moment after a finger's last tap.
-pub fn Strip.pointer_left(edit self) { @view.end_spree(@row) }
+pub fn Strip.pointer_left(edit self) { @view.pointer_left(@row) }
+
+// Activates a tab and picks it up. It then follows `pointer_moved`, and the layout shows the order
+// that a drop would leave. It's fine to call this on every press, and `drop` on every release.
+pub fn Strip.start_drag(edit self, id: TabId, point: Point) fails NotOpen {
+  at = index_of(@row.tabs, id)
+  @row.activate(id)
+  @view.start_drag(@row, at, point)
+}
+
+// Moves the dragged tab to where it's shown. If nothing is being dragged, this does nothing.
+pub fn Strip.drop(edit self) {
+  landing = @view.landing(@row) else return
+  if landing.to == landing.from { return @cancel_drag() }
+  id = @row.tabs[landing.from].id
+  @row.move(landing.from, landing.to)
+  @after_placing(id)
+}
+
+// Puts the dragged tab back, if there is one.
+pub fn Strip.cancel_drag(edit self) { @view.cancel_drag(@row) }
 
 // Whether the widths are being held for a closing spree.
 pub fn Strip.is_in_spree(self) -> Bool { @view.is_in_spree() }
 
-// The user has put a tab in a new place, so they've stopped closing tabs.
+// The user has put a tab in a new place, which ends a spree or a drag.
 fn Strip.after_placing(edit self, placed: TabId) {
-  @view.end_spree(@row)
+  @view.end_gesture(@row)
   if @row.active == placed { @view.show_active(@row) }
 }

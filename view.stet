@@ -1,13 +1,24 @@
 // How a row is shown: how wide its tabs are, when that may change, and how far it has scrolled.
 
 import ./geometry { Coordinate, Grid, Length, Metrics, Point }
-import ./layout { Layout, lay_out }
+import ./layout { Layout, lay_out, place }
 import ./row { Row }
 import ./sections { pinned_count }
-import ./tab { TabId }
+import ./tab { TabId, index_of }
 
 // A gesture holds the unpinned tabs at the width that they had when it began.
-type Gesture = idle | spree(Length)
+type Gesture = idle | spree(Length) | drag(Drag)
+
+// The row doesn't change until the drop. Till then, only the layout shows the new order.
+type Drag {
+  id: TabId,
+  grab: Int,  // From the tab's left edge to the pointer.
+  tab_width: Length,
+  resumes_spree: Bool,  // A click is a drag that goes nowhere, and it shouldn't end a spree.
+}
+
+// Where a dragged tab's left edge is in the row, and the move that dropping it would make.
+pub data Landing { x: Int, from: Int, to: Int }
 
 pub type View {
   metrics: Metrics,
@@ -23,9 +34,23 @@ pub data Anchor { id: TabId, x: Int }
 
 pub fn View.new(width: Length, metrics: Metrics) -> View { View { metrics, width } }
 
-pub fn View.layout(self, row: Row) -> Layout { lay_out(row.tabs, row.active, @grid(row), @scroll) }
+pub fn View.layout(self, row: Row) -> Layout {
+  landing = @landing(row) else return lay_out(row.tabs, row.active, @grid(row), @scroll)
+  var tabs = copy row.tabs
+  at = sections.move(edit tabs, landing.from, landing.to)
+  var layout = lay_out(tabs, row.active, @grid(row), @scroll)
+  layout.tabs[at] = place(tabs[at], landing.x - @scroll, layout.tabs[at].rect.width, @metrics)
+  layout.dragged = tabs[at].id
+  layout
+}
 
 pub fn View.is_in_spree(self) -> Bool { @gesture is :spree(_) }
+
+pub fn View.is_idle(self) -> Bool { @gesture is :idle }
+
+pub fn View.dragged(self) -> TabId? {
+  if @gesture is :drag(drag) { drag.id } else { none }
+}
 
 // Brings the scroll offset up to date after a change to the row. Keeping an anchor in place comes
 // first, even if that scrolls past an end of the row.
@@ -46,7 +71,7 @@ pub fn View.show_active(edit self, row: Row) {
   @scroll = @scroll_to_active(row)
 }
 
-// The active tab will be shown when the spree is over.
+// The active tab will be shown when the gesture is over.
 pub fn View.show_active_later(edit self) { @follows_active = true }
 
 pub fn View.scroll_by(edit self, row: Row, distance: Coordinate) {
@@ -59,14 +84,22 @@ pub fn View.scroll_by(edit self, row: Row, distance: Coordinate) {
 pub fn View.resize(edit self, row: Row, width: Length) {
   if width == @width { return }  // Some callers report their width on every frame.
   @width = width
-  @end_spree(row)
+  @end_gesture(row)
 }
 
 pub fn View.pointer_moved(edit self, row: Row, point: Point) {
   @pointer_x = point.x
   slack = @metrics.slack
   is_near = -slack <= point.x < @width + slack and -slack <= point.y < @metrics.height + slack
-  if @is_in_spree() and not is_near { @end_spree(row) }
+  if not is_near { @pointer_left(row) }
+}
+
+pub fn View.pointer_left(edit self, row: Row) {
+  match @gesture {
+    :idle => {}
+    :spree(_) => @end_gesture(row)
+    :drag(drag) => @gesture = :drag(Drag { ..drag, resumes_spree: false })
+  }
 }
 
 // Starts or continues a spree, just before the pointer closes the tab at this index.
@@ -80,17 +113,56 @@ pub fn View.start_spree(edit self, row: Row, at: Int) {
   @pointer_x = @pointer_x.clamp(grid.left(at) - @scroll, grid.right(at) - @scroll - 1)
 }
 
-// Ends the spree, if there is one, and settles.
-pub fn View.end_spree(edit self, row: Row) {
-  if @is_in_spree() { @gesture = :idle }
+pub fn View.start_drag(edit self, row: Row, at: Int, point: Point) {
+  require 0 <= at < row.tabs.size
+
+  grid = @grid(row)
+  @pointer_x = point.x
+  @gesture = :drag(Drag {
+    id: row.tabs[at].id,
+    grab: point.x + @scroll - grid.left(at),
+    tab_width: grid.tab_width,
+    resumes_spree: @is_in_spree(),
+  })
+
+  // To scroll now would slide the row under a pointer that hasn't moved, and reorder it on a click.
+  @show_active_later()
+}
+
+pub fn View.cancel_drag(edit self, row: Row) {
+  :drag(drag) = @gesture else return
+  if drag.resumes_spree { @gesture = :spree(drag.tab_width) } else { @end_gesture(row) }
+}
+
+// A dragged tab stays among the pinned tabs or among the rest, and lands in the nearest place.
+pub fn View.landing(self, row: Row) -> Landing? {
+  claim if result is some(landing) { 0 <= landing.from < row.tabs.size }
+
+  :drag(drag) = @gesture else return none
+  from = index_of(row.tabs, drag.id) catch _ { panic("a drag ends before its tab closes") }
+  grid = @grid(row)
+  (first, last) = if from < grid.pinned {
+    (0, grid.pinned - 1)
+  } else {
+    (grid.pinned, grid.count - 1)
+  }
+
+  x = (@pointer_x + @scroll - drag.grab).clamp(grid.left(first), grid.left(last))
+  middle = x + (grid.width(from) + @metrics.gap) / 2
+  Landing { x, from, to: grid.index_at(middle) else panic("the tab is within the row") }
+}
+
+// Lets the widths change again, and settles.
+pub fn View.end_gesture(edit self, row: Row) {
+  @gesture = :idle
   @settle(row)
 }
 
-// Returns what a change to the row has to leave under the pointer, which only matters in a spree.
+// Returns what a change to the row has to leave under the pointer, which only matters in a gesture.
 // If the tab that's there now is `closing`, the next one takes its place, or at the end of the row,
 // the one before. A pinned tab isn't brought over, since it's not one to close in passing.
 pub fn View.anchor(self, row: Row, closing: TabId? = none) -> Anchor? {
-  if not @is_in_spree() { return none }
+  if @is_idle() { return none }
   grid = @grid(row)
   at = try grid.index_at(@pointer_x + @scroll)
   arriving = if closing != row.tabs[at].id {
@@ -116,6 +188,7 @@ fn View.grid(self, row: Row) -> Grid {
   tab_width = match @gesture {
     :idle => @metrics.fitted_width(@width, pinned, row.tabs.size - pinned)
     :spree(held) => held
+    :drag(drag) => drag.tab_width
   }
 
   Grid { metrics: @metrics, count: row.tabs.size, pinned, tab_width }

@@ -1,0 +1,88 @@
+import tabstrip { Point }
+import ./helpers { group, sketch, spans, strip_of, tab }
+
+fn at(x: Int) -> Point { Point { x, y: 10 } }
+
+test "a dragged tab follows the pointer, and its neighbor makes way at halfway" {
+  var strip = strip_of(3)
+  strip.start_drag(tab(1), at(30))
+  strip.pointer_moved(at(129))
+  expect spans(strip) == [(99, 200), (200, 200), (400, 200)]
+  strip.pointer_moved(at(130))
+  expect spans(strip) == [(0, 200), (100, 200), (400, 200)]
+  expect strip.layout().dragged == tab(1) and strip.layout().hit(at(130)) == :tab(tab(1))
+  strip.drop()
+  expect sketch(strip) == "2 1* 3" and strip.layout().dragged is none
+}
+
+test "a drag can't cross the line between pinned tabs and the rest" {
+  var strip = strip_of(4)
+  for number in [1, 2] { strip.set_section(tab(number), :pinned) }
+  strip.start_drag(tab(1), at(10))
+  strip.pointer_moved(at(0x7fff_ffff))
+  expect spans(strip)[1] == (40, 40)
+  strip.drop()
+  strip.start_drag(tab(4), at(300))
+  strip.pointer_moved(at(-0x8000_0000))
+  strip.drop()
+  expect sketch(strip) == "^2 ^1 4* 3"
+}
+
+test "a tab joins a group if it's dropped there, and not by passing through" {
+  var strip = strip_of(3)
+  for number in [2, 3] { strip.set_section(tab(number), group(1)) }
+  strip.start_drag(tab(1), at(0))
+  strip.pointer_moved(at(200))
+  expect strip.layout().tabs[1].tab.section == group(1)
+  goes_on = each(true, false)
+  if goes_on { strip.pointer_moved(at(400)) }
+  strip.drop()
+  expect sketch(strip) == if goes_on { "g1:2 g1:3 1*" } else { "g1:2 g1:1* g1:3" }
+}
+
+test "a canceled drag changes no order, and nor does one whose tab has closed" {
+  var strip = strip_of(3)
+  strip.start_drag(tab(1), at(0))
+  strip.pointer_moved(at(400))
+  strip.cancel_drag()
+  strip.drop()
+  expect sketch(strip) == "1* 2 3"
+  strip.start_drag(tab(1), at(0))
+  strip.pointer_moved(at(400))
+  strip.close(tab(1), :command)
+  strip.drop()
+  expect sketch(strip) == "2* 3"
+}
+
+test "a drag goes on while the strip scrolls and the pointer strays" {
+  var strip = strip_of(20)
+  strip.start_drag(tab(20), at(560))
+  strip.pointer_left()
+  strip.scroll_by(-400)
+  strip.drop()
+  expect strip.tabs()[11].id == tab(20)
+}
+
+test "a click on a half-hidden preview shows it, and neither moves nor keeps it" {
+  var strip = strip_of(20)
+  id = strip.preview(opener: tab(2)).id
+  strip.scroll_by(40)
+  strip.start_drag(id, at(5))
+  strip.activate(id)
+  _ = strip.open(opener: tab(1), focus: :background)
+  strip.drop()
+  expect sketch(strip).starts_with("1 22 2 21?* 3 ") and spans(strip)[3] == (0, 50)
+}
+
+test "a click doesn't end a spree, but a drop somewhere else does" {
+  var strip = strip_of(6)
+  strip.close(tab(3), :pointer)
+  strip.start_drag(tab(1), at(10))
+  strip.drop()
+  expect strip.is_in_spree() and spans(strip)[0] == (0, 100)
+  strip.start_drag(tab(1), at(10))
+  strip.pointer_moved(each(at(110), Point { x: 10, y: 500 }))
+  expect spans(strip)[0].1 == 100
+  strip.drop()
+  expect not strip.is_in_spree() and spans(strip)[0] == (0, 120)
+}
