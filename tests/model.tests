@@ -1,0 +1,151 @@
+// A slow, plain version of the rules about order, which shares no code with the package. It finds a
+// place for a tab by trying every one.
+
+import random
+import tabstrip { Focus, Section, Strip, Tab, TabId }
+import ./helpers { group, tab }
+
+type Model {
+  tabs: List<Tab> = [],
+  active: TabId? = none,
+  // Every tab that there has been, with its opener if that was open at the time.
+  parents: Map<TabId, TabId?> = Map(),
+}
+
+fn is_legal(tabs: [Tab]) -> Bool {
+  var runs = tabs.map(one => one.section)
+  runs.dedup()
+  runs.all(run => run is :loose or runs.count(other => other == run) == 1)
+    and (runs.find(:pinned) else 0) == 0
+}
+
+fn Model.at(self, id: TabId?) -> Int? { @tabs.find_where(one => id == one.id) }
+
+fn Model.legal_slots(self, new: Tab) -> List<Int> {
+  List.filled_by(@tabs.size + 1, slot => slot).filter(slot => is_legal(inserted(@tabs, slot, new)))
+}
+
+fn inserted(tabs: [Tab], slot: Int, new: Tab) -> List<Tab> {
+  var longer = copy tabs
+  longer.insert(slot, new)
+  longer
+}
+
+fn Model.nearest_slot(self, new: Tab, wanted: Int) -> Int {
+  @legal_slots(new).min_by(slot => ((slot - wanted).abs(), -slot)) else panic("no slot is legal")
+}
+
+fn Model.descends(self, id: TabId, ancestor: TabId) -> Bool {
+  parent = @parents[id] else return false
+  parent == ancestor or @descends(parent, ancestor)
+}
+
+fn Model.new_tab(edit self, opener: TabId?, is_preview: Bool) -> Tab {
+  id = tab(@parents.size + 1)
+  @parents[id] = if @at(opener) is none { none } else { opener }
+  Tab { id, opener, section: :loose, is_preview }
+}
+
+fn Model.open(edit self, opener: TabId?, focus: Focus, is_preview: Bool) {
+  var new = @new_tab(opener, is_preview), slot = @tabs.size
+  last_sibling = @tabs.find_last_where(one => opener is not none and one.opener == opener)
+  if (@at(opener) else last_sibling) is some(at) {
+    relative = @tabs[at]
+    if relative.section is :grouped(_) { new.section = relative.section }
+    first = @nearest_slot(new, at + 1)
+    slot = @legal_slots(new).last_where(end => {
+      end >= first and @tabs[first..end].all(one => @descends(one.id, relative.id))
+    }) else panic("the first slot will do")
+  }
+
+  @tabs.insert(slot, new)
+  if focus is :foreground or @tabs.size == 1 { @active = new.id }
+}
+
+fn Model.preview(edit self, opener: TabId?) {
+  at = @tabs.find_where(one => one.is_preview) else return @open(opener, :foreground, true)
+  last = @tabs[at]
+  new = @new_tab(if opener == last.id { last.opener } else { opener }, true)
+  @tabs[at] = Tab { ..new, section: last.section }
+  @active = new.id
+}
+
+fn Model.close(edit self, at: Int) {
+  closed = @tabs.remove(at)
+  if @active != closed.id { return }
+  candidates = (copy @tabs[at..]) + @tabs[..at].reversed()
+  @active = candidates.min_by(one => {
+    if closed.opener is not none and one.opener == closed.opener { return 0 }
+    if closed.opener == one.id { 1 } else { 2 }
+  })?.id
+}
+
+fn Model.set_section(edit self, at: Int, section: Section) {
+  moved = Tab { ..@tabs.remove(at), section, is_preview: false }
+  @tabs.insert(@nearest_slot(moved, at), moved)
+}
+
+fn Model.move(edit self, at: Int, to: Int) {
+  moved = Tab { ..@tabs.remove(at), is_preview: false }
+
+  // Of the options that are equally near, the tab's own section is best, and then being loose.
+  var options = List<(Int, Tab)>()
+  for section in [moved.section, :loose, @tabs.get(to)?.section else :loose] {
+    if (section is :pinned) != (moved.section is :pinned) { continue }
+    for slot in @legal_slots(Tab { ..moved, section }) {
+      options.push((slot, Tab { ..moved, section }))
+    }
+  }
+
+  (slot, best) = options.min_by(option => (option.0 - to).abs()) else panic("no slot is legal")
+  @tabs.insert(slot, best)
+}
+
+test "a strip agrees with the model" (seed: u32) {
+  var rng = random.new(seed), strip = Strip.new(600), model = Model {}
+  for _ in 0..60 {
+    // An opener may be open or closed.
+    number = rng.below(model.parents.size + 1)
+    opener = if number == 0 { none } else { some(tab(number)) }
+    kind = if model.tabs.is_empty() { 0 } else { rng.below(12) }
+    at = if model.tabs.is_empty() { 0 } else { rng.below(model.tabs.size) }
+    match kind {
+      0..=3 => {
+        focus = Focus.all[rng.below(2)]
+        _ = strip.open(opener, focus)
+        model.open(opener, focus, false)
+      }
+      4 => {
+        expect strip.preview(opener).replaced == model.tabs.first_where(one => one.is_preview)?.id
+        model.preview(opener)
+      }
+      5 => {
+        strip.mark_edited(model.tabs[at].id)
+        model.tabs[at].is_preview = false
+      }
+      6 => {
+        strip.close(model.tabs[at].id, :pointer)
+        model.close(at)
+      }
+      7 => {
+        strip.activate(model.tabs[at].id)
+        strip.close(model.tabs[at].id, :command)
+        model.active = model.tabs[at].id
+        model.close(at)
+      }
+      8 | 9 => {
+        section = [Section.pinned, :loose, group(1), group(2)][rng.below(4)]
+        strip.set_section(model.tabs[at].id, section)
+        model.set_section(at, section)
+      }
+      else => {
+        to = rng.below(model.tabs.size + 2) - 1
+        strip.move(model.tabs[at].id, to)
+        model.move(at, to)
+      }
+    }
+
+    expect strip.tabs() == model.tabs
+    expect strip.active() == model.active
+  }
+}
