@@ -3,7 +3,7 @@
 import ./lineage { Lineage }
 import ./placement { place_for_new }
 import ./sections { groups_are_whole, nearest_fit, pinned_come_first }
-import ./succession { heir }
+import ./succession { heir, is_rightful_heir }
 import ./tab { Section, Tab, TabId, index_of, is_open }
 
 // Whether a new tab becomes the active one.
@@ -111,19 +111,7 @@ pub fn Row.close(edit self, at: Int) {
   require 0 <= at < @tabs.size
   claim @tabs == (old @tabs)[..at] + (old @tabs)[at + 1..]
   claim if old @active != (old @tabs)[at].id { @active == old @active }
-
-  // The active tab is followed by a sibling, or else by its opener, or else by a neighbor.
-  spec before = old @tabs
-  spec opener = before[at].opener
-  claim if old @active == before[at].id and before.size > 1 {
-    if opener is not none and @tabs.any(tab => tab.opener == opener) {
-      @tabs.any(tab => @active == tab.id and tab.opener == opener)
-    } else if @tabs.any(tab => opener == tab.id) {
-      @active == opener
-    } else {
-      @active == before[if at + 1 < before.size { at + 1 } else { at - 1 }].id
-    }
-  }
+  claim if old @active == (old @tabs)[at].id { is_rightful_heir(@active, old @tabs, at) }
 
   closed = @tabs.remove(at)
   @lineage.remove(closed.id)

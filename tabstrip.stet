@@ -5,8 +5,9 @@ pub module
 
 import ./geometry
 import ./layout
-import ./row { Row }
-import ./tab { index_of }
+import ./row { Row, is_kept }
+import ./succession { is_rightful_heir }
+import ./tab { index_of, is_open }
 import ./view { View }
 
 pub type Coordinate = geometry.Coordinate
@@ -28,8 +29,16 @@ pub type TabId = tab.TabId
 // What closed a tab: a click or a tap on that tab, or anything else, such as a key or a menu.
 pub type Cause = pointer | command
 
-// A call that fails leaves the strip as it was.
 pub type Strip { row: Row, view: View }
+  claim every pub method {
+    if fails { identical(self, old self) }
+  }
+  // Nothing but a close takes away a tab that isn't a preview, or makes a preview of it.
+  claim every pub method except [close] {
+    every id: TabId {
+      if is_kept((old self).tabs(), id) { is_kept(@tabs(), id) }
+    }
+  }
 
 // Makes an empty strip. Its width is the room that the tabs have on the screen.
 pub fn Strip.new(width: Length, metrics: Metrics = Metrics {}) -> Strip {
@@ -66,7 +75,12 @@ pub fn Strip.preview(edit self, opener: TabId? = none) -> Previewed {
 pub fn Strip.keep(edit self, id: TabId) fails NotOpen { @row.keep(index_of(@row.tabs, id)) }
 
 // Reports an edit. From then on the tab is never replaced, even if the edit is saved or undone.
-pub fn Strip.mark_edited(edit self, id: TabId) fails NotOpen { @keep(id) }
+pub fn Strip.mark_edited(edit self, id: TabId) fails NotOpen {
+  claim succeeds == is_open((old self).tabs(), id)
+  claim if succeeds { is_kept(@tabs(), id) }
+
+  @keep(id)
+}
 
 // Makes a tab active, and scrolls it into view.
 pub fn Strip.activate(edit self, id: TabId) fails NotOpen {
@@ -79,6 +93,19 @@ pub fn Strip.activate(edit self, id: TabId) fails NotOpen {
 // Closes a tab. If the pointer did it, a spree begins: the tabs keep their widths, and the next one
 // takes this one's place on the screen.
 pub fn Strip.close(edit self, id: TabId, by: Cause) fails NotOpen {
+  spec before = (old self).tabs()
+  claim succeeds == is_open(before, id)
+  claim every at, closed in before {
+    if closed.id == id {
+      @tabs() == before[..at] + before[at + 1..]
+        and if (old self).active() == id {
+          is_rightful_heir(@active(), before, at)
+        } else {
+          @active() == (old self).active()
+        }
+    }
+  }
+
   at = index_of(@row.tabs, id)
   was_active = @row.active == id
   if by is :pointer { @view.start_spree(@row, at) }
