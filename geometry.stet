@@ -3,6 +3,7 @@
 // What comes from the caller fits in 32 bits, as it does in a window system.
 pub type Coordinate = Int where -0x8000_0000 <= it <= 0x7fff_ffff
 pub type Length = Int where 0 <= it <= 0x7fff_ffff
+pub type TabWidth = Length where it > 0
 
 // Measured from the top left corner of the strip as it's seen, whatever the scroll offset.
 pub data Point { x: Coordinate, y: Coordinate }
@@ -32,22 +33,24 @@ pub data Metrics {
 
 // Returns the widest that the unpinned tabs can be and still fit, within the metrics' limits. Spare
 // pixels aren't shared out, because only equal tabs put each close button where the last one was.
-pub fn Metrics.fitted_width(self, strip_width: Length, pinned: Int, unpinned: Int) -> Length {
+pub fn fitted_width(metrics: Metrics, strip_width: Length, pinned: Int, unpinned: Int) -> TabWidth {
   require pinned >= 0, unpinned >= 0
-  claim @min_width <= result <= @max_width
+  claim metrics.min_width <= result <= metrics.max_width
 
-  spec others = pinned * @pinned_width + (pinned + unpinned - 1) * @gap
-  claim if unpinned > 0 and result > @min_width { others + unpinned * result <= strip_width }
-  claim if unpinned > 0 and result < @max_width { others + unpinned * (result + 1) > strip_width }
+  spec others = pinned * metrics.pinned_width + (pinned + unpinned - 1) * metrics.gap
+  claim if unpinned > 0 and result > metrics.min_width { others + unpinned * result <= strip_width }
+  claim if unpinned > 0 and result < metrics.max_width {
+    others + unpinned * (result + 1) > strip_width
+  }
 
-  if unpinned == 0 { return @max_width }
-  room = strip_width + @gap - pinned * (@pinned_width + @gap)
-  (room / unpinned - @gap).clamp(@min_width, @max_width)
+  if unpinned == 0 { return metrics.max_width }
+  room = strip_width + metrics.gap - pinned * (metrics.pinned_width + metrics.gap)
+  (room / unpinned - metrics.gap).clamp(metrics.min_width, metrics.max_width)
 }
 
 // Where each index of a row is, measured from the start of the first tab.
-pub data Grid { metrics: Metrics, count: Int, pinned: Int, tab_width: Length }
-  where 0 <= pinned <= count and tab_width >= metrics.min_width
+pub data Grid { metrics: Metrics, count: Int, pinned: Int, tab_width: TabWidth }
+  where 0 <= pinned <= count
 
 pub fn Grid.left(self, at: Int) -> Int {
   min(at, @pinned) * (@metrics.pinned_width + @metrics.gap)
@@ -63,6 +66,10 @@ pub fn Grid.right(self, at: Int) -> Int { @left(at) + @width(at) }
 // Returns the index of the tab at this position. A gap counts as part of the tab before it.
 pub fn Grid.index_at(self, x: Int) -> Int? {
   claim if result is some(at) { 0 <= at < @count and @left(at) <= x < @left(at + 1) }
+  claim every at in 0..@count {
+    if @left(at) <= x < @left(at + 1) { result == at }
+  }
+
   claim (result is none) == (x < 0 or x >= @left(@count))
 
   if x < 0 or x >= @left(@count) { return none }

@@ -133,6 +133,12 @@ pub fn Row.move(edit self, from: Int, to: Int) {
   require 0 <= from < @tabs.size
   claim @active == old @active
 
+  spec before = old @tabs
+  claim if 0 <= to < before.size
+      and (before[to].section is :pinned) == (before[from].section is :pinned) {
+    @tabs[to].id == before[from].id
+  }
+
   landed = sections.move(edit @tabs, from, to)
   @tabs[landed].is_preview = false
 }

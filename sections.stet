@@ -85,6 +85,10 @@ pub fn move(edit tabs: List<Tab>, from: Int, to: Int) -> Int {
   claim tabs[..result] + tabs[result + 1..] == (old tabs)[..from] + (old tabs)[from + 1..]
   claim tabs[result] == Tab { ..(old tabs)[from], section: tabs[result].section }
   claim (tabs[result].section is :pinned) == ((old tabs)[from].section is :pinned)
+  claim if 0 <= to < tabs.size
+      and ((old tabs)[to].section is :pinned) == (tabs[result].section is :pinned) {
+    result == to
+  }
 
   tab = tabs.remove(from)
   pinned = pinned_count(tabs)

@@ -39,6 +39,12 @@ pub type Strip { row: Row, view: View }
       if is_kept((old self).tabs(), id) { is_kept(@tabs(), id) }
     }
   }
+  // For as long as a spree lasts, no call changes the width of the unpinned tabs.
+  claim every pub method {
+    if (old self).is_in_spree() and @is_in_spree() {
+      @view.tab_width(@row) == (old @view).tab_width(old @row)
+    }
+  }
 
 // Makes an empty strip. Its width is the room that the tabs have on the screen.
 pub fn Strip.new(width: Length, metrics: Metrics = Metrics {}) -> Strip {
@@ -103,6 +109,14 @@ pub fn Strip.close(edit self, id: TabId, by: Cause) fails NotOpen {
         } else {
           @active() == (old self).active()
         }
+    }
+  }
+
+  // The tab that should arrive is the next one, or at the end of the row, the one before.
+  claim every at, closed in before {
+    if closed.id == id and by is :pointer and (old @view).dragged() is none and before.size > 1 {
+      spec next = min(at, before.size - 2)
+      @tabs()[next].section is :pinned or @view.left(@row, next) == (old @view).left(old @row, at)
     }
   }
 

@@ -1,19 +1,19 @@
 // How a row is shown: how wide its tabs are, when that may change, and how far it has scrolled.
 
-import ./geometry { Coordinate, Grid, Length, Metrics, Point }
+import ./geometry { Coordinate, Grid, Length, Metrics, Point, TabWidth, fitted_width }
 import ./layout { Layout, lay_out, place }
 import ./row { Row }
 import ./sections { pinned_count }
 import ./tab { TabId, index_of }
 
 // A gesture holds the unpinned tabs at the width that they had when it began.
-type Gesture = idle | spree(Length) | drag(Drag)
+type Gesture = idle | spree(TabWidth) | drag(Drag)
 
 // The row doesn't change until the drop. Till then, only the layout shows the new order.
 type Drag {
   id: TabId,
   grab: Int,  // From the tab's left edge to the pointer.
-  tab_width: Length,
+  tab_width: TabWidth,
   resumes_spree: Bool,  // A click is a drag that goes nowhere, and it shouldn't end a spree.
 }
 
@@ -52,9 +52,19 @@ pub fn View.dragged(self) -> TabId? {
   if @gesture is :drag(drag) { drag.id } else { none }
 }
 
+// The width of each unpinned tab.
+pub fn View.tab_width(self, row: Row) -> TabWidth { @grid(row).tab_width }
+
+// Where a tab's left edge is on the screen, unless it's being dragged.
+pub fn View.left(self, row: Row, at: Int) -> Int { @grid(row).left(at) - @scroll }
+
 // Brings the scroll offset up to date after a change to the row. Keeping an anchor in place comes
 // first, even if that scrolls past an end of the row.
 pub fn View.settle(edit self, row: Row, anchor: Anchor? = none) {
+  claim every at, tab in row.tabs {
+    if anchor is some(held) and held.id == tab.id { @left(row, at) == held.x }
+  }
+
   if row.tabs.is_empty() { @gesture = :idle }
   grid = @grid(row)
   if anchor is some(held) and row.tabs.find_where(tab => tab.id == held.id) is some(at) {
@@ -105,12 +115,16 @@ pub fn View.pointer_left(edit self, row: Row) {
 // Starts or continues a spree, just before the pointer closes the tab at this index.
 pub fn View.start_spree(edit self, row: Row, at: Int) {
   require 0 <= at < row.tabs.size
+  claim @grid(row).index_at(@pointer_x + @scroll) == at
 
   grid = @grid(row)
   @gesture = :spree(grid.tab_width)
+  prove @grid(row) == grid
+  prove grid.right(at) <= grid.left(at + 1)
 
   // The pointer has to be on that tab, even if its last move wasn't reported, as with a finger.
   @pointer_x = @pointer_x.clamp(grid.left(at) - @scroll, grid.right(at) - @scroll - 1)
+  prove grid.left(at) <= @pointer_x + @scroll < grid.left(at + 1)
 }
 
 pub fn View.start_drag(edit self, row: Row, at: Int, point: Point) {
@@ -175,7 +189,7 @@ pub fn View.anchor(self, row: Row, closing: TabId? = none) -> Anchor? {
     return none
   }
 
-  Anchor { id: row.tabs[arriving].id, x: grid.left(at) - @scroll }
+  Anchor { id: row.tabs[arriving].id, x: @left(row, at) }
 }
 
 fn View.scroll_to_active(self, row: Row) -> Int {
@@ -186,7 +200,7 @@ fn View.scroll_to_active(self, row: Row) -> Int {
 fn View.grid(self, row: Row) -> Grid {
   pinned = pinned_count(row.tabs)
   tab_width = match @gesture {
-    :idle => @metrics.fitted_width(@width, pinned, row.tabs.size - pinned)
+    :idle => fitted_width(@metrics, @width, pinned, row.tabs.size - pinned)
     :spree(held) => held
     :drag(drag) => drag.tab_width
   }

@@ -1,0 +1,80 @@
+// Laws about what a caller draws, which take more than one call to state. This file is only here
+// for its proofs, and can't be imported.
+
+import ./sections { groups_are_whole, pinned_come_first }
+import ./tabstrip { Strip }
+
+pub proof fn tabs_are_in_order(strip: Strip) {
+  claim pinned_come_first(strip.tabs()) and groups_are_whole(strip.tabs())
+  claim if strip.active() is some(id) {
+    any tab in strip.tabs() { tab.id == id }
+  } else {
+    strip.tabs().is_empty()
+  }
+}
+
+// That goes for the order that's shown in the middle of a drag too.
+pub fn drawn_tabs_are_in_order(strip: Strip) -> ProofOnly<Bool> {
+  claim result
+
+  drawn = strip.layout().tabs.map(placed => placed.tab)
+  proof_only(pinned_come_first(drawn) and groups_are_whole(drawn))
+}
+
+// Outside a drag, every tab is drawn, in order, and clear of those before it.
+pub fn tabs_never_overlap(strip: Strip) -> ProofOnly<Bool> {
+  claim result
+
+  layout = strip.layout()
+  proof_only(
+    if layout.dragged is none {
+      layout.tabs.size == strip.tabs().size and every j, right in layout.tabs {
+        right.tab == strip.tabs()[j] and right.rect.width > 0 and every i in 0..j {
+          layout.tabs[i].rect.x + layout.tabs[i].rect.width <= right.rect.x
+        }
+      }
+    }
+  )
+}
+
+// When the pointer closes a tab, no other tab changes its width.
+pub fn widths_hold(edit strip: Strip, at: Int) -> ProofOnly<Bool> {
+  require 0 <= at < strip.tabs().size
+  claim succeeds and result
+
+  before = strip.layout()
+  strip.close(strip.tabs()[at].id, :pointer)
+  after = strip.layout()
+  proof_only(
+    if before.dragged is none {
+      every i, placed in after.tabs {
+        placed.rect.width == before.tabs[if i < at { i } else { i + 1 }].rect.width
+      }
+    }
+  )
+}
+
+// When the pointer closes an unpinned tab, and there's another, the next one's close button takes
+// the very same place. At the end of the row, the next is the one before.
+pub fn next_close_button_arrives(edit strip: Strip, at: Int) -> ProofOnly<Bool> {
+  require 0 <= at < strip.tabs().size
+  claim succeeds and result
+
+  before = strip.layout()
+  strip.close(strip.tabs()[at].id, :pointer)
+  after = strip.layout()
+  next = min(at, after.tabs.size - 1)
+  spec applies = before.dragged is none
+    and before.tabs[at].tab.section is not :pinned
+    and any placed in after.tabs { placed.tab.section is not :pinned }
+  prove after.dragged is none
+  prove if applies { after.tabs[next].tab.section is not :pinned }
+  prove if applies { after.tabs[next].rect.x == before.tabs[at].rect.x }
+  prove if applies { after.tabs[next].rect.width == before.tabs[at].rect.width }
+  proof_only(
+    if applies {
+      after.tabs[next].close_button is not none
+        and after.tabs[next].close_button == before.tabs[at].close_button
+    }
+  )
+}
