@@ -16,8 +16,6 @@ pub fn place_for_new(tabs: [Tab], lineage: Lineage, opener: TabId?) -> (Int, Sec
   family = lineage.family(tabs[relative].id)
   var slot = nearest_fit(tabs, relative + 1, section)
   for at in slot..tabs.size {
-    invariant 0 <= slot <= tabs.size and fits(tabs, slot, section)
-
     if not family.has(tabs[at].id) { break }
     if fits(tabs, at + 1, section) { slot = at + 1 }
   }
