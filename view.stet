@@ -85,6 +85,8 @@ pub fn View.show_active(edit self, row: Row) {
 pub fn View.show_active_later(edit self) { @follows_active = true }
 
 pub fn View.scroll_by(edit self, row: Row, distance: Coordinate) {
+  if distance == 0 { return }  // That isn't the user scrolling away from the active tab.
+
   // If a spree has gone past an end, a nudge of the wheel mustn't snap the row back.
   highest = max(@grid(row).max_scroll(@width), @scroll)
   @scroll = (@scroll + distance).clamp(min(0, @scroll), highest)

@@ -103,6 +103,7 @@ test "a distant heir is only scrolled to when the spree is over" {
   point = aim_at(edit strip, child)
   strip.close(child, :pointer)
   strip.activate(tab(1))
+  strip.scroll_by(0)
   expect sketch(strip).starts_with("1* ") and strip.layout().hit(point) == :close_button(tab(19))
   strip.pointer_left()
   expect strip.layout().scroll == 0
