@@ -12,3 +12,18 @@
 4. While any tab is open, one of them is active. Closing it takes me to a sibling, or else to its opener, or else to a neighbor.
 5. While I'm closing tabs with the pointer, no tab changes width, and the next close button arrives where the last one was.
 6. Tabs are drawn in order and don't overlap, apart from one that I'm dragging, and I can scroll to any of them.
+
+## Other rules that a user would notice
+- The first tab is active even if it opens in the background.
+- A pinned tab's links open unpinned, just after the pinned tabs.
+- If the opener has already closed, a new tab opens after the last tab that it opened, or else at the end.
+- A tab is never both pinned and grouped. Setting its section moves it to the nearest place that's allowed, and to the right on a tie.
+- A moved or dropped tab is never pinned or unpinned by that. It joins a group if it lands between two members, and leaves its own if it lands apart from the rest. A group's only tab takes the group along.
+- A group has no header of its own, and can't be collapsed or dragged as a whole.
+- A new preview has a new id, and keeps the old one's place and group, whatever opened it. If the old preview opened it, it inherits that one's opener.
+- Moving a preview or setting its section keeps it. Clicking it doesn't. Saving or undoing an edit doesn't make a tab a preview again.
+- Unpinned tabs are all equally wide, so up to a pixel for each of them can be left over on the right.
+- Pinned tabs have no close button, and scroll with the rest. A spree doesn't slide the row over to bring one under the pointer.
+- The active tab stays in view until the user scrolls away from it, and is scrolled to when it changes. If a close by the pointer or a press changed it, that waits for the spree or the drag to end.
+- In a spree or a drag, a tab that opens in the background or closes by itself doesn't move the tab under the pointer, unless a new active tab has to be scrolled to.
+- A drag holds the widths too. It's canceled if its tab closes, or by whatever would end a spree, apart from the pointer straying. A close by the pointer cancels it as well.
