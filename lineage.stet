@@ -12,11 +12,9 @@ pub fn Lineage.new() -> Lineage { Lineage { ancestors: Map() } }
 // Records a tab that has just been opened.
 pub fn Lineage.add(edit self, id: TabId, ancestor: TabId) { @ancestors[id] = ancestor }
 
-pub fn Lineage.ancestor(self, id: TabId) -> TabId? { @ancestors.get(id) }
-
 // Forgets a closed tab, and hands its children to its own ancestor.
 pub fn Lineage.remove(edit self, closed: TabId) {
-  if @ancestor(closed) is some(adopter) {
+  if @ancestors.get(closed) is some(adopter) {
     for _, edit ancestor in @ancestors {
       if ancestor == closed { ancestor = adopter }
     }

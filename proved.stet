@@ -21,22 +21,6 @@ pub fn drawn_tabs_are_in_order(strip: Strip) -> ProofOnly<Bool> {
   proof_only(pinned_come_first(drawn) and groups_are_whole(drawn))
 }
 
-// Outside a drag, every tab is drawn, in order, and clear of those before it.
-pub fn tabs_never_overlap(strip: Strip) -> ProofOnly<Bool> {
-  claim result
-
-  layout = strip.layout()
-  proof_only(
-    if layout.dragged is none {
-      layout.tabs.size == strip.tabs().size and every j, right in layout.tabs {
-        right.tab == strip.tabs()[j] and right.rect.width > 0 and every i in 0..j {
-          layout.tabs[i].rect.x + layout.tabs[i].rect.width <= right.rect.x
-        }
-      }
-    }
-  )
-}
-
 // When the pointer closes a tab, no other tab changes its width.
 pub fn widths_hold(edit strip: Strip, at: Int) -> ProofOnly<Bool> {
   require 0 <= at < strip.tabs().size

@@ -52,7 +52,27 @@ pub fn Strip.new(width: Length, metrics: Metrics = Metrics {}) -> Strip {
 }
 
 // Returns what to draw.
-pub fn Strip.layout(self) -> Layout { @view.layout(@row) }
+pub fn Strip.layout(self) -> Layout {
+  claim result.tabs.size == @tabs().size and result.dragged == @view.dragged()
+  claim every at, placed in result.tabs {
+    if result.dragged is none {
+      placed.tab == @tabs()[at]
+        and placed.rect.x == @view.left(@row, at)
+        and (placed.tab.section is :pinned or placed.rect.width == @view.tab_width(@row))
+    }
+  }
+
+  // Outside a drag, each tab is clear of those before it.
+  claim every at, placed in result.tabs {
+    if result.dragged is none {
+      placed.rect.width > 0 and every earlier in result.tabs[..at] {
+        earlier.rect.x + earlier.rect.width <= placed.rect.x
+      }
+    }
+  }
+
+  @view.layout(@row)
+}
 
 // Returns the open tabs from left to right.
 pub fn Strip.tabs(self) -> [Tab] { @row.tabs }
@@ -71,6 +91,11 @@ pub fn Strip.open(edit self, opener: TabId? = none, focus: Focus = :foreground) 
 
 // Opens and activates a temporary tab, in the place of the last one if that's still a preview.
 pub fn Strip.preview(edit self, opener: TabId? = none) -> Previewed {
+  claim any tab in @tabs() { tab.id == result.id and tab.is_preview }
+  claim every at, tab in (old self).tabs() {
+    if tab.is_preview { result.replaced == tab.id and @tabs()[at].id == result.id }
+  }
+
   previewed = @row.preview(opener)
   @after_placing(previewed.id)
   previewed
@@ -110,6 +135,10 @@ pub fn Strip.close(edit self, id: TabId, by: Cause) fails NotOpen {
           @active() == (old self).active()
         }
     }
+  }
+
+  claim if succeeds and by is :pointer and before.size > 1 {
+    @is_in_spree() and @view.tab_width(@row) == (old @view).tab_width(old @row)
   }
 
   // The tab that should arrive is the next one, or at the end of the row, the one before.
