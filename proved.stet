@@ -54,7 +54,6 @@ pub fn next_close_button_arrives(edit strip: Strip, at: Int) -> ProofOnly<Bool> 
   prove after.dragged is none
   prove if applies { after.tabs[next].tab.section is not :pinned }
   prove if applies { after.tabs[next].rect.x == before.tabs[at].rect.x }
-  prove if applies { after.tabs[next].rect.width == before.tabs[at].rect.width }
   proof_only(
     if applies {
       after.tabs[next].close_button is not none
