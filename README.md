@@ -36,8 +36,8 @@ demo/main.stet is a fuller example, which draws a strip as text. Run it with `st
 | Call | What it does |
 |-|-|
 | `Strip.new(width, metrics)` | Makes an empty strip. `Metrics` has the sizes, all with defaults. It's a panic to give sizes that contradict each other, such as a `min_width` above the `max_width`. |
-| `layout()` | Returns each tab in order with its rectangle and close button, the `scroll` offset, the `content_width`, and the `active` and `dragged` tabs. The rectangles are already scrolled, so they're in the pointer's coordinates. Clip them to the strip. |
-| `layout().hit(point)` | Says which tab or close button is at a point. |
+| `layout()` | Returns each tab in order with its rectangle and close button, the `scroll` offset, the `content_width` and `strip_width`, and the `active` and `dragged` tabs. The rectangles are already scrolled, so they're in the pointer's coordinates. Clip them to the strip. |
+| `layout().hit(point)` | Says which tab or close button is at a point. Outside the strip, there's none. |
 | `tabs()`, `active()`, `is_in_spree()` | Read the state without laying it out. |
 | `open(opener, focus)` | Opens a tab and returns its id. It goes after its opener and that tab's descendants, in the opener's group. With no opener, it goes at the end. |
 | `preview(opener)` | Opens a temporary tab in the place of the last one. The result names the tab that it `replaced`, whose contents you should discard. |

@@ -1,6 +1,6 @@
 // What the caller draws.
 
-import ./geometry { Grid, Metrics, Point, Rect }
+import ./geometry { Grid, Length, Metrics, Point, Rect }
 import ./tab { Tab, TabId }
 
 // A pinned tab has no close button.
@@ -12,16 +12,30 @@ pub data Layout {
   dragged: TabId?,  // This tab follows the pointer, so draw it over the others.
   scroll: Int,      // How far the row has moved to the left. The rectangles already allow for it.
   content_width: Int,
+  strip_width: Length,  // Only what's between 0 and this is in view.
 }
 
 pub type Hit = tab(TabId) | close_button(TabId)
 
-pub fn lay_out(tabs: [Tab], active: TabId?, grid: Grid, scroll: Int) -> Layout {
+pub fn lay_out(
+  tabs: [Tab],
+  active: TabId?,
+  grid: Grid,
+  scroll: Int,
+  strip_width: Length,
+) -> Layout {
   placed = List.filled_by(
     tabs.size,
     at => place(tabs[at], grid.left(at) - scroll, grid.width(at), grid.metrics),
   )
-  Layout { tabs: placed, active, dragged: none, scroll, content_width: grid.content_width() }
+  Layout {
+    tabs: placed,
+    active,
+    dragged: none,
+    scroll,
+    content_width: grid.content_width(),
+    strip_width,
+  }
 }
 
 pub fn place(tab: Tab, x: Int, width: Int, metrics: Metrics) -> PlacedTab {
@@ -39,8 +53,9 @@ pub fn place(tab: Tab, x: Int, width: Int, metrics: Metrics) -> PlacedTab {
   }
 }
 
-// Returns what a click at this point would land on.
+// Returns what a click at this point would land on. What has scrolled out of view can't be clicked.
 pub fn Layout.hit(self, point: Point) -> Hit? {
+  if not 0 <= point.x < @strip_width { return none }
   on_top = @tabs.first_where(other => @dragged == other.tab.id and other.rect.contains(point))
   placed = try (on_top else @tabs.first_where(other => other.rect.contains(point)))
   if placed.close_button is some(button) and button.contains(point) {

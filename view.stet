@@ -35,10 +35,10 @@ pub data Anchor { id: TabId, x: Int }
 pub fn View.new(width: Length, metrics: Metrics) -> View { View { metrics, width } }
 
 pub fn View.layout(self, row: Row) -> Layout {
-  landing = @landing(row) else return lay_out(row.tabs, row.active, @grid(row), @scroll)
+  landing = @landing(row) else return lay_out(row.tabs, row.active, @grid(row), @scroll, @width)
   var tabs = copy row.tabs
   at = sections.move(edit tabs, landing.from, landing.to)
-  var layout = lay_out(tabs, row.active, @grid(row), @scroll)
+  var layout = lay_out(tabs, row.active, @grid(row), @scroll, @width)
   layout.tabs[at] = place(tabs[at], landing.x - @scroll, layout.tabs[at].rect.width, @metrics)
   layout.dragged = tabs[at].id
   layout

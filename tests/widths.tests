@@ -29,3 +29,13 @@ test "a point is on a close button, on a tab or on nothing" {
   expect layout.hit(Point { x: 274, y: 8 }) == :tab(tab(2))
   expect layout.hit(Point { x: 258, y: 32 }) is none
 }
+
+test "a tab, or the part of one, that's out of view can't be hit" {
+  var strip = strip_of(20, 600, Metrics {})
+  expect strip.layout().hit(Point { x: -12, y: 16 }) is none
+  expect strip.layout().hit(Point { x: -1, y: 16 }) is none
+  expect strip.layout().hit(Point { x: 0, y: 16 }) == :tab(tab(12))
+  strip.activate(tab(1))
+  expect strip.layout().hit(Point { x: 599, y: 16 }) == :tab(tab(9))
+  expect strip.layout().hit(Point { x: 600, y: 16 }) is none
+}
