@@ -151,9 +151,13 @@ pub fn Strip.close(edit self, id: TabId, by: Cause) fails NotOpen {
 
   at = index_of(@row.tabs, id)
   was_active = @row.active == id
-  if by is :pointer { @view.start_spree(@row, at) }
-  if @view.dragged() == id { @view.cancel_drag(@row) }
-  anchor = @view.anchor(@row, closing: id)
+  anchor = if by is :pointer {
+    @view.start_spree(@row, at)
+  } else {
+    if @view.dragged() == id { @view.cancel_drag(@row) }
+    @view.anchor(@row, closing: id)
+  }
+
   @row.close(at)
   @view.settle(@row, anchor)
   if was_active {

@@ -114,19 +114,18 @@ pub fn View.pointer_left(edit self, row: Row) {
   }
 }
 
-// Starts or continues a spree, just before the pointer closes the tab at this index.
-pub fn View.start_spree(edit self, row: Row, at: Int) {
+// Starts or continues a spree, just before the pointer closes the tab at this index. Returns the
+// tab that should take its place, which is where it's drawn, even if a drag has moved it.
+pub fn View.start_spree(edit self, row: Row, at: Int) -> Anchor? {
   require 0 <= at < row.tabs.size
-  claim @grid(row).index_at(@pointer_x + @scroll) == at
 
   grid = @grid(row)
+  (slot, x) = @drawn_at(row, at)
   @gesture = :spree(grid.tab_width)
-  prove @grid(row) == grid
-  prove grid.right(at) <= grid.left(at + 1)
 
   // The pointer has to be on that tab, even if its last move wasn't reported, as with a finger.
-  @pointer_x = @pointer_x.clamp(grid.left(at) - @scroll, grid.right(at) - @scroll - 1)
-  prove grid.left(at) <= @pointer_x + @scroll < grid.left(at + 1)
+  @pointer_x = @pointer_x.clamp(x, x + grid.width(slot) - 1)
+  Anchor { id: try arriving(row, at, slot), x }
 }
 
 pub fn View.start_drag(edit self, row: Row, at: Int, point: Point) {
@@ -175,23 +174,30 @@ pub fn View.end_gesture(edit self, row: Row) {
 }
 
 // Returns what a change to the row has to leave under the pointer, which only matters in a gesture.
-// If the tab that's there now is `closing`, the next one takes its place, or at the end of the row,
-// the one before. A pinned tab isn't brought over, since it's not one to close in passing.
+// If the tab that's there now is `closing`, another takes its place.
 pub fn View.anchor(self, row: Row, closing: TabId? = none) -> Anchor? {
   if @is_idle() { return none }
-  grid = @grid(row)
-  at = try grid.index_at(@pointer_x + @scroll)
-  arriving = if closing != row.tabs[at].id {
-    at
-  } else if at + 1 < grid.count {
-    at + 1
-  } else if at > grid.pinned {
-    at - 1
-  } else {
-    return none
-  }
+  at = try @grid(row).index_at(@pointer_x + @scroll)
+  id = if closing == row.tabs[at].id { try arriving(row, at, at) } else { row.tabs[at].id }
+  Anchor { id, x: @left(row, at) }
+}
 
-  Anchor { id: row.tabs[arriving].id, x: @left(row, at) }
+// Returns the tab that will have the index `slot` once the one at `closing` has gone, or if that's
+// past the end, the last. A pinned tab isn't brought over, since it's not one to close in passing.
+fn arriving(row: Row, closing: Int, slot: Int) -> TabId? {
+  is_last = slot == row.tabs.size - 1
+  if is_last and slot <= pinned_count(row.tabs) { return none }
+  next = if is_last { slot - 1 } else { slot }
+  row.tabs[if next < closing { next } else { next + 1 }].id
+}
+
+// Returns the index that a tab has in the layout, and its left edge on the screen.
+fn View.drawn_at(self, row: Row, at: Int) -> (Int, Int) {
+  landing = @landing(row) else return (at, @left(row, at))
+  if at == landing.from { return (landing.to, landing.x - @scroll) }
+  among_others = if at < landing.from { at } else { at - 1 }
+  slot = if among_others < landing.to { among_others } else { among_others + 1 }
+  (slot, @left(row, slot))
 }
 
 fn View.scroll_to_active(self, row: Row) -> Int {

@@ -116,3 +116,29 @@ test "a spree far from the active tab doesn't end by jumping to it" {
   strip.pointer_left()
   expect strip.layout().scroll == 0
 }
+
+test "in an app that drags on every press, the close button follows a hand that slips" {
+  var strip = strip_of(6)
+  (target, slip) = each((2, -5), (2, 0), (2, 5), (6, -5), (6, 0))
+  var point = aim_at(edit strip, tab(target))
+  for _ in 0..4 {
+    expect width(strip) == 100
+    :close_button(id) = strip.layout().hit(point) else panic("no close button arrived")
+    strip.start_drag(id, point)
+    point.x += slip
+    strip.pointer_moved(point)
+    expect strip.layout().hit(point) == :close_button(id)
+    strip.close(id, :pointer)
+    strip.drop()
+  }
+}
+
+test "a close in the middle of a drag brings the next tab to where the closed one was drawn" {
+  var strip = strip_of(6)
+  strip.start_drag(tab(1), Point { x: 0, y: 0 })
+  strip.pointer_moved(Point { x: 210, y: 0 })  // That shows 2 3 1 4 5 6, with 1 at 210.
+  (closed, arriving, x) = each((1, 4, 210), (3, 2, 100), (5, 6, 400), (6, 5, 500))
+  strip.close(tab(closed), :pointer)
+  placed = strip.layout().tabs.first_where(other => other.rect.x == x)
+  expect placed?.tab.id == tab(arriving) and width(strip) == 100
+}
