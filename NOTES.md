@@ -17,6 +17,7 @@
 - The first tab is active even if it opens in the background.
 - A pinned tab's links open unpinned, just after the pinned tabs.
 - If the opener has already closed, a new tab opens after the last tab that it opened, or else at the end.
+- An opener that the strip has never given out counts as no opener.
 - A tab is never both pinned and grouped. Setting its section moves it to the nearest place that's allowed, and to the right on a tie.
 - A moved or dropped tab is never pinned or unpinned by that. It joins a group if it lands between two members, and leaves its own if it lands apart from the rest. A group's only tab takes the group along.
 - A group has no header of its own, and can't be collapsed or dragged as a whole.

@@ -22,6 +22,10 @@ pub type Row {
   claim groups_are_whole(@tabs)
   claim if @active is some(id) { is_open(@tabs, id) } else { @tabs.is_empty() }
   claim every tab in @tabs { tab.id.number <= @issued }
+  // No tab is its own opener, or was opened by one that came later.
+  claim every tab in @tabs {
+    if tab.opener is some(opener) { opener.number < tab.id.number }
+  }
   claim every i in 0..@tabs.size {
     every j in 0..i { @tabs[i].id != @tabs[j].id }
   }
@@ -44,6 +48,12 @@ pub fn Row.new() -> Row { Row { lineage: Lineage.new() } }
 
 pub fn Row.active_index(self) -> Int? { @tabs.find_where(tab => @active == tab.id) }
 
+// An id that hasn't been given out counts as no opener, or a later tab would turn out to be it.
+fn Row.known(self, opener: TabId?) -> TabId? {
+  id = try opener
+  if 1 <= id.number <= @issued { id } else { none }
+}
+
 pub fn Row.open(edit self, opener: TabId?, focus: Focus) -> TabId {
   claim not is_open(old @tabs, result) and is_kept(@tabs, result)
   claim every tab in old @tabs { @tabs.has(tab) }
@@ -51,11 +61,12 @@ pub fn Row.open(edit self, opener: TabId?, focus: Focus) -> TabId {
   claim @active
     == if focus is :foreground or (old @tabs).is_empty() { some(result) } else { old @active }
 
+  parent = @known(opener)
   @issued += 1
   id = TabId { number: @issued }
-  (slot, section) = place_for_new(@tabs, @lineage, opener)
-  sections.insert(edit @tabs, slot, Tab { id, opener, section, is_preview: false })
-  if opener is some(parent) and is_open(@tabs, parent) { @lineage.add(id, parent) }
+  (slot, section) = place_for_new(@tabs, @lineage, parent)
+  sections.insert(edit @tabs, slot, Tab { id, opener: parent, section, is_preview: false })
+  if parent is some(ancestor) and is_open(@tabs, ancestor) { @lineage.add(id, ancestor) }
   if focus is :foreground or @active is none { @active = id }
   id
 }
@@ -80,7 +91,7 @@ pub fn Row.preview(edit self, opener: TabId?) -> Previewed {
 
   // A link that's followed within the preview still leads back to whatever opened the preview.
   replaced = @tabs[at]
-  parent = if opener == replaced.id { replaced.opener } else { opener }
+  parent = if opener == replaced.id { replaced.opener } else { @known(opener) }
   @issued += 1
   id = TabId { number: @issued }
   @tabs[at] = Tab { ..replaced, id, opener: parent }

@@ -104,20 +104,21 @@ fn Model.move(edit self, at: Int, to: Int) {
 test "a strip agrees with the model" (seed: u32) {
   var rng = random.new(seed), strip = Strip.new(600), model = Model {}
   for _ in 0..60 {
-    // An opener may be open or closed.
-    number = rng.below(model.parents.size + 1)
+    // An opener may be open, closed or not given out yet.
+    number = rng.below(model.parents.size + 3)
     opener = if number == 0 { none } else { some(tab(number)) }
+    known = if number <= model.parents.size { opener } else { none }
     kind = if model.tabs.is_empty() { 0 } else { rng.below(12) }
     at = if model.tabs.is_empty() { 0 } else { rng.below(model.tabs.size) }
     match kind {
       0..=3 => {
         focus = Focus.all[rng.below(2)]
         _ = strip.open(opener, focus)
-        model.open(opener, focus, false)
+        model.open(known, focus, false)
       }
       4 => {
         expect strip.preview(opener).replaced == model.tabs.first_where(one => one.is_preview)?.id
-        model.preview(opener)
+        model.preview(known)
       }
       5 => {
         strip.mark_edited(model.tabs[at].id)

@@ -71,3 +71,24 @@ test "a link passes a group of its relatives, but never splits one" {
   _ = strip.open(opener: tab(1))
   expect sketch(strip) == "1 5* g1:3 g1:2 4"
 }
+
+test "an opener that the strip hasn't given out counts as none" {
+  var strip = strip_of(1)
+  opener = tab(each(Int.min_value(), 0, 2, 3, Int.max_value()))
+  id = if each(true, false) { strip.open(opener) } else { strip.preview(opener).id }
+  expect strip.tabs()[1].opener is none
+
+  // So a later tab that gets that id isn't the opener, and the tabs that it opens aren't siblings.
+  later = strip.open()
+  _ = strip.open(opener: later)
+  strip.move(tab(1), 1)
+  strip.activate(id)
+  strip.close(id, :command)
+  expect sketch(strip) == "1* 3 4"
+}
+
+test "a preview that replaces another can't be its own opener" {
+  var strip = strip_of(1)
+  _ = strip.preview()
+  expect strip.preview(opener: tab(3)).id == tab(3) and strip.tabs()[1].opener is none
+}
