@@ -46,6 +46,11 @@ pub fn View.layout(self, row: Row) -> Layout {
 
 pub fn View.is_in_spree(self) -> Bool { @gesture is :spree(_) }
 
+// Whether a spree is going on, or is waiting for a press to be released.
+pub fn View.has_spree(self) -> Bool {
+  if @gesture is :drag(drag) { drag.resumes_spree } else { @is_in_spree() }
+}
+
 pub fn View.is_idle(self) -> Bool { @gesture is :idle }
 
 pub fn View.dragged(self) -> TabId? {
@@ -85,12 +90,15 @@ pub fn View.show_active(edit self, row: Row) {
 pub fn View.show_active_later(edit self) { @follows_active = true }
 
 pub fn View.scroll_by(edit self, row: Row, distance: Coordinate) {
-  if distance == 0 { return }  // That isn't the user scrolling away from the active tab.
-
   // If a spree has gone past an end, a nudge of the wheel mustn't snap the row back.
   highest = max(@grid(row).max_scroll(@width), @scroll)
+  before = @scroll
   @scroll = (@scroll + distance).clamp(min(0, @scroll), highest)
-  @follows_active = @scroll == @scroll_to_active(row)
+
+  // The user isn't leaving the active tab if nothing moved, or if a dragged tab came along.
+  if @scroll != before and @dragged() is none {
+    @follows_active = @scroll == @scroll_to_active(row)
+  }
 }
 
 pub fn View.resize(edit self, row: Row, width: Length) {
@@ -137,7 +145,7 @@ pub fn View.start_drag(edit self, row: Row, at: Int, point: Point) {
     id: row.tabs[at].id,
     grab: point.x + @scroll - grid.left(at),
     tab_width: grid.tab_width,
-    resumes_spree: @is_in_spree(),
+    resumes_spree: @has_spree(),
   })
 
   // To scroll now would slide the row under a pointer that hasn't moved, and reorder it on a click.
@@ -177,7 +185,20 @@ pub fn View.end_gesture(edit self, row: Row) {
 // If the tab that's there now is `closing`, another takes its place.
 pub fn View.anchor(self, row: Row, closing: TabId? = none) -> Anchor? {
   if @is_idle() { return none }
-  at = try @grid(row).index_at(@pointer_x + @scroll)
+  grid = @grid(row)
+  under = grid.index_at(@pointer_x + @scroll)
+
+  // A dragged tab is held by the place where it would land, unless the pointer is on a tab that it
+  // can't reach. To hold the next place, which the pointer may be over, could turn a click into a
+  // move.
+  if @landing(row) is some(landing)
+      and ((under else landing.from) < grid.pinned) == (landing.from < grid.pinned) {
+    to = landing.to
+    held = if closing == row.tabs[to].id { to + (landing.from - to).sign() } else { to }
+    return Anchor { id: row.tabs[held].id, x: @left(row, to) }
+  }
+
+  at = try under
   id = if closing == row.tabs[at].id { try arriving(row, at, at) } else { row.tabs[at].id }
   Anchor { id, x: @left(row, at) }
 }

@@ -86,3 +86,28 @@ test "a click doesn't end a spree, but a drop somewhere else does" {
   strip.drop()
   expect not strip.is_in_spree() and spans(strip)[0] == (0, 120)
 }
+
+test "a drag that has scrolled and is then canceled shows the tab where it goes back to" {
+  var strip = strip_of(20)
+  strip.start_drag(tab(20), at(560))
+  strip.scroll_by(-400)
+  strip.cancel_drag()
+  expect spans(strip)[19] == (550, 50)
+}
+
+test "a second press before the release doesn't end a spree" {
+  var strip = strip_of(6)
+  strip.close(tab(3), :pointer)
+  for _ in 0..2 { strip.start_drag(tab(1), at(10)) }
+  strip.drop()
+  expect strip.is_in_spree() and spans(strip)[0] == (0, 100)
+}
+
+test "a link that opens during a click doesn't move the tab, even if the hand has slipped" {
+  var strip = strip_of(6)
+  strip.start_drag(tab(2), at(198))
+  strip.pointer_moved(at(201))
+  _ = strip.open(opener: tab(2), focus: :background)
+  strip.drop()
+  expect sketch(strip) == "1 2* 7 3 4 5 6"
+}

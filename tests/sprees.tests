@@ -142,3 +142,14 @@ test "a close in the middle of a drag brings the next tab to where the closed on
   placed = strip.layout().tabs.first_where(other => other.rect.x == x)
   expect placed?.tab.id == tab(arriving) and width(strip) == 100
 }
+
+test "a wheel that can't move the row doesn't stop a distant heir from being shown" {
+  var strip = strip_of(20)
+  child = strip.open(opener: tab(1))
+  strip.move(child, 19)
+  strip.scroll_by(1000)
+  strip.close(child, :pointer)
+  strip.scroll_by(10)
+  strip.pointer_left()
+  expect strip.layout().scroll == 0
+}
