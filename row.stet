@@ -1,5 +1,6 @@
 // The tabs from left to right, and which of them is active. Nothing here knows about pixels.
 
+import ./changes { is_added, is_only_kept, is_only_moved, without }
 import ./lineage { Lineage }
 import ./placement { place_for_new }
 import ./sections { groups_are_whole, nearest_fit, pinned_come_first }
@@ -56,6 +57,7 @@ fn Row.known(self, opener: TabId?) -> TabId? {
 
 pub fn Row.open(edit self, opener: TabId?, focus: Focus) -> TabId {
   claim not is_open(old @tabs, result) and is_kept(@tabs, result)
+  claim is_added(old @tabs, @tabs, result)
   claim every tab in old @tabs { @tabs.has(tab) }
   claim every tab in @tabs { tab.id == result or (old @tabs).has(tab) }
   claim @active
@@ -78,9 +80,14 @@ pub fn Row.preview(edit self, opener: TabId?) -> Previewed {
   claim (result.replaced is none) == every tab in old @tabs { not tab.is_preview }
   claim every at, tab in old @tabs {
     if tab.is_preview {
-      result.replaced == tab.id and @tabs.size == old @tabs.size and @tabs[at].id == result.id
+      result.replaced == tab.id
+        and @tabs.size == old @tabs.size
+        and @tabs[at].id == result.id
+        and without(@tabs, at) == without(old @tabs, at)
     }
   }
+
+  claim if result.replaced is none { is_added(old @tabs, @tabs, result.id) }
 
   at = @tabs.find_where(tab => tab.is_preview) else {
     id = @open(opener, :foreground)
@@ -105,6 +112,7 @@ pub fn Row.preview(edit self, opener: TabId?) -> Previewed {
 pub fn Row.keep(edit self, at: Int) {
   require 0 <= at < @tabs.size
   claim is_kept(@tabs, (old @tabs)[at].id)
+  claim is_only_kept(old @tabs, @tabs, (old @tabs)[at].id)
   claim @active == old @active
 
   @tabs[at].is_preview = false
@@ -133,6 +141,7 @@ pub fn Row.close(edit self, at: Int) {
 pub fn Row.set_section(edit self, at: Int, section: Section) {
   require 0 <= at < @tabs.size
   claim @tabs.has(Tab { ..(old @tabs)[at], section, is_preview: false })
+  claim is_only_moved(old @tabs, @tabs, (old @tabs)[at].id)
   claim @active == old @active
 
   tab = @tabs.remove(at)
@@ -142,6 +151,7 @@ pub fn Row.set_section(edit self, at: Int, section: Section) {
 
 pub fn Row.move(edit self, from: Int, to: Int) {
   require 0 <= from < @tabs.size
+  claim is_only_moved(old @tabs, @tabs, (old @tabs)[from].id)
   claim @active == old @active
 
   spec before = old @tabs

@@ -3,6 +3,7 @@
 
 pub module
 
+import ./changes { is_added, is_only_kept, is_only_moved, without }
 import ./geometry
 import ./layout
 import ./row { Row, is_kept }
@@ -38,6 +39,19 @@ pub type Strip { row: Row, view: View }
     every id: TabId {
       if is_kept((old self).tabs(), id) { is_kept(@tabs(), id) }
     }
+  }
+  // Even a preview only goes if it's closed, or if another takes its place.
+  claim every pub method except [close, preview] {
+    every id: TabId {
+      if is_open((old self).tabs(), id) { is_open(@tabs(), id) }
+    }
+  }
+  // Each call that's left out of these two says for itself what it changes.
+  claim every pub method except [open, preview, keep, mark_edited, close, set_section, move, drop] {
+    @tabs() == (old self).tabs()
+  }
+  claim every pub method except [open, preview, activate, close, start_drag] {
+    @active() == (old self).active()
   }
   // For as long as a spree lasts, no call changes the width of the unpinned tabs.
   claim every pub method {
@@ -83,6 +97,12 @@ pub fn Strip.active(self) -> TabId? { @row.active }
 // Opens a tab beside its opener's family, or at the end if it has no opener. The first tab becomes
 // active even if it opens in the background.
 pub fn Strip.open(edit self, opener: TabId? = none, focus: Focus = :foreground) -> TabId {
+  spec before = (old self).tabs()
+  claim not is_open(before, result) and is_added(before, @tabs(), result)
+  claim is_kept(@tabs(), result)
+  claim @active()
+    == if focus is :foreground or before.is_empty() { some(result) } else { (old self).active() }
+
   anchor = @view.anchor(@row)
   id = @row.open(opener, focus)
   if focus is :foreground { @after_placing(id) } else { @view.settle(@row, anchor) }
@@ -91,9 +111,19 @@ pub fn Strip.open(edit self, opener: TabId? = none, focus: Focus = :foreground) 
 
 // Opens and activates a temporary tab, in the place of the last one if that's still a preview.
 pub fn Strip.preview(edit self, opener: TabId? = none) -> Previewed {
+  spec before = (old self).tabs()
   claim any tab in @tabs() { tab.id == result.id and tab.is_preview }
-  claim every at, tab in (old self).tabs() {
-    if tab.is_preview { result.replaced == tab.id and @tabs()[at].id == result.id }
+  claim @active() == result.id and not is_open(before, result.id)
+  claim every at, tab in before {
+    if tab.is_preview {
+      result.replaced == tab.id
+        and @tabs()[at].id == result.id
+        and without(@tabs(), at) == without(before, at)
+    }
+  }
+
+  claim if not before.any(tab => tab.is_preview) {
+    result.replaced is none and is_added(before, @tabs(), result.id)
   }
 
   previewed = @row.preview(opener)
@@ -103,18 +133,27 @@ pub fn Strip.preview(edit self, opener: TabId? = none) -> Previewed {
 
 // Makes an ordinary tab of a preview, as on a double click. So does moving it or setting its
 // section.
-pub fn Strip.keep(edit self, id: TabId) fails NotOpen { @row.keep(index_of(@row.tabs, id)) }
+pub fn Strip.keep(edit self, id: TabId) fails NotOpen {
+  claim succeeds == is_open((old self).tabs(), id)
+  claim is_only_kept((old self).tabs(), @tabs(), id)
+
+  @row.keep(index_of(@row.tabs, id))
+}
 
 // Reports an edit. From then on the tab is never replaced, even if the edit is saved or undone.
 pub fn Strip.mark_edited(edit self, id: TabId) fails NotOpen {
   claim succeeds == is_open((old self).tabs(), id)
   claim if succeeds { is_kept(@tabs(), id) }
+  claim is_only_kept((old self).tabs(), @tabs(), id)
 
   @keep(id)
 }
 
 // Makes a tab active, and scrolls it into view.
 pub fn Strip.activate(edit self, id: TabId) fails NotOpen {
+  claim succeeds == is_open(@tabs(), id)
+  claim if succeeds { @active() == id }
+
   // A caller may echo back the tab that a close or a drag just activated, which mustn't scroll.
   if not @view.is_idle() and @row.active == id { return }
   @row.activate(id)
@@ -168,6 +207,12 @@ pub fn Strip.close(edit self, id: TabId, by: Cause) fails NotOpen {
 // Pins a tab, puts it in a group, or with `:loose` undoes either. It moves no further than it has
 // to.
 pub fn Strip.set_section(edit self, id: TabId, section: Section) fails NotOpen {
+  claim succeeds == is_open((old self).tabs(), id)
+  claim if succeeds { is_only_moved((old self).tabs(), @tabs(), id) }
+  claim if succeeds {
+    any tab in @tabs() { tab.id == id and tab.section == section }
+  }
+
   @row.set_section(index_of(@row.tabs, id), section)
   @after_placing(id)
 }
@@ -175,6 +220,9 @@ pub fn Strip.set_section(edit self, id: TabId, section: Section) fails NotOpen {
 // Moves a tab as near to an index as it may go, without pinning or unpinning it. It joins a group
 // if it lands inside one, and leaves its own group if it lands apart from it.
 pub fn Strip.move(edit self, id: TabId, to: Int) fails NotOpen {
+  claim succeeds == is_open((old self).tabs(), id)
+  claim if succeeds { is_only_moved((old self).tabs(), @tabs(), id) }
+
   @row.move(index_of(@row.tabs, id), to)
   @after_placing(id)
 }
@@ -193,6 +241,9 @@ pub fn Strip.pointer_left(edit self) { @view.pointer_left(@row) }
 // Activates a tab and picks it up. It then follows `pointer_moved`, and the layout shows the order
 // that a drop would leave. It's fine to call this on every press, and `drop` on every release.
 pub fn Strip.start_drag(edit self, id: TabId, point: Point) fails NotOpen {
+  claim succeeds == is_open(@tabs(), id)
+  claim if succeeds { @active() == id }
+
   at = index_of(@row.tabs, id)
   @row.activate(id)
   @view.start_drag(@row, at, point)
@@ -200,6 +251,12 @@ pub fn Strip.start_drag(edit self, id: TabId, point: Point) fails NotOpen {
 
 // Moves the dragged tab to where it's shown. If nothing is being dragged, this does nothing.
 pub fn Strip.drop(edit self) {
+  claim if (old @view).landing(old @row) is some(landing) and landing.to != landing.from {
+    is_only_moved((old self).tabs(), @tabs(), (old self).tabs()[landing.from].id)
+  } else {
+    @tabs() == (old self).tabs()
+  }
+
   landing = @view.landing(@row) else return
   if landing.to == landing.from { return @cancel_drag() }
   id = @row.tabs[landing.from].id
