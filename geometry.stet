@@ -78,6 +78,25 @@ pub fn Grid.index_at(self, x: Int) -> Int? {
   @pinned + past_pinned / (@tab_width + @metrics.gap)
 }
 
+// Where a dragged tab's left edge is in the row, and the move that dropping it would make.
+pub data Landing { x: Int, from: Int, to: Int }
+
+// Pulls a tab towards a position. It stays among the pinned tabs or among the rest, and lands in
+// the nearest place.
+pub fn Grid.landing(self, from: Int, wanted: Int) -> Landing {
+  require 0 <= from < @count
+  claim result.from == from and 0 <= result.to < @count
+  claim (result.to < @pinned) == (from < @pinned)
+  claim if wanted == @left(from) { result.to == from }
+
+  (first, last) = if from < @pinned { (0, @pinned - 1) } else { (@pinned, @count - 1) }
+  x = wanted.clamp(@left(first), @left(last))
+  middle = x + (@width(from) + @metrics.gap) / 2
+  prove @left(first) <= middle < @left(last + 1)
+  prove if wanted == @left(from) { @left(from) <= middle < @left(from + 1) }
+  Landing { x, from, to: @index_at(middle) else panic("the tab is within the row") }
+}
+
 pub fn Grid.content_width(self) -> Int {
   if @count == 0 { 0 } else { @right(@count - 1) }
 }

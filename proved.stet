@@ -2,7 +2,7 @@
 // for its proofs, and can't be imported.
 
 import ./sections { groups_are_whole, pinned_come_first }
-import ./tabstrip { Strip }
+import ./tabstrip { Point, Strip }
 
 pub proof fn tabs_are_in_order(strip: Strip) {
   claim pinned_come_first(strip.tabs()) and groups_are_whole(strip.tabs())
@@ -60,4 +60,22 @@ pub fn next_close_button_arrives(edit strip: Strip, at: Int) -> ProofOnly<Bool> 
         and after.tabs[next].close_button == before.tabs[at].close_button
     }
   )
+}
+
+// A press and release in the middle of a spree leaves it going on, with every tab drawn as it was.
+pub fn click_keeps_spree(edit strip: Strip, at: Int, point: Point) -> ProofOnly<Bool> {
+  require 0 <= at < strip.tabs().size, strip.is_in_spree()
+  claim succeeds and result
+
+  before = strip.layout()
+  strip.start_drag(strip.tabs()[at].id, point)
+  strip.drop()
+  prove strip.is_in_spree()
+  after = strip.layout()
+  prove every i, placed in after.tabs {
+    placed.tab == before.tabs[i].tab and placed.rect.x == before.tabs[i].rect.x
+  }
+
+  prove every i, placed in after.tabs { placed == before.tabs[i] }
+  proof_only(strip.is_in_spree() and after.tabs == before.tabs)
 }

@@ -31,6 +31,7 @@ pub type TabId = tab.TabId
 pub type Cause = pointer | command
 
 pub type Strip { row: Row, view: View }
+  claim if @row.tabs.is_empty() { @view.is_idle() }
   claim every pub method {
     if fails { identical(self, old self) }
   }
@@ -46,6 +47,9 @@ pub type Strip { row: Row, view: View }
       if is_open((old self).tabs(), id) { is_open(@tabs(), id) }
     }
   }
+  // The sizes that the other claims speak of are the caller's.
+  claim every pub method { @view.metrics == old @view.metrics }
+  claim every pub method except [resize] { @view.width == old @view.width }
   // Each call that's left out of these two says for itself what it changes.
   claim every pub method except [open, preview, keep, mark_edited, close, set_section, move, drop] {
     @tabs() == (old self).tabs()
@@ -53,15 +57,30 @@ pub type Strip { row: Row, view: View }
   claim every pub method except [open, preview, activate, close, start_drag] {
     @active() == (old self).active()
   }
-  // For as long as a spree lasts, no call changes the width of the unpinned tabs.
+  // For as long as a spree or a drag lasts, or one leads to the other, no call changes the width of
+  // the unpinned tabs.
   claim every pub method {
-    if (old self).is_in_spree() and @is_in_spree() {
+    if not (old @view).is_idle() and not @view.is_idle() {
       @view.tab_width(@row) == (old @view).tab_width(old @row)
     }
   }
+  // Each call that's left out here says for itself when it starts or ends a spree. A press doesn't.
+  claim every pub method except [
+    open,
+    preview,
+    close,
+    set_section,
+    move,
+    resize,
+    pointer_moved,
+    pointer_left,
+    drop,
+  ] { @view.has_spree() == (old @view).has_spree() }
 
 // Makes an empty strip. Its width is the room that the tabs have on the screen.
 pub fn Strip.new(width: Length, metrics: Metrics = Metrics {}) -> Strip {
+  claim result.tabs().is_empty() and result.view.width == width and result.view.metrics == metrics
+
   Strip { row: Row.new(), view: View.new(width, metrics) }
 }
 
@@ -70,10 +89,17 @@ pub fn Strip.layout(self) -> Layout {
   claim result.tabs.size == @tabs().size and result.dragged == @view.dragged()
   claim every at, placed in result.tabs {
     if result.dragged is none {
-      placed.tab == @tabs()[at]
-        and placed.rect.x == @view.left(@row, at)
-        and (placed.tab.section is :pinned or placed.rect.width == @view.tab_width(@row))
+      placed.tab == @tabs()[at] and placed.rect.x == @view.left(@row, at)
     }
+  }
+
+  claim every placed in result.tabs {
+    placed.rect.width
+      == if placed.tab.section is :pinned {
+        @view.metrics.pinned_width
+      } else {
+        @view.tab_width(@row)
+      }
   }
 
   // Outside a drag, each tab is clear of those before it.
@@ -102,6 +128,7 @@ pub fn Strip.open(edit self, opener: TabId? = none, focus: Focus = :foreground) 
   claim is_kept(@tabs(), result)
   claim @active()
     == if focus is :foreground or before.is_empty() { some(result) } else { (old self).active() }
+  claim @view.has_spree() == ((old @view).has_spree() and focus is :background)
 
   anchor = @view.anchor(@row)
   id = @row.open(opener, focus)
@@ -125,6 +152,8 @@ pub fn Strip.preview(edit self, opener: TabId? = none) -> Previewed {
   claim if not before.any(tab => tab.is_preview) {
     result.replaced is none and is_added(before, @tabs(), result.id)
   }
+
+  claim not @view.has_spree()
 
   previewed = @row.preview(opener)
   @after_placing(previewed.id)
@@ -176,6 +205,10 @@ pub fn Strip.close(edit self, id: TabId, by: Cause) fails NotOpen {
     }
   }
 
+  claim if succeeds {
+    @view.has_spree() == (before.size > 1 and (by is :pointer or (old @view).has_spree()))
+  }
+
   claim if succeeds and by is :pointer and before.size > 1 {
     @is_in_spree() and @view.tab_width(@row) == (old @view).tab_width(old @row)
   }
@@ -208,7 +241,10 @@ pub fn Strip.close(edit self, id: TabId, by: Cause) fails NotOpen {
 // to.
 pub fn Strip.set_section(edit self, id: TabId, section: Section) fails NotOpen {
   claim succeeds == is_open((old self).tabs(), id)
-  claim if succeeds { is_only_moved((old self).tabs(), @tabs(), id) }
+  claim if succeeds {
+    is_only_moved((old self).tabs(), @tabs(), id) and not @view.has_spree()
+  }
+
   claim if succeeds {
     any tab in @tabs() { tab.id == id and tab.section == section }
   }
@@ -221,28 +257,51 @@ pub fn Strip.set_section(edit self, id: TabId, section: Section) fails NotOpen {
 // if it lands inside one, and leaves its own group if it lands apart from it.
 pub fn Strip.move(edit self, id: TabId, to: Int) fails NotOpen {
   claim succeeds == is_open((old self).tabs(), id)
-  claim if succeeds { is_only_moved((old self).tabs(), @tabs(), id) }
+  claim if succeeds {
+    is_only_moved((old self).tabs(), @tabs(), id) and not @view.has_spree()
+  }
 
   @row.move(index_of(@row.tabs, id), to)
   @after_placing(id)
 }
 
-pub fn Strip.resize(edit self, width: Length) { @view.resize(@row, width) }
+pub fn Strip.resize(edit self, width: Length) {
+  claim @view.has_spree() == ((old @view).has_spree() and width == old @view.width)
+  claim @view.width == width
+
+  @view.resize(@row, width)
+}
 
 // Scrolls towards the last tab, or if the distance is negative, towards the first.
 pub fn Strip.scroll_by(edit self, distance: Coordinate) { @view.scroll_by(@row, distance) }
 
 // Reports where the pointer is. A spree ends when it strays from the strip.
-pub fn Strip.pointer_moved(edit self, point: Point) { @view.pointer_moved(@row, point) }
+pub fn Strip.pointer_moved(edit self, point: Point) {
+  spec metrics = old @view.metrics
+  spec strays = max(-point.x, point.x - (old @view.width - 1)) > metrics.slack
+    or max(-point.y, point.y - (metrics.height - 1)) > metrics.slack
+  claim @view.has_spree() == ((old @view).has_spree() and not strays)
+
+  @view.pointer_moved(@row, point)
+}
 
 // Ends a spree. Call it when the pointer leaves the window, or a moment after a finger's last tap.
-pub fn Strip.pointer_left(edit self) { @view.pointer_left(@row) }
+pub fn Strip.pointer_left(edit self) {
+  claim not @view.has_spree()
+
+  @view.pointer_left(@row)
+}
 
 // Activates a tab and picks it up. It then follows `pointer_moved`, and the layout shows the order
 // that a drop would leave. It's fine to call this on every press, and `drop` on every release.
 pub fn Strip.start_drag(edit self, id: TabId, point: Point) fails NotOpen {
   claim succeeds == is_open(@tabs(), id)
   claim if succeeds { @active() == id }
+
+  // A press moves nothing, and nor would a drop.
+  claim @view.scroll == old @view.scroll
+    and @view.tab_width(@row) == (old @view).tab_width(old @row)
+  claim if succeeds and @view.landing(@row) returns some(landing) { landing.to == landing.from }
 
   at = index_of(@row.tabs, id)
   @row.activate(id)
@@ -253,9 +312,12 @@ pub fn Strip.start_drag(edit self, id: TabId, point: Point) fails NotOpen {
 pub fn Strip.drop(edit self) {
   claim if (old @view).landing(old @row) is some(landing) and landing.to != landing.from {
     is_only_moved((old self).tabs(), @tabs(), (old self).tabs()[landing.from].id)
+      and not @view.has_spree()
   } else {
-    @tabs() == (old self).tabs()
+    @tabs() == (old self).tabs() and @view.has_spree() == (old @view).has_spree()
   }
+
+  claim if @view.has_spree() { @is_in_spree() and @view.scroll == old @view.scroll }
 
   landing = @view.landing(@row) else return
   if landing.to == landing.from { return @cancel_drag() }
@@ -267,8 +329,13 @@ pub fn Strip.drop(edit self) {
 // Puts the dragged tab back, if there is one.
 pub fn Strip.cancel_drag(edit self) { @view.cancel_drag(@row) }
 
-// Whether the widths are being held for a closing spree.
-pub fn Strip.is_in_spree(self) -> Bool { @view.is_in_spree() }
+// Whether the widths are being held for a closing spree. While a tab is pressed, the drag holds
+// them instead.
+pub fn Strip.is_in_spree(self) -> Bool {
+  claim result == (@view.has_spree() and @view.dragged() is none)
+
+  @view.is_in_spree()
+}
 
 // The user has put a tab in a new place, which ends a spree or a drag.
 fn Strip.after_placing(edit self, placed: TabId) {

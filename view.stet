@@ -1,6 +1,6 @@
 // How a row is shown: how wide its tabs are, when that may change, and how far it has scrolled.
 
-import ./geometry { Coordinate, Grid, Length, Metrics, Point, TabWidth, fitted_width }
+import ./geometry { Coordinate, Grid, Landing, Length, Metrics, Point, TabWidth, fitted_width }
 import ./layout { Layout, lay_out, place }
 import ./row { Row }
 import ./sections { pinned_count }
@@ -17,13 +17,10 @@ type Drag {
   resumes_spree: Bool,  // A click is a drag that goes nowhere, and it shouldn't end a spree.
 }
 
-// Where a dragged tab's left edge is in the row, and the move that dropping it would make.
-pub data Landing { x: Int, from: Int, to: Int }
-
 pub type View {
-  metrics: Metrics,
-  width: Length,
-  scroll: Int = 0,
+  pub readonly metrics: Metrics,
+  pub readonly width: Length,
+  pub readonly scroll: Int = 0,
   follows_active: Bool = true,  // False once the user has scrolled away from the active tab.
   pointer_x: Int = 0,
   gesture: Gesture = :idle,
@@ -138,6 +135,7 @@ pub fn View.start_spree(edit self, row: Row, at: Int) -> Anchor? {
 
 pub fn View.start_drag(edit self, row: Row, at: Int, point: Point) {
   require 0 <= at < row.tabs.size
+  claim if @landing(row) returns some(landing) { landing.to == landing.from }
 
   grid = @grid(row)
   @pointer_x = point.x
@@ -157,22 +155,17 @@ pub fn View.cancel_drag(edit self, row: Row) {
   if drag.resumes_spree { @gesture = :spree(drag.tab_width) } else { @end_gesture(row) }
 }
 
-// A dragged tab stays among the pinned tabs or among the rest, and lands in the nearest place.
+// Returns where the dragged tab is, if there is one.
 pub fn View.landing(self, row: Row) -> Landing? {
-  claim if result is some(landing) { 0 <= landing.from < row.tabs.size }
+  claim if result is some(landing) {
+    0 <= landing.from < row.tabs.size and @dragged() == row.tabs[landing.from].id
+  } else {
+    @dragged() is none
+  }
 
   :drag(drag) = @gesture else return none
   from = index_of(row.tabs, drag.id) catch _ { panic("a drag ends before its tab closes") }
-  grid = @grid(row)
-  (first, last) = if from < grid.pinned {
-    (0, grid.pinned - 1)
-  } else {
-    (grid.pinned, grid.count - 1)
-  }
-
-  x = (@pointer_x + @scroll - drag.grab).clamp(grid.left(first), grid.left(last))
-  middle = x + (grid.width(from) + @metrics.gap) / 2
-  Landing { x, from, to: grid.index_at(middle) else panic("the tab is within the row") }
+  @grid(row).landing(from, @pointer_x + @scroll - drag.grab)
 }
 
 // Lets the widths change again, and settles.
