@@ -63,6 +63,12 @@ pub fn Grid.width(self, at: Int) -> Length {
 
 pub fn Grid.right(self, at: Int) -> Int { @left(at) + @width(at) }
 
+pub proof fn places_are_apart(grid: Grid) {
+  claim every j in 0..grid.count {
+    every i in 0..j { grid.left(i) + grid.width(i) <= grid.left(j) }
+  }
+}
+
 // Returns the index of the tab at this position. A gap counts as part of the tab before it.
 pub fn Grid.index_at(self, x: Int) -> Int? {
   claim if result is some(at) { 0 <= at < @count and @left(at) <= x < @left(at + 1) }

@@ -17,6 +17,19 @@ pub data Layout {
 
 pub type Hit = tab(TabId) | close_button(TabId)
 
+// A tab is as high as the strip. Unless it's pinned, it has a close button near its right edge.
+pub spec fn is_well_drawn(placed: PlacedTab, metrics: Metrics) -> Bool {
+  rect = placed.rect
+  rect.y == 0 and rect.height == metrics.height and match placed.close_button {
+    none => placed.tab.section is :pinned
+    some(button) => placed.tab.section is not :pinned
+      and button.width == metrics.close_size
+      and button.height == metrics.close_size
+      and button.x + button.width + metrics.close_inset == rect.x + rect.width
+      and button.y == (metrics.height - metrics.close_size) / 2
+  }
+}
+
 pub fn lay_out(
   tabs: [Tab],
   active: TabId?,

@@ -21,7 +21,7 @@ pub fn drawn_tabs_are_in_order(strip: Strip) -> ProofOnly<Bool> {
   proof_only(pinned_come_first(drawn) and groups_are_whole(drawn))
 }
 
-// When the pointer closes a tab, no other tab changes its width.
+// When the pointer closes a tab, no other tab changes its width, even in the middle of a drag.
 pub fn widths_hold(edit strip: Strip, at: Int) -> ProofOnly<Bool> {
   require 0 <= at < strip.tabs().size
   claim succeeds and result
@@ -30,30 +30,31 @@ pub fn widths_hold(edit strip: Strip, at: Int) -> ProofOnly<Bool> {
   strip.close(strip.tabs()[at].id, :pointer)
   after = strip.layout()
   proof_only(
-    if before.dragged is none {
-      every i, placed in after.tabs {
-        placed.rect.width == before.tabs[if i < at { i } else { i + 1 }].rect.width
+    every placed in after.tabs {
+      every was in before.tabs {
+        if was.tab.id == placed.tab.id { placed.rect.width == was.rect.width }
       }
     }
   )
 }
 
 // When the pointer closes an unpinned tab, and there's another, the next one's close button takes
-// the very same place. At the end of the row, the next is the one before.
+// the very same place, wherever a drag had put it. At the end of the row, the next is the one
+// before.
 pub fn next_close_button_arrives(edit strip: Strip, at: Int) -> ProofOnly<Bool> {
   require 0 <= at < strip.tabs().size
   claim succeeds and result
 
   before = strip.layout()
-  strip.close(strip.tabs()[at].id, :pointer)
+  strip.close(before.tabs[at].tab.id, :pointer)
   after = strip.layout()
   next = min(at, after.tabs.size - 1)
-  spec applies = before.dragged is none
-    and before.tabs[at].tab.section is not :pinned
+  spec applies = before.tabs[at].tab.section is not :pinned
     and any placed in after.tabs { placed.tab.section is not :pinned }
   prove after.dragged is none
   prove if applies { after.tabs[next].tab.section is not :pinned }
   prove if applies { after.tabs[next].rect.x == before.tabs[at].rect.x }
+  prove if applies { after.tabs[next].rect.width == before.tabs[at].rect.width }
   proof_only(
     if applies {
       after.tabs[next].close_button is not none

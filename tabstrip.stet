@@ -5,7 +5,7 @@ pub module
 
 import ./changes { is_added, is_only_kept, is_only_moved, without }
 import ./geometry
-import ./layout
+import ./layout { is_well_drawn }
 import ./row { Row, is_kept }
 import ./succession { is_rightful_heir }
 import ./tab { index_of, is_open }
@@ -87,6 +87,9 @@ pub fn Strip.new(width: Length, metrics: Metrics = Metrics {}) -> Strip {
 // Returns what to draw.
 pub fn Strip.layout(self) -> Layout {
   claim result.tabs.size == @tabs().size and result.dragged == @view.dragged()
+  claim result.active == @active()
+    and result.scroll == @view.scroll
+    and result.strip_width == @view.width
   claim every at, placed in result.tabs {
     if result.dragged is none {
       placed.tab == @tabs()[at] and placed.rect.x == @view.left(@row, at)
@@ -102,12 +105,25 @@ pub fn Strip.layout(self) -> Layout {
       }
   }
 
-  // Outside a drag, each tab is clear of those before it.
-  claim every at, placed in result.tabs {
-    if result.dragged is none {
-      placed.rect.width > 0 and every earlier in result.tabs[..at] {
-        earlier.rect.x + earlier.rect.width <= placed.rect.x
+  claim every placed in result.tabs { is_well_drawn(placed, @view.metrics) }
+
+  // A drag only changes where the tabs are drawn, and which group the dragged one seems to be in.
+  claim every placed in result.tabs { is_open(@tabs(), placed.tab.id) }
+  claim every slot, placed in result.tabs {
+    every at, tab in @tabs() {
+      if tab.id == placed.tab.id {
+        @view.drawn_at(@row, at) == (slot, placed.rect.x)
+          and (placed.tab.section is :pinned) == (tab.section is :pinned)
       }
+    }
+  }
+
+  // Each tab is clear of those before it, apart from one that's being dragged.
+  claim every at, placed in result.tabs {
+    placed.rect.width > 0 and every earlier in result.tabs[..at] {
+      earlier.rect.x + earlier.rect.width <= placed.rect.x
+        or result.dragged == earlier.tab.id
+        or result.dragged == placed.tab.id
     }
   }
 
@@ -215,9 +231,10 @@ pub fn Strip.close(edit self, id: TabId, by: Cause) fails NotOpen {
 
   // The tab that should arrive is the next one, or at the end of the row, the one before.
   claim every at, closed in before {
-    if closed.id == id and by is :pointer and (old @view).dragged() is none and before.size > 1 {
-      spec next = min(at, before.size - 2)
-      @tabs()[next].section is :pinned or @view.left(@row, next) == (old @view).left(old @row, at)
+    if closed.id == id and by is :pointer and before.size > 1 {
+      spec (slot, x) = (old @view).drawn_at(old @row, at)
+      spec next = min(slot, before.size - 2)
+      @tabs()[next].section is :pinned or @view.left(@row, next) == x
     }
   }
 

@@ -1,9 +1,10 @@
 // How a row is shown: how wide its tabs are, when that may change, and how far it has scrolled.
 
 import ./geometry { Coordinate, Grid, Landing, Length, Metrics, Point, TabWidth, fitted_width }
-import ./layout { Layout, lay_out, place }
+import ./geometry { places_are_apart }
+import ./layout { Layout, is_well_drawn, lay_out, place }
 import ./row { Row }
-import ./sections { pinned_count }
+import ./sections { groups_are_whole, pinned_come_first, pinned_count }
 import ./tab { TabId, index_of }
 
 // A gesture holds the unpinned tabs at the width that they had when it began.
@@ -32,6 +33,24 @@ pub data Anchor { id: TabId, x: Int }
 pub fn View.new(width: Length, metrics: Metrics) -> View { View { metrics, width } }
 
 pub fn View.layout(self, row: Row) -> Layout {
+  claim result.tabs.size == @grid(row).count
+  claim every placed in result.tabs { is_well_drawn(placed, @metrics) }
+  claim pinned_come_first(result.tabs.map(placed => placed.tab))
+  claim groups_are_whole(result.tabs.map(placed => placed.tab))
+  claim every at, placed in result.tabs {
+    placed.rect.width == @grid(row).width(at)
+      and (result.dragged == placed.tab.id or placed.rect.x == @grid(row).left(at) - @scroll)
+  }
+
+  claim every at, placed in result.tabs {
+    every earlier in result.tabs[..at] {
+      earlier.rect.x + earlier.rect.width <= placed.rect.x
+        or result.dragged == earlier.tab.id
+        or result.dragged == placed.tab.id
+    }
+  }
+
+  proof places_are_apart(@grid(row))
   landing = @landing(row) else return lay_out(row.tabs, row.active, @grid(row), @scroll, @width)
   var tabs = copy row.tabs
   at = sections.move(edit tabs, landing.from, landing.to)
@@ -158,7 +177,10 @@ pub fn View.cancel_drag(edit self, row: Row) {
 // Returns where the dragged tab is, if there is one.
 pub fn View.landing(self, row: Row) -> Landing? {
   claim if result is some(landing) {
-    0 <= landing.from < row.tabs.size and @dragged() == row.tabs[landing.from].id
+    0 <= landing.from < row.tabs.size
+      and 0 <= landing.to < row.tabs.size
+      and @dragged() == row.tabs[landing.from].id
+      and (row.tabs[landing.to].section is :pinned) == (row.tabs[landing.from].section is :pinned)
   } else {
     @dragged() is none
   }
@@ -206,7 +228,11 @@ fn arriving(row: Row, closing: Int, slot: Int) -> TabId? {
 }
 
 // Returns the index that a tab has in the layout, and its left edge on the screen.
-fn View.drawn_at(self, row: Row, at: Int) -> (Int, Int) {
+pub fn View.drawn_at(self, row: Row, at: Int) -> (Int, Int) {
+  require 0 <= at < row.tabs.size
+  claim 0 <= result.0 < row.tabs.size
+  claim (row.tabs[result.0].section is :pinned) == (row.tabs[at].section is :pinned)
+
   landing = @landing(row) else return (at, @left(row, at))
   if at == landing.from { return (landing.to, landing.x - @scroll) }
   among_others = if at < landing.from { at } else { at - 1 }
