@@ -12,7 +12,9 @@ pub data Rect { x: Int, y: Int, width: Int, height: Int }
 
 // The right and bottom edges are outside.
 pub fn Rect.contains(self, point: Point) -> Bool {
-  @x <= point.x < @x + @width and @y <= point.y < @y + @height
+  claim result == (@x <= point.x < @x + @width and @y <= point.y < @y + @height)
+
+  0 <= i128(point.x) - @x < @width and 0 <= i128(point.y) - @y < @height
 }
 
 pub data Metrics {

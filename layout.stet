@@ -66,8 +66,28 @@ pub fn place(tab: Tab, x: Int, width: Int, metrics: Metrics) -> PlacedTab {
   }
 }
 
+// What a point on this tab is on.
+pub spec fn part_at(placed: PlacedTab, point: Point) -> Hit {
+  if placed.close_button is some(button) and button.contains(point) {
+    :close_button(placed.tab.id)
+  } else {
+    :tab(placed.tab.id)
+  }
+}
+
 // Returns what a click at this point would land on. What has scrolled out of view can't be clicked.
 pub fn Layout.hit(self, point: Point) -> Hit? {
+  spec is_in_view = 0 <= point.x < @strip_width
+  claim (result is none)
+    == (not is_in_view or every placed in @tabs { not placed.rect.contains(point) })
+  claim if result is some(hit) {
+    any placed in @tabs {
+      placed.rect.contains(point) and hit == part_at(placed, point) and every other in @tabs {
+        if @dragged == other.tab.id and other.rect.contains(point) { @dragged == placed.tab.id }
+      }
+    }
+  }
+
   if not 0 <= point.x < @strip_width { return none }
   on_top = @tabs.first_where(other => @dragged == other.tab.id and other.rect.contains(point))
   placed = try (on_top else @tabs.first_where(other => other.rect.contains(point)))

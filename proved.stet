@@ -39,9 +39,9 @@ pub fn widths_hold(edit strip: Strip, at: Int) -> ProofOnly<Bool> {
 }
 
 // When the pointer closes an unpinned tab, and there's another, the next one's close button takes
-// the very same place, wherever a drag had put it. At the end of the row, the next is the one
-// before.
-pub fn next_close_button_arrives(edit strip: Strip, at: Int) -> ProofOnly<Bool> {
+// the very same place, wherever a drag had put it. A click on any part of it that's in view then
+// lands on it. At the end of the row, the next is the one before.
+pub fn next_close_button_arrives(edit strip: Strip, at: Int, point: Point) -> ProofOnly<Bool> {
   require 0 <= at < strip.tabs().size
   claim succeeds and result
 
@@ -51,14 +51,28 @@ pub fn next_close_button_arrives(edit strip: Strip, at: Int) -> ProofOnly<Bool> 
   next = min(at, after.tabs.size - 1)
   spec applies = before.tabs[at].tab.section is not :pinned
     and any placed in after.tabs { placed.tab.section is not :pinned }
+  spec is_aimed = before.tabs[at].close_button is some(button)
+    and button.contains(point)
+    and 0 <= point.x < before.strip_width
   prove after.dragged is none
   prove if applies { after.tabs[next].tab.section is not :pinned }
   prove if applies { after.tabs[next].rect.x == before.tabs[at].rect.x }
   prove if applies { after.tabs[next].rect.width == before.tabs[at].rect.width }
+  prove if applies {
+    after.tabs[next].close_button == before.tabs[at].close_button
+  }
+
+  prove if applies and is_aimed { after.tabs[next].rect.contains(point) }
+  prove if applies and is_aimed {
+    every i, placed in after.tabs { i == next or not placed.rect.contains(point) }
+  }
+
+  hit = after.hit(point)
   proof_only(
     if applies {
       after.tabs[next].close_button is not none
         and after.tabs[next].close_button == before.tabs[at].close_button
+        and if is_aimed { hit == :close_button(after.tabs[next].tab.id) }
     }
   )
 }

@@ -26,6 +26,8 @@ pub type View {
   pointer_x: Int = 0,
   gesture: Gesture = :idle,
 }
+  claim if @gesture is :spree(held) { @metrics.min_width <= held <= @metrics.max_width }
+  claim if @gesture is :drag(drag) { @metrics.min_width <= drag.tab_width <= @metrics.max_width }
 
 // A tab whose left edge should be at `x` once the row has changed.
 pub data Anchor { id: TabId, x: Int }
@@ -74,7 +76,11 @@ pub fn View.dragged(self) -> TabId? {
 }
 
 // The width of each unpinned tab.
-pub fn View.tab_width(self, row: Row) -> TabWidth { @grid(row).tab_width }
+pub fn View.tab_width(self, row: Row) -> TabWidth {
+  claim @metrics.min_width <= result <= @metrics.max_width
+
+  @grid(row).tab_width
+}
 
 // Where a tab's left edge is on the screen, unless it's being dragged.
 pub fn View.left(self, row: Row, at: Int) -> Int { @grid(row).left(at) - @scroll }
