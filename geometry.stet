@@ -1,5 +1,7 @@
 // Sizes and positions, in whole pixels or any finer unit that the caller likes.
 
+import ./limits { Offset, TabCount }
+
 // What comes from the caller fits in 32 bits, as it does in a window system.
 pub type Coordinate = Int where -0x8000_0000 <= it <= 0x7fff_ffff
 pub type Length = Int where 0 <= it <= 0x7fff_ffff
@@ -35,8 +37,12 @@ pub data Metrics {
 
 // Returns the widest that the unpinned tabs can be and still fit, within the metrics' limits. Spare
 // pixels aren't shared out, because only equal tabs put each close button where the last one was.
-pub fn fitted_width(metrics: Metrics, strip_width: Length, pinned: Int, unpinned: Int) -> TabWidth {
-  require pinned >= 0, unpinned >= 0
+pub fn fitted_width(
+  metrics: Metrics,
+  strip_width: Length,
+  pinned: TabCount,
+  unpinned: TabCount,
+) -> TabWidth {
   claim metrics.min_width <= result <= metrics.max_width
 
   spec others = pinned * metrics.pinned_width + (pinned + unpinned - 1) * metrics.gap
@@ -51,10 +57,12 @@ pub fn fitted_width(metrics: Metrics, strip_width: Length, pinned: Int, unpinned
 }
 
 // Where each index of a row is, measured from the start of the first tab.
-pub data Grid { metrics: Metrics, count: Int, pinned: Int, tab_width: TabWidth }
-  where 0 <= pinned <= count
+pub data Grid { metrics: Metrics, count: TabCount, pinned: TabCount, tab_width: TabWidth }
+  where pinned <= count
 
-pub fn Grid.left(self, at: Int) -> Int {
+pub fn Grid.left(self, at: TabCount) -> Int {
+  claim 0 <= result <= 1 << 59
+
   min(at, @pinned) * (@metrics.pinned_width + @metrics.gap)
     + max(at - @pinned, 0) * (@tab_width + @metrics.gap)
 }
@@ -63,7 +71,7 @@ pub fn Grid.width(self, at: Int) -> Length {
   if at < @pinned { @metrics.pinned_width } else { @tab_width }
 }
 
-pub fn Grid.right(self, at: Int) -> Int { @left(at) + @width(at) }
+pub fn Grid.right(self, at: TabCount) -> Int { @left(at) + @width(at) }
 
 pub proof fn places_are_apart(grid: Grid) {
   claim every j in 0..grid.count {
@@ -87,7 +95,7 @@ pub fn Grid.index_at(self, x: Int) -> Int? {
 }
 
 // Where a dragged tab's left edge is in the row, and the move that dropping it would make.
-pub data Landing { x: Int, from: Int, to: Int }
+pub data Landing { x: Offset, from: Int, to: Int }
 
 // Pulls a tab towards a position. It stays among the pinned tabs or among the rest, and lands in
 // the nearest place.
@@ -112,7 +120,7 @@ pub fn Grid.content_width(self) -> Int {
 pub fn Grid.max_scroll(self, strip_width: Length) -> Int { max(@content_width() - strip_width, 0) }
 
 // Returns the nearest scroll offset that shows the whole tab, or its start if it's too wide.
-pub fn Grid.scroll_to_show(self, at: Int, scroll: Int, strip_width: Length) -> Int {
+pub fn Grid.scroll_to_show(self, at: TabCount, scroll: Offset, strip_width: Length) -> Offset {
   claim result <= @left(at)
   claim if @width(at) <= strip_width { @right(at) <= result + strip_width }
   claim if scroll <= @left(at) and @right(at) <= scroll + strip_width { result == scroll }

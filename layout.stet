@@ -1,6 +1,7 @@
 // What the caller draws.
 
 import ./geometry { Grid, Length, Metrics, Point, Rect }
+import ./limits { Offset }
 import ./tab { Tab, TabId }
 
 // A pinned tab has no close button.
@@ -34,9 +35,11 @@ pub fn lay_out(
   tabs: [Tab],
   active: TabId?,
   grid: Grid,
-  scroll: Int,
+  scroll: Offset,
   strip_width: Length,
 ) -> Layout {
+  require tabs.size == grid.count
+
   placed = List.filled_by(
     tabs.size,
     at => place(tabs[at], grid.left(at) - scroll, grid.width(at), grid.metrics),
@@ -51,7 +54,9 @@ pub fn lay_out(
   }
 }
 
-pub fn place(tab: Tab, x: Int, width: Int, metrics: Metrics) -> PlacedTab {
+pub fn place(tab: Tab, x: Int, width: Length, metrics: Metrics) -> PlacedTab {
+  require -(1 << 61) <= x <= 1 << 61
+
   close_button = Rect {
     x: x + width - metrics.close_inset - metrics.close_size,
     y: (metrics.height - metrics.close_size) / 2,
@@ -77,6 +82,7 @@ pub spec fn part_at(placed: PlacedTab, point: Point) -> Hit {
 
 // Returns what a click at this point would land on. What has scrolled out of view can't be clicked.
 pub fn Layout.hit(self, point: Point) -> Hit? {
+  claim never panics
   spec is_in_view = 0 <= point.x < @strip_width
   claim (result is none)
     == (not is_in_view or every placed in @tabs { not placed.rect.contains(point) })

@@ -1,6 +1,7 @@
 // The tabs from left to right, and which of them is active. Nothing here knows about pixels.
 
 import ./changes { is_added, is_only_kept, is_only_moved, without }
+import ./limits { out_of_room }
 import ./lineage { Lineage }
 import ./placement { place_for_new }
 import ./sections { groups_are_whole, nearest_fit, pinned_come_first }
@@ -64,7 +65,7 @@ pub fn Row.open(edit self, opener: TabId?, focus: Focus) -> TabId {
     == if focus is :foreground or (old @tabs).is_empty() { some(result) } else { old @active }
 
   parent = @known(opener)
-  @issued += 1
+  @issued = @issued.checked_add(1) else out_of_room()
   id = TabId { number: @issued }
   (slot, section) = place_for_new(@tabs, @lineage, parent)
   sections.insert(edit @tabs, slot, Tab { id, opener: parent, section, is_preview: false })
@@ -99,7 +100,7 @@ pub fn Row.preview(edit self, opener: TabId?) -> Previewed {
   // A link that's followed within the preview still leads back to whatever opened the preview.
   replaced = @tabs[at]
   parent = if opener == replaced.id { replaced.opener } else { @known(opener) }
-  @issued += 1
+  @issued = @issued.checked_add(1) else out_of_room()
   id = TabId { number: @issued }
   @tabs[at] = Tab { ..replaced, id, opener: parent }
   @lineage.remove(replaced.id)

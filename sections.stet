@@ -46,6 +46,8 @@ pub fn group_around(tabs: [Tab], slot: Int) -> Section? {
 }
 
 pub fn pinned_count(tabs: [Tab]) -> Int {
+  claim 0 <= result <= tabs.size
+
   tabs.find_where(tab => tab.section is not :pinned) else tabs.size
 }
 

@@ -3,9 +3,12 @@
 
 pub module
 
+must only panic explicitly
+
 import ./changes { is_added, is_only_kept, is_only_moved, without }
 import ./geometry
 import ./layout { is_well_drawn }
+import ./limits { out_of_room }
 import ./row { Row, is_kept }
 import ./succession { is_rightful_heir }
 import ./tab { index_of, is_open }
@@ -32,6 +35,7 @@ pub type Cause = pointer | command
 
 pub type Strip { row: Row, view: View }
   claim if @row.tabs.is_empty() { @view.is_idle() }
+  claim @view.is_dragging_within(@row)
   claim every pub method {
     if fails { identical(self, old self) }
   }
@@ -86,6 +90,7 @@ pub fn Strip.new(width: Length, metrics: Metrics = Metrics {}) -> Strip {
 
 // Returns what to draw.
 pub fn Strip.layout(self) -> Layout {
+  claim never panics except [out_of_room]
   claim result.tabs.size == @tabs().size and result.dragged == @view.dragged()
   claim result.active == @active()
     and result.scroll == @view.scroll
@@ -139,6 +144,7 @@ pub fn Strip.active(self) -> TabId? { @row.active }
 // Opens a tab beside its opener's family, or at the end if it has no opener. The first tab becomes
 // active even if it opens in the background.
 pub fn Strip.open(edit self, opener: TabId? = none, focus: Focus = :foreground) -> TabId {
+  claim never panics except [out_of_room]
   spec before = (old self).tabs()
   claim not is_open(before, result) and is_added(before, @tabs(), result)
   claim is_kept(@tabs(), result)
@@ -148,12 +154,13 @@ pub fn Strip.open(edit self, opener: TabId? = none, focus: Focus = :foreground) 
 
   anchor = @view.anchor(@row)
   id = @row.open(opener, focus)
-  if focus is :foreground { @after_placing(id) } else { @view.settle(@row, anchor) }
+  if focus is :foreground { @view.after_placing(@row, id) } else { @view.settle(@row, anchor) }
   id
 }
 
 // Opens and activates a temporary tab, in the place of the last one if that's still a preview.
 pub fn Strip.preview(edit self, opener: TabId? = none) -> Previewed {
+  claim never panics except [out_of_room]
   spec before = (old self).tabs()
   claim any tab in @tabs() { tab.id == result.id and tab.is_preview }
   claim @active() == result.id and not is_open(before, result.id)
@@ -172,13 +179,14 @@ pub fn Strip.preview(edit self, opener: TabId? = none) -> Previewed {
   claim not @view.has_spree()
 
   previewed = @row.preview(opener)
-  @after_placing(previewed.id)
+  @view.after_placing(@row, previewed.id)
   previewed
 }
 
 // Makes an ordinary tab of a preview, as on a double click. So does moving it or setting its
 // section.
 pub fn Strip.keep(edit self, id: TabId) fails NotOpen {
+  claim never panics
   claim succeeds == is_open((old self).tabs(), id)
   claim is_only_kept((old self).tabs(), @tabs(), id)
 
@@ -187,6 +195,7 @@ pub fn Strip.keep(edit self, id: TabId) fails NotOpen {
 
 // Reports an edit. From then on the tab is never replaced, even if the edit is saved or undone.
 pub fn Strip.mark_edited(edit self, id: TabId) fails NotOpen {
+  claim never panics
   claim succeeds == is_open((old self).tabs(), id)
   claim if succeeds { is_kept(@tabs(), id) }
   claim is_only_kept((old self).tabs(), @tabs(), id)
@@ -196,6 +205,7 @@ pub fn Strip.mark_edited(edit self, id: TabId) fails NotOpen {
 
 // Makes a tab active, and scrolls it into view.
 pub fn Strip.activate(edit self, id: TabId) fails NotOpen {
+  claim never panics except [out_of_room]
   claim succeeds == is_open(@tabs(), id)
   claim if succeeds { @active() == id }
 
@@ -208,6 +218,7 @@ pub fn Strip.activate(edit self, id: TabId) fails NotOpen {
 // Closes a tab. If the pointer did it, a spree begins: the tabs keep their widths, and the next one
 // takes this one's place on the screen.
 pub fn Strip.close(edit self, id: TabId, by: Cause) fails NotOpen {
+  claim never panics except [out_of_room]
   spec before = (old self).tabs()
   claim succeeds == is_open(before, id)
   claim every at, closed in before {
@@ -257,6 +268,7 @@ pub fn Strip.close(edit self, id: TabId, by: Cause) fails NotOpen {
 // Pins a tab, puts it in a group, or with `:loose` undoes either. It moves no further than it has
 // to.
 pub fn Strip.set_section(edit self, id: TabId, section: Section) fails NotOpen {
+  claim never panics except [out_of_room]
   claim succeeds == is_open((old self).tabs(), id)
   claim if succeeds {
     is_only_moved((old self).tabs(), @tabs(), id) and not @view.has_spree()
@@ -267,22 +279,24 @@ pub fn Strip.set_section(edit self, id: TabId, section: Section) fails NotOpen {
   }
 
   @row.set_section(index_of(@row.tabs, id), section)
-  @after_placing(id)
+  @view.after_placing(@row, id)
 }
 
 // Moves a tab as near to an index as it may go, without pinning or unpinning it. It joins a group
 // if it lands inside one, and leaves its own group if it lands apart from it.
 pub fn Strip.move(edit self, id: TabId, to: Int) fails NotOpen {
+  claim never panics except [out_of_room]
   claim succeeds == is_open((old self).tabs(), id)
   claim if succeeds {
     is_only_moved((old self).tabs(), @tabs(), id) and not @view.has_spree()
   }
 
   @row.move(index_of(@row.tabs, id), to)
-  @after_placing(id)
+  @view.after_placing(@row, id)
 }
 
 pub fn Strip.resize(edit self, width: Length) {
+  claim never panics except [out_of_room]
   claim @view.has_spree() == ((old @view).has_spree() and width == old @view.width)
   claim @view.width == width
 
@@ -290,10 +304,15 @@ pub fn Strip.resize(edit self, width: Length) {
 }
 
 // Scrolls towards the last tab, or if the distance is negative, towards the first.
-pub fn Strip.scroll_by(edit self, distance: Coordinate) { @view.scroll_by(@row, distance) }
+pub fn Strip.scroll_by(edit self, distance: Coordinate) {
+  claim never panics except [out_of_room]
+
+  @view.scroll_by(@row, distance)
+}
 
 // Reports where the pointer is. A spree ends when it strays from the strip.
 pub fn Strip.pointer_moved(edit self, point: Point) {
+  claim never panics except [out_of_room]
   spec metrics = old @view.metrics
   spec strays = max(-point.x, point.x - (old @view.width - 1)) > metrics.slack
     or max(-point.y, point.y - (metrics.height - 1)) > metrics.slack
@@ -304,6 +323,7 @@ pub fn Strip.pointer_moved(edit self, point: Point) {
 
 // Ends a spree. Call it when the pointer leaves the window, or a moment after a finger's last tap.
 pub fn Strip.pointer_left(edit self) {
+  claim never panics except [out_of_room]
   claim not @view.has_spree()
 
   @view.pointer_left(@row)
@@ -312,6 +332,7 @@ pub fn Strip.pointer_left(edit self) {
 // Activates a tab and picks it up. It then follows `pointer_moved`, and the layout shows the order
 // that a drop would leave. It's fine to call this on every press, and `drop` on every release.
 pub fn Strip.start_drag(edit self, id: TabId, point: Point) fails NotOpen {
+  claim never panics except [out_of_room]
   claim succeeds == is_open(@tabs(), id)
   claim if succeeds { @active() == id }
 
@@ -327,6 +348,7 @@ pub fn Strip.start_drag(edit self, id: TabId, point: Point) fails NotOpen {
 
 // Moves the dragged tab to where it's shown. If nothing is being dragged, this does nothing.
 pub fn Strip.drop(edit self) {
+  claim never panics except [out_of_room]
   claim if (old @view).landing(old @row) is some(landing) and landing.to != landing.from {
     is_only_moved((old self).tabs(), @tabs(), (old self).tabs()[landing.from].id)
       and not @view.has_spree()
@@ -340,11 +362,15 @@ pub fn Strip.drop(edit self) {
   if landing.to == landing.from { return @cancel_drag() }
   id = @row.tabs[landing.from].id
   @row.move(landing.from, landing.to)
-  @after_placing(id)
+  @view.after_placing(@row, id)
 }
 
 // Puts the dragged tab back, if there is one.
-pub fn Strip.cancel_drag(edit self) { @view.cancel_drag(@row) }
+pub fn Strip.cancel_drag(edit self) {
+  claim never panics except [out_of_room]
+
+  @view.cancel_drag(@row)
+}
 
 // Whether the widths are being held for a closing spree. While a tab is pressed, the drag holds
 // them instead.
@@ -352,10 +378,4 @@ pub fn Strip.is_in_spree(self) -> Bool {
   claim result == (@view.has_spree() and @view.dragged() is none)
 
   @view.is_in_spree()
-}
-
-// The user has put a tab in a new place, which ends a spree or a drag.
-fn Strip.after_placing(edit self, placed: TabId) {
-  @view.end_gesture(@row)
-  if @row.active == placed { @view.show_active(@row) }
 }

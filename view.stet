@@ -3,9 +3,10 @@
 import ./geometry { Coordinate, Grid, Landing, Length, Metrics, Point, TabWidth, fitted_width }
 import ./geometry { places_are_apart }
 import ./layout { Layout, is_well_drawn, lay_out, place }
+import ./limits { Offset, offset, out_of_room, tab_count }
 import ./row { Row }
 import ./sections { groups_are_whole, pinned_come_first, pinned_count }
-import ./tab { TabId, index_of }
+import ./tab { TabId, index_of, is_open }
 
 // A gesture holds the unpinned tabs at the width that they had when it began.
 type Gesture = idle | spree(TabWidth) | drag(Drag)
@@ -13,7 +14,7 @@ type Gesture = idle | spree(TabWidth) | drag(Drag)
 // The row doesn't change until the drop. Till then, only the layout shows the new order.
 type Drag {
   id: TabId,
-  grab: Int,  // From the tab's left edge to the pointer.
+  grab: Offset,  // From the tab's left edge to the pointer.
   tab_width: TabWidth,
   resumes_spree: Bool,  // A click is a drag that goes nowhere, and it shouldn't end a spree.
 }
@@ -21,20 +22,21 @@ type Drag {
 pub type View {
   pub readonly metrics: Metrics,
   pub readonly width: Length,
-  pub readonly scroll: Int = 0,
+  pub readonly scroll: Offset = 0,
   follows_active: Bool = true,  // False once the user has scrolled away from the active tab.
-  pointer_x: Int = 0,
+  pointer_x: Offset = 0,
   gesture: Gesture = :idle,
 }
   claim if @gesture is :spree(held) { @metrics.min_width <= held <= @metrics.max_width }
   claim if @gesture is :drag(drag) { @metrics.min_width <= drag.tab_width <= @metrics.max_width }
 
 // A tab whose left edge should be at `x` once the row has changed.
-pub data Anchor { id: TabId, x: Int }
+pub data Anchor { id: TabId, x: Offset }
 
 pub fn View.new(width: Length, metrics: Metrics) -> View { View { metrics, width } }
 
 pub fn View.layout(self, row: Row) -> Layout {
+  proved require @is_dragging_within(row)
   claim result.tabs.size == @grid(row).count
   claim every placed in result.tabs { is_well_drawn(placed, @metrics) }
   claim pinned_come_first(result.tabs.map(placed => placed.tab))
@@ -57,7 +59,7 @@ pub fn View.layout(self, row: Row) -> Layout {
   var tabs = copy row.tabs
   at = sections.move(edit tabs, landing.from, landing.to)
   var layout = lay_out(tabs, row.active, @grid(row), @scroll, @width)
-  layout.tabs[at] = place(tabs[at], landing.x - @scroll, layout.tabs[at].rect.width, @metrics)
+  layout.tabs[at] = place(tabs[at], landing.x - @scroll, @grid(row).width(at), @metrics)
   layout.dragged = tabs[at].id
   layout
 }
@@ -75,6 +77,11 @@ pub fn View.dragged(self) -> TabId? {
   if @gesture is :drag(drag) { drag.id } else { none }
 }
 
+// A drag ends before its tab closes.
+pub spec fn View.is_dragging_within(self, row: Row) -> Bool {
+  if @dragged() is some(id) { is_open(row.tabs, id) } else { true }
+}
+
 // The width of each unpinned tab.
 pub fn View.tab_width(self, row: Row) -> TabWidth {
   claim @metrics.min_width <= result <= @metrics.max_width
@@ -83,7 +90,11 @@ pub fn View.tab_width(self, row: Row) -> TabWidth {
 }
 
 // Where a tab's left edge is on the screen, unless it's being dragged.
-pub fn View.left(self, row: Row, at: Int) -> Int { @grid(row).left(at) - @scroll }
+pub fn View.left(self, row: Row, at: Int) -> Int {
+  require 0 <= at < row.tabs.size
+
+  @grid(row).left(at) - @scroll
+}
 
 // Brings the scroll offset up to date after a change to the row. Keeping an anchor in place comes
 // first, even if that scrolls past an end of the row.
@@ -95,7 +106,7 @@ pub fn View.settle(edit self, row: Row, anchor: Anchor? = none) {
   if row.tabs.is_empty() { @gesture = :idle }
   grid = @grid(row)
   if anchor is some(held) and row.tabs.find_where(tab => tab.id == held.id) is some(at) {
-    @scroll = grid.left(at) - held.x
+    @scroll = offset(grid.left(at) - held.x)
     return
   }
 
@@ -148,14 +159,15 @@ pub fn View.pointer_left(edit self, row: Row) {
 // tab that should take its place, which is where it's drawn, even if a drag has moved it.
 pub fn View.start_spree(edit self, row: Row, at: Int) -> Anchor? {
   require 0 <= at < row.tabs.size
+  proved require @is_dragging_within(row)
 
   grid = @grid(row)
   (slot, x) = @drawn_at(row, at)
   @gesture = :spree(grid.tab_width)
 
   // The pointer has to be on that tab, even if its last move wasn't reported, as with a finger.
-  @pointer_x = @pointer_x.clamp(x, x + grid.width(slot) - 1)
-  Anchor { id: try arriving(row, at, slot), x }
+  @pointer_x = offset(@pointer_x.clamp(x, x + grid.width(slot) - 1))
+  Anchor { id: try arriving(row, at, slot), x: offset(x) }
 }
 
 pub fn View.start_drag(edit self, row: Row, at: Int, point: Point) {
@@ -166,7 +178,7 @@ pub fn View.start_drag(edit self, row: Row, at: Int, point: Point) {
   @pointer_x = point.x
   @gesture = :drag(Drag {
     id: row.tabs[at].id,
-    grab: point.x + @scroll - grid.left(at),
+    grab: offset(point.x + @scroll - grid.left(at)),
     tab_width: grid.tab_width,
     resumes_spree: @has_spree(),
   })
@@ -182,6 +194,8 @@ pub fn View.cancel_drag(edit self, row: Row) {
 
 // Returns where the dragged tab is, if there is one.
 pub fn View.landing(self, row: Row) -> Landing? {
+  proved require @is_dragging_within(row)
+  claim never panics except [out_of_room]
   claim if result is some(landing) {
     0 <= landing.from < row.tabs.size
       and 0 <= landing.to < row.tabs.size
@@ -202,9 +216,17 @@ pub fn View.end_gesture(edit self, row: Row) {
   @settle(row)
 }
 
+// The user has put a tab in a new place, which ends a spree or a drag.
+pub fn View.after_placing(edit self, row: Row, placed: TabId) {
+  @end_gesture(row)
+  if row.active == placed { @show_active(row) }
+}
+
 // Returns what a change to the row has to leave under the pointer, which only matters in a gesture.
 // If the tab that's there now is `closing`, another takes its place.
 pub fn View.anchor(self, row: Row, closing: TabId? = none) -> Anchor? {
+  proved require @is_dragging_within(row)
+
   if @is_idle() { return none }
   grid = @grid(row)
   under = grid.index_at(@pointer_x + @scroll)
@@ -216,17 +238,19 @@ pub fn View.anchor(self, row: Row, closing: TabId? = none) -> Anchor? {
       and ((under else landing.from) < grid.pinned) == (landing.from < grid.pinned) {
     to = landing.to
     held = if closing == row.tabs[to].id { to + (landing.from - to).sign() } else { to }
-    return Anchor { id: row.tabs[held].id, x: @left(row, to) }
+    return Anchor { id: row.tabs[held].id, x: offset(@left(row, to)) }
   }
 
   at = try under
   id = if closing == row.tabs[at].id { try arriving(row, at, at) } else { row.tabs[at].id }
-  Anchor { id, x: @left(row, at) }
+  Anchor { id, x: offset(@left(row, at)) }
 }
 
 // Returns the tab that will have the index `slot` once the one at `closing` has gone, or if that's
 // past the end, the last. A pinned tab isn't brought over, since it's not one to close in passing.
 fn arriving(row: Row, closing: Int, slot: Int) -> TabId? {
+  require 0 <= slot < row.tabs.size
+
   is_last = slot == row.tabs.size - 1
   if is_last and slot <= pinned_count(row.tabs) { return none }
   next = if is_last { slot - 1 } else { slot }
@@ -236,6 +260,7 @@ fn arriving(row: Row, closing: Int, slot: Int) -> TabId? {
 // Returns the index that a tab has in the layout, and its left edge on the screen.
 pub fn View.drawn_at(self, row: Row, at: Int) -> (Int, Int) {
   require 0 <= at < row.tabs.size
+  proved require @is_dragging_within(row)
   claim 0 <= result.0 < row.tabs.size
   claim (row.tabs[result.0].section is :pinned) == (row.tabs[at].section is :pinned)
 
@@ -246,18 +271,19 @@ pub fn View.drawn_at(self, row: Row, at: Int) -> (Int, Int) {
   (slot, @left(row, slot))
 }
 
-fn View.scroll_to_active(self, row: Row) -> Int {
+fn View.scroll_to_active(self, row: Row) -> Offset {
   at = row.active_index() else return @scroll
   @grid(row).scroll_to_show(at, @scroll, @width)
 }
 
 fn View.grid(self, row: Row) -> Grid {
+  count = tab_count(row.tabs.size)
   pinned = pinned_count(row.tabs)
   tab_width = match @gesture {
-    :idle => fitted_width(@metrics, @width, pinned, row.tabs.size - pinned)
+    :idle => fitted_width(@metrics, @width, pinned, count - pinned)
     :spree(held) => held
     :drag(drag) => drag.tab_width
   }
 
-  Grid { metrics: @metrics, count: row.tabs.size, pinned, tab_width }
+  Grid { metrics: @metrics, count, pinned, tab_width }
 }

@@ -39,3 +39,15 @@ test "a tab, or the part of one, that's out of view can't be hit" {
   expect strip.layout().hit(Point { x: 599, y: 16 }) == :tab(tab(9))
   expect strip.layout().hit(Point { x: 600, y: 16 }) is none
 }
+
+test "the largest tabs are laid out exactly, though the row is longer than a coordinate" {
+  most = 0x7fff_ffff
+  metrics = Metrics { min_width: most, max_width: most, gap: most, slack: most }
+  var strip = strip_of(3, most, metrics)
+  expect spans(strip) == [(-4 * most, most), (-2 * most, most), (0, most)]
+  strip.close(tab(3), :pointer)
+  expect spans(strip) == [(-2 * most, most), (0, most)]
+  strip.move(tab(2), each(Int.min_value(), 0))
+  strip.move(tab(1), Int.max_value())
+  expect spans(strip) == [(0, most), (2 * most, most)]
+}
