@@ -8,12 +8,6 @@ pub type TabCount = Int where 0 <= it <= max_tabs
 // A distance along the row. It's wider than the longest row, since a spree can slide past an end.
 pub type Offset = Int where -(1 << 60) <= it <= 1 << 60
 
-pub fn tab_count(count: Size) -> TabCount {
-  claim result == count
-
-  TabCount.of(count) else out_of_room()
-}
-
 pub fn offset(pixels: Int) -> Offset {
   claim result == pixels
 

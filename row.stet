@@ -1,7 +1,7 @@
 // The tabs from left to right, and which of them is active. Nothing here knows about pixels.
 
 import ./changes { is_added, is_only_kept, is_only_moved, without }
-import ./limits { out_of_room }
+import ./limits { max_tabs, out_of_room }
 import ./lineage { Lineage }
 import ./placement { place_for_new }
 import ./sections { groups_are_whole, nearest_fit, pinned_come_first }
@@ -20,6 +20,7 @@ pub type Row {
   issued: Int = 0,
   lineage: Lineage,
 }
+  claim @tabs.size <= max_tabs
   claim pinned_come_first(@tabs)
   claim groups_are_whole(@tabs)
   claim if @active is some(id) { is_open(@tabs, id) } else { @tabs.is_empty() }
@@ -64,6 +65,7 @@ pub fn Row.open(edit self, opener: TabId?, focus: Focus) -> TabId {
   claim @active
     == if focus is :foreground or (old @tabs).is_empty() { some(result) } else { old @active }
 
+  if @tabs.size == max_tabs { out_of_room() }
   parent = @known(opener)
   @issued = @issued.checked_add(1) else out_of_room()
   id = TabId { number: @issued }

@@ -34,8 +34,13 @@ pub type TabId = tab.TabId
 pub type Cause = pointer | command
 
 pub type Strip { row: Row, view: View }
-  claim if @row.tabs.is_empty() { @view.is_idle() }
+  claim if @row.tabs.is_empty() { @view.is_idle() and @view.follows_active }
   claim @view.is_dragging_within(@row)
+  claim @view.is_settled(@row)
+  // Only scrolling leaves the active tab behind, and only until another becomes active.
+  claim every pub method except [scroll_by] {
+    if old @view.follows_active or @active() != (old self).active() { @view.follows_active }
+  }
   claim every pub method {
     if fails { identical(self, old self) }
   }
@@ -83,6 +88,7 @@ pub type Strip { row: Row, view: View }
 
 // Makes an empty strip. Its width is the room that the tabs have on the screen.
 pub fn Strip.new(width: Length, metrics: Metrics = Metrics {}) -> Strip {
+  claim never panics
   claim result.tabs().is_empty() and result.view.width == width and result.view.metrics == metrics
 
   Strip { row: Row.new(), view: View.new(width, metrics) }
@@ -90,7 +96,7 @@ pub fn Strip.new(width: Length, metrics: Metrics = Metrics {}) -> Strip {
 
 // Returns what to draw.
 pub fn Strip.layout(self) -> Layout {
-  claim never panics except [out_of_room]
+  claim never panics
   claim result.tabs.size == @tabs().size and result.dragged == @view.dragged()
   claim result.active == @active()
     and result.scroll == @view.scroll
@@ -111,6 +117,13 @@ pub fn Strip.layout(self) -> Layout {
   }
 
   claim every placed in result.tabs { is_well_drawn(placed, @view.metrics) }
+
+  // At rest, the active tab is in view, or starts at the edge if it's too wide for that.
+  claim every placed in result.tabs {
+    if @view.is_idle() and @view.follows_active and @active() == placed.tab.id {
+      0 <= placed.rect.x <= max(@view.width - placed.rect.width, 0)
+    }
+  }
 
   // A drag only changes where the tabs are drawn, and which group the dragged one seems to be in.
   claim every placed in result.tabs { is_open(@tabs(), placed.tab.id) }
@@ -205,9 +218,10 @@ pub fn Strip.mark_edited(edit self, id: TabId) fails NotOpen {
 
 // Makes a tab active, and scrolls it into view.
 pub fn Strip.activate(edit self, id: TabId) fails NotOpen {
-  claim never panics except [out_of_room]
+  claim never panics
   claim succeeds == is_open(@tabs(), id)
   claim if succeeds { @active() == id }
+  claim if succeeds and @view.is_idle() { @view.follows_active }
 
   // A caller may echo back the tab that a close or a drag just activated, which mustn't scroll.
   if not @view.is_idle() and @row.active == id { return }
@@ -305,7 +319,7 @@ pub fn Strip.resize(edit self, width: Length) {
 
 // Scrolls towards the last tab, or if the distance is negative, towards the first.
 pub fn Strip.scroll_by(edit self, distance: Coordinate) {
-  claim never panics except [out_of_room]
+  claim never panics
 
   @view.scroll_by(@row, distance)
 }

@@ -3,7 +3,7 @@
 import ./geometry { Coordinate, Grid, Landing, Length, Metrics, Point, TabWidth, fitted_width }
 import ./geometry { places_are_apart }
 import ./layout { Layout, is_well_drawn, lay_out, place }
-import ./limits { Offset, offset, out_of_room, tab_count }
+import ./limits { Offset, offset }
 import ./row { Row }
 import ./sections { groups_are_whole, pinned_come_first, pinned_count }
 import ./tab { TabId, index_of, is_open }
@@ -23,7 +23,8 @@ pub type View {
   pub readonly metrics: Metrics,
   pub readonly width: Length,
   pub readonly scroll: Offset = 0,
-  follows_active: Bool = true,  // False once the user has scrolled away from the active tab.
+  // False once the user has scrolled away from the active tab.
+  pub readonly follows_active: Bool = true,
   pointer_x: Offset = 0,
   gesture: Gesture = :idle,
 }
@@ -71,7 +72,11 @@ pub fn View.has_spree(self) -> Bool {
   if @gesture is :drag(drag) { drag.resumes_spree } else { @is_in_spree() }
 }
 
-pub fn View.is_idle(self) -> Bool { @gesture is :idle }
+pub fn View.is_idle(self) -> Bool {
+  claim result == (not @has_spree() and @dragged() is none)
+
+  @gesture is :idle
+}
 
 pub fn View.dragged(self) -> TabId? {
   if @gesture is :drag(drag) { drag.id } else { none }
@@ -96,12 +101,26 @@ pub fn View.left(self, row: Row, at: Int) -> Int {
   @grid(row).left(at) - @scroll
 }
 
+// At rest, the row hasn't scrolled past either end, and the active tab is in view unless the user
+// has scrolled away from it. A tab that's wider than the strip shows its start.
+pub spec fn View.is_settled(self, row: Row) -> Bool {
+  grid = @grid(row)
+  not @is_idle()
+    or (0 <= @scroll <= max(grid.content_width() - @width, 0) and every at, tab in row.tabs {
+      if @follows_active and row.active == tab.id {
+        0 <= grid.left(at) - @scroll <= max(@width - grid.width(at), 0)
+      }
+    })
+}
+
 // Brings the scroll offset up to date after a change to the row. Keeping an anchor in place comes
 // first, even if that scrolls past an end of the row.
 pub fn View.settle(edit self, row: Row, anchor: Anchor? = none) {
   claim every at, tab in row.tabs {
     if anchor is some(held) and held.id == tab.id { @left(row, at) == held.x }
   }
+
+  claim if anchor is none or not (old self).is_idle() { @is_settled(row) }
 
   if row.tabs.is_empty() { @gesture = :idle }
   grid = @grid(row)
@@ -115,6 +134,8 @@ pub fn View.settle(edit self, row: Row, anchor: Anchor? = none) {
 }
 
 pub fn View.show_active(edit self, row: Row) {
+  claim if (old self).is_settled(row) { @is_settled(row) }
+
   @follows_active = true
   @scroll = @scroll_to_active(row)
 }
@@ -123,6 +144,8 @@ pub fn View.show_active(edit self, row: Row) {
 pub fn View.show_active_later(edit self) { @follows_active = true }
 
 pub fn View.scroll_by(edit self, row: Row, distance: Coordinate) {
+  claim if (old self).is_settled(row) { @is_settled(row) }
+
   // If a spree has gone past an end, a nudge of the wheel mustn't snap the row back.
   highest = max(@grid(row).max_scroll(@width), @scroll)
   before = @scroll
@@ -195,7 +218,7 @@ pub fn View.cancel_drag(edit self, row: Row) {
 // Returns where the dragged tab is, if there is one.
 pub fn View.landing(self, row: Row) -> Landing? {
   proved require @is_dragging_within(row)
-  claim never panics except [out_of_room]
+  claim never panics
   claim if result is some(landing) {
     0 <= landing.from < row.tabs.size
       and 0 <= landing.to < row.tabs.size
@@ -272,12 +295,23 @@ pub fn View.drawn_at(self, row: Row, at: Int) -> (Int, Int) {
 }
 
 fn View.scroll_to_active(self, row: Row) -> Offset {
+  spec grid = @grid(row)
+  claim if 0 <= @scroll <= grid.max_scroll(@width) { 0 <= result <= grid.max_scroll(@width) }
+  claim every at, tab in row.tabs {
+    if row.active == tab.id {
+      0 <= grid.left(at) - result <= max(@width - grid.width(at), 0)
+    }
+  }
+
+  proof places_are_apart(grid)
   at = row.active_index() else return @scroll
   @grid(row).scroll_to_show(at, @scroll, @width)
 }
 
 fn View.grid(self, row: Row) -> Grid {
-  count = tab_count(row.tabs.size)
+  claim never panics
+
+  count = row.tabs.size
   pinned = pinned_count(row.tabs)
   tab_width = match @gesture {
     :idle => fitted_width(@metrics, @width, pinned, count - pinned)
