@@ -94,3 +94,12 @@ pub fn click_keeps_spree(edit strip: Strip, at: Int, point: Point) -> ProofOnly<
   prove every i, placed in after.tabs { placed == before.tabs[i] }
   proof_only(strip.is_in_spree() and after.tabs == before.tabs)
 }
+
+// A drop leaves the tabs in the order in which they were drawn.
+pub fn drop_does_what_was_shown(edit strip: Strip) -> ProofOnly<Bool> {
+  claim result
+
+  before = strip.layout()
+  strip.drop()
+  proof_only(every at, placed in before.tabs { strip.tabs()[at].id == placed.tab.id })
+}

@@ -164,6 +164,7 @@ pub fn Strip.open(edit self, opener: TabId? = none, focus: Focus = :foreground) 
   claim @active()
     == if focus is :foreground or before.is_empty() { some(result) } else { (old self).active() }
   claim @view.has_spree() == ((old @view).has_spree() and focus is :background)
+  claim if (old self).is_in_spree() and focus is :background { stays_put(old self, self) }
 
   anchor = @view.anchor(@row)
   id = @row.open(opener, focus)
@@ -254,6 +255,10 @@ pub fn Strip.close(edit self, id: TabId, by: Cause) fails NotOpen {
     @is_in_spree() and @view.tab_width(@row) == (old @view).tab_width(old @row)
   }
 
+  claim if (old self).is_in_spree() and by is :command and (old self).active() != id {
+    stays_put(old self, self)
+  }
+
   // The tab that should arrive is the next one, or at the end of the row, the one before.
   claim every at, closed in before {
     if closed.id == id and by is :pointer and before.size > 1 {
@@ -331,6 +336,7 @@ pub fn Strip.pointer_moved(edit self, point: Point) {
   spec strays = max(-point.x, point.x - (old @view.width - 1)) > metrics.slack
     or max(-point.y, point.y - (metrics.height - 1)) > metrics.slack
   claim @view.has_spree() == ((old @view).has_spree() and not strays)
+  claim @view.pointer_x == point.x
 
   @view.pointer_moved(@row, point)
 }
@@ -370,6 +376,11 @@ pub fn Strip.drop(edit self) {
     @tabs() == (old self).tabs() and @view.has_spree() == (old @view).has_spree()
   }
 
+  claim @view.dragged() is none and @tabs().size == (old self).tabs().size
+  claim every at, tab in (old self).tabs() {
+    @tabs()[(old @view).drawn_at(old @row, at).0].id == tab.id
+  }
+
   claim if @view.has_spree() { @is_in_spree() and @view.scroll == old @view.scroll }
 
   landing = @view.landing(@row) else return
@@ -392,4 +403,15 @@ pub fn Strip.is_in_spree(self) -> Bool {
   claim result == (@view.has_spree() and @view.dragged() is none)
 
   @view.is_in_spree()
+}
+
+// If the tab that was under the pointer is still open, it hasn't moved.
+spec fn stays_put(before: Strip, after: Strip) -> Bool {
+  every from, was in before.tabs() {
+    every to, now in after.tabs() {
+      if was.id == now.id and before.view.is_under_pointer(before.row, from) {
+        after.view.left(after.row, to) == before.view.left(before.row, from)
+      }
+    }
+  }
 }

@@ -25,7 +25,7 @@ pub type View {
   pub readonly scroll: Offset = 0,
   // False once the user has scrolled away from the active tab.
   pub readonly follows_active: Bool = true,
-  pointer_x: Offset = 0,
+  pub readonly pointer_x: Offset = 0,
   gesture: Gesture = :idle,
 }
   claim if @gesture is :spree(held) { @metrics.min_width <= held <= @metrics.max_width }
@@ -99,6 +99,11 @@ pub fn View.left(self, row: Row, at: Int) -> Int {
   require 0 <= at < row.tabs.size
 
   @grid(row).left(at) - @scroll
+}
+
+// That doesn't allow for a drag.
+pub spec fn View.is_under_pointer(self, row: Row, at: Int) -> Bool {
+  0 <= at < row.tabs.size and 0 <= @pointer_x - @left(row, at) < @grid(row).width(at)
 }
 
 // At rest, the row hasn't scrolled past either end, and the active tab is in view unless the user
@@ -249,6 +254,11 @@ pub fn View.after_placing(edit self, row: Row, placed: TabId) {
 // If the tab that's there now is `closing`, another takes its place.
 pub fn View.anchor(self, row: Row, closing: TabId? = none) -> Anchor? {
   proved require @is_dragging_within(row)
+  claim every at, tab in row.tabs {
+    if @is_in_spree() and @is_under_pointer(row, at) and closing != tab.id {
+      result is some(held) and held.id == tab.id and held.x == @left(row, at)
+    }
+  }
 
   if @is_idle() { return none }
   grid = @grid(row)
