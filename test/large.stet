@@ -1,0 +1,59 @@
+// Works a strip of 10,000 tabs, checks where they end up, and prints how long each call takes. For
+// README.md's figures, build it with `stet build test/large.stet`, which optimizes it.
+
+import tabstrip { Point, Strip, TabId }
+
+const count = 10_000
+const repeats = 200
+
+// Who opened each tab: nobody, the first tab, or the tab before it.
+type Family = unrelated | siblings | chain
+
+fn check(holds: Bool, about: Str) {
+  if not holds { panic("wrong: {about}") }
+}
+
+fn timed<E>(label: Str, call: fn(Int) fails E) {
+  start = Clock.monotonic()
+  for round in 0..repeats { call(round) }
+  Console.print("  {label}: {(Clock.monotonic() - start).micros() / repeats} µs")
+}
+
+fn work(family: Family) {
+  Console.print(family.name)
+  var strip = Strip.new(600)
+  first = strip.open()
+  var last = first
+  for _ in 1..count {
+    last = strip.open(match family {
+      :unrelated => none
+      :siblings => first
+      :chain => last
+    })
+  }
+
+  // The first tab's links go after all of its descendants.
+  timed("open", _ => { last = strip.open(opener: first) })
+  at = if family is :unrelated { repeats } else { count + repeats - 1 }
+  check(strip.tabs()[at].id == last, "where a link opens")
+
+  timed("layout", _ => check(strip.layout().tabs.size == count + repeats, "the layout"))
+  timed("move", round => strip.move(last, round))
+
+  strip.start_drag(last, Point { x: 0, y: 0 })
+  timed("layout in a drag", _ => check(strip.layout().dragged == last, "the drag"))
+  strip.cancel_drag()
+
+  strip.activate(TabId { number: count / 2 })
+  pointer = Point { x: 584, y: 16 }
+  timed("layout, hit and close", _ => {
+    some(:close_button(id)) = strip.layout().hit(pointer) else panic("no close button arrived")
+    strip.close(id, by: :pointer)
+  })
+
+  check(strip.tabs().size == count, "the number of tabs")
+}
+
+fn main() {
+  for family in Family.all { work(family) }
+}
