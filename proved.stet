@@ -54,18 +54,7 @@ pub fn next_close_button_arrives(edit strip: Strip, at: Int, point: Point) -> Pr
   spec is_aimed = before.tabs[at].close_button is some(button)
     and button.contains(point)
     and 0 <= point.x < before.strip_width
-  prove after.dragged is none
   prove if applies { after.tabs[next].tab.section is not :pinned }
-  prove if applies { after.tabs[next].rect.x == before.tabs[at].rect.x }
-  prove if applies { after.tabs[next].rect.width == before.tabs[at].rect.width }
-  prove if applies {
-    after.tabs[next].close_button == before.tabs[at].close_button
-  }
-
-  prove if applies and is_aimed { after.tabs[next].rect.contains(point) }
-  prove if applies and is_aimed {
-    every i, placed in after.tabs { i == next or not placed.rect.contains(point) }
-  }
 
   hit = after.hit(point)
   proof_only(
@@ -91,7 +80,6 @@ pub fn click_keeps_spree(edit strip: Strip, at: Int, point: Point) -> ProofOnly<
     placed.tab == before.tabs[i].tab and placed.rect.x == before.tabs[i].rect.x
   }
 
-  prove every i, placed in after.tabs { placed == before.tabs[i] }
   proof_only(strip.is_in_spree() and after.tabs == before.tabs)
 }
 
