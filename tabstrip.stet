@@ -56,7 +56,10 @@ pub type Strip { row: Row, view: View }
       if is_open((old self).tabs(), id) { is_open(@tabs(), id) }
     }
   }
-  // The sizes that the other claims speak of are the caller's.
+  // The sizes and the pointer that the other claims speak of are the caller's.
+  claim every pub method except [pointer_moved, start_drag, close] {
+    @view.pointer_x == old @view.pointer_x
+  }
   claim every pub method { @view.metrics == old @view.metrics }
   claim every pub method except [resize] { @view.width == old @view.width }
   // Each call that's left out of these two says for itself what it changes.
@@ -255,6 +258,7 @@ pub fn Strip.close(edit self, id: TabId, by: Cause) fails NotOpen {
     @is_in_spree() and @view.tab_width(@row) == (old @view).tab_width(old @row)
   }
 
+  claim if by is :command { @view.pointer_x == old @view.pointer_x }
   claim if (old self).is_in_spree() and by is :command and (old self).active() != id {
     stays_put(old self, self)
   }
@@ -354,7 +358,9 @@ pub fn Strip.pointer_left(edit self) {
 pub fn Strip.start_drag(edit self, id: TabId, point: Point) fails NotOpen {
   claim never panics except [out_of_room]
   claim succeeds == is_open(@tabs(), id)
-  claim if succeeds { @active() == id }
+  claim if succeeds {
+    @active() == id and @view.dragged() == id and @view.pointer_x == point.x
+  }
 
   // A press moves nothing, and nor would a drop.
   claim @view.scroll == old @view.scroll
@@ -393,6 +399,7 @@ pub fn Strip.drop(edit self) {
 // Puts the dragged tab back, if there is one.
 pub fn Strip.cancel_drag(edit self) {
   claim never panics except [out_of_room]
+  claim @view.dragged() is none
 
   @view.cancel_drag(@row)
 }
