@@ -57,18 +57,35 @@ Each call takes time in proportion to the number of tabs. With 10,000 of them, a
 ## Closing sprees
 A close by the pointer starts a spree. The tabs keep their widths, and the next one takes the closed one's place. At the end of the row the tabs slide right instead, so `scroll` can be negative or past its usual limit until the spree ends.
 
-It ends when the pointer strays more than `slack` from the strip, the strip changes width or empties, a tab opens in the foreground or as a preview, or a tab is moved or has its section set.
+It ends when the pointer strays more than `slack` from the strip, the strip changes width or empties, a tab opens in the foreground or as a preview, or a tab is moved, is dropped in a new place or has its section set. `pointer_left` ends it too. A press and release doesn't, though `is_in_spree()` is false while the tab is pressed.
 
 ## What's proved
-These hold for every call that returns:
+The tabs:
 - Pinned tabs come first and each group is contiguous, even in the order that's shown during a drag.
-- If any tab is open, an open tab is active.
+- If any tab is open, an open tab is active. Only `open`, `preview`, `activate`, `start_drag` and `close` change which.
 - Closing a tab removes just that one. If it was active, a sibling becomes active, or else its opener, or else the right neighbor, or else the left. Otherwise the active tab stays.
-- Once a tab has been edited, or is otherwise not a preview, nothing but closing it takes it away. There's at most one preview, and a new one takes its place.
-- Outside a drag, every tab is drawn, in order, and none overlap.
-- Outside a drag, a close by the pointer changes no tab's width. If the tab was unpinned and another unpinned tab is left, a close button arrives exactly where its own was.
-- No call changes the unpinned tabs' width while a spree goes on.
+- Once a tab has been edited, or is otherwise not a preview, nothing but closing it takes it away. There's at most one preview, and it only goes if it's closed or a new one takes its place.
+- A call that adds, keeps, moves or regroups a tab leaves the others as they were, in the same order. No other call but `close` changes the tabs. A drop leaves them in the order that was shown.
 - A call that fails changes nothing.
 
+The layout:
+- Every tab is drawn, and outside a drag, in order. None overlap, apart from one that's being dragged.
+- `hit` gives a tab or close button that's drawn at the point, and the dragged tab before any other. It gives none only if there's none, or the point is outside the strip.
+- With no spree or drag, the row hasn't scrolled past either end. The active tab is then in view, unless `scroll_by` has been called since it became active.
+
+Sprees:
+- A close by the pointer changes no tab's width. If the tab was unpinned and another unpinned tab is left, a close button arrives exactly where its own was drawn, and `hit` finds it at any point of it that's inside the strip. That holds in the middle of a drag too.
+- A spree starts and ends just as the section above says.
+- No call changes the unpinned tabs' width while a spree or a drag goes on, or one leads to the other. In a spree, a press and release with no move between them leaves every tab drawn as it was.
+- In a spree with no tab pressed, the tab under the pointer doesn't move when another opens in the background, or when another that isn't active is closed by a command.
+
+No call panics, whatever its ids, indexes and metrics, short of three limits: 2^27 open tabs, 2^63 tabs ever opened, and a position 2^60 pixels away. The rules above are about calls that return.
+
 ## What's only tested
-Where new and rearranged tabs go, which opener each remembers, and which sibling is picked, are compared with a plain model. What ends a spree, scrolling, dragging and `hit` are tested by examples and long random sessions. Those also stand in for a proof that no call panics: indexes and sums are checked at run time, as is that the coordinates you pass fit in 32 bits.
+- Where new and rearranged tabs go, which opener each remembers, and which sibling is picked, are compared with a plain model.
+- Examples and long random sessions cover the rest of dragging: how the tab follows the pointer, which group it's dropped in, what cancels a drag, and that it stays put as other tabs open and close.
+- They also cover the rest of scrolling: how far the row goes, that every tab can be reached, and which scrolls leave the active tab behind.
+- The same tests check that tabs at rest share the strip's width, and that after a tap with no `pointer_moved`, the pointer counts as being on that tab.
+
+## What's checked at run time
+The three limits above are, and so is that the coordinates and sizes you pass fit in 32 bits, that no size is negative, and that your `Metrics` don't contradict each other. Each of those is a panic.
