@@ -55,6 +55,13 @@ test "a pinned tab's links open after all the pinned tabs" {
   expect sketch(strip) == "^1 ^2 4 5* 3"
 }
 
+test "the links of two pinned tabs don't get mixed up" {
+  var strip = strip_of(2)
+  for number in [1, 2] { strip.set_section(tab(number), :pinned) }
+  for number in [1, 2, 1, 2] { _ = strip.open(opener: tab(number)) }
+  expect sketch(strip) == "^1 ^2 4 6* 3 5"
+}
+
 test "a link opens in its opener's group" {
   var strip = strip_of(3)
   for number in [1, 2] { strip.set_section(tab(number), group(1)) }
