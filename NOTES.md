@@ -17,7 +17,7 @@
 
 ## Other rules that a user would notice
 - The first tab is active even if it opens in the background.
-- A pinned tab's links open unpinned, just after the pinned tabs.
+- A pinned tab's links open unpinned, with the first of its unpinned descendants. If it has none, they open just after the pinned tabs.
 - If the opener has already closed, a new tab opens after the last tab that it opened, or else at the end.
 - An opener that the strip has never given out counts as no opener.
 - A tab is never both pinned and grouped. Setting its section moves it to the nearest place that's allowed, and to the right on a tie.

@@ -12,9 +12,18 @@ pub fn place_for_new(tabs: [Tab], lineage: Lineage, opener: TabId?) -> (Int, Sec
   claim 0 <= result.0 <= tabs.size and fits(tabs, result.0, result.1)
 
   relative = closest_relative(tabs, opener) else return (tabs.size, :loose)
-  section = if tabs[relative].section is :pinned { Section.loose } else { tabs[relative].section }
+  is_pinned = tabs[relative].section is :pinned
+  section = if is_pinned { Section.loose } else { tabs[relative].section }
   family = lineage.family(tabs[relative].id)
-  var slot = nearest_fit(tabs, relative + 1, section)
+
+  // A pinned tab's links can't stand beside it, so they gather after the first of them.
+  first = if is_pinned {
+    tabs.find_where(tab => tab.section is not :pinned and family.has(tab.id)) else relative
+  } else {
+    relative
+  }
+
+  var slot = nearest_fit(tabs, first + 1, section)
   for at in slot..tabs.size {
     if not family.has(tabs[at].id) { break }
     if fits(tabs, at + 1, section) { slot = at + 1 }

@@ -52,7 +52,8 @@ fn Model.open(edit self, opener: TabId?, focus: Focus, is_preview: Bool) {
   if (@at(opener) else last_sibling) is some(at) {
     relative = @tabs[at]
     if relative.section is :grouped(_) { new.section = relative.section }
-    first = @nearest_slot(new, at + 1)
+    link = @tabs.find_where(one => one.section is not :pinned and @descends(one.id, relative.id))
+    first = @nearest_slot(new, (if relative.section is :pinned { link else at } else { at }) + 1)
     slot = @legal_slots(new).last_where(end => {
       end >= first and @tabs[first..end].all(one => @descends(one.id, relative.id))
     }) else panic("the first slot will do")
