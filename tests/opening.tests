@@ -48,6 +48,16 @@ test "a tab whose opener has just closed joins its siblings, or else goes at the
   expect sketch(strip) == "4 5 3 6*"
 }
 
+test "a tab whose opener has just closed still descends from the tab that opened that" {
+  var strip = strip_of(1)
+  child = strip.open(opener: tab(1))
+  _ = strip.open(opener: child)
+  strip.close(child, :command)
+  _ = if each(true, false) { strip.open(child) } else { strip.preview(child).id }
+  _ = strip.open(opener: tab(1))
+  expect strip.tabs().map(one => one.id.number) == [1, 3, 4, 5]
+}
+
 test "a pinned tab's links open after all the pinned tabs" {
   var strip = strip_of(3)
   for number in [1, 2] { strip.set_section(tab(number), :pinned) }

@@ -42,6 +42,17 @@ test "closing a preview returns to the tab that it was last opened from" {
   expect sketch(strip) == "1* 2 3"
 }
 
+test "a link that's followed in a preview leaves it in its family, though its opener has closed" {
+  var strip = strip_of(1)
+  child = strip.open(opener: tab(1))
+  first = strip.preview(opener: child).id
+  _ = strip.open(opener: child)
+  strip.close(child, :command)
+  _ = strip.preview(opener: first)
+  _ = strip.open(opener: tab(1))
+  expect sketch(strip) == "1 5? 4 6*"
+}
+
 test "a preview that's replaced inside a group doesn't split it" {
   var strip = strip_of(2)
   for number in [1, 2] { strip.set_section(tab(number), group(1)) }
