@@ -29,11 +29,20 @@ test "a link opens after its opener's descendants, and no family is split" (seed
       continue
     }
 
-    match rng.below(8) {
+    match rng.below(11) {
       0 => openers[strip.open()] = none
       // To pin any other tab would take it away from its relatives.
       1 | 2 => if picked.opener is none { strip.set_section(picked.id, :pinned) }
-      3 => strip.close(picked.id, :command)
+      3 | 4 => strip.close(picked.id, :command)
+      // This opener may have closed.
+      5 => openers[strip.open(picked.opener)] = picked.opener
+      6 => if strip.tabs().first_where(one => one.is_preview) is some(last) {
+        // A link that's followed within a preview leaves it where it was in its family.
+        (id, opener) = (last.id, last.opener)
+        openers[strip.preview(opener: id).id] = opener
+      } else {
+        openers[strip.preview(opener: picked.id).id] = picked.id
+      }
       else => {
         link = strip.open(opener: picked.id)
         openers[link] = picked.id
