@@ -18,7 +18,7 @@
 ## Other rules that a user would notice
 - The first tab is active even if it opens in the background.
 - A pinned tab's links open unpinned, with the first of its unpinned descendants. If it has none, they open just after the pinned tabs.
-- If the opener has already closed, a new tab opens after the last tab that it opened, or else at the end.
+- If the opener has already closed, a new tab opens after the last tab that it opened, and is in the same families. If none is left, it opens at the end, and is in none.
 - An opener that the strip has never given out counts as no opener.
 - A tab is never both pinned and grouped. Setting its section moves it to the nearest place that's allowed, and to the right on a tie.
 - A moved or dropped tab is never pinned or unpinned by that. It joins a group if it lands between two members, and leaves its own if it lands apart from the rest. A group's only tab takes the group along.

@@ -70,8 +70,8 @@ pub fn Row.open(edit self, opener: TabId?, focus: Focus) -> TabId {
   @issued = @issued.checked_add(1) else out_of_room()
   id = TabId { number: @issued }
   (slot, section) = place_for_new(@tabs, @lineage, parent)
+  @lineage.add(@tabs, id, parent)
   sections.insert(edit @tabs, slot, Tab { id, opener: parent, section, is_preview: false })
-  if parent is some(ancestor) and is_open(@tabs, ancestor) { @lineage.add(id, ancestor) }
   if focus is :foreground or @active is none { @active = id }
   id
 }
@@ -104,9 +104,9 @@ pub fn Row.preview(edit self, opener: TabId?) -> Previewed {
   parent = if opener == replaced.id { replaced.opener } else { @known(opener) }
   @issued = @issued.checked_add(1) else out_of_room()
   id = TabId { number: @issued }
-  @tabs[at] = Tab { ..replaced, id, opener: parent }
+  @lineage.add(@tabs, id, parent)
   @lineage.remove(replaced.id)
-  if parent is some(ancestor) and is_open(@tabs, ancestor) { @lineage.add(id, ancestor) }
+  @tabs[at] = Tab { ..replaced, id, opener: parent }
   @active = id
   Previewed { id, replaced: replaced.id }
 }

@@ -8,7 +8,7 @@ import ./helpers { group, tab }
 type Model {
   tabs: List<Tab> = [],
   active: TabId? = none,
-  // Every tab that there has been, with its opener if that was open at the time.
+  // Every tab that there has been, with its opener. If that had closed, a sibling's entry is used.
   parents: Map<TabId, TabId?> = Map(),
 }
 
@@ -42,7 +42,13 @@ fn Model.descends(self, id: TabId, ancestor: TabId) -> Bool {
 
 fn Model.new_tab(edit self, opener: TabId?, is_preview: Bool) -> Tab {
   id = tab(@parents.size + 1)
-  @parents[id] = if @at(opener) is none { none } else { opener }
+  sibling = @tabs.first_where(one => opener == one.opener)
+  @parents[id] = if @at(opener) is none and sibling is some(other) {
+    @parents[other.id]
+  } else {
+    @at(opener).map(at => @tabs[at].id)
+  }
+
   Tab { id, opener, section: :loose, is_preview }
 }
 
