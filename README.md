@@ -52,7 +52,7 @@ demo/main.stet is a fuller example, which draws a strip as text. Run it with `st
 
 A call that acts on a tab fails with `NotOpen` if that has closed.
 
-Each call takes time in proportion to the number of tabs. With 10,000 of them, a layout takes 100 to 200 µs, and a move about 20. An open takes about 20 µs if the tabs are unrelated, and about 350 if they all descend from its opener. test/large.stet measures these.
+Each call takes time in proportion to the number of tabs. With 10,000 of them, a layout takes 100 to 200 µs, and a move about 20. An open takes about 20 µs if the tabs are unrelated, and about 350 if they all descend from its opener. test/large.stet measures these, and test/growth.stet checks the proportion.
 
 ## Closing sprees
 A close by the pointer starts a spree. The tabs keep their widths, and the next one takes the closed one's place. At the end of the row the tabs slide right instead, so `scroll` can be negative or past its usual limit until the spree ends.

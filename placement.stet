@@ -25,7 +25,8 @@ pub fn place_for_new(tabs: [Tab], lineage: Lineage, opener: TabId?) -> (Int, Sec
 
   var slot = nearest_fit(tabs, first + 1, section)
   for at in slot..tabs.size {
-    if not family.has(tabs[at].id) { break }
+    is_past_group = section is :grouped(_) and tabs[at].section != section
+    if is_past_group or not family.has(tabs[at].id) { break }
     if fits(tabs, at + 1, section) { slot = at + 1 }
   }
 
