@@ -111,3 +111,22 @@ test "a link that opens during a click doesn't move the tab, even if the hand ha
   strip.drop()
   expect sketch(strip) == "1 2* 7 3 4 5 6"
 }
+
+test "a tab that becomes active during a click is only scrolled to after the release" {
+  var strip = strip_of(20)
+  strip.start_drag(tab(20), at(560))
+  strip.activate(tab(1))
+  if each(true, false) { strip.close(tab(1), :command) }
+  strip.drop()
+  expect strip.tabs().last()?.id == tab(20) and strip.layout().scroll == 0
+}
+
+test "a link that opens during a click doesn't move a tab whose hand slipped onto a pinned one" {
+  var strip = strip_of(4)
+  strip.set_section(tab(1), :pinned)
+  strip.start_drag(tab(2), at(40))
+  strip.pointer_moved(at(39))
+  _ = strip.open(opener: tab(1), focus: :background)
+  strip.drop()
+  expect sketch(strip) == "^1 5 2* 3 4"
+}
