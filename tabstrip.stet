@@ -76,6 +76,10 @@ pub type Strip { row: Row, view: View }
       @view.tab_width(@row) == (old @view).tab_width(old @row)
     }
   }
+  // Only the pointer and the wheel can turn a click into a move.
+  claim every pub method except [pointer_moved, scroll_by] {
+    if (old @view).is_clicking(old @row) and @view.dragged() is not none { @view.is_clicking(@row) }
+  }
   // Each call that's left out here says for itself when it starts or ends a spree. A press doesn't.
   claim every pub method except [
     open,
@@ -366,6 +370,7 @@ pub fn Strip.start_drag(edit self, id: TabId, point: Point) fails NotOpen {
   claim @view.scroll == old @view.scroll
     and @view.tab_width(@row) == (old @view).tab_width(old @row)
   claim if succeeds and @view.landing(@row) returns some(landing) { landing.to == landing.from }
+  claim if succeeds { @view.is_clicking(@row) }
 
   at = index_of(@row.tabs, id)
   @row.activate(id)
@@ -382,6 +387,7 @@ pub fn Strip.drop(edit self) {
     @tabs() == (old self).tabs() and @view.has_spree() == (old @view).has_spree()
   }
 
+  claim if (old @view).is_clicking(old @row) { @tabs() == (old self).tabs() }
   claim @view.dragged() is none and @tabs().size == (old self).tabs().size
   claim every at, tab in (old self).tabs() {
     @tabs()[(old @view).drawn_at(old @row, at).0].id == tab.id

@@ -106,6 +106,16 @@ pub spec fn View.is_under_pointer(self, row: Row, at: Int) -> Bool {
   0 <= at < row.tabs.size and 0 <= @pointer_x - @left(row, at) < @grid(row).width(at)
 }
 
+// Whether a tab is pressed, and has been pulled less than half of its width from its own place.
+pub spec fn View.is_clicking(self, row: Row) -> Bool {
+  :drag(drag) = @gesture else return false
+  every at, tab in row.tabs {
+    if tab.id == drag.id {
+      2 * (@pointer_x - drag.grab - @left(row, at)).abs() < @grid(row).width(at)
+    }
+  }
+}
+
 // At rest, the row hasn't scrolled past either end, and the active tab is in view unless the user
 // has scrolled away from it. A tab that's wider than the strip shows its start.
 pub spec fn View.is_settled(self, row: Row) -> Bool {
