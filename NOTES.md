@@ -13,7 +13,7 @@
 4. While any tab is open, one of them is active. Closing it takes me to a sibling, or else to its opener, or else to a neighbor.
 5. While I'm closing tabs with the pointer, no tab changes width, and the next close button arrives where the last one was.
 6. Tabs are drawn in order and don't overlap, apart from one that I'm dragging, and I can scroll to any of them.
-7. A click never lands on something that's out of view.
+7. A click never lands on something that's out of view, and never moves a tab.
 
 ## Other rules that a user would notice
 - The first tab is active even if it opens in the background.
@@ -27,6 +27,6 @@
 - Moving a preview or setting its section keeps it. Clicking it doesn't. Saving or undoing an edit doesn't make a tab a preview again.
 - Unpinned tabs are all equally wide, so up to a pixel for each of them can be left over on the right.
 - Pinned tabs have no close button, and scroll with the rest. A spree doesn't slide the row over to bring one under the pointer.
-- The active tab stays in view until the user scrolls away from it, and is scrolled to when it changes. If a close by the pointer or a press changed it, that waits for the spree or the drag to end. Scrolling in a drag isn't scrolling away from it.
+- The active tab stays in view until the user scrolls away from it, and is scrolled to when it changes. If a close by the pointer changed it, or a tab is pressed, that waits for the spree or the drag to end. Scrolling in a drag isn't scrolling away from it.
 - In a spree or a drag, a tab that opens in the background or closes by itself doesn't move the tab under the pointer, unless a new active tab has to be scrolled to. A dragged tab counts as that tab, and only moves if the end of the row was stopping it, or now does.
 - A drag holds the widths too. It's canceled if its tab closes, or by whatever would end a spree, apart from the pointer straying. A close by the pointer cancels it as well, and the next tab arrives where the closed one was drawn. A second press puts the first tab back.

@@ -103,13 +103,16 @@ pub fn Grid.landing(self, from: Int, wanted: Int) -> Landing {
   require 0 <= from < @count
   claim result.from == from and 0 <= result.to < @count
   claim (result.to < @pinned) == (from < @pinned)
-  claim if wanted == @left(from) { result.to == from }
+  claim if 2 * (wanted - @left(from)).abs() < @width(from) { result.to == from }
 
   (first, last) = if from < @pinned { (0, @pinned - 1) } else { (@pinned, @count - 1) }
   x = wanted.clamp(@left(first), @left(last))
   middle = x + (@width(from) + @metrics.gap) / 2
   prove @left(first) <= middle < @left(last + 1)
-  prove if wanted == @left(from) { @left(from) <= middle < @left(from + 1) }
+  prove if 2 * (wanted - @left(from)).abs() < @width(from) {
+    @left(from) <= middle < @left(from + 1)
+  }
+
   Landing { x, from, to: @index_at(middle) else panic("the tab is within the row") }
 }
 

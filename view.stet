@@ -152,7 +152,9 @@ pub fn View.show_active(edit self, row: Row) {
   claim if (old self).is_settled(row) { @is_settled(row) }
 
   @follows_active = true
-  @scroll = @scroll_to_active(row)
+
+  // To scroll under a pressed tab would carry it to a new place, so that waits for the release.
+  if @dragged() is none { @scroll = @scroll_to_active(row) }
 }
 
 // The active tab will be shown when the gesture is over.
@@ -243,6 +245,8 @@ pub fn View.landing(self, row: Row) -> Landing? {
     @dragged() is none
   }
 
+  claim if @is_clicking(row) { result is some(landing) and landing.to == landing.from }
+
   :drag(drag) = @gesture else return none
   from = index_of(row.tabs, drag.id) catch _ { panic("a drag ends before its tab closes") }
   @grid(row).landing(from, @pointer_x + @scroll - drag.grab)
@@ -270,15 +274,22 @@ pub fn View.anchor(self, row: Row, closing: TabId? = none) -> Anchor? {
     }
   }
 
+  claim every at, tab in row.tabs {
+    if @is_clicking(row) and @dragged() == tab.id and closing != tab.id {
+      result is some(held) and held.id == tab.id and held.x == @left(row, at)
+    }
+  }
+
   if @is_idle() { return none }
   grid = @grid(row)
   under = grid.index_at(@pointer_x + @scroll)
 
-  // A dragged tab is held by the place where it would land, unless the pointer is on a tab that it
-  // can't reach. To hold the next place, which the pointer may be over, could turn a click into a
-  // move.
+  // A dragged tab is held by the place where it would land, unless it has left its own and the
+  // pointer is on a tab that it can't reach. To hold the next place, which the pointer may be over,
+  // could turn a click into a move.
   if @landing(row) is some(landing)
-      and ((under else landing.from) < grid.pinned) == (landing.from < grid.pinned) {
+      and (landing.to == landing.from
+        or ((under else landing.from) < grid.pinned) == (landing.from < grid.pinned)) {
     to = landing.to
     held = if closing == row.tabs[to].id { to + (landing.from - to).sign() } else { to }
     return Anchor { id: row.tabs[held].id, x: offset(@left(row, to)) }

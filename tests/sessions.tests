@@ -147,7 +147,7 @@ fn Session.step(edit self) {
   if not @is_in_gesture() {
     @check_at_rest(after)
   } else if was_in_gesture {
-    @check_in_gesture(call, before, after)
+    @check_in_gesture(call, before, after, was_reordered)
   }
 }
 
@@ -232,26 +232,24 @@ fn Session.check_at_rest(self, after: Layout) {
   }
 }
 
-fn Session.check_in_gesture(self, call: Call, before: Layout, after: Layout) {
+fn Session.check_in_gesture(self, call: Call, before: Layout, after: Layout, was_reordered: Bool) {
   for placed in after.tabs {
     if find(before, placed.tab.id) is some(was) { expect placed.rect.width == was.rect.width }
   }
 
   match call {
-    :activate(_) | :close(_, :command) if after.active != before.active => {
-      // In a drag, the dragged tab can stand in front of it, or in its place.
-      expect after.dragged is not none or @shows_active(after)
-    }
-    :open(_, _) | :close(_, :command) => @check_stays_put(before, after)
+    :activate(_) | :close(_, :command) if after.active != before.active and after.dragged is none =>
+      expect @shows_active(after)
+    :open(_, _) | :close(_, :command) => @check_stays_put(before, after, was_reordered)
     :close(_, :pointer) | :scroll_by(_) => {}
     else => expect after.scroll == before.scroll
   }
 }
 
 // A tab has opened or closed by itself, which mustn't move the one under the pointer.
-fn Session.check_stays_put(self, before: Layout, after: Layout) {
+fn Session.check_stays_put(self, before: Layout, after: Layout, was_reordered: Bool) {
   if before.dragged != after.dragged { return }
-  was = @in_hand(before) else return
+  was = @in_hand(before, was_reordered) else return
   id = was.tab.id
   now = find(after, id) else return
   if before.dragged != id {
@@ -264,11 +262,14 @@ fn Session.check_stays_put(self, before: Layout, after: Layout) {
 }
 
 // Returns the tab under the pointer. That's the dragged one, even if the press was off to its side,
-// unless the pointer has gone on across the line between the pinned tabs and the rest.
-fn Session.in_hand(self, layout: Layout) -> PlacedTab? {
+// unless it has left its place and the pointer has gone on across the line between the pinned tabs
+// and the rest.
+fn Session.in_hand(self, layout: Layout, is_reordered: Bool) -> PlacedTab? {
   under = layout.tabs.first_where(placed => placed.rect.x <= @pointer_x < @end_of(placed))
   dragged = find(layout, layout.dragged else return under) else panic("the tab is open")
-  if under is some(other) and (other.tab.section is :pinned) != (dragged.tab.section is :pinned) {
+  if is_reordered
+      and under is some(other)
+      and (other.tab.section is :pinned) != (dragged.tab.section is :pinned) {
     return other
   }
 
