@@ -153,3 +153,34 @@ test "a wheel that can't move the row doesn't stop a distant heir from being sho
   strip.pointer_left()
   expect strip.layout().scroll == 0
 }
+
+test "if the active tab closes by itself, its heir is only scrolled to when the spree is over" {
+  var strip = strip_of(20)
+  strip.scroll_by(-400)
+  point = aim_at(edit strip, tab(2))
+  strip.close(tab(2), :pointer)
+  strip.close(tab(20), :command)
+  expect strip.layout().hit(point) == :close_button(tab(3))
+  strip.pointer_left()
+  expect spans(strip).last() == (550, 50)
+}
+
+test "pinned tabs that have scrolled away aren't brought under the pointer" {
+  var strip = strip_of(23)
+  for number in 1..=3 { strip.set_section(tab(number), :pinned) }
+  strip.activate(tab(4))
+  point = aim_at(edit strip, tab(4))
+  for number in 4..=23 { strip.close(tab(number), :pointer) }
+  expect strip.layout().hit(point) is none
+  strip.pointer_left()
+  expect spans(strip)[0] == (0, 40)
+}
+
+test "a row that has slid over doesn't jump back when the pointer is just beside it" {
+  var strip = strip_of(6)
+  for number in [6, 5, 4] { strip.close(tab(number), :pointer) }
+  point = Point { x: 290, y: 10 }
+  strip.pointer_moved(point)
+  if each(true, false) { _ = strip.open(focus: :background) } else { strip.close(tab(2), :command) }
+  expect strip.layout().hit(point) is none and spans(strip)[0] == (300, 100)
+}
