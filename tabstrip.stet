@@ -76,6 +76,11 @@ pub type Strip { row: Row, view: View }
       @view.tab_width(@row) == (old @view).tab_width(old @row)
     }
   }
+  // Nor does the row move, unless the user scrolls or picks a tab. An open and a close say for
+  // themselves what they hold still.
+  claim every pub method except [open, close, activate, scroll_by] {
+    if not (old @view).is_idle() and not @view.is_idle() { @view.scroll == old @view.scroll }
+  }
   // Only the pointer and the wheel can turn a click into a move.
   claim every pub method except [pointer_moved, scroll_by] {
     if (old @view).is_clicking(old @row) and @view.dragged() is not none { @view.is_clicking(@row) }
@@ -263,8 +268,15 @@ pub fn Strip.close(edit self, id: TabId, by: Cause) fails NotOpen {
   }
 
   claim if by is :command { @view.pointer_x == old @view.pointer_x }
-  claim if (old self).is_in_spree() and by is :command and (old self).active() != id {
+  claim if (old self).is_in_spree() and by is :command and before.size > 1 {
     stays_put(old self, self)
+  }
+
+  // With the last unpinned tab gone, the pinned ones stay where they were.
+  claim every closed in before {
+    if closed.id == id and closed.section is not :pinned and @is_in_spree() {
+      @view.scroll == old @view.scroll or any tab in @tabs() { tab.section is not :pinned }
+    }
   }
 
   // The tab that should arrive is the next one, or at the end of the row, the one before.
@@ -418,8 +430,13 @@ pub fn Strip.is_in_spree(self) -> Bool {
   @view.is_in_spree()
 }
 
-// If the tab that was under the pointer is still open, it hasn't moved.
+// If the tab that was under the pointer is still open, it hasn't moved. If the pointer was beside
+// the row, the row hasn't.
 spec fn stays_put(before: Strip, after: Strip) -> Bool {
+  if before.view.is_beside_row(before.row) and after.view.scroll != before.view.scroll {
+    return false
+  }
+
   every from, was in before.tabs() {
     every to, now in after.tabs() {
       if was.id == now.id and before.view.is_under_pointer(before.row, from) {

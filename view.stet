@@ -106,6 +106,11 @@ pub spec fn View.is_under_pointer(self, row: Row, at: Int) -> Bool {
   0 <= at < row.tabs.size and 0 <= @pointer_x - @left(row, at) < @grid(row).width(at)
 }
 
+// Whether the pointer is before the first tab, or past the last and its gap.
+pub spec fn View.is_beside_row(self, row: Row) -> Bool {
+  not 0 <= @pointer_x + @scroll < @grid(row).left(row.tabs.size)
+}
+
 // Whether a tab is pressed, and has been pulled less than half of its width from its own place.
 pub spec fn View.is_clicking(self, row: Row) -> Bool {
   :drag(drag) = @gesture else return false
