@@ -77,7 +77,9 @@ Sprees:
 - A close by the pointer changes no tab's width. If the tab was unpinned and another unpinned tab is left, a close button arrives exactly where its own was drawn, and `hit` finds it at any point of it that's inside the strip. That holds in the middle of a drag too.
 - A spree starts and ends just as the section above says.
 - No call changes the unpinned tabs' width while a spree or a drag goes on, or one leads to the other. In a spree, a press and release with no move between them leaves every tab drawn as it was.
-- In a spree with no tab pressed, the tab under the pointer doesn't move when another opens in the background, or when another that isn't active is closed by a command.
+- In a spree with no tab pressed, the tab under the pointer doesn't move when another opens in the background, or is closed by a command. If the pointer is beside the row, those don't scroll it. Nor does closing the last unpinned tab.
+- While a spree or a drag goes on, no call but `open`, `close`, `activate` and `scroll_by` scrolls the row.
+- A click never moves a tab. Once one is pressed, only `pointer_moved` and `scroll_by` can pull it half of its width from its place, and short of that a drop changes no tab.
 
 No call panics, whatever its ids, indexes and metrics, short of three limits: 2^27 open tabs, 2^63 tabs ever opened, and a position 2^60 pixels away. The rules above are about calls that return.
 

@@ -298,10 +298,8 @@ pub fn Strip.close(edit self, id: TabId, by: Cause) fails NotOpen {
   }
 
   @row.close(at)
+  if was_active { @view.show_active_later() }
   @view.settle(@row, anchor)
-  if was_active {
-    if by is :pointer { @view.show_active_later() } else { @view.show_active(@row) }
-  }
 }
 
 // Pins a tab, puts it in a group, or with `:loose` undoes either. It moves no further than it has

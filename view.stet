@@ -133,8 +133,8 @@ pub spec fn View.is_settled(self, row: Row) -> Bool {
     })
 }
 
-// Brings the scroll offset up to date after a change to the row. Keeping an anchor in place comes
-// first, even if that scrolls past an end of the row.
+// Brings the scroll offset up to date after a change to the row. In a gesture, it only moves to
+// keep an anchor in place, even if that leaves it past an end of the row.
 pub fn View.settle(edit self, row: Row, anchor: Anchor? = none) {
   claim every at, tab in row.tabs {
     if anchor is some(held) and held.id == tab.id { @left(row, at) == held.x }
@@ -146,11 +146,10 @@ pub fn View.settle(edit self, row: Row, anchor: Anchor? = none) {
   grid = @grid(row)
   if anchor is some(held) and row.tabs.find_where(tab => tab.id == held.id) is some(at) {
     @scroll = offset(grid.left(at) - held.x)
-    return
+  } else if @is_idle() {
+    @scroll = @scroll.clamp(0, grid.max_scroll(@width))
+    if @follows_active { @scroll = @scroll_to_active(row) }
   }
-
-  @scroll = @scroll.clamp(0, grid.max_scroll(@width))
-  if @follows_active and @gesture is :idle { @scroll = @scroll_to_active(row) }
 }
 
 pub fn View.show_active(edit self, row: Row) {
@@ -162,7 +161,7 @@ pub fn View.show_active(edit self, row: Row) {
   if @dragged() is none { @scroll = @scroll_to_active(row) }
 }
 
-// The active tab will be shown when the gesture is over.
+// The active tab will be shown when the view next settles with no gesture.
 pub fn View.show_active_later(edit self) { @follows_active = true }
 
 pub fn View.scroll_by(edit self, row: Row, distance: Coordinate) {

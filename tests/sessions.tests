@@ -238,7 +238,7 @@ fn Session.check_in_gesture(self, call: Call, before: Layout, after: Layout, was
   }
 
   match call {
-    :activate(_) | :close(_, :command) if after.active != before.active and after.dragged is none =>
+    :activate(_) if after.active != before.active and after.dragged is none =>
       expect @shows_active(after)
     :open(_, _) | :close(_, :command) => @check_stays_put(before, after, was_reordered)
     :close(_, :pointer) | :scroll_by(_) => {}
