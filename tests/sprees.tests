@@ -184,3 +184,13 @@ test "a row that has slid over doesn't jump back when the pointer is just beside
   if each(true, false) { _ = strip.open(focus: :background) } else { strip.close(tab(2), :command) }
   expect strip.layout().hit(point) is none and spans(strip)[0] == (300, 100)
 }
+
+test "asking for the active tab in a spree shows it when the spree is over" {
+  var strip = strip_of(20)
+  strip.scroll_by(-400)
+  strip.close(tab(2), :pointer)
+  strip.activate(tab(20))
+  expect strip.layout().scroll == 0
+  strip.pointer_left()
+  expect spans(strip).last() == (550, 50)
+}
