@@ -233,8 +233,7 @@ pub fn Strip.mark_edited(edit self, id: TabId) fails NotOpen {
 pub fn Strip.activate(edit self, id: TabId) fails NotOpen {
   claim never panics
   claim succeeds == is_open(@tabs(), id)
-  claim if succeeds { @active() == id }
-  claim if succeeds and @view.is_idle() { @view.follows_active }
+  claim if succeeds { @active() == id and @view.follows_active }
 
   // A caller may echo back the tab that a close or a drag just activated, which mustn't scroll.
   if not @view.is_idle() and @row.active == id { return }

@@ -131,7 +131,7 @@ fn Session.step(edit self) {
   make(edit @strip, call)
   after = @strip.layout()
   @follow_gesture(call, before, was_reordered)
-  @follow_scrolling(call, before, after, was_in_gesture)
+  @follow_scrolling(call, before, after)
 
   expect after.active == @strip.active() and after.tabs.size == @strip.tabs().size
   expect after.dragged == @dragged and @strip.is_in_spree() == (@has_spree and @dragged is none)
@@ -192,19 +192,12 @@ fn Session.follow_gesture(edit self, call: Call, before: Layout, was_reordered: 
   }
 }
 
-fn Session.follow_scrolling(
-  edit self,
-  call: Call,
-  before: Layout,
-  after: Layout,
-  was_in_gesture: Bool,
-) {
+fn Session.follow_scrolling(edit self, call: Call, before: Layout, after: Layout) {
   if after.active != before.active { @has_scrolled_away = false }
   match call {
     :scroll_by(_) if after.scroll != before.scroll and @dragged is none =>
       @has_scrolled_away = not @shows_active(after)
-    :activate(_) if not was_in_gesture => @has_scrolled_away = false
-    :start_drag(_, _) => @has_scrolled_away = false
+    :activate(_) | :start_drag(_, _) => @has_scrolled_away = false
     else => {}
   }
 }
