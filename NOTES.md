@@ -27,6 +27,6 @@
 - Moving a preview or setting its section keeps it. Clicking it doesn't. Saving or undoing an edit doesn't make a tab a preview again.
 - Unpinned tabs are all equally wide, so up to a pixel for each of them can be left over on the right.
 - Pinned tabs have no close button, and scroll with the rest. A spree doesn't slide the row over to bring one under the pointer, so if they've scrolled out of view, they stay there until it ends, even once every other tab has closed.
-- The active tab stays in view until the user scrolls away from it, and is scrolled to when it changes. That waits for a drag to end, and if a close or a press changed it, for a spree to end too. Scrolling in a drag isn't scrolling away from it.
+- The active tab stays in view until the user scrolls away from it, and is scrolled to when it changes. That waits for a drag to end, and for a spree to end too, unless `activate` picks a different tab. Scrolling in a drag isn't scrolling away from it.
 - In a spree or a drag, a tab that opens in the background or closes by itself doesn't move the tab under the pointer. If the pointer is beside the row, the row doesn't scroll. A dragged tab counts as that tab, and only moves if the end of the row was stopping it, or now does.
 - A drag holds the widths too. It's canceled if its tab closes, or by whatever would end a spree, apart from the pointer straying. A close by the pointer cancels it as well, and the next tab arrives where the closed one was drawn. A second press puts the first tab back.

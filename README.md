@@ -42,7 +42,7 @@ demo/main.stet is a fuller example, which draws a strip as text. Run it with `st
 | `open(opener, focus)` | Opens a tab and returns its id. It goes after its opener and that tab's descendants, in the opener's group. With no opener, it goes at the end. |
 | `preview(opener)` | Opens a temporary tab in the place of the last one. The result names the tab that it `replaced`, whose contents you should discard. |
 | `mark_edited(id)`, `keep(id)` | Make an ordinary tab of a preview. |
-| `activate(id)` | Makes a tab active, and scrolls to it. |
+| `activate(id)` | Makes a tab active, and scrolls to it. While a tab is pressed, the scroll waits for the release. In a spree, it waits if the tab was active already. |
 | `close(id, by)` | Closes a tab. Pass `:pointer` for a click or a tap on that tab, and `:command` for anything else. |
 | `set_section(id, section)` | Makes a tab `:pinned`, `:grouped(GroupId { number })` or `:loose`. |
 | `move(id, to)` | Moves a tab as near to an index as it may go. |
@@ -71,7 +71,7 @@ The tabs:
 The layout:
 - Every tab is drawn, and outside a drag, in order. None overlap, apart from one that's being dragged.
 - `hit` gives a tab or close button that's drawn at the point, and the dragged tab before any other. It gives none only if there's none, or the point is outside the strip.
-- With no spree or drag, the row hasn't scrolled past either end. The active tab is then in view, unless `scroll_by` has been called since it became active.
+- With no spree or drag, the row hasn't scrolled past either end. The active tab is then in view, unless `scroll_by` has been called since it became active, or was last activated.
 
 Sprees:
 - A close by the pointer changes no tab's width. If the tab was unpinned and another unpinned tab is left, a close button arrives exactly where its own was drawn, and `hit` finds it at any point of it that's inside the strip. That holds in the middle of a drag too.

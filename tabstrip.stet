@@ -235,8 +235,8 @@ pub fn Strip.activate(edit self, id: TabId) fails NotOpen {
   claim succeeds == is_open(@tabs(), id)
   claim if succeeds { @active() == id and @view.follows_active }
 
-  // A caller may echo back the tab that a close or a drag just activated, which mustn't scroll.
-  if not @view.is_idle() and @row.active == id { return }
+  // A caller may echo back the tab that a close or a drag just activated, which mustn't scroll yet.
+  if not @view.is_idle() and @row.active == id { return @view.show_active_later() }
   @row.activate(id)
   @view.show_active(@row)
 }
