@@ -63,6 +63,7 @@ It ends when the pointer strays more than `slack` from the strip, the strip chan
 The tabs:
 - Pinned tabs come first and each group is contiguous, even in the order that's shown during a drag.
 - If any tab is open, an open tab is active. Only `open`, `preview`, `activate`, `start_drag` and `close` change which.
+- A new tab remembers the opener that it was given, if that's open or has a link that is, and never has any other. A link that's followed within the preview gets the preview's opener instead.
 - Closing a tab removes just that one. If it was active, a sibling becomes active, or else its opener, or else the right neighbor, or else the left. Otherwise the active tab stays.
 - Once a tab has been edited, or is otherwise not a preview, nothing but closing it takes it away. There's at most one preview, and it only goes if it's closed or a new one takes its place.
 - A call that adds, keeps, moves or regroups a tab leaves the others as they were, in the same order. No other call but `close` changes the tabs. A drop leaves them in the order that was shown.
@@ -84,7 +85,7 @@ Sprees:
 No call panics, whatever its ids, indexes and metrics, short of three limits: 2^27 open tabs, 2^63 tabs ever opened, and a position 2^60 pixels away. The rules above are about calls that return.
 
 ## What's only tested
-- Where new and rearranged tabs go, which opener each remembers, and which sibling is picked, are compared with a plain model.
+- Where new and rearranged tabs go, whether an opener that has gone without a trace is remembered, and which sibling is picked, are compared with a plain model.
 - Examples and long random sessions cover the rest of dragging: how the tab follows the pointer, which group it's dropped in, what cancels a drag, and that it stays put as other tabs open and close.
 - They also cover the rest of scrolling: how far the row goes, that every tab can be reached, and which scrolls leave the active tab behind.
 - The same tests check that tabs at rest share the strip's width, and that after a tap with no `pointer_moved`, the pointer counts as being on that tab.

@@ -11,6 +11,17 @@ pub spec fn is_added(before: [Tab], after: [Tab], id: TabId) -> Bool {
   any at, tab in after { tab.id == id and without(after, at) == before }
 }
 
+// The tab has the opener that was given for it. That can only be ignored if it's neither an open
+// tab nor the opener of one.
+pub spec fn has_opener(before: [Tab], after: [Tab], id: TabId, opener: TabId?) -> Bool {
+  is_known = any tab in before { opener == tab.id or opener == tab.opener }
+  every tab in after {
+    if tab.id == id {
+      tab.opener == opener or (tab.opener is none and not is_known)
+    }
+  }
+}
+
 // The tab is no longer a preview, and nothing else has changed.
 pub spec fn is_only_kept(before: [Tab], after: [Tab], id: TabId) -> Bool {
   after.size == before.size and every at, tab in before {

@@ -1,6 +1,6 @@
 // The tabs from left to right, and which of them is active. Nothing here knows about pixels.
 
-import ./changes { is_added, is_only_kept, is_only_moved, without }
+import ./changes { has_opener, is_added, is_only_kept, is_only_moved, without }
 import ./limits { max_tabs, out_of_room }
 import ./lineage { Lineage }
 import ./placement { place_for_new }
@@ -24,10 +24,10 @@ pub type Row {
   claim pinned_come_first(@tabs)
   claim groups_are_whole(@tabs)
   claim if @active is some(id) { is_open(@tabs, id) } else { @tabs.is_empty() }
-  claim every tab in @tabs { tab.id.number <= @issued }
+  claim @issued >= 0 and every tab in @tabs { 1 <= tab.id.number <= @issued }
   // No tab is its own opener, or was opened by one that came later.
   claim every tab in @tabs {
-    if tab.opener is some(opener) { opener.number < tab.id.number }
+    if tab.opener is some(opener) { 1 <= opener.number < tab.id.number }
   }
   claim every i in 0..@tabs.size {
     every j in 0..i { @tabs[i].id != @tabs[j].id }
@@ -59,7 +59,7 @@ fn Row.known(self, opener: TabId?) -> TabId? {
 
 pub fn Row.open(edit self, opener: TabId?, focus: Focus) -> TabId {
   claim not is_open(old @tabs, result) and is_kept(@tabs, result)
-  claim is_added(old @tabs, @tabs, result)
+  claim is_added(old @tabs, @tabs, result) and has_opener(old @tabs, @tabs, result, opener)
   claim every tab in old @tabs { @tabs.has(tab) }
   claim every tab in @tabs { tab.id == result or (old @tabs).has(tab) }
   claim @active
@@ -91,6 +91,13 @@ pub fn Row.preview(edit self, opener: TabId?) -> Previewed {
   }
 
   claim if result.replaced is none { is_added(old @tabs, @tabs, result.id) }
+  claim if opener is none or opener != result.replaced {
+    has_opener(old @tabs, @tabs, result.id, opener)
+  }
+
+  claim every tab in old @tabs {
+    if tab.is_preview and opener == tab.id { has_opener(old @tabs, @tabs, result.id, tab.opener) }
+  }
 
   at = @tabs.find_where(tab => tab.is_preview) else {
     id = @open(opener, :foreground)

@@ -5,7 +5,7 @@ pub module
 
 must only panic explicitly
 
-import ./changes { is_added, is_only_kept, is_only_moved, without }
+import ./changes { has_opener, is_added, is_only_kept, is_only_moved, without }
 import ./geometry
 import ./layout { is_well_drawn }
 import ./limits { out_of_room }
@@ -172,7 +172,7 @@ pub fn Strip.open(edit self, opener: TabId? = none, focus: Focus = :foreground) 
   claim never panics except [out_of_room]
   spec before = (old self).tabs()
   claim not is_open(before, result) and is_added(before, @tabs(), result)
-  claim is_kept(@tabs(), result)
+  claim is_kept(@tabs(), result) and has_opener(before, @tabs(), result, opener)
   claim @active()
     == if focus is :foreground or before.is_empty() { some(result) } else { (old self).active() }
   claim @view.has_spree() == ((old @view).has_spree() and focus is :background)
@@ -200,6 +200,14 @@ pub fn Strip.preview(edit self, opener: TabId? = none) -> Previewed {
 
   claim if not before.any(tab => tab.is_preview) {
     result.replaced is none and is_added(before, @tabs(), result.id)
+  }
+
+  claim if opener is none or opener != result.replaced {
+    has_opener(before, @tabs(), result.id, opener)
+  }
+
+  claim every tab in before {
+    if tab.is_preview and opener == tab.id { has_opener(before, @tabs(), result.id, tab.opener) }
   }
 
   claim not @view.has_spree()
