@@ -137,6 +137,16 @@ pub fn Strip.layout(self) -> Layout {
     }
   }
 
+  // The row starts at its first tab and ends at its last. At rest, it hasn't scrolled past either.
+  claim if result.dragged is none and result.tabs.size > 0 {
+    spec (first, last) = (result.tabs[0].rect, result.tabs[result.tabs.size - 1].rect)
+    first.x == -result.scroll and last.x + last.width == first.x + result.content_width
+  }
+
+  claim if @view.is_idle() {
+    0 <= result.scroll <= max(result.content_width - @view.width, 0)
+  }
+
   // A drag only changes where the tabs are drawn, and which group the dragged one seems to be in.
   claim every placed in result.tabs { is_open(@tabs(), placed.tab.id) }
   claim every slot, placed in result.tabs {
@@ -275,6 +285,14 @@ pub fn Strip.close(edit self, id: TabId, by: Cause) fails NotOpen {
   }
 
   claim if by is :command { @view.pointer_x == old @view.pointer_x }
+  claim every at, closed in before {
+    if closed.id == id
+        and (old @view).dragged() is none
+        and (old @view).is_under_pointer(old @row, at) {
+      @view.pointer_x == old @view.pointer_x
+    }
+  }
+
   claim if (old self).is_in_spree() and by is :command and before.size > 1 {
     stays_put(old self, self)
   }
