@@ -5,6 +5,10 @@
 - **Which sibling, and which neighbor?** The spec doesn't say. It's the nearest on the right, or else the nearest on the left.
 - **Are two tabs still siblings once their opener has closed?** Here they are. Tabs that had no opener are never siblings.
 - **Where should the next close button arrive if the closed tab was being dragged?** In an app that drags on every press, the tab follows a hand that slips. Here the next button arrives where the closed one was drawn, so the row can slide by up to half a tab.
+- **Should a preview stay in its place if a different tab opens the next one?** Here it does, so it can be left among another tab's links, and even in their group. That tab's later links then open before it, and not after the links beyond it. The same happens when the user moves a stranger there. The alternative is to move the preview beside its new opener.
+- **In a spree, which comes first: the tab under the pointer, or showing the active tab?** If the active tab closes, even by a key, the row holds still, and its heir can be out of view until the pointer leaves. But `activate` on a different tab scrolls at once, so an app that picks its own heir after each close can put another tab under the pointer. Either could go the other way.
+- **Should a release scroll a half-hidden tab into view?** Here it does. So if an app drags on a press of the close button, and reports the release before the close, the next button misses the pointer. The alternative is to wait until the pointer leaves.
+- **Is a spree going on while a tab is pressed?** It resumes on release, but `is_in_spree()` is false till then. So an app that only calls `pointer_left` when that's true can leave the widths held. The alternative is to return true.
 
 ## Rules that must always hold
 1. My pinned tabs always come first.

@@ -39,14 +39,14 @@ demo/main.stet is a fuller example, which draws a strip as text. Run it with `st
 | `layout()` | Returns each tab in order with its rectangle and close button, the `scroll` offset, the `content_width` and `strip_width`, and the `active` and `dragged` tabs. The rectangles are already scrolled, so they're in the pointer's coordinates. Clip them to the strip. |
 | `layout().hit(point)` | Says which tab or close button is at a point. Outside the strip, there's none. |
 | `tabs()`, `active()`, `is_in_spree()` | Read the state without laying it out. |
-| `open(opener, focus)` | Opens a tab and returns its id. It goes after its opener and that tab's descendants, in the opener's group. With no opener, it goes at the end. |
+| `open(opener, focus)` | Opens a tab and returns its id. It goes after its opener and the descendants that directly follow that, in the opener's group. With no opener, it goes at the end. |
 | `preview(opener)` | Opens a temporary tab in the place of the last one. The result names the tab that it `replaced`, whose contents you should discard. |
 | `mark_edited(id)`, `keep(id)` | Make an ordinary tab of a preview. |
 | `activate(id)` | Makes a tab active, and scrolls to it. While a tab is pressed, the scroll waits for the release. In a spree, it waits if the tab was active already. |
 | `close(id, by)` | Closes a tab. Pass `:pointer` for a click or a tap on that tab, and `:command` for anything else. |
 | `set_section(id, section)` | Makes a tab `:pinned`, `:grouped(GroupId { number })` or `:loose`. |
 | `move(id, to)` | Moves a tab as near to an index as it may go. |
-| `start_drag(id, point)`, `drop()`, `cancel_drag()` | Drag a tab. You can call the first two on every press and release. |
+| `start_drag(id, point)`, `drop()`, `cancel_drag()` | Drag a tab. You can call the first two on every press and release. If that includes a press on a close button, call `close` before `drop`, which may scroll the tab from under the pointer. |
 | `pointer_moved(point)`, `pointer_left()` | Report the pointer. On a touch screen, call `pointer_left` a moment after the last tap. |
 | `resize(width)`, `scroll_by(distance)` | Report the window and the wheel. |
 
@@ -72,20 +72,20 @@ The tabs:
 The layout:
 - Every tab is drawn, and outside a drag, in order. None overlap, apart from one that's being dragged.
 - `hit` gives a tab or close button that's drawn at the point, and the dragged tab before any other. It gives none only if there's none, or the point is outside the strip.
-- With no spree or drag, the row hasn't scrolled past either end. The active tab is then in view, unless `scroll_by` has been called since it became active, or was last activated.
+- With no spree or drag, the row hasn't scrolled past either end. The active tab is then in view, unless `scroll_by` has been called since it last became active or was passed to `activate`.
 
 Sprees:
 - A close by the pointer changes no tab's width. If the tab was unpinned and another unpinned tab is left, a close button arrives exactly where its own was drawn, and `hit` finds it at any point of it that's inside the strip. That holds in the middle of a drag too.
 - A spree starts and ends just as the section above says.
 - No call changes the unpinned tabs' width while a spree or a drag goes on, or one leads to the other. In a spree, a press and release with no move between them leaves every tab drawn as it was.
-- In a spree with no tab pressed, the tab under the pointer doesn't move when another opens in the background, or is closed by a command. If the pointer is beside the row, those don't scroll it. Nor does closing the last unpinned tab.
+- In a spree with no tab pressed, the tab under the pointer doesn't move when another opens in the background, or is closed by a command. If the pointer is beside the row, those don't scroll it. Nor does closing the only unpinned tab that's left.
 - While a spree or a drag goes on, no call but `open`, `close`, `activate` and `scroll_by` scrolls the row.
 - A click never moves a tab. Once one is pressed, only `pointer_moved` and `scroll_by` can pull it half of its width from its place, and short of that a drop changes no tab.
 
-No call panics, whatever its ids, indexes and metrics, short of three limits: 2^27 open tabs, 2^63 tabs ever opened, and a position 2^60 pixels away. The rules above are about calls that return.
+Whatever its ids, indexes and metrics, a call can reach no panic but `out_of_room` in limits.stet. That's called at three limits: 2^27 open tabs, 2^63 tabs ever opened, and a position 2^60 pixels away. No claim says that it's only called there. The rules above are about calls that return.
 
 ## What's only tested
-- Where new and rearranged tabs go, whether an opener that has gone without a trace is remembered, and which sibling is picked, are compared with a plain model.
+- Where new and rearranged tabs go, whether an opener that has gone without a trace is remembered, and which sibling is picked, are compared with a plain model. Another test checks that no family is split, so long as no tab is rearranged and no preview is replaced by an unrelated one.
 - Examples and long random sessions cover the rest of dragging: how the tab follows the pointer, which group it's dropped in, what cancels a drag, and that it stays put as other tabs open and close.
 - They also cover the rest of scrolling: how far the row goes, that every tab can be reached, and which scrolls leave the active tab behind.
 - The same tests check that tabs at rest share the strip's width, and that after a tap with no `pointer_moved`, the pointer counts as being on that tab.
