@@ -1,6 +1,7 @@
 // Sizes and positions, in whole pixels or any finer unit that the caller likes.
 
 import ./limits { Offset, TabCount }
+import ./outline { Outline }
 
 // What comes from the caller fits in 32 bits, as it does in a window system.
 pub type Coordinate = Int where -0x8000_0000 <= it <= 0x7fff_ffff
@@ -24,10 +25,11 @@ pub data Metrics {
   pinned_width: Length = 40,
   min_width: Length = 72,  // Tabs that would be narrower than this scroll instead.
   max_width: Length = 240,
-  gap: Length = 2,  // Between one tab and the next.
+  gap: Length = 2,  // Between one tab or header and the next.
   close_size: Length = 16,  // The side of the square close button.
   close_inset: Length = 8,  // From the close button to the tab's right edge.
   slack: Length = 16,  // How far outside the strip the pointer may stray without ending a spree.
+  header_width: Length = 0,  // At 0, groups have no headers.
 }
   where 0 < height
     and 0 < pinned_width
@@ -42,56 +44,83 @@ pub fn fitted_width(
   strip_width: Length,
   pinned: TabCount,
   unpinned: TabCount,
+  headers: TabCount,
 ) -> TabWidth {
   claim metrics.min_width <= result <= metrics.max_width
 
-  spec others = pinned * metrics.pinned_width + (pinned + unpinned - 1) * metrics.gap
+  spec others = pinned * metrics.pinned_width
+    + headers * metrics.header_width
+    + (pinned + unpinned + headers - 1) * metrics.gap
   claim if unpinned > 0 and result > metrics.min_width { others + unpinned * result <= strip_width }
   claim if unpinned > 0 and result < metrics.max_width {
     others + unpinned * (result + 1) > strip_width
   }
 
   if unpinned == 0 { return metrics.max_width }
-  room = strip_width + metrics.gap - pinned * (metrics.pinned_width + metrics.gap)
+  fixed =
+    pinned * (metrics.pinned_width + metrics.gap) + headers * (metrics.header_width + metrics.gap)
+  room = strip_width + metrics.gap - fixed
   (room / unpinned - metrics.gap).clamp(metrics.min_width, metrics.max_width)
 }
 
-// Where each index of a row is, measured from the start of the first tab.
-pub data Grid { metrics: Metrics, count: TabCount, pinned: TabCount, tab_width: TabWidth }
-  where pinned <= count
+// Where each index of a row is, measured from the start of the row.
+pub data Grid { metrics: Metrics, outline: read Outline, tab_width: TabWidth }
 
-pub fn Grid.left(self, at: TabCount) -> Int {
-  claim 0 <= result <= 1 << 59
+// Where the room for a tab and any header before it starts. Past the last tab, that's the end of
+// the row and its gap.
+pub fn Grid.start(self, at: Int) -> Offset {
+  require 0 <= at <= @outline.count
 
-  min(at, @pinned) * (@metrics.pinned_width + @metrics.gap)
-    + max(at - @pinned, 0) * (@tab_width + @metrics.gap)
+  min(at, @outline.pinned) * (@metrics.pinned_width + @metrics.gap)
+    + max(at - @outline.pinned, 0) * (@tab_width + @metrics.gap)
+    + @outline.headers.before(at) * @header_room()
+}
+
+pub fn Grid.header_room(self) -> Int { @metrics.header_width + @metrics.gap }
+
+pub fn Grid.left(self, at: Int) -> Offset {
+  require 0 <= at < @outline.count
+
+  @start(at) + if @outline.headers.has(at) { @header_room() } else { 0 }
 }
 
 pub fn Grid.width(self, at: Int) -> Length {
-  if at < @pinned { @metrics.pinned_width } else { @tab_width }
+  if at < @outline.pinned { @metrics.pinned_width } else { @tab_width }
 }
 
-pub fn Grid.right(self, at: TabCount) -> Int { @left(at) + @width(at) }
+pub fn Grid.right(self, at: Int) -> Int {
+  require 0 <= at < @outline.count
+
+  @left(at) + @width(at)
+}
 
 pub proof fn places_are_apart(grid: Grid) {
-  claim every j in 0..grid.count {
-    every i in 0..j { grid.left(i) + grid.width(i) <= grid.left(j) }
+  claim every j in 0..grid.outline.count {
+    every i in 0..j { grid.left(i) + grid.width(i) <= grid.start(j) }
   }
 }
 
-// Returns the index of the tab at this position. A gap counts as part of the tab before it.
+// Returns the index of the tab that's at this position, or whose header is. A gap counts as part of
+// what's before it.
 pub fn Grid.index_at(self, x: Int) -> Int? {
-  claim if result is some(at) { 0 <= at < @count and @left(at) <= x < @left(at + 1) }
-  claim every at in 0..@count {
-    if @left(at) <= x < @left(at + 1) { result == at }
+  spec count = @outline.count
+  claim if result is some(at) { 0 <= at < count and @start(at) <= x < @start(at + 1) }
+  claim every at in 0..count {
+    if @start(at) <= x < @start(at + 1) { result == at }
   }
 
-  claim (result is none) == (x < 0 or x >= @left(@count))
+  claim (result is none) == (x < 0 or x >= @start(count))
 
-  if x < 0 or x >= @left(@count) { return none }
-  past_pinned = x - @left(@pinned)
-  if past_pinned < 0 { return x / (@metrics.pinned_width + @metrics.gap) }
-  @pinned + past_pinned / (@tab_width + @metrics.gap)
+  var low = 0, high: Int = @outline.count
+  if x < 0 or x >= @start(high) { return none }
+  while high - low > 1 {
+    decreases high - low
+
+    middle = (low + high) / 2
+    if @start(middle) <= x { low = middle } else { high = middle }
+  }
+
+  low
 }
 
 // Where a dragged tab's left edge is in the row, and the move that dropping it would make.
@@ -100,33 +129,33 @@ pub data Landing { x: Offset, from: Int, to: Int }
 // Pulls a tab towards a position. It stays among the pinned tabs or among the rest, and lands in
 // the nearest place.
 pub fn Grid.landing(self, from: Int, wanted: Int) -> Landing {
-  require 0 <= from < @count
-  claim result.from == from and 0 <= result.to < @count
-  claim (result.to < @pinned) == (from < @pinned)
+  require 0 <= from < @outline.count
+  claim result.from == from and 0 <= result.to < @outline.count
+  claim (result.to < @outline.pinned) == (from < @outline.pinned)
   claim if 2 * (wanted - @left(from)).abs() < @width(from) { result.to == from }
 
-  (first, last) = if from < @pinned { (0, @pinned - 1) } else { (@pinned, @count - 1) }
+  pinned = @outline.pinned
+  (first, last) = if from < pinned { (0, pinned - 1) } else { (pinned, @outline.count - 1) }
   x = wanted.clamp(@left(first), @left(last))
   middle = x + (@width(from) + @metrics.gap) / 2
-  prove @left(first) <= middle < @left(last + 1)
-  prove if 2 * (wanted - @left(from)).abs() < @width(from) {
-    @left(from) <= middle < @left(from + 1)
-  }
-
   Landing { x, from, to: @index_at(middle) else panic("the tab is within the row") }
 }
 
 pub fn Grid.content_width(self) -> Int {
-  if @count == 0 { 0 } else { @right(@count - 1) }
+  if @outline.count == 0 { 0 } else { @start(@outline.count) - @metrics.gap }
 }
 
 pub fn Grid.max_scroll(self, strip_width: Length) -> Int { max(@content_width() - strip_width, 0) }
 
-// Returns the nearest scroll offset that shows the whole tab, or its start if it's too wide.
-pub fn Grid.scroll_to_show(self, at: TabCount, scroll: Offset, strip_width: Length) -> Offset {
+// Returns the nearest scroll offset that shows the whole tab, or its start if it's too wide. If it
+// has a header and both fit, that's shown too.
+pub fn Grid.scroll_to_show(self, at: Int, scroll: Offset, strip_width: Length) -> Offset {
+  require 0 <= at < @outline.count
   claim result <= @left(at)
   claim if @width(at) <= strip_width { @right(at) <= result + strip_width }
-  claim if scroll <= @left(at) and @right(at) <= scroll + strip_width { result == scroll }
+  claim if @right(at) - @start(at) <= strip_width { result <= @start(at) }
+  claim if scroll <= @start(at) and @right(at) <= scroll + strip_width { result == scroll }
 
-  min(max(scroll, @right(at) - strip_width), @left(at))
+  start = if @right(at) - @start(at) <= strip_width { @start(at) } else { @left(at) }
+  min(max(scroll, @right(at) - strip_width), start)
 }

@@ -2,13 +2,16 @@
 
 import ./geometry { Grid, Length, Metrics, Point, Rect }
 import ./limits { Offset }
-import ./tab { Tab, TabId }
+import ./tab { GroupId, Tab, TabId }
 
 // A pinned tab has no close button.
 pub data PlacedTab { tab: Tab, rect: Rect, close_button: Rect? }
 
+pub data PlacedHeader { group: GroupId, rect: Rect }
+
 pub data Layout {
-  tabs: List<PlacedTab>,  // From left to right, including any that are out of view.
+  tabs: List<PlacedTab>,        // From left to right, including any that are out of view.
+  headers: List<PlacedHeader>,  // Likewise.
   active: TabId?,
   dragged: TabId?,  // This tab follows the pointer, so draw it over the others.
   scroll: Int,      // How far the row has moved to the left. The rectangles already allow for it.
@@ -16,7 +19,7 @@ pub data Layout {
   strip_width: Length,  // Only what's between 0 and this is in view.
 }
 
-pub type Hit = tab(TabId) | close_button(TabId)
+pub type Hit = tab(TabId) | close_button(TabId) | header(GroupId)
 
 // A tab is as high as the strip. Unless it's pinned, it has a close button near its right edge.
 pub spec fn is_well_drawn(placed: PlacedTab, metrics: Metrics) -> Bool {
@@ -38,7 +41,7 @@ pub fn lay_out(
   scroll: Offset,
   strip_width: Length,
 ) -> Layout {
-  require tabs.size == grid.count
+  require tabs.size == grid.outline.count
 
   placed = List.filled_by(
     tabs.size,
@@ -46,12 +49,29 @@ pub fn lay_out(
   )
   Layout {
     tabs: placed,
+    headers: place_headers(tabs, grid, scroll),
     active,
     dragged: none,
     scroll,
     content_width: grid.content_width(),
     strip_width,
   }
+}
+
+fn place_headers(tabs: [Tab], grid: Grid, scroll: Offset) -> List<PlacedHeader> {
+  require tabs.size == grid.outline.count
+
+  var headers = List<PlacedHeader>()
+  if not grid.outline.has_headers { return headers }
+  for at, tab in tabs {
+    if grid.outline.headers.has(at) and tab.section is :grouped(group) {
+      x = grid.start(at) - scroll
+      rect = Rect { x, y: 0, width: grid.metrics.header_width, height: grid.metrics.height }
+      headers.push(PlacedHeader { group, rect })
+    }
+  }
+
+  headers
 }
 
 pub fn place(tab: Tab, x: Int, width: Length, metrics: Metrics) -> PlacedTab {
@@ -84,9 +104,13 @@ pub spec fn part_at(placed: PlacedTab, point: Point) -> Hit {
 pub fn Layout.hit(self, point: Point) -> Hit? {
   claim never panics
   spec is_in_view = 0 <= point.x < @strip_width
+  spec is_on_tab = any placed in @tabs { placed.rect.contains(point) }
   claim (result is none)
-    == (not is_in_view or every placed in @tabs { not placed.rect.contains(point) })
-  claim if result is some(hit) {
+    == (not is_in_view or not (is_on_tab or any header in @headers { header.rect.contains(point) }))
+  claim if result is some(:header(group)) {
+    not is_on_tab
+      and any header in @headers { header.group == group and header.rect.contains(point) }
+  } else if result is some(hit) {
     any placed in @tabs {
       placed.rect.contains(point) and hit == part_at(placed, point) and every other in @tabs {
         if @dragged == other.tab.id and other.rect.contains(point) { @dragged == placed.tab.id }
@@ -96,7 +120,9 @@ pub fn Layout.hit(self, point: Point) -> Hit? {
 
   if not 0 <= point.x < @strip_width { return none }
   on_top = @tabs.first_where(other => @dragged == other.tab.id and other.rect.contains(point))
-  placed = try (on_top else @tabs.first_where(other => other.rect.contains(point)))
+  placed = (on_top else @tabs.first_where(other => other.rect.contains(point)))
+    else return :header(try @headers.first_where(header => header.rect.contains(point))?.group)
+
   if placed.close_button is some(button) and button.contains(point) {
     return :close_button(placed.tab.id)
   }

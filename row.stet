@@ -3,6 +3,7 @@
 import ./changes { has_opener, is_added, is_only_kept, is_only_moved, without }
 import ./limits { max_tabs, out_of_room }
 import ./lineage { Lineage }
+import ./outline { Outline }
 import ./placement { place_for_new }
 import ./sections { groups_are_whole, nearest_fit, pinned_come_first }
 import ./succession { heir, is_rightful_heir }
@@ -17,6 +18,7 @@ pub data Previewed { id: TabId, replaced: TabId? }
 pub type Row {
   pub readonly tabs: List<Tab> = [],
   pub readonly active: TabId? = none,
+  pub readonly outline: Outline,
   issued: Int = 0,
   lineage: Lineage,
 }
@@ -47,7 +49,9 @@ pub spec fn is_kept(tabs: [Tab], id: TabId) -> Bool {
   any tab in tabs { tab.id == id and not tab.is_preview }
 }
 
-pub fn Row.new() -> Row { Row { lineage: Lineage.new() } }
+pub fn Row.new(has_headers: Bool) -> Row {
+  Row { outline: Outline.of([], has_headers), lineage: Lineage.new() }
+}
 
 pub fn Row.active_index(self) -> Int? { @tabs.find_where(tab => @active == tab.id) }
 
@@ -73,6 +77,7 @@ pub fn Row.open(edit self, opener: TabId?, focus: Focus) -> TabId {
   @lineage.add(@tabs, id, parent)
   sections.insert(edit @tabs, slot, Tab { id, opener: parent, section, is_preview: false })
   if focus is :foreground or @active is none { @active = id }
+  @outline = @outline.updated(@tabs)
   id
 }
 
@@ -145,6 +150,7 @@ pub fn Row.close(edit self, at: Int) {
   closed = @tabs.remove(at)
   @lineage.remove(closed.id)
   if @active == closed.id { @active = heir(@tabs, closed, at) }
+  @outline = @outline.updated(@tabs)
 }
 
 // Puts a tab in a section, and moves it no further than that takes.
@@ -157,6 +163,7 @@ pub fn Row.set_section(edit self, at: Int, section: Section) {
   tab = @tabs.remove(at)
   slot = nearest_fit(@tabs, at, section)
   sections.insert(edit @tabs, slot, Tab { ..tab, section, is_preview: false })
+  @outline = @outline.updated(@tabs)
 }
 
 pub fn Row.move(edit self, from: Int, to: Int) {
@@ -172,4 +179,5 @@ pub fn Row.move(edit self, from: Int, to: Int) {
 
   landed = sections.move(edit @tabs, from, to)
   @tabs[landed].is_preview = false
+  @outline = @outline.updated(@tabs)
 }

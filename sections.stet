@@ -45,6 +45,13 @@ pub fn group_around(tabs: [Tab], slot: Int) -> Section? {
   if section is :grouped(_) and tabs.get(slot - 1)?.section == section { section } else { none }
 }
 
+// Whether the tab at this index is the first of a group.
+pub fn starts_group(tabs: [Tab], at: Int) -> Bool {
+  require 0 <= at < tabs.size
+
+  tabs[at].section is :grouped(_) and (at == 0 or tabs[at - 1].section != tabs[at].section)
+}
+
 pub fn pinned_count(tabs: [Tab]) -> Int {
   claim 0 <= result <= tabs.size
 

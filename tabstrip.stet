@@ -22,6 +22,7 @@ pub type Layout = layout.Layout
 pub type Length = geometry.Length
 pub type Metrics = geometry.Metrics
 pub type NotOpen = tab.NotOpen
+pub type PlacedHeader = layout.PlacedHeader
 pub type PlacedTab = layout.PlacedTab
 pub type Point = geometry.Point
 pub type Previewed = row.Previewed
@@ -103,7 +104,7 @@ pub fn Strip.new(width: Length, metrics: Metrics = Metrics {}) -> Strip {
   claim never panics
   claim result.tabs().is_empty() and result.view.width == width and result.view.metrics == metrics
 
-  Strip { row: Row.new(), view: View.new(width, metrics) }
+  Strip { row: Row.new(has_headers: metrics.header_width > 0), view: View.new(width, metrics) }
 }
 
 // Returns what to draw.

@@ -5,7 +5,7 @@ import ./geometry { places_are_apart }
 import ./layout { Layout, is_well_drawn, lay_out, place }
 import ./limits { Offset, offset }
 import ./row { Row }
-import ./sections { groups_are_whole, pinned_come_first, pinned_count }
+import ./sections { groups_are_whole, pinned_come_first }
 import ./tab { TabId, index_of, is_open }
 
 // A gesture holds the unpinned tabs at the width that they had when it began.
@@ -25,6 +25,8 @@ pub type View {
   pub readonly scroll: Offset = 0,
   // False once the user has scrolled away from the active tab.
   pub readonly follows_active: Bool = true,
+  // False once they've scrolled away from its header, which may still leave the tab in view.
+  pub readonly follows_header: Bool = true,
   pub readonly pointer_x: Offset = 0,
   gesture: Gesture = :idle,
 }
@@ -38,7 +40,7 @@ pub fn View.new(width: Length, metrics: Metrics) -> View { View { metrics, width
 
 pub fn View.layout(self, row: Row) -> Layout {
   proved require @is_dragging_within(row)
-  claim result.tabs.size == @grid(row).count
+  claim result.tabs.size == row.tabs.size
   claim every placed in result.tabs { is_well_drawn(placed, @metrics) }
   claim pinned_come_first(result.tabs.map(placed => placed.tab))
   claim groups_are_whole(result.tabs.map(placed => placed.tab))
@@ -59,7 +61,8 @@ pub fn View.layout(self, row: Row) -> Layout {
   landing = @landing(row) else return lay_out(row.tabs, row.active, @grid(row), @scroll, @width)
   var tabs = copy row.tabs
   at = sections.move(edit tabs, landing.from, landing.to)
-  var layout = lay_out(tabs, row.active, @grid(row), @scroll, @width)
+  outline = row.outline.updated(tabs)
+  var layout = lay_out(tabs, row.active, Grid { ..@grid(row), outline }, @scroll, @width)
   layout.tabs[at] = place(tabs[at], landing.x - @scroll, @grid(row).width(at), @metrics)
   layout.dragged = tabs[at].id
   layout
@@ -108,7 +111,7 @@ pub spec fn View.is_under_pointer(self, row: Row, at: Int) -> Bool {
 
 // Whether the pointer is before the first tab, or past the last and its gap.
 pub spec fn View.is_beside_row(self, row: Row) -> Bool {
-  not 0 <= @pointer_x + @scroll < @grid(row).left(row.tabs.size)
+  not 0 <= @pointer_x + @scroll < @grid(row).start(row.tabs.size)
 }
 
 // Whether a tab is pressed, and has been pulled less than half of its width from its own place.
@@ -148,21 +151,26 @@ pub fn View.settle(edit self, row: Row, anchor: Anchor? = none) {
     @scroll = offset(grid.left(at) - held.x)
   } else if @is_idle() {
     @scroll = @scroll.clamp(0, grid.max_scroll(@width))
-    if @follows_active { @scroll = @scroll_to_active(row) }
+    if @follows_active and (@follows_header or not @shows_active(row)) {
+      @scroll = @scroll_to_active(row)
+    }
   }
 }
 
 pub fn View.show_active(edit self, row: Row) {
   claim if (old self).is_settled(row) { @is_settled(row) }
 
-  @follows_active = true
+  @show_active_later()
 
   // To scroll under a pressed tab would carry it to a new place, so that waits for the release.
   if @dragged() is none { @scroll = @scroll_to_active(row) }
 }
 
 // The active tab will be shown when the view next settles with no gesture.
-pub fn View.show_active_later(edit self) { @follows_active = true }
+pub fn View.show_active_later(edit self) {
+  @follows_active = true
+  @follows_header = true
+}
 
 pub fn View.scroll_by(edit self, row: Row, distance: Coordinate) {
   claim if (old self).is_settled(row) { @is_settled(row) }
@@ -174,7 +182,8 @@ pub fn View.scroll_by(edit self, row: Row, distance: Coordinate) {
 
   // The user isn't leaving the active tab if nothing moved, or if a dragged tab came along.
   if @scroll != before and @dragged() is none {
-    @follows_active = @scroll == @scroll_to_active(row)
+    @follows_active = @shows_active(row)
+    @follows_header = @scroll == @scroll_to_active(row)
   }
 }
 
@@ -293,7 +302,8 @@ pub fn View.anchor(self, row: Row, closing: TabId? = none) -> Anchor? {
   // could turn a click into a move.
   if @landing(row) is some(landing)
       and (landing.to == landing.from
-        or ((under else landing.from) < grid.pinned) == (landing.from < grid.pinned)) {
+        or ((under else landing.from) < row.outline.pinned)
+          == (landing.from < row.outline.pinned)) {
     to = landing.to
     held = if closing == row.tabs[to].id { to + (landing.from - to).sign() } else { to }
     return Anchor { id: row.tabs[held].id, x: offset(@left(row, to)) }
@@ -310,7 +320,7 @@ fn arriving(row: Row, closing: Int, slot: Int) -> TabId? {
   require 0 <= slot < row.tabs.size
 
   is_last = slot == row.tabs.size - 1
-  if is_last and slot <= pinned_count(row.tabs) { return none }
+  if is_last and slot <= row.outline.pinned { return none }
   next = if is_last { slot - 1 } else { slot }
   row.tabs[if next < closing { next } else { next + 1 }].id
 }
@@ -329,6 +339,12 @@ pub fn View.drawn_at(self, row: Row, at: Int) -> (Int, Int) {
   (slot, @left(row, slot))
 }
 
+// Whether all of the active tab is in view, or its start if it's wider than the strip.
+fn View.shows_active(self, row: Row) -> Bool {
+  at = row.active_index() else return true
+  0 <= @left(row, at) <= max(@width - @grid(row).width(at), 0)
+}
+
 fn View.scroll_to_active(self, row: Row) -> Offset {
   spec grid = @grid(row)
   claim if 0 <= @scroll <= grid.max_scroll(@width) { 0 <= result <= grid.max_scroll(@width) }
@@ -344,15 +360,16 @@ fn View.scroll_to_active(self, row: Row) -> Offset {
 }
 
 fn View.grid(self, row: Row) -> Grid {
+  from row
   claim never panics
 
-  count = row.tabs.size
-  pinned = pinned_count(row.tabs)
+  outline = row.outline
+  unpinned = outline.count - outline.pinned
   tab_width = match @gesture {
-    :idle => fitted_width(@metrics, @width, pinned, count - pinned)
+    :idle => fitted_width(@metrics, @width, outline.pinned, unpinned, outline.headers.total())
     :spree(held) => held
     :drag(drag) => drag.tab_width
   }
 
-  Grid { metrics: @metrics, count, pinned, tab_width }
+  Grid { metrics: @metrics, outline: row.outline, tab_width }
 }

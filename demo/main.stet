@@ -51,6 +51,7 @@ fn App.press(edit self) {
       @strip.close(id, by: :pointer)
       _ = @titles.swap_remove(id)
     }
+    :header(_) => {}
   }
 }
 

@@ -15,6 +15,16 @@ pub fn strip_of(count: Int, width: Length = 600, metrics: Metrics = plain) -> St
 
 pub fn group(number: Int) -> Section { :grouped(GroupId { number }) }
 
+pub const headed = Metrics { header_width: 48 }
+pub const seven = GroupId { number: 7 }
+
+// Returns tabs 1 to 5 with headers, of which 2 and 3 are in group 7, and 5 is active.
+pub fn the_five(metrics: Metrics = headed) -> Strip {
+  var strip = strip_of(5, 600, metrics)
+  for number in [2, 3] { strip.set_section(tab(number), group(7)) }
+  strip
+}
+
 // Shows the tabs in order, with ^ before a pinned one, g1: before a member of group 1, ? after the
 // preview, and * after the active one.
 pub fn sketch(strip: Strip) -> Text {
@@ -38,6 +48,18 @@ pub fn sketch(strip: Strip) -> Text {
 pub fn spans(strip: Strip) -> List<(Int, Int)> {
   strip.layout().tabs.map(placed => (placed.rect.x, placed.rect.width))
 }
+
+// Shows what's drawn from left to right: 2@160 is tab 2 with its left edge at 160, and H7@110 is
+// group 7's header.
+pub fn picture(strip: Strip) -> Text {
+  layout = strip.layout()
+  headers = layout.headers.map(header => (header.rect.x, "H{header.group.number}"))
+  tabs = layout.tabs.map(placed => (placed.rect.x, "{placed.tab.id.number}"))
+  (headers + tabs).sorted_by(part => part.0).map(part => "{part.1}@{part.0}").join(" ")
+}
+
+// Returns the width of the last tab that's drawn.
+pub fn width(strip: Strip) -> Int { spans(strip).last()?.1 else panic("the strip has a tab") }
 
 // Moves the pointer to the middle of a tab's close button, and returns that point.
 pub fn aim_at(edit strip: Strip, id: TabId) -> Point {

@@ -1,5 +1,5 @@
 import tabstrip { Metrics, Point, Strip }
-import ./helpers { aim_at, group, sketch, spans, strip_of, tab }
+import ./helpers { aim_at, group, sketch, spans, strip_of, tab, width }
 
 // Six tabs of 100 pixels, of which the pointer has just closed the third.
 fn in_spree() -> Strip {
@@ -8,8 +8,6 @@ fn in_spree() -> Strip {
   strip.close(tab(3), :pointer)
   strip
 }
-
-fn width(strip: Strip) -> Int { spans(strip).last()?.1 else panic("the strip has a tab") }
 
 test "clicking in one place closes every tab, and no width changes" {
   count = each(1, 2, 7, 20)
