@@ -7,7 +7,7 @@ import ./outline { Outline }
 import ./placement { place_for_new }
 import ./sections { groups_are_whole, nearest_fit, pinned_come_first }
 import ./succession { heir, is_rightful_heir }
-import ./tab { Section, Tab, TabId, index_of, is_open }
+import ./tab { GroupId, Section, Tab, TabId, index_of, is_open }
 
 // Whether a new tab becomes the active one.
 pub type Focus = foreground | background
@@ -54,6 +54,11 @@ pub fn Row.new(has_headers: Bool) -> Row {
 }
 
 pub fn Row.active_index(self) -> Int? { @tabs.find_where(tab => @active == tab.id) }
+
+// Returns the index of a group's first tab.
+pub fn Row.first_of(self, group: GroupId) -> Int? {
+  @tabs.find_where(tab => tab.section == :grouped(group))
+}
 
 // An id that hasn't been given out counts as no opener, or a later tab would turn out to be it.
 fn Row.known(self, opener: TabId?) -> TabId? {

@@ -317,7 +317,7 @@ pub fn Strip.close(edit self, id: TabId, by: Cause) fails NotOpen {
   at = index_of(@row.tabs, id)
   was_active = @row.active == id
   anchor = if by is :pointer {
-    @view.start_spree(@row, at)
+    some(@view.start_spree(@row, at))
   } else {
     if @view.dragged() == id { @view.cancel_drag(@row) }
     @view.anchor(@row, closing: id)

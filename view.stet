@@ -1,5 +1,6 @@
 // How a row is shown: how wide its tabs are, when that may change, and how far it has scrolled.
 
+import ./anchor { Anchor, Edge }
 import ./geometry { Coordinate, Grid, Landing, Length, Metrics, Point, TabWidth, fitted_width }
 import ./geometry { places_are_apart }
 import ./layout { Layout, is_well_drawn, lay_out, place }
@@ -32,9 +33,6 @@ pub type View {
 }
   claim if @gesture is :spree(held) { @metrics.min_width <= held <= @metrics.max_width }
   claim if @gesture is :drag(drag) { @metrics.min_width <= drag.tab_width <= @metrics.max_width }
-
-// A tab whose left edge should be at `x` once the row has changed.
-pub data Anchor { id: TabId, x: Offset }
 
 pub fn View.new(width: Length, metrics: Metrics) -> View { View { metrics, width } }
 
@@ -140,15 +138,15 @@ pub spec fn View.is_settled(self, row: Row) -> Bool {
 // keep an anchor in place, even if that leaves it past an end of the row.
 pub fn View.settle(edit self, row: Row, anchor: Anchor? = none) {
   claim every at, tab in row.tabs {
-    if anchor is some(held) and held.id == tab.id { @left(row, at) == held.x }
+    if anchor is some(held) and held.edge == :tab(tab.id) { @left(row, at) == held.x }
   }
 
   claim if anchor is none or not (old self).is_idle() { @is_settled(row) }
 
   if row.tabs.is_empty() { @gesture = :idle }
   grid = @grid(row)
-  if anchor is some(held) and row.tabs.find_where(tab => tab.id == held.id) is some(at) {
-    @scroll = offset(grid.left(at) - held.x)
+  if anchor is some(held) and held.edge.position(row, grid) is some(position) {
+    @scroll = offset(position - held.x)
   } else if @is_idle() {
     @scroll = @scroll.clamp(0, grid.max_scroll(@width))
     if @follows_active and (@follows_header or not @shows_active(row)) {
@@ -208,9 +206,9 @@ pub fn View.pointer_left(edit self, row: Row) {
   }
 }
 
-// Starts or continues a spree, just before the pointer closes the tab at this index. Returns the
-// tab that should take its place, which is where it's drawn, even if a drag has moved it.
-pub fn View.start_spree(edit self, row: Row, at: Int) -> Anchor? {
+// Starts or continues a spree, just before the pointer closes the tab at this index. The next tab
+// should take its place, which is where it's drawn, even if a drag has moved it.
+pub fn View.start_spree(edit self, row: Row, at: Int) -> Anchor {
   require 0 <= at < row.tabs.size
   proved require @is_dragging_within(row)
 
@@ -220,7 +218,7 @@ pub fn View.start_spree(edit self, row: Row, at: Int) -> Anchor? {
 
   // The pointer has to be on that tab, even if its last move wasn't reported, as with a finger.
   @pointer_x = offset(@pointer_x.clamp(x, x + grid.width(slot) - 1))
-  Anchor { id: try arriving(row, at, slot), x: offset(x) }
+  Anchor { edge: :arrival(slot), x: offset(x) }
 }
 
 pub fn View.start_drag(edit self, row: Row, at: Int, point: Point) {
@@ -283,13 +281,13 @@ pub fn View.anchor(self, row: Row, closing: TabId? = none) -> Anchor? {
   proved require @is_dragging_within(row)
   claim every at, tab in row.tabs {
     if @is_in_spree() and @is_under_pointer(row, at) and closing != tab.id {
-      result is some(held) and held.id == tab.id and held.x == @left(row, at)
+      result is some(held) and held.edge == :tab(tab.id) and held.x == @left(row, at)
     }
   }
 
   claim every at, tab in row.tabs {
     if @is_clicking(row) and @dragged() == tab.id and closing != tab.id {
-      result is some(held) and held.id == tab.id and held.x == @left(row, at)
+      result is some(held) and held.edge == :tab(tab.id) and held.x == @left(row, at)
     }
   }
 
@@ -306,23 +304,24 @@ pub fn View.anchor(self, row: Row, closing: TabId? = none) -> Anchor? {
           == (landing.from < row.outline.pinned)) {
     to = landing.to
     held = if closing == row.tabs[to].id { to + (landing.from - to).sign() } else { to }
-    return Anchor { id: row.tabs[held].id, x: offset(@left(row, to)) }
+    return Anchor { edge: :tab(row.tabs[held].id), x: offset(@left(row, to)) }
   }
 
   at = try under
-  id = if closing == row.tabs[at].id { try arriving(row, at, at) } else { row.tabs[at].id }
-  Anchor { id, x: offset(@left(row, at)) }
+  @hold(row, at, closing, by_header: @pointer_x < @left(row, at))
 }
 
-// Returns the tab that will have the index `slot` once the one at `closing` has gone, or if that's
-// past the end, the last. A pinned tab isn't brought over, since it's not one to close in passing.
-fn arriving(row: Row, closing: Int, slot: Int) -> TabId? {
-  require 0 <= slot < row.tabs.size
+// Returns an anchor that keeps a tab where it is, or its header if it has one and that's asked for.
+fn View.hold(self, row: Row, at: Int, closing: TabId?, by_header: Bool) -> Anchor {
+  require 0 <= at < row.tabs.size
 
-  is_last = slot == row.tabs.size - 1
-  if is_last and slot <= row.outline.pinned { return none }
-  next = if is_last { slot - 1 } else { slot }
-  row.tabs[if next < closing { next } else { next + 1 }].id
+  tab = row.tabs[at]
+  if by_header and row.outline.headers.has(at) and tab.section is :grouped(group) {
+    return Anchor { edge: :header(group), x: offset(@grid(row).start(at) - @scroll) }
+  }
+
+  edge = if closing == tab.id { Edge.arrival(at) } else { :tab(tab.id) }
+  Anchor { edge, x: offset(@left(row, at)) }
 }
 
 // Returns the index that a tab has in the layout, and its left edge on the screen.

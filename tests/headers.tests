@@ -48,3 +48,38 @@ test "a user who scrolls just a header away isn't pulled back, and hasn't left i
   strip.close(tab(1), :command)
   expect picture(strip).starts_with("H7@0 2@50 ")
 }
+
+test "the row slides past a header to bring the next close button under the pointer" {
+  var strip = the_five()
+  point = Point { x: 90, y: 16 }
+  strip.pointer_moved(point)
+  for (closed, after) in [
+    (1, "H7@-50 2@0 3@110 4@220 5@330"),
+    (2, "H7@-50 3@0 4@110 5@220"),
+    (3, "4@0 5@110"),
+  ] {
+    expect strip.layout().hit(point) == :close_button(tab(closed))
+    strip.close(tab(closed), :pointer)
+    expect picture(strip) == after and width(strip) == 108
+  }
+}
+
+test "at the end of the row, the previous close button arrives from beyond a header" {
+  var strip = the_five()
+  strip.set_section(tab(5), group(8))
+  strip.close(tab(5), :pointer)
+  expect picture(strip) == "1@150 H7@250 2@300 3@400 4@500"
+}
+
+test "in a spree, tabs that open or close by themselves don't move the header that's aimed at" {
+  var strip = the_five()
+  strip.close(tab(5), :pointer)
+  point = Point { x: 230, y: 16 }
+  strip.pointer_moved(point)
+  _ = strip.open(opener: tab(1), focus: :background)
+  expect picture(strip) == "1@0 6@110 H7@220 2@270 3@380 4@490"
+  for number in [1, 2, 6] { strip.close(tab(number), :command) }
+  expect picture(strip) == "H7@220 3@270 4@380"
+  strip.close(tab(3), :command)
+  expect picture(strip) == "4@220"
+}

@@ -1,0 +1,30 @@
+// What holds still on the screen while the row changes in a spree or a drag.
+
+import ./geometry { Grid }
+import ./limits { Offset }
+import ./row { Row }
+import ./tab { GroupId, TabId }
+
+// This edge should be at `x` once the row has changed.
+pub data Anchor { edge: Edge, x: Offset }
+
+pub type Edge =
+  | tab(TabId)
+  | header(GroupId)
+  | arrival(Int)  // The tab that takes the place of one that has closed at this index.
+
+// Returns where the edge is in the row, unless it has gone.
+pub fn Edge.position(self, row: Row, grid: Grid) -> Offset? {
+  match self {
+    :tab(id) => grid.left(try row.tabs.find_where(tab => tab.id == id))
+    :header(group) => grid.start(try row.first_of(group))
+    :arrival(slot) => grid.left(try arriving(row, slot))
+  }
+}
+
+// Returns the index of the tab that's at `slot`, or if that's past the end, of the last. A pinned
+// tab isn't brought over, since it's not one to close in passing.
+fn arriving(row: Row, slot: Int) -> Int? {
+  if slot < row.tabs.size { return slot }
+  if row.tabs.size > row.outline.pinned { row.tabs.size - 1 } else { none }
+}
