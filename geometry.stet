@@ -123,24 +123,6 @@ pub fn Grid.index_at(self, x: Int) -> Int? {
   low
 }
 
-// Where a dragged tab's left edge is in the row, and the move that dropping it would make.
-pub data Landing { x: Offset, from: Int, to: Int }
-
-// Pulls a tab towards a position. It stays among the pinned tabs or among the rest, and lands in
-// the nearest place.
-pub fn Grid.landing(self, from: Int, wanted: Int) -> Landing {
-  require 0 <= from < @outline.count
-  claim result.from == from and 0 <= result.to < @outline.count
-  claim (result.to < @outline.pinned) == (from < @outline.pinned)
-  claim if 2 * (wanted - @left(from)).abs() < @width(from) { result.to == from }
-
-  pinned = @outline.pinned
-  (first, last) = if from < pinned { (0, pinned - 1) } else { (pinned, @outline.count - 1) }
-  x = wanted.clamp(@left(first), @left(last))
-  middle = x + (@width(from) + @metrics.gap) / 2
-  Landing { x, from, to: @index_at(middle) else panic("the tab is within the row") }
-}
-
 pub fn Grid.content_width(self) -> Int {
   if @outline.count == 0 { 0 } else { @start(@outline.count) - @metrics.gap }
 }

@@ -14,7 +14,8 @@ pub data Layout {
   headers: List<PlacedHeader>,  // Likewise.
   active: TabId?,
   dragged: TabId?,  // This tab follows the pointer, so draw it over the others.
-  scroll: Int,      // How far the row has moved to the left. The rectangles already allow for it.
+  dragged_header: GroupId?,  // So does this group's header, since that's the group's only tab.
+  scroll: Int,  // How far the row has moved to the left. The rectangles already allow for it.
   content_width: Int,
   strip_width: Length,  // Only what's between 0 and this is in view.
 }
@@ -52,6 +53,7 @@ pub fn lay_out(
     headers: place_headers(tabs, grid, scroll),
     active,
     dragged: none,
+    dragged_header: none,
     scroll,
     content_width: grid.content_width(),
     strip_width,
@@ -108,7 +110,7 @@ pub fn Layout.hit(self, point: Point) -> Hit? {
   claim (result is none)
     == (not is_in_view or not (is_on_tab or any header in @headers { header.rect.contains(point) }))
   claim if result is some(:header(group)) {
-    not is_on_tab
+    (not is_on_tab or @dragged_header == group)
       and any header in @headers { header.group == group and header.rect.contains(point) }
   } else if result is some(hit) {
     any placed in @tabs {
@@ -119,13 +121,19 @@ pub fn Layout.hit(self, point: Point) -> Hit? {
   }
 
   if not 0 <= point.x < @strip_width { return none }
-  on_top = @tabs.first_where(other => @dragged == other.tab.id and other.rect.contains(point))
-  placed = (on_top else @tabs.first_where(other => other.rect.contains(point)))
-    else return :header(try @headers.first_where(header => header.rect.contains(point))?.group)
-
-  if placed.close_button is some(button) and button.contains(point) {
-    return :close_button(placed.tab.id)
+  if @tabs.first_where(tab => @dragged == tab.tab.id and tab.rect.contains(point)) is some(placed) {
+    return placed.hit(point)
   }
 
-  :tab(placed.tab.id)
+  if @headers.any(header => @dragged_header == header.group and header.rect.contains(point)) {
+    return :header(try @dragged_header)
+  }
+
+  if @tabs.first_where(tab => tab.rect.contains(point)) is some(placed) { return placed.hit(point) }
+  :header(try @headers.first_where(header => header.rect.contains(point))?.group)
+}
+
+fn PlacedTab.hit(self, point: Point) -> Hit {
+  if @close_button is some(button) and button.contains(point) { return :close_button(@tab.id) }
+  :tab(@tab.id)
 }

@@ -171,8 +171,9 @@ pub fn Row.set_section(edit self, at: Int, section: Section) {
   @outline = @outline.updated(@tabs)
 }
 
-pub fn Row.move(edit self, from: Int, to: Int) {
+pub fn Row.move(edit self, from: Int, to: Int, section: Section) {
   require 0 <= from < @tabs.size
+  proved require (section is :pinned) == (@tabs[from].section is :pinned)
   claim is_only_moved(old @tabs, @tabs, (old @tabs)[from].id)
   claim @active == old @active
 
@@ -182,7 +183,7 @@ pub fn Row.move(edit self, from: Int, to: Int) {
     @tabs[to].id == before[from].id
   }
 
-  landed = sections.move(edit @tabs, from, to)
+  landed = sections.move(edit @tabs, from, to, section)
   @tabs[landed].is_preview = false
   @outline = @outline.updated(@tabs)
 }

@@ -85,9 +85,11 @@ fn span(tabs: [Tab], group: Section) -> (Int, Int)? {
 }
 
 // Moves a tab as near to index `to` as it may go, and returns where it landed. A move never pins or
-// unpins a tab. It joins a group by landing inside it, and leaves its own by landing apart from it.
-pub fn move(edit tabs: List<Tab>, from: Int, to: Int) -> Int {
+// unpins a tab. It has the `wanted` section if that fits there. Otherwise it joins the group that
+// it's inside, or is loose.
+pub fn move(edit tabs: List<Tab>, from: Int, to: Int, wanted: Section) -> Int {
   require 0 <= from < tabs.size
+  proved require (wanted is :pinned) == (tabs[from].section is :pinned)
   proved require pinned_come_first(tabs) and groups_are_whole(tabs)
   claim pinned_come_first(tabs) and groups_are_whole(tabs)
   claim tabs.size == old tabs.size and 0 <= result < tabs.size
@@ -102,12 +104,7 @@ pub fn move(edit tabs: List<Tab>, from: Int, to: Int) -> Int {
   tab = tabs.remove(from)
   pinned = pinned_count(tabs)
   slot = if tab.section is :pinned { to.clamp(0, pinned) } else { to.clamp(pinned, tabs.size) }
-  section = if fits(tabs, slot, tab.section) {
-    tab.section
-  } else {
-    group_around(tabs, slot) else :loose
-  }
-
+  section = if fits(tabs, slot, wanted) { wanted } else { group_around(tabs, slot) else :loose }
   insert(edit tabs, slot, Tab { ..tab, section })
   slot
 }

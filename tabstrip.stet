@@ -354,7 +354,8 @@ pub fn Strip.move(edit self, id: TabId, to: Int) fails NotOpen {
     is_only_moved((old self).tabs(), @tabs(), id) and not @view.has_spree()
   }
 
-  @row.move(index_of(@row.tabs, id), to)
+  from = index_of(@row.tabs, id)
+  @row.move(from, to, @row.tabs[from].section)
   @view.after_placing(@row, id)
 }
 
@@ -405,7 +406,7 @@ pub fn Strip.start_drag(edit self, id: TabId, point: Point) fails NotOpen {
   // A press moves nothing, and nor would a drop.
   claim @view.scroll == old @view.scroll
     and @view.tab_width(@row) == (old @view).tab_width(old @row)
-  claim if succeeds and @view.landing(@row) returns some(landing) { landing.to == landing.from }
+  claim if succeeds and @view.landing(@row) returns some(landing) { not landing.is_move(@row) }
   claim if succeeds { @view.is_clicking(@row) }
 
   at = index_of(@row.tabs, id)
@@ -416,7 +417,7 @@ pub fn Strip.start_drag(edit self, id: TabId, point: Point) fails NotOpen {
 // Moves the dragged tab to where it's shown. If nothing is being dragged, this does nothing.
 pub fn Strip.drop(edit self) {
   claim never panics except [out_of_room]
-  claim if (old @view).landing(old @row) is some(landing) and landing.to != landing.from {
+  claim if (old @view).landing(old @row) is some(landing) and landing.is_move(old @row) {
     is_only_moved((old self).tabs(), @tabs(), (old self).tabs()[landing.from].id)
       and not @view.has_spree()
   } else {
@@ -432,9 +433,9 @@ pub fn Strip.drop(edit self) {
   claim if @view.has_spree() { @is_in_spree() and @view.scroll == old @view.scroll }
 
   landing = @view.landing(@row) else return
-  if landing.to == landing.from { return @cancel_drag() }
+  if not landing.is_move(@row) { return @cancel_drag() }
   id = @row.tabs[landing.from].id
-  @row.move(landing.from, landing.to)
+  @row.move(landing.from, landing.to, landing.section)
   @view.after_placing(@row, id)
 }
 

@@ -1,8 +1,9 @@
 // How a row is shown: how wide its tabs are, when that may change, and how far it has scrolled.
 
 import ./anchor { Anchor, Edge }
-import ./geometry { Coordinate, Grid, Landing, Length, Metrics, Point, TabWidth, fitted_width }
+import ./geometry { Coordinate, Grid, Length, Metrics, Point, TabWidth, fitted_width }
 import ./geometry { places_are_apart }
+import ./landing { Landing, carries_header, land }
 import ./layout { Layout, is_well_drawn, lay_out, place }
 import ./limits { Offset, offset }
 import ./row { Row }
@@ -57,12 +58,18 @@ pub fn View.layout(self, row: Row) -> Layout {
 
   proof places_are_apart(@grid(row))
   landing = @landing(row) else return lay_out(row.tabs, row.active, @grid(row), @scroll, @width)
-  var tabs = copy row.tabs
-  at = sections.move(edit tabs, landing.from, landing.to)
-  outline = row.outline.updated(tabs)
-  var layout = lay_out(tabs, row.active, Grid { ..@grid(row), outline }, @scroll, @width)
-  layout.tabs[at] = place(tabs[at], landing.x - @scroll, @grid(row).width(at), @metrics)
-  layout.dragged = tabs[at].id
+  shown = landing.arrangement(row)
+  grid = Grid { ..@grid(row), outline: shown.outline }
+  var layout = lay_out(shown.tabs, row.active, grid, @scroll, @width)
+  (at, x) = (landing.to, landing.x - @scroll)
+  layout.tabs[at] = place(shown.tabs[at], x, grid.width(at), @metrics)
+  layout.dragged = shown.tabs[at].id
+  if carries_header(shown.tabs, shown.outline, at) {
+    edit header = layout.headers[shown.outline.headers.before(at)]
+    header.rect.x = x - grid.header_room()
+    layout.dragged_header = header.group
+  }
+
   layout
 }
 
@@ -223,7 +230,7 @@ pub fn View.start_spree(edit self, row: Row, at: Int) -> Anchor {
 
 pub fn View.start_drag(edit self, row: Row, at: Int, point: Point) {
   require 0 <= at < row.tabs.size
-  claim if @landing(row) returns some(landing) { landing.to == landing.from }
+  claim if @landing(row) returns some(landing) { not landing.is_move(row) }
 
   grid = @grid(row)
   @pointer_x = point.x
@@ -256,11 +263,11 @@ pub fn View.landing(self, row: Row) -> Landing? {
     @dragged() is none
   }
 
-  claim if @is_clicking(row) { result is some(landing) and landing.to == landing.from }
+  claim if @is_clicking(row) { result is some(landing) and not landing.is_move(row) }
 
   :drag(drag) = @gesture else return none
   from = index_of(row.tabs, drag.id) catch _ { panic("a drag ends before its tab closes") }
-  @grid(row).landing(from, @pointer_x + @scroll - drag.grab)
+  land(row, @grid(row), from, @pointer_x + @scroll - drag.grab)
 }
 
 // Lets the widths change again, and settles.
@@ -299,16 +306,30 @@ pub fn View.anchor(self, row: Row, closing: TabId? = none) -> Anchor? {
   // pointer is on a tab that it can't reach. To hold the next place, which the pointer may be over,
   // could turn a click into a move.
   if @landing(row) is some(landing)
-      and (landing.to == landing.from
+      and (not landing.is_move(row)
         or ((under else landing.from) < row.outline.pinned)
           == (landing.from < row.outline.pinned)) {
-    to = landing.to
-    held = if closing == row.tabs[to].id { to + (landing.from - to).sign() } else { to }
-    return Anchor { edge: :tab(row.tabs[held].id), x: offset(@left(row, to)) }
+    return @hold_place(row, landing, closing)
   }
 
   at = try under
   @hold(row, at, closing, by_header: @pointer_x < @left(row, at))
+}
+
+// Returns an anchor that keeps the place where a dragged tab would land, by holding what it last
+// passed on its way there.
+fn View.hold_place(self, row: Row, landing: Landing, closing: TabId?) -> Anchor {
+  (from, to) = (landing.from, landing.to)
+  if not landing.is_move(row) { return @hold(row, from, closing, by_header: false) }
+  if to >= from
+      and row.tabs.get(to + 1)?.section == landing.section
+      and row.outline.headers.has(to + 1) {
+    return @hold(row, to + 1, closing, by_header: true)
+  }
+
+  if to <= from { return @hold(row, to, closing, by_header: true) }
+  passed = if closing == row.tabs[to].id { to - 1 } else { to }
+  Anchor { edge: :tab(row.tabs[passed].id), x: offset(@left(row, to)) }
 }
 
 // Returns an anchor that keeps a tab where it is, or its header if it has one and that's asked for.
@@ -335,7 +356,8 @@ pub fn View.drawn_at(self, row: Row, at: Int) -> (Int, Int) {
   if at == landing.from { return (landing.to, landing.x - @scroll) }
   among_others = if at < landing.from { at } else { at - 1 }
   slot = if among_others < landing.to { among_others } else { among_others + 1 }
-  (slot, @left(row, slot))
+  shown = landing.arrangement(row)
+  (slot, Grid { ..@grid(row), outline: shown.outline }.left(slot) - @scroll)
 }
 
 // Whether all of the active tab is in view, or its start if it's wider than the strip.

@@ -1,5 +1,5 @@
-import tabstrip { Metrics, PlacedHeader, Point, Rect }
-import ./helpers { group, headed, picture, seven, strip_of, tab, the_five, width }
+import tabstrip { GroupId, Metrics, PlacedHeader, Point, Rect }
+import ./helpers { group, headed, picture, pull, seven, sketch, strip_of, tab, the_five, width }
 
 test "a header stands just before its group, and the tabs share what's left" {
   strip = the_five()
@@ -82,4 +82,53 @@ test "in a spree, tabs that open or close by themselves don't move the header th
   expect picture(strip) == "H7@220 3@270 4@380"
   strip.close(tab(3), :command)
   expect picture(strip) == "4@220"
+}
+
+test "a tab that's pulled past a header joins that group, but not by less than half its width" {
+  var strip = the_five()
+  pull(edit strip, tab(1), each(50, 53))
+  strip.drop()
+  expect sketch(strip) == "1* g7:2 g7:3 4 5"
+  pull(edit strip, tab(1), each(54, 70))
+  strip.drop()
+  expect sketch(strip) == "g7:1* g7:2 g7:3 4 5" and picture(strip).starts_with("H7@0 1@50 2@160 ")
+}
+
+test "a first tab that's pulled before its header leaves the group, and that ends a spree" {
+  var strip = the_five()
+  strip.close(tab(1), :pointer)
+  strip.scroll_by(-50)
+  pull(edit strip, tab(2), -54)
+  expect picture(strip) == "2@0 H7@110 3@160 4@270 5@380"
+  strip.drop()
+  expect sketch(strip) == "2* g7:3 4 5" and not strip.is_in_spree()
+}
+
+test "a group's only tab takes its header along, until it would join another group" {
+  var strip = the_five()
+  strip.set_section(tab(1), group(8))
+  pull(edit strip, tab(1), 320)
+  expect picture(strip) == "H7@0 2@50 3@150 4@250 H8@320 1@370 5@500"
+  expect strip.layout().hit(Point { x: 325, y: 16 }) == :header(GroupId { number: 8 })
+  strip.pointer_moved(Point { x: 130, y: 16 })
+  expect picture(strip) == "H7@0 2@50 1@150 3@250 4@350 5@450"
+  strip.drop()
+  expect sketch(strip) == "g7:2 g7:1* g7:3 4 5"
+}
+
+test "a group's only tab doesn't join the next group by being pulled away from it" {
+  var strip = the_five()
+  strip.set_section(tab(1), group(8))
+  pull(edit strip, tab(1), each(-49, -300))
+  strip.drop()
+  expect sketch(strip) == "g8:1* g7:2 g7:3 4 5"
+}
+
+test "a link that opens before a header doesn't take a dragged tab out of that group" {
+  var strip = the_five()
+  strip.move(tab(5), 0)
+  pull(edit strip, tab(5), 160)
+  _ = strip.open(opener: tab(1), focus: :background)
+  strip.drop()
+  expect sketch(strip) == "1 6 g7:5* g7:2 g7:3 4"
 }

@@ -61,6 +61,12 @@ pub fn picture(strip: Strip) -> Text {
 // Returns the width of the last tab that's drawn.
 pub fn width(strip: Strip) -> Int { spans(strip).last()?.1 else panic("the strip has a tab") }
 
+// Presses a tab, and pulls it some way to the right, without releasing it.
+pub fn pull(edit strip: Strip, id: TabId, distance: Int) {
+  strip.start_drag(id, Point { x: 30, y: 16 })
+  strip.pointer_moved(Point { x: 30 + distance, y: 16 })
+}
+
 // Moves the pointer to the middle of a tab's close button, and returns that point.
 pub fn aim_at(edit strip: Strip, id: TabId) -> Point {
   placed = strip.layout().tabs.first_where(other => other.tab.id == id)
