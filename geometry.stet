@@ -63,7 +63,7 @@ pub fn fitted_width(
   (room / unpinned - metrics.gap).clamp(metrics.min_width, metrics.max_width)
 }
 
-// Where each index of a row is, measured from the start of the row.
+// Where each index of a row is, measured from the start of the row. A hidden tab takes no room.
 pub data Grid { metrics: Metrics, outline: read Outline, tab_width: TabWidth }
 
 // Where the room for a tab and any header before it starts. Past the last tab, that's the end of
@@ -72,7 +72,7 @@ pub fn Grid.start(self, at: Int) -> Offset {
   require 0 <= at <= @outline.count
 
   min(at, @outline.pinned) * (@metrics.pinned_width + @metrics.gap)
-    + max(at - @outline.pinned, 0) * (@tab_width + @metrics.gap)
+    + max(@outline.shown_before(at) - @outline.pinned, 0) * (@tab_width + @metrics.gap)
     + @outline.headers.before(at) * @header_room()
 }
 

@@ -21,7 +21,7 @@ pub data Arrangement { tabs: List<Tab>, outline: Outline }
 pub fn Landing.arrangement(self, row: Row) -> Arrangement {
   var tabs = copy row.tabs
   _ = sections.move(edit tabs, @from, @to, @section)
-  outline = row.outline.updated(tabs)
+  outline = row.outline.updated(tabs, row.active)
   Arrangement { tabs, outline }
 }
 

@@ -7,11 +7,12 @@ import ./tab { GroupId, Tab, TabId }
 // A pinned tab has no close button.
 pub data PlacedTab { tab: Tab, rect: Rect, close_button: Rect? }
 
-pub data PlacedHeader { group: GroupId, rect: Rect }
+pub data PlacedHeader { group: GroupId, rect: Rect, is_collapsed: Bool }
 
 pub data Layout {
-  tabs: List<PlacedTab>,        // From left to right, including any that are out of view.
-  headers: List<PlacedHeader>,  // Likewise.
+  // These go from left to right, and include any that are out of view, but no hidden tab.
+  tabs: List<PlacedTab>,
+  headers: List<PlacedHeader>,
   active: TabId?,
   dragged: TabId?,  // This tab follows the pointer, so draw it over the others.
   dragged_header: GroupId?,  // So does this group's header, since that's the group's only tab.
@@ -44,10 +45,14 @@ pub fn lay_out(
 ) -> Layout {
   require tabs.size == grid.outline.count
 
-  placed = List.filled_by(
-    tabs.size,
-    at => place(tabs[at], grid.left(at) - scroll, grid.width(at), grid.metrics),
-  )
+  var placed = List<PlacedTab>()
+  placed.reserve(tabs.size)
+  for at, tab in tabs {
+    if not grid.outline.hidden.has(at) {
+      placed.push(place(tab, grid.left(at) - scroll, grid.width(at), grid.metrics))
+    }
+  }
+
   Layout {
     tabs: placed,
     headers: place_headers(tabs, grid, scroll),
@@ -69,7 +74,7 @@ fn place_headers(tabs: [Tab], grid: Grid, scroll: Offset) -> List<PlacedHeader> 
     if grid.outline.headers.has(at) and tab.section is :grouped(group) {
       x = grid.start(at) - scroll
       rect = Rect { x, y: 0, width: grid.metrics.header_width, height: grid.metrics.height }
-      headers.push(PlacedHeader { group, rect })
+      headers.push(PlacedHeader { group, rect, is_collapsed: grid.outline.hidden.has(at) })
     }
   }
 

@@ -6,8 +6,8 @@ import ./lineage { Lineage }
 import ./outline { Outline }
 import ./placement { place_for_new }
 import ./sections { groups_are_whole, nearest_fit, pinned_come_first }
-import ./succession { heir, is_rightful_heir }
-import ./tab { GroupId, Section, Tab, TabId, index_of, is_open }
+import ./succession { heir, is_rightful_heir, nearest_shown }
+import ./tab { GroupError, GroupId, Section, Tab, TabId, index_of, is_open }
 
 // Whether a new tab becomes the active one.
 pub type Focus = foreground | background
@@ -37,6 +37,10 @@ pub type Row {
   claim every i in 0..@tabs.size {
     every j in 0..i { not (@tabs[i].is_preview and @tabs[j].is_preview) }
   }
+  // A preview is active when it opens, and whatever could hide it afterwards keeps it.
+  claim every tab in @tabs {
+    if tab.is_preview or @active == tab.id { not tab.is_hidden(@outline.collapsed) }
+  }
   // Nothing but a close takes away a tab that isn't a preview, or makes a preview of it.
   claim every method except [close] {
     every id: TabId {
@@ -50,7 +54,7 @@ pub spec fn is_kept(tabs: [Tab], id: TabId) -> Bool {
 }
 
 pub fn Row.new(has_headers: Bool) -> Row {
-  Row { outline: Outline.of([], has_headers), lineage: Lineage.new() }
+  Row { outline: Outline.of([], has_headers, Set()), lineage: Lineage.new() }
 }
 
 pub fn Row.active_index(self) -> Int? { @tabs.find_where(tab => @active == tab.id) }
@@ -82,7 +86,7 @@ pub fn Row.open(edit self, opener: TabId?, focus: Focus) -> TabId {
   @lineage.add(@tabs, id, parent)
   sections.insert(edit @tabs, slot, Tab { id, opener: parent, section, is_preview: false })
   if focus is :foreground or @active is none { @active = id }
-  @outline = @outline.updated(@tabs)
+  @outline = @outline.updated(@tabs, @active)
   id
 }
 
@@ -142,20 +146,23 @@ pub fn Row.activate(edit self, id: TabId) {
   claim @tabs == old @tabs
   claim @active == if succeeds { some(id) } else { old @active }
 
-  _ = index_of(@tabs, id)
+  at = index_of(@tabs, id)
   @active = id
+  if @outline.hidden.has(at) { @outline = @outline.updated(@tabs, @active) }
 }
 
 pub fn Row.close(edit self, at: Int) {
   require 0 <= at < @tabs.size
   claim @tabs == (old @tabs)[..at] + (old @tabs)[at + 1..]
   claim if old @active != (old @tabs)[at].id { @active == old @active }
-  claim if old @active == (old @tabs)[at].id { is_rightful_heir(@active, old @tabs, at) }
+  claim if old @active == (old @tabs)[at].id {
+    is_rightful_heir(@active, old @tabs, at, old @outline.collapsed)
+  }
 
   closed = @tabs.remove(at)
   @lineage.remove(closed.id)
-  if @active == closed.id { @active = heir(@tabs, closed, at) }
-  @outline = @outline.updated(@tabs)
+  if @active == closed.id { @active = heir(@tabs, closed, at, @outline.collapsed) }
+  @outline = @outline.updated(@tabs, @active)
 }
 
 // Puts a tab in a section, and moves it no further than that takes.
@@ -168,7 +175,7 @@ pub fn Row.set_section(edit self, at: Int, section: Section) {
   tab = @tabs.remove(at)
   slot = nearest_fit(@tabs, at, section)
   sections.insert(edit @tabs, slot, Tab { ..tab, section, is_preview: false })
-  @outline = @outline.updated(@tabs)
+  @outline = @outline.updated(@tabs, @active)
 }
 
 pub fn Row.move(edit self, from: Int, to: Int, section: Section) {
@@ -185,5 +192,22 @@ pub fn Row.move(edit self, from: Int, to: Int, section: Section) {
 
   landed = sections.move(edit @tabs, from, to, section)
   @tabs[landed].is_preview = false
-  @outline = @outline.updated(@tabs)
+  @outline = @outline.updated(@tabs, @active)
+}
+
+// Collapses or expands a group. If that would hide the active tab, the nearest shown tab takes
+// over.
+pub fn Row.set_collapsed(edit self, group: GroupId, is_collapsed: Bool) fails GroupError {
+  if not @outline.has_headers { fail :no_headers }
+  if @first_of(group) is none { fail :no_such_group(group) }
+  var collapsed = copy @outline.collapsed
+  if is_collapsed { collapsed.add(group) } else { collapsed.swap_remove(group) }
+  active = @active_index() else panic("one of the open tabs is active")
+  shown = nearest_shown(@tabs, active, collapsed) else fail :hides_every_tab(group)
+  @active = @tabs[shown].id
+  if @tabs.find_where(tab => tab.is_preview and tab.is_hidden(collapsed)) is some(at) {
+    @tabs[at].is_preview = false
+  }
+
+  @outline = Outline.of(@tabs, true, collapsed)
 }

@@ -22,6 +22,26 @@ NotOpen is Shown {
   fn text(self) -> Text { "tab {@id.number} isn't open" }
 }
 
+// Why a group can't be collapsed or expanded.
+pub type GroupError =
+  | no_headers  // The header width is 0.
+  | no_such_group(GroupId)
+  | hides_every_tab(GroupId)  // No tab would be left to be the active one.
+
+GroupError is Shown {
+  fn text(self) -> Text {
+    match self {
+      :no_headers => "groups have no headers"
+      :no_such_group(group) => "there's no group {group.number}"
+      :hides_every_tab(group) => "collapsing group {group.number} would hide every tab"
+    }
+  }
+}
+
+pub fn Tab.is_hidden(self, collapsed: Set<GroupId>) -> Bool {
+  @section is :grouped(group) and collapsed.has(group)
+}
+
 pub fn is_open(tabs: [Tab], id: TabId) -> Bool { tabs.any(tab => tab.id == id) }
 
 pub fn index_of(tabs: [Tab], id: TabId) -> Int {

@@ -16,6 +16,7 @@ import ./view { View }
 
 pub type Coordinate = geometry.Coordinate
 pub type Focus = row.Focus
+pub type GroupError = tab.GroupError
 pub type GroupId = tab.GroupId
 pub type Hit = layout.Hit
 pub type Layout = layout.Layout
@@ -171,11 +172,14 @@ pub fn Strip.layout(self) -> Layout {
   @view.layout(@row)
 }
 
-// Returns the open tabs from left to right.
+// Returns the open tabs from left to right, including any that are hidden.
 pub fn Strip.tabs(self) -> [Tab] { @row.tabs }
 
 // Returns the active tab, or none if the strip is empty.
 pub fn Strip.active(self) -> TabId? { @row.active }
+
+// Whether a group shows only its header.
+pub fn Strip.is_collapsed(self, group: GroupId) -> Bool { @row.outline.collapsed.has(group) }
 
 // Opens a tab beside its opener's family, or at the end if it has no opener. The first tab becomes
 // active even if it opens in the background.
@@ -248,7 +252,7 @@ pub fn Strip.mark_edited(edit self, id: TabId) fails NotOpen {
   @keep(id)
 }
 
-// Makes a tab active, and scrolls it into view.
+// Makes a tab active, expands its group, and scrolls it into view.
 pub fn Strip.activate(edit self, id: TabId) fails NotOpen {
   claim never panics
   claim succeeds == is_open(@tabs(), id)
@@ -257,6 +261,8 @@ pub fn Strip.activate(edit self, id: TabId) fails NotOpen {
   // A caller may echo back the tab that a close or a drag just activated, which mustn't scroll yet.
   if not @view.is_idle() and @row.active == id { return @view.show_active_later() }
   @row.activate(id)
+  @view.show_active_later()
+  @view.settle(@row)
   @view.show_active(@row)
 }
 
@@ -270,7 +276,7 @@ pub fn Strip.close(edit self, id: TabId, by: Cause) fails NotOpen {
     if closed.id == id {
       @tabs() == before[..at] + before[at + 1..]
         and if (old self).active() == id {
-          is_rightful_heir(@active(), before, at)
+          is_rightful_heir(@active(), before, at, old @row.outline.collapsed)
         } else {
           @active() == (old self).active()
         }
@@ -357,6 +363,21 @@ pub fn Strip.move(edit self, id: TabId, to: Int) fails NotOpen {
   from = index_of(@row.tabs, id)
   @row.move(from, to, @row.tabs[from].section)
   @view.after_placing(@row, id)
+}
+
+// Hides a group's tabs, and keeps any preview among them. If one of them is active, the nearest
+// shown tab takes over.
+pub fn Strip.collapse(edit self, group: GroupId) fails GroupError { @set_collapsed(group, true) }
+
+// Shows a group's tabs again.
+pub fn Strip.expand(edit self, group: GroupId) fails GroupError { @set_collapsed(group, false) }
+
+fn Strip.set_collapsed(edit self, group: GroupId, is_collapsed: Bool) fails GroupError {
+  (was_collapsed, was_active) = (@is_collapsed(group), @row.active)
+  @row.set_collapsed(group, is_collapsed)
+  if is_collapsed == was_collapsed { return }
+  if @row.active != was_active { @view.show_active_later() }
+  @view.end_gesture(@row)
 }
 
 pub fn Strip.resize(edit self, width: Length) {

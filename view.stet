@@ -62,7 +62,7 @@ pub fn View.layout(self, row: Row) -> Layout {
   grid = Grid { ..@grid(row), outline: shown.outline }
   var layout = lay_out(shown.tabs, row.active, grid, @scroll, @width)
   (at, x) = (landing.to, landing.x - @scroll)
-  layout.tabs[at] = place(shown.tabs[at], x, grid.width(at), @metrics)
+  layout.tabs[shown.outline.shown_before(at)] = place(shown.tabs[at], x, grid.width(at), @metrics)
   layout.dragged = shown.tabs[at].id
   if carries_header(shown.tabs, shown.outline, at) {
     edit header = layout.headers[shown.outline.headers.before(at)]
@@ -385,7 +385,7 @@ fn View.grid(self, row: Row) -> Grid {
   claim never panics
 
   outline = row.outline
-  unpinned = outline.count - outline.pinned
+  unpinned = outline.shown_before(outline.count) - outline.pinned
   tab_width = match @gesture {
     :idle => fitted_width(@metrics, @width, outline.pinned, unpinned, outline.headers.total())
     :spree(held) => held

@@ -6,8 +6,8 @@ test "a header stands just before its group, and the tabs share what's left" {
   layout = strip.layout()
   expect picture(strip) == "1@0 H7@110 2@160 3@270 4@380 5@490" and width(strip) == 108
   expect layout.content_width == 598
-  expect layout.headers
-    == [PlacedHeader { group: seven, rect: Rect { x: 110, y: 0, width: 48, height: 32 } }]
+  rect = Rect { x: 110, y: 0, width: 48, height: 32 }
+  expect layout.headers == [PlacedHeader { group: seven, rect, is_collapsed: false }]
   expect layout.hit(Point { x: each(110, 120, 157), y: 16 }) == :header(seven)
   expect layout.hit(Point { x: each(109, 158), y: 16 }) is none
 }
