@@ -3,6 +3,7 @@
 import ./geometry { Grid }
 import ./limits { Offset }
 import ./row { Row }
+import ./succession { nearest_shown }
 import ./tab { GroupId, TabId }
 
 // This edge should be at `x` once the row has changed.
@@ -22,9 +23,9 @@ pub fn Edge.position(self, row: Row, grid: Grid) -> Offset? {
   }
 }
 
-// Returns the index of the tab that's at `slot`, or if that's past the end, of the last. A pinned
-// tab isn't brought over, since it's not one to close in passing.
+// Returns the index of the first shown tab from `slot` on, or else of the last one. A pinned tab
+// isn't brought back along the row, since it's not one to close in passing.
 fn arriving(row: Row, slot: Int) -> Int? {
-  if slot < row.tabs.size { return slot }
-  if row.tabs.size > row.outline.pinned { row.tabs.size - 1 } else { none }
+  at = try nearest_shown(row.tabs, slot, row.outline.collapsed)
+  if at >= min(slot, row.outline.pinned) { at } else { none }
 }

@@ -32,7 +32,8 @@ pub type Section = tab.Section
 pub type Tab = tab.Tab
 pub type TabId = tab.TabId
 
-// What closed a tab: a click or a tap on that tab, or anything else, such as a key or a menu.
+// What closed a tab, or collapsed or expanded a group: a click or a tap on that tab or header, or
+// anything else, such as a key or a menu.
 pub type Cause = pointer | command
 
 pub type Strip { row: Row, view: View }
@@ -260,14 +261,15 @@ pub fn Strip.activate(edit self, id: TabId) fails NotOpen {
 
   // A caller may echo back the tab that a close or a drag just activated, which mustn't scroll yet.
   if not @view.is_idle() and @row.active == id { return @view.show_active_later() }
+  anchor = @view.anchor(@row)
   @row.activate(id)
   @view.show_active_later()
-  @view.settle(@row)
+  @view.settle(@row, anchor)
   @view.show_active(@row)
 }
 
-// Closes a tab. If the pointer did it, a spree begins: the tabs keep their widths, and the next one
-// takes this one's place on the screen.
+// Closes a tab. If the pointer did it, a spree begins: the tabs keep their widths, and the next
+// shown one takes this one's place on the screen. Closing a hidden tab always counts as a command.
 pub fn Strip.close(edit self, id: TabId, by: Cause) fails NotOpen {
   claim never panics except [out_of_room]
   spec before = (old self).tabs()
@@ -322,7 +324,7 @@ pub fn Strip.close(edit self, id: TabId, by: Cause) fails NotOpen {
 
   at = index_of(@row.tabs, id)
   was_active = @row.active == id
-  anchor = if by is :pointer {
+  anchor = if by is :pointer and not @row.outline.hidden.has(at) {
     some(@view.start_spree(@row, at))
   } else {
     if @view.dragged() == id { @view.cancel_drag(@row) }
@@ -366,18 +368,23 @@ pub fn Strip.move(edit self, id: TabId, to: Int) fails NotOpen {
 }
 
 // Hides a group's tabs, and keeps any preview among them. If one of them is active, the nearest
-// shown tab takes over.
-pub fn Strip.collapse(edit self, group: GroupId) fails GroupError { @set_collapsed(group, true) }
+// shown tab takes over. If the pointer did it, a spree begins, and the header stays where it is.
+pub fn Strip.collapse(edit self, group: GroupId, by: Cause) fails GroupError {
+  @set_collapsed(group, true, holds: by is :pointer)
+}
 
-// Shows a group's tabs again.
-pub fn Strip.expand(edit self, group: GroupId) fails GroupError { @set_collapsed(group, false) }
+// Shows a group's tabs again. If the pointer did it in a spree, the header stays where it is.
+pub fn Strip.expand(edit self, group: GroupId, by: Cause) fails GroupError {
+  @set_collapsed(group, false, holds: by is :pointer and @view.has_spree())
+}
 
-fn Strip.set_collapsed(edit self, group: GroupId, is_collapsed: Bool) fails GroupError {
-  (was_collapsed, was_active) = (@is_collapsed(group), @row.active)
+fn Strip.set_collapsed(edit self, group: GroupId, is_collapsed: Bool, holds: Bool)
+    fails GroupError {
+  (before, tab_width, was_collapsed) = (@layout(), @view.tab_width(@row), @is_collapsed(group))
   @row.set_collapsed(group, is_collapsed)
   if is_collapsed == was_collapsed { return }
-  if @row.active != was_active { @view.show_active_later() }
-  @view.end_gesture(@row)
+  if @row.active != before.active { @view.show_active_later() }
+  if holds { @view.hold_header(@row, group, before, tab_width) } else { @view.end_gesture(@row) }
 }
 
 pub fn Strip.resize(edit self, width: Length) {

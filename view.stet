@@ -8,7 +8,7 @@ import ./layout { Layout, is_well_drawn, lay_out, place }
 import ./limits { Offset, offset }
 import ./row { Row }
 import ./sections { groups_are_whole, pinned_come_first }
-import ./tab { TabId, index_of, is_open }
+import ./tab { GroupId, TabId, index_of, is_open }
 
 // A gesture holds the unpinned tabs at the width that they had when it began.
 type Gesture = idle | spree(TabWidth) | drag(Drag)
@@ -226,6 +226,17 @@ pub fn View.start_spree(edit self, row: Row, at: Int) -> Anchor {
   // The pointer has to be on that tab, even if its last move wasn't reported, as with a finger.
   @pointer_x = offset(@pointer_x.clamp(x, x + grid.width(slot) - 1))
   Anchor { edge: :arrival(slot), x: offset(x) }
+}
+
+// Starts or continues a spree once the pointer has collapsed or expanded a group. `before` is the
+// layout that it clicked on, in which each unpinned tab was `tab_width` wide.
+pub fn View.hold_header(edit self, row: Row, group: GroupId, before: Layout, tab_width: TabWidth) {
+  @gesture = :spree(tab_width)
+
+  // A drag can have taken the header away.
+  rect = before.headers.first_where(header => header.group == group)?.rect else return
+  @pointer_x = offset(@pointer_x.clamp(rect.x, rect.x + rect.width - 1))
+  @settle(row, Anchor { edge: :header(group), x: offset(rect.x) })
 }
 
 pub fn View.start_drag(edit self, row: Row, at: Int, point: Point) {

@@ -1,18 +1,18 @@
-import tabstrip { GroupId, Metrics, Point, Strip }
-import ./helpers { group, headed, picture, seven, sketch, strip_of, tab, the_five, width }
+import tabstrip { Cause, GroupId, Metrics, Point, Strip }
+import ./helpers { aim_at, group, headed, picture, seven, sketch, strip_of, tab, the_five, width }
 
 test "a group can't be collapsed or expanded if it has no tab, or there are no headers" {
   eight = GroupId { number: 8 }
   var strip = the_five(), bare = the_five(Metrics {})
-  expect strip.collapse(eight) fails :no_such_group(eight)
-  expect strip.expand(eight) fails :no_such_group(eight)
-  expect bare.collapse(seven) fails :no_headers
-  expect bare.expand(seven) fails :no_headers
+  expect strip.collapse(eight, :command) fails :no_such_group(eight)
+  expect strip.expand(eight, :command) fails :no_such_group(eight)
+  expect bare.collapse(seven, :command) fails :no_headers
+  expect bare.expand(seven, :command) fails :no_headers
 }
 
 test "a collapsed group shows only its header, until one of its tabs is activated" {
   var strip = the_five()
-  strip.collapse(seven)
+  strip.collapse(seven, :command)
   layout = strip.layout()
   expect picture(strip) == "1@0 H7@184 4@234 5@418" and width(strip) == 182
   expect layout.headers[0].is_collapsed and strip.is_collapsed(seven)
@@ -27,25 +27,25 @@ test "collapsing the active tab's group picks the nearest shown tab on the right
   var strip = the_five()
   strip.set_section(tab(1), :pinned)
   for number in [4, 5] { strip.set_section(tab(number), group(number)) }
-  strip.collapse(GroupId { number: 4 })
+  strip.collapse(GroupId { number: 4 }, :command)
   strip.activate(tab(2))
-  strip.collapse(seven)
+  strip.collapse(seven, :command)
   expect strip.active() == tab(5)
-  strip.collapse(GroupId { number: 5 })
+  strip.collapse(GroupId { number: 5 }, :command)
   expect strip.active() == tab(1)
   expect picture(strip) == "1@0 H7@42 H4@92 H5@142" and strip.layout().content_width == 190
 }
 
 test "a close picks a shown neighbor, and only expands a group if there's none" {
   var strip = the_five()
-  strip.collapse(seven)
+  strip.collapse(seven, :command)
   strip.activate(tab(1))
   strip.close(tab(1), :command)
   expect strip.active() == tab(4) and strip.is_collapsed(seven)
   for number in [4, 5] { strip.close(tab(number), :command) }
   expect strip.active() == tab(3) and picture(strip) == "H7@0 2@50 3@292"
   layout = strip.layout()
-  expect strip.collapse(seven) fails :hides_every_tab(seven)
+  expect strip.collapse(seven, :command) fails :hides_every_tab(seven)
   expect strip.layout() == layout
 }
 
@@ -55,7 +55,7 @@ test "collapsing keeps a preview, and a hidden sibling comes before a shown neig
   strip.set_section(tab(1), group(7))
   _ = strip.preview(opener: tab(1))
   _ = strip.open()
-  strip.collapse(seven)
+  strip.collapse(seven, :command)
   expect strip.preview().replaced is none and sketch(strip) == "g7:1 g7:3 2 4 5?*"
   strip.activate(tab(2))
   strip.close(tab(2), :command)
@@ -66,7 +66,7 @@ test "a collapse that fails doesn't keep the preview" {
   var strip = strip_of(1, 600, headed)
   strip.set_section(tab(1), group(7))
   _ = strip.preview(opener: tab(1))
-  expect strip.collapse(seven) fails :hides_every_tab(seven)
+  expect strip.collapse(seven, :command) fails :hides_every_tab(seven)
   expect sketch(strip) == "g7:1 g7:2?*"
 }
 
@@ -75,14 +75,14 @@ test "a shown sibling comes before a hidden one" {
   for _ in 0..3 { _ = strip.open(opener: tab(1)) }
   strip.set_section(tab(4), group(7))
   strip.activate(tab(3))
-  strip.collapse(seven)
+  strip.collapse(seven, :command)
   strip.close(tab(3), :command)
   expect strip.active() == tab(2) and strip.is_collapsed(seven)
 }
 
 test "a tab that enters a collapsed group is hidden, unless it's active and so expands it" {
   var strip = the_five()
-  strip.collapse(seven)
+  strip.collapse(seven, :command)
   is_active = each(true, false)
   id = tab(if is_active { 5 } else { 4 })
   match each(0..3) {
@@ -99,7 +99,7 @@ test "a tab that enters a collapsed group is hidden, unless it's active and so e
 
 test "a group that loses its last tab is no longer collapsed" {
   var strip = the_five()
-  strip.collapse(seven)
+  strip.collapse(seven, :command)
   strip.close(tab(2), :command)
   strip.move(tab(3), 0)
   strip.set_section(tab(3), group(7))
@@ -107,4 +107,100 @@ test "a group that loses its last tab is no longer collapsed" {
   if each(true, false) { strip.close(tab(3), :command) } else { strip.set_section(tab(3), :loose) }
   strip.set_section(tab(4), group(7))
   expect not strip.is_collapsed(seven) and not strip.layout().headers[0].is_collapsed
+}
+
+test "collapsing by the pointer holds the widths, so that a second click reaches the header" {
+  var strip = the_five()
+  strip.activate(tab(2))
+  strip.pointer_moved(Point { x: 120, y: 16 })
+  strip.collapse(seven, :pointer)
+  expect strip.active() == tab(4) and strip.is_in_spree()
+  expect picture(strip) == "1@0 H7@110 4@160 5@270" and width(strip) == 108
+  strip.expand(seven, :pointer)
+  expect picture(strip) == picture(the_five()) and strip.active() == tab(4)
+  strip.collapse(seven, :pointer)
+  strip.pointer_left()
+  expect picture(strip) == "1@0 H7@184 4@234 5@418" and width(strip) == 182
+}
+
+test "expanding by the pointer starts no spree, and by a command either call ends one" {
+  var strip = the_five()
+  strip.collapse(seven, :command)
+  strip.expand(seven, :pointer)
+  expect not strip.is_in_spree() and width(strip) == 108
+  strip.close(tab(5), :pointer)
+  strip.collapse(seven, :command)
+  expect not strip.is_in_spree() and width(strip) == 240
+  strip.close(tab(4), :pointer)
+  strip.expand(seven, :command)
+  expect not strip.is_in_spree() and width(strip) == 182
+}
+
+test "asking for the state that a group has does nothing, even to a spree or a drag" {
+  var strip = the_five()
+  is_collapsed = each(true, false)
+  if is_collapsed { strip.collapse(seven, :command) }
+  if each(true, false) { strip.close(tab(5), :pointer) }
+  if each(true, false) { strip.start_drag(tab(1), Point { x: 30, y: 16 }) }
+  (layout, was_in_spree) = (strip.layout(), strip.is_in_spree())
+  by = each(Cause.all)
+  if is_collapsed { strip.collapse(seven, by) } else { strip.expand(seven, by) }
+  expect strip.layout() == layout and strip.is_in_spree() == was_in_spree
+}
+
+test "a header that's tapped stays put as tabs open and close, though the row has scrolled" {
+  var strip = strip_of(20, 600, headed)
+  for number in 18..=20 { strip.set_section(tab(number), group(7)) }
+  strip.collapse(seven, :pointer)
+  _ = strip.open(opener: tab(1), focus: :background)
+  strip.close(tab(18), :command)
+  expect picture(strip).ends_with(" 17@256 H7@330")
+}
+
+test "the close button that arrives is the next shown tab's, or else the previous one's" {
+  var strip = the_five()
+  strip.collapse(seven, :command)
+  point = aim_at(edit strip, tab(each(1, 4)))
+  for _ in 0..3 {
+    :close_button(id) = strip.layout().hit(point) else panic("no close button arrived")
+    expect id.number is 1 | 4 | 5
+    strip.close(id, :pointer)
+  }
+
+  // The last of those left only hidden tabs, so the group has expanded.
+  expect strip.layout().hit(point) is some(:close_button(_)) and width(strip) == 182
+}
+
+test "the close button that arrives is counted after the heir's group has expanded" {
+  var strip = the_five()
+  link = strip.open(opener: tab(3))
+  strip.set_section(link, :loose)
+  (to, arriving) = each((1, 2), (5, 3))
+  if to == 5 {
+    for number in [4, 5] { strip.close(tab(number), :command) }
+  }
+
+  strip.move(link, to)
+  strip.collapse(seven, :command)
+  point = aim_at(edit strip, link)
+  strip.close(link, :pointer)
+  expect strip.active() == tab(3) and strip.layout().hit(point) == :close_button(tab(arriving))
+}
+
+test "closing a hidden tab counts as a command" {
+  var strip = the_five()
+  strip.collapse(seven, :command)
+  strip.close(tab(2), :pointer)
+  strip.close(tab(3), :pointer)
+  expect not strip.is_in_spree() and picture(strip) == "1@0 4@200 5@400"
+}
+
+test "a group that expands for the active tab doesn't move the tab that's aimed at" {
+  var strip = the_five()
+  link = strip.open(opener: tab(3))
+  strip.move(link, 5)
+  strip.collapse(seven, :pointer)
+  point = aim_at(edit strip, tab(4))
+  if each(true, false) { strip.close(link, :command) } else { strip.activate(tab(3)) }
+  expect strip.active() == tab(3) and strip.layout().hit(point) == :close_button(tab(4))
 }
