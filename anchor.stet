@@ -12,6 +12,7 @@ pub data Anchor { edge: Edge, x: Offset }
 pub type Edge =
   | tab(TabId)
   | header(GroupId)
+  | after(TabId)  // The start of whatever follows this tab.
   | arrival(Int)  // The tab that takes the place of one that has closed at this index.
 
 // Returns where the edge is in the row, unless it has gone.
@@ -19,6 +20,7 @@ pub fn Edge.position(self, row: Row, grid: Grid) -> Offset? {
   match self {
     :tab(id) => grid.left(try row.tabs.find_where(tab => tab.id == id))
     :header(group) => grid.start(try row.first_of(group))
+    :after(id) => grid.start((try row.tabs.find_where(tab => tab.id == id)) + 1)
     :arrival(slot) => grid.left(try arriving(row, slot))
   }
 }

@@ -69,8 +69,10 @@ fn place(row: Row, grid: Grid, from: Int, to: Int, is_past_header: Bool) -> Land
   after = row.tabs.get(if to < from { to } else { to + 1 })?.section else :loose
   is_inside = after is :grouped(_) and before == after
   is_at_header = after is :grouped(_) and not is_inside and row.outline.has_headers
+  is_expanded = after is :grouped(group) and not row.outline.collapsed.has(group)
+  if (is_past_header or is_inside) and not is_expanded { return none }
   if is_past_header {
-    if not is_at_header { return none }
+    if not is_at_header or own is :pinned { return none }
     return Landing { x: x + grid.header_room(), from, to, section: after }
   }
 

@@ -255,7 +255,7 @@ pub fn Strip.mark_edited(edit self, id: TabId) fails NotOpen {
 
 // Makes a tab active, expands its group, and scrolls it into view.
 pub fn Strip.activate(edit self, id: TabId) fails NotOpen {
-  claim never panics
+  claim never panics except [out_of_room]
   claim succeeds == is_open(@tabs(), id)
   claim if succeeds { @active() == id and @view.follows_active }
 
@@ -438,8 +438,9 @@ pub fn Strip.start_drag(edit self, id: TabId, point: Point) fails NotOpen {
   claim if succeeds { @view.is_clicking(@row) }
 
   at = index_of(@row.tabs, id)
+  tab_width = @view.tab_width(@row)
   @row.activate(id)
-  @view.start_drag(@row, at, point)
+  @view.start_drag(@row, at, point, tab_width)
 }
 
 // Moves the dragged tab to where it's shown. If nothing is being dragged, this does nothing.

@@ -239,16 +239,17 @@ pub fn View.hold_header(edit self, row: Row, group: GroupId, before: Layout, tab
   @settle(row, Anchor { edge: :header(group), x: offset(rect.x) })
 }
 
-pub fn View.start_drag(edit self, row: Row, at: Int, point: Point) {
+// Picks up a tab. `tab_width` is from before the press, which may have expanded a group.
+pub fn View.start_drag(edit self, row: Row, at: Int, point: Point, tab_width: TabWidth) {
   require 0 <= at < row.tabs.size
   claim if @landing(row) returns some(landing) { not landing.is_move(row) }
 
-  grid = @grid(row)
+  grid = Grid { ..@grid(row), tab_width }
   @pointer_x = point.x
   @gesture = :drag(Drag {
     id: row.tabs[at].id,
     grab: offset(point.x + @scroll - grid.left(at)),
-    tab_width: grid.tab_width,
+    tab_width,
     resumes_spree: @has_spree(),
   })
 
@@ -340,7 +341,7 @@ fn View.hold_place(self, row: Row, landing: Landing, closing: TabId?) -> Anchor 
 
   if to <= from { return @hold(row, to, closing, by_header: true) }
   passed = if closing == row.tabs[to].id { to - 1 } else { to }
-  Anchor { edge: :tab(row.tabs[passed].id), x: offset(@left(row, to)) }
+  Anchor { edge: :after(row.tabs[passed].id), x: offset(@grid(row).start(to + 1) - @scroll) }
 }
 
 // Returns an anchor that keeps a tab where it is, or its header if it has one and that's asked for.

@@ -1,5 +1,7 @@
 import tabstrip { Cause, GroupId, Metrics, Point, Strip }
-import ./helpers { aim_at, group, headed, picture, seven, sketch, strip_of, tab, the_five, width }
+import ./helpers {
+  aim_at, group, headed, picture, pull, seven, sketch, strip_of, tab, the_five, width,
+}
 
 test "a group can't be collapsed or expanded if it has no tab, or there are no headers" {
   eight = GroupId { number: 8 }
@@ -203,4 +205,53 @@ test "a group that expands for the active tab doesn't move the tab that's aimed 
   point = aim_at(edit strip, tab(4))
   if each(true, false) { strip.close(link, :command) } else { strip.activate(tab(3)) }
   expect strip.active() == tab(3) and strip.layout().hit(point) == :close_button(tab(4))
+}
+
+test "a dragged tab passes a collapsed group in one step, and doesn't join it" {
+  var strip = the_five()
+  strip.collapse(seven, :command)
+  pull(edit strip, tab(1), 100)
+  strip.drop()
+  expect sketch(strip) == "g7:2 g7:3 1* 4 5" and picture(strip) == "H7@0 1@50 4@234 5@418"
+  pull(edit strip, tab(1), -91)
+  strip.drop()
+  expect sketch(strip) == "1* g7:2 g7:3 4 5"
+}
+
+test "a tab that has been dragged past a group stays past it as that changes" {
+  var strip = the_five()
+  strip.collapse(seven, :command)
+  pull(edit strip, tab(1), 100)
+  match each(0..3) {
+    0 => strip.activate(tab(2))
+    1 => _ = strip.open(opener: tab(3), focus: :background)
+    else => for number in [3, 2] { strip.close(tab(number), :command) }
+  }
+
+  strip.drop()
+  expect strip.tabs()[strip.tabs().size - 3].id == tab(1)
+}
+
+test "collapsing or expanding cancels a drag, and the header stays where it was drawn" {
+  var strip = the_five()
+  strip.collapse(seven, :pointer)
+  is_collapsed = each(true, false)
+  if not is_collapsed { strip.expand(seven, :pointer) }
+  pull(edit strip, tab(1), 400)
+  expect picture(strip).starts_with("H7@0 ")
+  by = each(Cause.all)
+  if is_collapsed { strip.expand(seven, by) } else { strip.collapse(seven, by) }
+  expect strip.layout().dragged is none and strip.is_in_spree() == (by is :pointer)
+  if by is :pointer { expect picture(strip).starts_with("1@-110 H7@0 ") }
+  strip.drop()
+  expect sketch(strip) == "1* g7:2 g7:3 4 5"
+}
+
+test "a group that expands during a click doesn't move the pressed tab" {
+  var strip = the_five()
+  strip.collapse(seven, :command)
+  pull(edit strip, tab(each(2, 4)), 0)
+  strip.activate(tab(3))
+  strip.drop()
+  expect sketch(strip) == "1 g7:2 g7:3* 4 5" and width(strip) == 108
 }

@@ -132,3 +132,11 @@ test "a link that opens before a header doesn't take a dragged tab out of that g
   strip.drop()
   expect sketch(strip) == "1 6 g7:5* g7:2 g7:3 4"
 }
+
+test "a pinned tab can't be pulled past a header" {
+  var strip = the_five()
+  strip.set_section(tab(1), :pinned)
+  pull(edit strip, tab(1), 50)
+  strip.drop()
+  expect sketch(strip) == "^1* g7:2 g7:3 4 5"
+}

@@ -12,7 +12,7 @@ type Model {
   parents: Map<TabId, TabId?> = Map(),
 }
 
-fn is_legal(tabs: [Tab]) -> Bool {
+pub fn is_legal(tabs: [Tab]) -> Bool {
   var runs = tabs.map(one => one.section)
   runs.dedup()
   runs.all(run => run is :loose or runs.count(other => other == run) == 1)
