@@ -2,12 +2,13 @@
 // place for a tab by trying every one.
 
 import random
-import tabstrip { Focus, Section, Strip, Tab, TabId }
+import tabstrip { Cause, Focus, GroupError, GroupId, Metrics, Section, Strip, Tab, TabId }
 import ./helpers { group, tab }
 
 type Model {
   tabs: List<Tab> = [],
   active: TabId? = none,
+  collapsed: List<Section> = [],
   // Every tab that there has been, with its opener. If that had closed, a sibling's entry is used.
   parents: Map<TabId, TabId?> = Map(),
 }
@@ -82,9 +83,48 @@ fn Model.close(edit self, at: Int) {
   if @active != closed.id { return }
   candidates = (copy @tabs[at..]) + @tabs[..at].reversed()
   @active = candidates.min_by(one => {
-    if closed.opener is not none and one.opener == closed.opener { return 0 }
-    if closed.opener == one.id { 1 } else { 2 }
+    if closed.opener is not none and one.opener == closed.opener { return (0, @is_hidden(one)) }
+    (if closed.opener == one.id { 1 } else { 2 }, @is_hidden(one))
   })?.id
+}
+
+fn Model.is_hidden(self, one: Tab) -> Bool { @collapsed.has(one.section) }
+
+// Returns why the call fails, if it does.
+fn Model.set_collapsed(edit self, id: GroupId, is_collapsed: Bool) -> GroupError? {
+  section = Section.grouped(id)
+  if not @tabs.any(one => one.section == section) { return :no_such_group(id) }
+  if not is_collapsed {
+    @collapsed.retain(other => other != section)
+    return none
+  }
+
+  if @at(@active) is some(at) and @tabs[at].section == section {
+    candidates = (copy @tabs[at..]) + @tabs[..at].reversed()
+    heir = candidates.first_where(one => one.section != section and not @is_hidden(one))
+      else return :hides_every_tab(id)
+    @active = heir.id
+  }
+
+  for edit one in @tabs {
+    if one.section == section { one.is_preview = false }
+  }
+
+  @collapsed.push_unique(section)
+  none
+}
+
+// After any call, a group is only collapsed if it has tabs, and none of them is active.
+fn Model.expand_as_needed(edit self) {
+  @collapsed = @collapsed.filter(section => {
+    members = @tabs.filter(one => one.section == section)
+    not members.is_empty() and members.all(one => @active != one.id)
+  })
+}
+
+fn set_collapsed(edit strip: Strip, id: GroupId, is_collapsed: Bool, by: Cause) -> GroupError? {
+  (if is_collapsed { strip.collapse(id, by) } else { strip.expand(id, by) }) catch e { return e }
+  none
 }
 
 fn Model.set_section(edit self, at: Int, section: Section) {
@@ -109,13 +149,14 @@ fn Model.move(edit self, at: Int, to: Int) {
 }
 
 test "a strip agrees with the model" (seed: u32) {
-  var rng = random.new(seed), strip = Strip.new(600), model = Model {}
-  for _ in 0..60 {
+  (header_width, steps, kinds) = each((0, 60, 12), (48, 120, 19))
+  var rng = random.new(seed), strip = Strip.new(600, Metrics { header_width }), model = Model {}
+  for _ in 0..steps {
     // An opener may be open, closed or not given out yet.
     number = rng.below(model.parents.size + 3)
     opener = if number == 0 { none } else { some(tab(number)) }
     known = if number <= model.parents.size { opener } else { none }
-    kind = if model.tabs.is_empty() { 0 } else { rng.below(12) }
+    kind = if model.tabs.is_empty() { 0 } else { rng.below(kinds) }
     at = if model.tabs.is_empty() { 0 } else { rng.below(model.tabs.size) }
     match kind {
       0..=3 => {
@@ -135,16 +176,27 @@ test "a strip agrees with the model" (seed: u32) {
         strip.close(model.tabs[at].id, :pointer)
         model.close(at)
       }
-      7 => {
+      7 | 12 => {
         strip.activate(model.tabs[at].id)
         strip.close(model.tabs[at].id, :command)
         model.active = model.tabs[at].id
+        model.expand_as_needed()
         model.close(at)
       }
       8 | 9 => {
         section = [Section.pinned, :loose, group(1), group(2)][rng.below(4)]
         strip.set_section(model.tabs[at].id, section)
         model.set_section(at, section)
+      }
+      13 | 14 => {
+        section = group(1 + rng.below(3))
+        strip.set_section(model.tabs[at].id, section)
+        model.set_section(at, section)
+      }
+      15..=18 => {
+        (id, is_collapsed) = (GroupId { number: 1 + rng.below(3) }, kind < 18)
+        expect set_collapsed(edit strip, id, is_collapsed, Cause.all[rng.below(2)])
+          == model.set_collapsed(id, is_collapsed)
       }
       else => {
         to = rng.below(model.tabs.size + 2) - 1
@@ -153,7 +205,13 @@ test "a strip agrees with the model" (seed: u32) {
       }
     }
 
+    model.expand_as_needed()
     expect strip.tabs() == model.tabs
     expect strip.active() == model.active
+    expect strip.layout().tabs.map(placed => placed.tab)
+      == model.tabs.filter(one => not model.is_hidden(one))
+    for named in 1..=3 {
+      expect strip.is_collapsed(GroupId { number: named }) == model.collapsed.has(group(named))
+    }
   }
 }
