@@ -3,7 +3,7 @@
 
 import random
 import tabstrip { Cause, Coordinate, Focus, Layout, Metrics, PlacedTab, Point, Rect, Section }
-import tabstrip { Strip, TabId }
+import tabstrip { GroupId, Hit, Strip, Tab, TabId }
 import ./helpers { group, plain, tab }
 
 const tiny = Metrics {
@@ -41,6 +41,7 @@ type Call =
   | close(TabId, Cause)
   | set_section(TabId, Section)
   | move(TabId, Int)
+  | set_collapsed(GroupId, Bool, Cause)
   | start_drag(TabId, Point)
   | pointer_moved(Point)
   | pointer_left
@@ -81,7 +82,16 @@ fn Session.point(edit self) -> Point {
 
 fn Session.pick(edit self, layout: Layout) -> Call {
   target = @rng.choice(layout.tabs) else return :open(tab(@rng.below(99)), :foreground)
-  id = target.tab.id
+  var id = target.tab.id
+  if @metrics.header_width > 0 {
+    number = 1 + @rng.below(4)
+    if @rng.below(4) == 0 { id = @strip.tabs()[@rng.below(@strip.tabs().size)].id }
+    match @rng.below(16) {
+      0 if not @is_in_gesture() => return :set_section(id, group(number))
+      1 => return :set_collapsed(GroupId { number }, @rng.below(4) > 0, Cause.all[@rng.below(2)])
+      else => {}
+    }
+  }
 
   // An opener may be closed, or not given out yet. Links often come from the tab that's pressed.
   opener = [id, id, @dragged else id, tab(@rng.below(99))][@rng.below(4)]
@@ -94,7 +104,7 @@ fn Session.pick(edit self, layout: Layout) -> Call {
     11..=13 => :close(id, :pointer)
     14 | 15 => :close(id, :command)
     16 => :set_section(id, [Section.pinned, :loose, group(1), group(2)][@rng.below(4)])
-    17 => :move(id, @rng.below(layout.tabs.size))
+    17 => :move(id, @rng.below(@strip.tabs().size))
     18 | 19 => :start_drag(id, @point_on(target.rect))
     20..=23 => :pointer_moved(@point())
     24 => :drop
@@ -113,6 +123,9 @@ fn make(edit strip: Strip, call: Call) {
     :close(id, by) => strip.close(id, by)
     :set_section(id, section) => strip.set_section(id, section)
     :move(id, to) => strip.move(id, to)
+    // The model says when these two fail.
+    :set_collapsed(id, true, by) => strip.collapse(id, by) catch _ {}
+    :set_collapsed(id, false, by) => strip.expand(id, by) catch _ {}
     :start_drag(id, point) => strip.start_drag(id, point)
     :pointer_moved(point) => strip.pointer_moved(point)
     :pointer_left => strip.pointer_left()
@@ -124,50 +137,59 @@ fn make(edit strip: Strip, call: Call) {
 }
 
 fn Session.step(edit self) {
-  before = @strip.layout()
-  was_reordered = order(before) != @strip.tabs().map(one => one.id)
+  earlier = @strip
+  before = earlier.layout()
   was_in_gesture = @is_in_gesture()
   call = @pick(before)
   make(edit @strip, call)
   after = @strip.layout()
-  @follow_gesture(call, before, was_reordered)
+  @follow_gesture(call, earlier)
   @follow_scrolling(call, before, after)
 
-  expect after.active == @strip.active() and after.tabs.size == @strip.tabs().size
+  expect after.active == @strip.active() and after.tabs.size == shown(@strip).size
+  expect after.tabs.is_empty() or after.tabs.any(placed => after.active == placed.tab.id)
   expect after.dragged == @dragged and @strip.is_in_spree() == (@has_spree and @dragged is none)
-  standing = after.tabs.filter(placed => after.dragged != placed.tab.id)
-  expect are_apart(standing.map(placed => placed.rect), @metrics.gap)
+  expect are_apart(standing(after).map(part => part.rect), @metrics.gap)
+  @check_headers(after)
 
   // What the user saw is what they get.
   if call is :drop {
-    expect @strip.tabs().map(one => (one.id, one.section))
+    expect shown(@strip).map(one => (one.id, one.section))
       == before.tabs.map(placed => (placed.tab.id, placed.tab.section))
+    expect after.headers.map(header => header.group) == before.headers.map(header => header.group)
   }
 
   if not @is_in_gesture() {
     @check_at_rest(after)
   } else if was_in_gesture {
-    @check_in_gesture(call, before, after, was_reordered)
+    @check_in_gesture(call, earlier)
   }
 }
 
 fn Session.is_in_gesture(self) -> Bool { @has_spree or @dragged is not none }
 
 // What starts and ends a spree or a drag, as README.md and NOTES.md give it.
-fn Session.follow_gesture(edit self, call: Call, before: Layout, was_reordered: Bool) {
+fn Session.follow_gesture(edit self, call: Call, earlier: Strip) {
+  before = earlier.layout()
   var ends_both = @strip.tabs().is_empty()
   match call {
     :open(_, :foreground) | :preview(_) | :set_section(_, _) | :move(_, _) => ends_both = true
     :open(_, :background) | :mark_edited(_) | :activate(_) | :scroll_by(_) => {}
-    :close(id, :command) => if @dragged == id { @dragged = none }
-    :close(id, :pointer) => {
+    :close(id, :pointer) if find(before, id) is some(placed) => {
       @has_spree = true
       @dragged = none
 
       // The pointer must have gone to that tab, even if it didn't say so.
-      rect = find(before, id)?.rect else panic("the tab was open")
-      @pointer_x = @pointer_x.clamp(rect.x, rect.x + rect.width - 1)
+      @point_at(placed.rect)
     }
+    :close(id, _) => if @dragged == id { @dragged = none }
+    :set_collapsed(id, _, _) if @strip.is_collapsed(id) == earlier.is_collapsed(id) => {}
+    :set_collapsed(id, collapses, :pointer) if collapses or @has_spree => {
+      @has_spree = true
+      @dragged = none
+      if rect_of(before, :header(id)) is some(rect) { @point_at(rect) }
+    }
+    :set_collapsed(_, _, _) => ends_both = true
     :start_drag(id, point) => {
       @dragged = id
       @pointer_x = point.x
@@ -178,7 +200,7 @@ fn Session.follow_gesture(edit self, call: Call, before: Layout, was_reordered: 
       if max(beyond, point.y - @metrics.height + 1) > @metrics.slack { @has_spree = false }
     }
     :pointer_left => @has_spree = false
-    :drop => if was_reordered { ends_both = true } else { @dragged = none }
+    :drop => if is_reordered(earlier) { ends_both = true } else { @dragged = none }
     :cancel_drag => @dragged = none
     :resize(width) => {
       if width != @width { ends_both = true }
@@ -190,6 +212,10 @@ fn Session.follow_gesture(edit self, call: Call, before: Layout, was_reordered: 
     @has_spree = false
     @dragged = none
   }
+}
+
+fn Session.point_at(edit self, rect: Rect) {
+  @pointer_x = @pointer_x.clamp(rect.x, rect.x + rect.width - 1)
 }
 
 fn Session.follow_scrolling(edit self, call: Call, before: Layout, after: Layout) {
@@ -211,6 +237,27 @@ fn Session.shows_active(self, layout: Layout) -> Bool {
   layout.tabs.all(placed => layout.active != placed.tab.id or @shows(placed.rect))
 }
 
+// Each group has one header, which is just before its first tab unless a drag has moved that away.
+fn Session.check_headers(self, after: Layout) {
+  if after.dragged is none {
+    var groups = @strip.tabs().map(one => one.section).filter(section => section is :grouped(_))
+    groups.dedup()
+    expect after.headers.map(header => Section.grouped(header.group))
+      == if @metrics.header_width > 0 { groups } else { [] }
+  }
+
+  for header in after.headers {
+    (rect, section) = (header.rect, Section.grouped(header.group))
+    expect (rect.y, rect.width, rect.height) == (0, @metrics.header_width, @metrics.height)
+    members = after.tabs.filter(placed => placed.tab.section == section)
+    expect header.is_collapsed == members.is_empty()
+    first = members.first() else continue
+    is_dragged = after.dragged == first.tab.id
+    expect (after.dragged_header == header.group) == (is_dragged and members.size == 1)
+    expect first.rect.x == @end_of(rect) or (is_dragged and members.size > 1)
+  }
+}
+
 fn Session.check_at_rest(self, after: Layout) {
   expect 0 <= after.scroll <= max(after.content_width - @width, 0)
   expect @has_scrolled_away or @shows_active(after)
@@ -225,7 +272,8 @@ fn Session.check_at_rest(self, after: Layout) {
   }
 }
 
-fn Session.check_in_gesture(self, call: Call, before: Layout, after: Layout, was_reordered: Bool) {
+fn Session.check_in_gesture(self, call: Call, earlier: Strip) {
+  (before, after) = (earlier.layout(), @strip.layout())
   for placed in after.tabs {
     if find(before, placed.tab.id) is some(was) { expect placed.rect.width == was.rect.width }
   }
@@ -233,60 +281,148 @@ fn Session.check_in_gesture(self, call: Call, before: Layout, after: Layout, was
   match call {
     :activate(_) if after.active != before.active and after.dragged is none =>
       expect @shows_active(after)
-    :open(_, _) | :close(_, :command) => @check_stays_put(before, after, was_reordered)
-    :close(_, :pointer) | :scroll_by(_) => {}
+    :activate(id) if find(before, id) is none => @check_stays_put(earlier)
+    :close(id, :pointer) if find(before, id) is some(closed) => {
+      if closed.close_button is some(button)
+          and after.tabs.any(one => one.close_button is not none) {
+        expect after.tabs.any(placed => placed.close_button == button)
+      }
+    }
+    :open(_, _) | :close(_, _) => @check_stays_put(earlier)
+    :set_collapsed(id, _, _) if rect_of(before, :header(id)) is some(rect) =>
+      expect rect_of(after, :header(id)) == rect
+    :scroll_by(_) => {}
     else => expect after.scroll == before.scroll
   }
 }
 
-// A tab has opened or closed by itself, which mustn't move the one under the pointer.
-fn Session.check_stays_put(self, before: Layout, after: Layout, was_reordered: Bool) {
+// The row has changed by itself, which mustn't move the tab or header under the pointer.
+fn Session.check_stays_put(self, earlier: Strip) {
+  (before, after) = (earlier.layout(), @strip.layout())
   if before.dragged != after.dragged { return }
-  was = @in_hand(before, was_reordered) else return
-  id = was.tab.id
-  now = find(after, id) else return
-  if before.dragged != id {
-    expect now.rect == was.rect
-  } else if not @is_at_an_end(before, was) {
+  was = @in_hand(earlier) else return
+  now = rect_of(after, was.hit) else return
+  if was.hit is not :tab(id) or before.dragged != id {
+    expect now == was.rect
+  } else if not @is_at_an_end(earlier) {
     // The place that a drop would put it stays too, so a click doesn't turn into a move.
-    expect @slot_of(after, id) == @slot_of(before, id)
-    expect now.rect == was.rect or @is_at_an_end(after, now)
+    expect @slot_of(after) == @slot_of(before) or @has_new_places(earlier)
+    expect now == was.rect or @is_at_an_end(@strip)
   }
 }
 
-// Returns the tab under the pointer. That's the dragged one, even if the press was off to its side,
+// Returns what's under the pointer. That's the dragged tab, even if the press was off to its side,
 // unless it has left its place and the pointer has gone on across the line between the pinned tabs
 // and the rest.
-fn Session.in_hand(self, layout: Layout, is_reordered: Bool) -> PlacedTab? {
-  under = layout.tabs.first_where(placed => placed.rect.x <= @pointer_x < @end_of(placed))
-  dragged = find(layout, layout.dragged else return under) else panic("the tab is open")
-  if is_reordered
-      and under is some(other)
-      and (other.tab.section is :pinned) != (dragged.tab.section is :pinned) {
-    return other
+fn Session.in_hand(self, strip: Strip) -> Part? {
+  layout = strip.layout()
+  under = standing(layout).first_where(part => part.rect.x <= @pointer_x < @end_of(part.rect))
+  dragged = find(layout, layout.dragged else return under) else panic("the tab is shown")
+  is_pinned = dragged.tab.section is :pinned
+  if is_reordered(strip) and under is some(other) and other.is_pinned != is_pinned { return other }
+  Part { hit: :tab(dragged.tab.id), rect: dragged.rect, is_pinned }
+}
+
+fn Session.end_of(self, rect: Rect) -> Int { rect.x + rect.width + @metrics.gap }
+
+fn Session.header_room(self) -> Int {
+  if @metrics.header_width > 0 { @metrics.header_width + @metrics.gap } else { 0 }
+}
+
+// Returns where the dragged tab's left edge would be if it weren't following the pointer, which is
+// in the room that the rest have left for it.
+fn Session.slot_of(self, layout: Layout) -> Int {
+  var x = -layout.scroll
+  for part in standing(layout) {
+    if part.rect.x == x { x = @end_of(part.rect) }
   }
 
-  dragged
+  x + if layout.dragged_header is none { 0 } else { @header_room() }
 }
 
-fn Session.end_of(self, placed: PlacedTab) -> Int {
-  placed.rect.x + placed.rect.width + @metrics.gap
+// Headers space the places unevenly, so a tab that has been pulled at least half its width can have
+// a nearer one once its surroundings change, or once it gains or loses a header of its own.
+fn Session.has_new_places(self, earlier: Strip) -> Bool {
+  before = earlier.layout()
+  dragged = find(before, before.dragged else return false) else panic("the tab is shown")
+  slot = @slot_of(before)
+  is_click = not is_reordered(earlier) and 2 * (dragged.rect.x - slot).abs() < dragged.rect.width
+  if @metrics.header_width == 0 or is_click { return false }
+
+  (was, now) = (standing(before), standing(@strip.layout()))
+  gap = was.count(part => part.rect.x < slot)
+  is_alone(earlier, dragged.tab.id) != is_alone(@strip, dragged.tab.id)
+    or every at in 0..=now.size { around(now, at) != around(was, gap) }
 }
 
-// Returns where a tab's left edge would be if it weren't following the pointer.
-fn Session.slot_of(self, layout: Layout, id: TabId) -> Int {
-  at = order(layout).find(id) else panic("the tab is open")
-  layout.tabs[..at].sum(placed => placed.rect.width + @metrics.gap) - layout.scroll
+fn around(parts: [Part], gap: Int) -> List<Hit?> {
+  List.filled_by(4, i => parts.get(gap - 2 + i)?.hit)
 }
 
-// Whether a dragged tab is as far as it may go, where it stops following the pointer.
-fn Session.is_at_an_end(self, layout: Layout, dragged: PlacedTab) -> Bool {
-  is_pinned = dragged.tab.section is :pinned
-  peers = layout.tabs.filter(placed => (placed.tab.section is :pinned) == is_pinned)
-  [0, peers.size - 1].any(at => dragged.rect.x == @slot_of(layout, peers[at].tab.id))
+// Whether a tab is the only one in its group.
+fn is_alone(strip: Strip, id: TabId) -> Bool {
+  section = strip.tabs().first_where(one => one.id == id)?.section
+  section is some(:grouped(_)) and strip.tabs().count(one => section == one.section) == 1
 }
 
-fn order(layout: Layout) -> List<TabId> { layout.tabs.map(placed => placed.tab.id) }
+// Whether the dragged tab is as far as it may go, where it stops following the pointer.
+fn Session.is_at_an_end(self, strip: Strip) -> Bool {
+  layout = strip.layout()
+  dragged = find(layout, layout.dragged else return false) else panic("the tab is shown")
+  pinned = layout.tabs.count(placed => placed.tab.section is :pinned)
+  room = dragged.rect.width + @metrics.gap
+  if dragged.tab.section is :pinned {
+    return [0, (pinned - 1) * room].has(dragged.rect.x + layout.scroll)
+  }
+
+  // At either end, it has any header of its own.
+  own = if is_alone(strip, dragged.tab.id) { @header_room() } else { 0 }
+  first = pinned * (@metrics.pinned_width + @metrics.gap) + own
+  headers = standing(layout).count(part => part.hit is :header(_))
+  last = first + (layout.tabs.size - pinned - 1) * room + headers * @header_room()
+  [first, last].has(dragged.rect.x + layout.scroll)
+}
+
+// Whether a drop would change a tab's place or its group.
+fn is_reordered(strip: Strip) -> Bool {
+  var dropped = copy strip
+  dropped.drop()
+  dropped.tabs().map(one => (one.id, one.section)) != strip.tabs().map(one => (one.id, one.section))
+}
+
+fn shown(strip: Strip) -> List<Tab> {
+  strip.tabs().filter(one => not (one.section is :grouped(id) and strip.is_collapsed(id)))
+}
+
+// A tab or a header.
+data Part { hit: Hit, rect: Rect, is_pinned: Bool }
+
+// Returns all that isn't being dragged. The tabs and the headers each keep the layout's order.
+fn standing(layout: Layout) -> List<Part> {
+  var parts = List<Part>()
+  for placed in layout.tabs {
+    if layout.dragged == placed.tab.id { continue }
+    is_pinned = placed.tab.section is :pinned
+    parts.push(Part { hit: :tab(placed.tab.id), rect: placed.rect, is_pinned })
+  }
+
+  var at = 0
+  for header in layout.headers {
+    if layout.dragged_header == header.group { continue }
+    while at < parts.size and parts[at].rect.x < header.rect.x { at += 1 }
+    parts.insert(at, Part { hit: :header(header.group), rect: header.rect, is_pinned: false })
+    at += 1
+  }
+
+  parts
+}
+
+fn rect_of(layout: Layout, hit: Hit) -> Rect? {
+  match hit {
+    :tab(id) | :close_button(id) => find(layout, id)?.rect
+    :header(id) => layout.headers.first_where(header => header.group == id)?.rect
+  }
+}
 
 fn find(layout: Layout, id: TabId) -> PlacedTab? {
   layout.tabs.first_where(placed => placed.tab.id == id)
@@ -297,7 +433,8 @@ fn are_apart(rects: [Rect], gap: Int) -> Bool {
 }
 
 test "whatever happens, the layout makes sense and every tab can be scrolled to" (seed: u32) {
-  metrics = each(Metrics {}, plain, tiny, large, largest)
+  bare = each(Metrics {}, plain, tiny, large, largest)
+  metrics = Metrics { ..bare, header_width: each(0, bare.min_width / 2 + 1, bare.max_width) }
   width = min(2 * metrics.max_width, most)
   var session = Session { strip: Strip.new(width, metrics), width, metrics, rng: random.new(seed) }
   for _ in 0..200 { session.step() }
@@ -305,15 +442,15 @@ test "whatever happens, the layout makes sense and every tab can be scrolled to"
   edit strip = session.strip
   strip.cancel_drag()
   strip.pointer_left()
-  for at in 0..strip.tabs().size {
+  for at in 0..standing(strip.layout()).size {
     // One call may not be able to go the whole way.
-    for _ in 0..=2 * strip.tabs().size {
-      x = strip.layout().tabs[at].rect.x
+    for _ in 0..=4 * strip.tabs().size {
+      x = standing(strip.layout())[at].rect.x
       strip.scroll_by(coordinate(x))
       if coordinate(x) == x { break }
     }
 
-    rect = strip.layout().tabs[at].rect
+    rect = standing(strip.layout())[at].rect
     expect rect.x >= 0 and rect.x + min(rect.width, session.width) <= session.width
   }
 }
