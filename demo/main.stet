@@ -1,6 +1,6 @@
 // A tab strip in a terminal, where a pixel is one character. The user is played by a script.
 
-import tabstrip { GroupId, Metrics, PlacedTab, Point, Strip, TabId }
+import tabstrip { GroupId, Metrics, PlacedHeader, PlacedTab, Point, Strip, TabId }
 
 const columns = 64
 
@@ -13,10 +13,16 @@ const cells = Metrics {
   close_size: 1,
   close_inset: 1,
   slack: 0,
+  header_width: 6,
 }
 
-// The strip only knows ids, so the app keeps whatever else a tab has.
-type App { strip: Strip, titles: Map<TabId, Text> = Map(), pointer: Point? = none }
+// The strip only knows ids, so the app keeps whatever else a tab or a group has.
+type App {
+  strip: Strip,
+  titles: Map<TabId, Text> = Map(),
+  names: Map<GroupId, Text> = Map(),
+  pointer: Point? = none,
+}
 
 fn App.open(edit self, title: Str, opener: TabId? = none) -> TabId {
   id = @strip.open(opener, focus: if opener is none { :foreground } else { :background })
@@ -51,7 +57,9 @@ fn App.press(edit self) {
       @strip.close(id, by: :pointer)
       _ = @titles.swap_remove(id)
     }
-    :header(_) => {}
+    :header(group) if @strip.is_collapsed(group) => @strip.expand(group, by: :pointer)
+    // If every tab is in the group, the click does nothing.
+    :header(group) => @strip.collapse(group, by: :pointer) catch :hides_every_tab(_) {}
   }
 }
 
@@ -66,12 +74,29 @@ fn App.picture_of(self, placed: PlacedTab) -> Text {
   if tab.section is :grouped(_) { "<{inside}{button}>" } else { "[{inside}{button}]" }
 }
 
+fn App.picture_of_header(self, header: PlacedHeader) -> Text {
+  room = header.rect.width - 1
+  sign = if header.is_collapsed { "+" } else { "-" }
+  sign + @names[header.group].first_bytes(room).pad_end(room)
+}
+
 fn App.show(self, caption: Str) {
-  var line = List.filled(columns, u8(' '))
+  // Each picture has its left edge, and whether it's being dragged, which puts it on top.
+  var pictures = List<(Bool, Int, Text)>(), line = List.filled(columns, u8(' '))
   layout = @strip.layout()
-  for placed in layout.tabs.sorted_by(one => layout.dragged == one.tab.id) {
-    for offset, byte in @picture_of(placed).bytes {
-      if 0 <= placed.rect.x + offset < columns { line[placed.rect.x + offset] = byte }
+  for header in layout.headers {
+    pictures.push(
+      (layout.dragged_header == header.group, header.rect.x, @picture_of_header(header))
+    )
+  }
+
+  for placed in layout.tabs {
+    pictures.push((layout.dragged == placed.tab.id, placed.rect.x, @picture_of(placed)))
+  }
+
+  for (_, x, picture) in pictures.sorted_by(one => one.0) {
+    for offset, byte in picture.bytes {
+      if 0 <= x + offset < columns { line[x + offset] = byte }
     }
   }
 
@@ -81,6 +106,7 @@ fn App.show(self, caption: Str) {
 
 fn main() {
   Console.print("* is the active tab, ~ a preview, < > a group, and ^ the pointer.")
+  Console.print("A group's header starts with -, or with + if it's collapsed.")
   var app = App { strip: Strip.new(columns, cells) }
   news = app.open("news")
   _ = app.open("maps")
@@ -106,11 +132,22 @@ fn main() {
   _ = app.preview("c.txt")
   app.show("Once it's edited, it stays.")
 
-  for id in [news, edited] { app.strip.set_section(id, :grouped(GroupId { number: 1 })) }
+  work = GroupId { number: 1 }
+  app.names[work] = "work"
+  for id in [news, edited] { app.strip.set_section(id, :grouped(work)) }
   app.point_at(52)
   app.press()
-  app.point_at(26)
+  app.point_at(28)
   app.show("Two tabs are grouped, and c.txt is dragged between them.")
   app.strip.drop()
   app.show("It's dropped, and joins the group.")
+
+  app.point_at(7)
+  app.press()
+  app.show("A click on the header collapses the group, and the widths hold.")
+  app.press()
+  app.show("So a second click expands it.")
+  app.press()
+  app.leave()
+  app.show("After a third, the pointer leaves, and the tab that's shown can grow.")
 }
