@@ -45,17 +45,26 @@ pub fn lay_out(
 ) -> Layout {
   require tabs.size == grid.outline.count
 
-  var placed = List<PlacedTab>()
+  var placed = List<PlacedTab>(), headers = List<PlacedHeader>(), x = -scroll
   placed.reserve(tabs.size)
+  metrics = grid.metrics
   for at, tab in tabs {
-    if not grid.outline.hidden.has(at) {
-      placed.push(place(tab, grid.left(at) - scroll, grid.width(at), grid.metrics))
+    is_hidden = grid.outline.hidden.has(at)
+    if grid.outline.headers.has(at) and tab.section is :grouped(group) {
+      rect = Rect { x, y: 0, width: metrics.header_width, height: metrics.height }
+      headers.push(PlacedHeader { group, rect, is_collapsed: is_hidden })
+      x += grid.header_room()
+    }
+
+    if not is_hidden {
+      placed.push(place(tab, x, grid.width(at), metrics))
+      x += grid.width(at) + metrics.gap
     }
   }
 
   Layout {
     tabs: placed,
-    headers: place_headers(tabs, grid, scroll),
+    headers,
     active,
     dragged: none,
     dragged_header: none,
@@ -63,22 +72,6 @@ pub fn lay_out(
     content_width: grid.content_width(),
     strip_width,
   }
-}
-
-fn place_headers(tabs: [Tab], grid: Grid, scroll: Offset) -> List<PlacedHeader> {
-  require tabs.size == grid.outline.count
-
-  var headers = List<PlacedHeader>()
-  if not grid.outline.has_headers { return headers }
-  for at, tab in tabs {
-    if grid.outline.headers.has(at) and tab.section is :grouped(group) {
-      x = grid.start(at) - scroll
-      rect = Rect { x, y: 0, width: grid.metrics.header_width, height: grid.metrics.height }
-      headers.push(PlacedHeader { group, rect, is_collapsed: grid.outline.hidden.has(at) })
-    }
-  }
-
-  headers
 }
 
 pub fn place(tab: Tab, x: Int, width: Length, metrics: Metrics) -> PlacedTab {

@@ -35,8 +35,10 @@ pub fn Outline.updated(self, tabs: [Tab], active: TabId?) -> Outline {
 
   var collapsed = Set<GroupId>()
   if not @collapsed.is_empty() {
-    for tab in tabs {
-      if tab.section is :grouped(group) and @collapsed.has(group) { collapsed.add(group) }
+    for at, tab in tabs {
+      if starts_group(tabs, at) and tab.section is :grouped(group) and @collapsed.has(group) {
+        collapsed.add(group)
+      }
     }
 
     if tabs.first_where(tab => active == tab.id)?.section is some(:grouped(group)) {
