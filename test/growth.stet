@@ -1,22 +1,34 @@
 // Checks that no call's time grows faster than the number of tabs, however they're related and
 // arranged. It compares a small strip with a large one, so the machine's speed doesn't matter.
 
-import tabstrip { GroupId, Point, Section, Strip, TabId }
+import tabstrip { GroupId, Metrics, Point, Section, Strip, TabId }
 
 const few = 250
 const many = 32 * few
-const grouped = Section.grouped(GroupId { number: 1 })
+const group = GroupId { number: 1 }
+const grouped = Section.grouped(group)
 
 // Who opened each tab after the middle one: nobody, the middle one, or the tab before it.
 type Family = unrelated | siblings | chain
 
-type Call = open | preview | close | set_section | move | drag
+type Call = open | preview | close | set_section | move | drag | collapse
+
+// With headers, the tabs before the middle one are in groups of two, and every other is collapsed.
+type Look = bare | headers
 
 fn middle(count: Int) -> TabId { TabId { number: count / 2 } }
 
-fn strip_of(count: Int, family: Family) -> Strip {
-  var strip = Strip.new(600), last = middle(count)
-  for _ in 0..count / 2 { _ = strip.open() }
+fn strip_of(count: Int, family: Family, look: Look) -> Strip {
+  var strip = Strip.new(600, Metrics { header_width: if look is :bare { 0 } else { 48 } })
+  var last = middle(count)
+  for number in 1..=count / 2 {
+    id = strip.open(focus: :background)
+    if look is :bare or id == last { continue }
+    pair = GroupId { number: -(number / 2) }
+    strip.set_section(id, :grouped(pair))
+    if number % 4 == 2 { strip.collapse(pair, by: :command) }
+  }
+
   for _ in 0..count / 2 {
     last = strip.open(match family {
       :unrelated => none
@@ -45,6 +57,17 @@ fn make(edit strip: Strip, call: Call, id: TabId) {
       strip.pointer_moved(point)
       if strip.layout().hit(point) == :tab(id) { strip.scroll_by(100) }
       strip.drop()
+
+      // This passes every place on the way to the first.
+      strip.start_drag(id, point)
+      strip.pointer_moved(Point { x: -0x8000_0000, y: 0 })
+      strip.drop()
+    }
+    :collapse => {
+      strip.set_section(id, grouped)
+      strip.activate(id)
+      strip.collapse(group, by: :pointer) catch :no_headers { return }
+      strip.expand(group, by: :pointer)
     }
   }
 }
@@ -64,20 +87,29 @@ fn best_time(strip: Strip, section: Section, call: Call) -> Duration {
   best
 }
 
+fn grows_in_proportion(family: Family, look: Look) -> Bool {
+  var holds = true
+  (small, large) = (strip_of(few, family, look), strip_of(many, family, look))
+  for section in [Section.loose, :pinned, grouped] {
+    for call in Call.all {
+      (short, long) = (best_time(small, section, call), best_time(large, section, call))
+
+      // That's four times what's proportional, and an eighth of what's quadratic.
+      if long > short * 128 + 500us {
+        Log.line("{call}, {family}, {look}, {section}: {short} with {few} tabs, {long} with {many}")
+        holds = false
+      }
+    }
+  }
+
+  holds
+}
+
 fn main() -> u8 {
   var code: u8 = 0
   for family in Family.all {
-    (small, large) = (strip_of(few, family), strip_of(many, family))
-    for section in [Section.loose, :pinned, grouped] {
-      for call in Call.all {
-        (short, long) = (best_time(small, section, call), best_time(large, section, call))
-
-        // That's four times what's proportional, and an eighth of what's quadratic.
-        if long > short * 128 + 500us {
-          Log.line("{call}, {family}, {section}: {short} with {few} tabs, and {long} with {many}")
-          code = 1
-        }
-      }
+    for look in Look.all {
+      if not grows_in_proportion(family, look) { code = 1 }
     }
   }
 

@@ -1,7 +1,7 @@
 // Works a strip of 10,000 tabs, checks where they end up, and prints how long each call takes. For
 // README.md's figures, build it with `stet build test/large.stet`, which optimizes it.
 
-import tabstrip { Point, Strip, TabId }
+import tabstrip { GroupId, Metrics, Point, Strip, TabId }
 
 const count = 10_000
 const repeats = 200
@@ -54,6 +54,39 @@ fn work(family: Family) {
   check(strip.tabs().size == count, "the number of tabs")
 }
 
+// The tabs are in groups of ten, and every other group is collapsed.
+fn work_groups() {
+  Console.print("groups")
+  var strip = Strip.new(600, Metrics { header_width: 48 })
+  for number in 0..count / 10 {
+    head = strip.open()
+    strip.set_section(head, :grouped(GroupId { number }))
+    for _ in 1..10 { _ = strip.open(opener: head) }
+  }
+
+  for number in 0..count / 10 by 2 { strip.collapse(GroupId { number }, by: :command) }
+  timed("layout", _ => check(strip.layout().tabs.size == count / 2, "the layout"))
+  timed("open", _ => { _ = strip.open(focus: :background) })
+
+  strip.activate(TabId { number: 11 })
+  timed("collapse and expand", _ => {
+    strip.collapse(GroupId { number: 1 }, by: :pointer)
+    strip.expand(GroupId { number: 1 }, by: :pointer)
+  })
+
+  // From here, the pointer closes the shown tabs of twenty groups.
+  strip.activate(TabId { number: 11 })
+  button = strip.layout().tabs[0].close_button else panic("the tab isn't pinned")
+  timed("layout, hit and close", _ => {
+    hit = strip.layout().hit(Point { x: button.x, y: button.y })
+    some(:close_button(id)) = hit else panic("no close button arrived")
+    strip.close(id, by: :pointer)
+  })
+
+  check(strip.layout().headers.size == count / 10 - repeats / 10, "the number of headers")
+}
+
 fn main() {
   for family in Family.all { work(family) }
+  work_groups()
 }
