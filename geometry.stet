@@ -70,6 +70,7 @@ pub data Grid { metrics: Metrics, outline: read Outline, tab_width: TabWidth }
 // the row and its gap.
 pub fn Grid.start(self, at: Int) -> Offset {
   require 0 <= at <= @outline.count
+  claim 0 <= result <= at << 33
 
   min(at, @outline.pinned) * (@metrics.pinned_width + @metrics.gap)
     + max(@outline.shown_before(at) - @outline.pinned, 0) * (@tab_width + @metrics.gap)
@@ -80,6 +81,8 @@ pub fn Grid.header_room(self) -> Int { @metrics.header_width + @metrics.gap }
 
 pub fn Grid.left(self, at: Int) -> Offset {
   require 0 <= at < @outline.count
+  claim @start(at) <= result <= (1 << 60) - (1 << 32)
+  claim if at < @outline.pinned { result == at * (@metrics.pinned_width + @metrics.gap) }
 
   @start(at) + if @outline.headers.has(at) { @header_room() } else { 0 }
 }
@@ -94,9 +97,41 @@ pub fn Grid.right(self, at: Int) -> Int {
   @left(at) + @width(at)
 }
 
+// Each tab and header starts a gap after the one before it.
+pub proof fn places_follow_on(grid: Grid, at: Int) {
+  require 0 <= at < grid.outline.count
+  claim grid.start(at + 1)
+    == grid.left(at)
+      + if grid.outline.hidden.has(at) { 0 } else { grid.width(at) + grid.metrics.gap }
+}
+
+pub proof fn places_are_in_order(grid: Grid, i: Int, j: Int) {
+  require 0 <= i <= j <= grid.outline.count
+  claim grid.start(i) <= grid.start(j)
+}
+
 pub proof fn places_are_apart(grid: Grid) {
-  claim every j in 0..grid.outline.count {
-    every i in 0..j { grid.left(i) + grid.width(i) <= grid.start(j) }
+  spec count = grid.outline.count
+  claim grid.start(0) == 0
+  claim every j in 0..=count {
+    every i in 0..=j { grid.start(i) <= grid.start(j) }
+  }
+
+  claim every at in 0..count {
+    grid.outline.hidden.has(at) or grid.right(at) <= grid.content_width()
+  }
+
+  prove every j in 0..=count {
+    every i in 0..=j { grid.start(i) <= grid.start(j) }
+  } by {
+    places_are_in_order(grid, i, j)
+  }
+
+  prove every at in 0..count {
+    grid.outline.hidden.has(at) or grid.right(at) <= grid.content_width()
+  } by {
+    places_follow_on(grid, at)
+    places_are_in_order(grid, at + 1, count)
   }
 }
 
@@ -111,9 +146,11 @@ pub fn Grid.index_at(self, x: Int) -> Int? {
 
   claim (result is none) == (x < 0 or x >= @start(count))
 
+  proof places_are_apart(self)
   var low = 0, high: Int = @outline.count
   if x < 0 or x >= @start(high) { return none }
   while high - low > 1 {
+    invariant 0 <= low < high <= count and @start(low) <= x < @start(high)
     decreases high - low
 
     middle = (low + high) / 2

@@ -1,24 +1,85 @@
 // Decides where a dragged tab lands.
 
-import ./geometry { Grid }
+import ./geometry { Grid, places_are_in_order, places_follow_on }
 import ./limits { Offset }
 import ./outline { Outline }
 import ./row { Row }
-import ./sections
-import ./tab { Section, Tab }
+import ./sections { group_around, groups_are_whole, pinned_come_first }
+import ./tab { GroupId, Section, Tab, ids_differ }
 
 // Where a dragged tab's left edge is in the row, and the move that dropping it would make.
 pub data Landing { x: Offset, from: Int, to: Int, section: Section }
 
 // Whether a drop would change anything.
 pub fn Landing.is_move(self, row: Row) -> Bool {
+  require 0 <= @from < row.tabs.size
+
   @to != @from or @section != row.tabs[@from].section
+}
+
+// The index that a drop would give the tab that has this one.
+pub fn Landing.index_after(self, at: Int) -> Int {
+  if at == @from {
+    @to
+  } else if @from < at <= @to {
+    at - 1
+  } else if @to <= at < @from {
+    at + 1
+  } else {
+    at
+  }
+}
+
+pub spec fn Landing.index_before(self, slot: Int) -> Int {
+  if slot == @to {
+    @from
+  } else if @from <= slot < @to {
+    slot + 1
+  } else if @to < slot <= @from {
+    slot - 1
+  } else {
+    slot
+  }
+}
+
+// A drop neither pins nor unpins a tab, and doesn't take it into or out of a collapsed group.
+pub spec fn Landing.is_allowed(self, row: Row) -> Bool {
+  if not (0 <= @from < row.tabs.size and 0 <= @to < row.tabs.size) { return false }
+  (own, collapsed) = (row.tabs[@from], row.outline.collapsed)
+  (before, after) =
+    (if @to <= @from { @to - 1 } else { @to }, if @to < @from { @to } else { @to + 1 })
+  (row.tabs[@to].section is :pinned) == (own.section is :pinned)
+    and (@section is :pinned) == (own.section is :pinned)
+    and not own.is_hidden(collapsed)
+    and not Tab { ..own, section: @section }.is_hidden(collapsed)
+    and not (0 <= before
+      and after < row.tabs.size
+      and row.tabs[before].section == row.tabs[after].section
+      and row.tabs[after].is_hidden(collapsed))
 }
 
 // The tabs as a drop would leave them.
 pub data Arrangement { tabs: List<Tab>, outline: Outline }
 
 pub fn Landing.arrangement(self, row: Row) -> Arrangement {
+  proved require @is_allowed(row)
+  claim never panics
+  claim result.tabs.size == row.tabs.size and result.outline.describes(result.tabs)
+  claim pinned_come_first(result.tabs) and groups_are_whole(result.tabs) and ids_differ(result.tabs)
+  claim every at, tab in row.tabs { at == @from or result.tabs[@index_after(at)] == tab }
+  claim every slot, tab in result.tabs { slot == @to or row.tabs[@index_before(slot)] == tab }
+  claim result.tabs[@to] == Tab { ..row.tabs[@from], section: result.tabs[@to].section }
+  claim (result.tabs[@to].section is :pinned) == (row.tabs[@from].section is :pinned)
+  claim not result.outline.hidden.has(@to) and result.outline.pinned == row.outline.pinned
+  claim every at in 0..row.tabs.size {
+    result.outline.hidden.has(@index_after(at)) == row.outline.hidden.has(at)
+  }
+
+  claim result.outline.has_headers == row.outline.has_headers
+  claim every group: GroupId {
+    result.outline.collapsed.has(group) == row.is_collapsed(group)
+  }
+
   var tabs = copy row.tabs
   _ = sections.move(edit tabs, @from, @to, @section)
   outline = row.outline.updated(tabs, row.active)
@@ -28,9 +89,11 @@ pub fn Landing.arrangement(self, row: Row) -> Arrangement {
 // Pulls a tab towards a position. It stays among the pinned tabs or among the rest, and lands in
 // the nearest place, or the right one on a tie.
 pub fn land(row: Row, grid: Grid, from: Int, wanted: Int) -> Landing {
-  require 0 <= from < row.tabs.size
-  claim result.from == from and 0 <= result.to < row.tabs.size
-  claim (result.to < row.outline.pinned) == (from < row.outline.pinned)
+  require 0 <= from < row.tabs.size and -(3 << 60) <= wanted <= 3 << 60
+  proved require identical(grid.outline, row.outline) and not row.outline.hidden.has(from)
+  claim never panics
+  claim terminates
+  claim result.from == from and result.is_allowed(row)
   claim if 2 * (wanted - grid.left(from)).abs() < grid.width(from) { not result.is_move(row) }
 
   pinned = row.outline.pinned
@@ -40,9 +103,13 @@ pub fn land(row: Row, grid: Grid, from: Int, wanted: Int) -> Landing {
   // Each index has two places, before and after any header that would follow the tab. This walks
   // through them the way that the tab is pulled, so it never lands on the other side of its own.
   pull = wanted - best.x
-  is_past_header = row.outline.headers.has(from) and not carries_header(row.tabs, row.outline, from)
+  is_past_header = row.outline.headers.has(from) and not row.outline.has_own_header(row.tabs, from)
   var number = 2 * from + if is_past_header { 1 } else { 0 }
-  while 2 * pull.abs() >= grid.width(from) {
+  while pull.abs() >= grid.width(from).ceil_div(2) {
+    invariant 2 * first <= number <= 2 * last + 1 and best.from == from and best.is_allowed(row)
+    invariant pull.abs() >= grid.width(from).ceil_div(2) or not best.is_move(row)
+    decreases if pull > 0 { 2 * last + 1 - number } else { number }
+
     number += pull.sign()
     if not 2 * first <= number <= 2 * last + 1 { break }
     next = place(row, grid, from, number / 2, number % 2 == 1) else continue
@@ -51,18 +118,21 @@ pub fn land(row: Row, grid: Grid, from: Int, wanted: Int) -> Landing {
     if gain > 0 or pull > 0 { best = next }
   }
 
+  proof places_follow_on(grid, from)
+  proof places_are_in_order(grid, first, from)
+  proof places_are_in_order(grid, from + 1, last + 1)
   x = wanted.clamp(left_at(row, grid, from, first), left_at(row, grid, from, last))
   Landing { ..best, x }
-}
-
-// Whether a tab has a header that no other tab shares.
-pub fn carries_header(tabs: [Tab], outline: Outline, at: Int) -> Bool {
-  outline.headers.has(at) and tabs.get(at + 1)?.section != tabs[at].section
 }
 
 // Returns the place at index `to` that's just after a header or the one that isn't, if it's
 // allowed.
 fn place(row: Row, grid: Grid, from: Int, to: Int, is_past_header: Bool) -> Landing? {
+  require 0 <= from < row.tabs.size and 0 <= to < row.tabs.size
+  proved require identical(grid.outline, row.outline) and not row.outline.hidden.has(from)
+  proved require (to < row.outline.pinned) == (from < row.outline.pinned)
+  claim if result is some(landing) { landing.from == from and landing.is_allowed(row) }
+
   own = row.tabs[from].section
   x = slot_start(row, grid, from, to)
   before = row.tabs.get(if to <= from { to - 1 } else { to })?.section
@@ -83,15 +153,21 @@ fn place(row: Row, grid: Grid, from: Int, to: Int, is_past_header: Bool) -> Land
 
 // Where the tab would be drawn at an index that's between groups, after any header that it carries.
 fn left_at(row: Row, grid: Grid, from: Int, to: Int) -> Int {
+  require 0 <= from < row.tabs.size == grid.outline.count and 0 <= to < row.tabs.size
+
   slot_start(row, grid, from, to) + carried_room(row, grid, from)
 }
 
 // Where the first `to` of the other tabs end, once the dragged one is out of the row.
 fn slot_start(row: Row, grid: Grid, from: Int, to: Int) -> Int {
+  require 0 <= from < row.tabs.size == grid.outline.count and 0 <= to < row.tabs.size
+
   if to <= from { return grid.start(to) }
   grid.start(to + 1) - (grid.width(from) + grid.metrics.gap) - carried_room(row, grid, from)
 }
 
 fn carried_room(row: Row, grid: Grid, from: Int) -> Int {
-  if carries_header(row.tabs, row.outline, from) { grid.header_room() } else { 0 }
+  require 0 <= from < row.tabs.size
+
+  if row.outline.has_own_header(row.tabs, from) { grid.header_room() } else { 0 }
 }

@@ -1,8 +1,9 @@
 // Laws about what a caller draws, which take more than one call to state. This file is only here
 // for its proofs, and can't be imported.
 
+import ./row { is_shown }
 import ./sections { groups_are_whole, pinned_come_first }
-import ./tabstrip { Point, Strip }
+import ./tabstrip { Cause, GroupId, Point, Strip }
 
 pub proof fn tabs_are_in_order(strip: Strip) {
   claim pinned_come_first(strip.tabs()) and groups_are_whole(strip.tabs())
@@ -21,13 +22,23 @@ pub fn drawn_tabs_are_in_order(strip: Strip) -> ProofOnly<Bool> {
   proof_only(pinned_come_first(drawn) and groups_are_whole(drawn))
 }
 
+// The active tab is never hidden.
+pub fn active_tab_is_drawn(strip: Strip) -> ProofOnly<Bool> {
+  claim result
+
+  layout = strip.layout()
+  proof_only(
+    strip.tabs().is_empty() or any placed in layout.tabs { strip.active() == placed.tab.id }
+  )
+}
+
 // When the pointer closes a tab, no other tab changes its width, even in the middle of a drag.
 pub fn widths_hold(edit strip: Strip, at: Int) -> ProofOnly<Bool> {
-  require 0 <= at < strip.tabs().size
   claim succeeds and result
 
   before = strip.layout()
-  strip.close(strip.tabs()[at].id, :pointer)
+  closed = before.tabs.get(at) else return proof_only(true)
+  strip.close(closed.tab.id, :pointer)
   after = strip.layout()
   proof_only(
     every placed in after.tabs {
@@ -38,44 +49,141 @@ pub fn widths_hold(edit strip: Strip, at: Int) -> ProofOnly<Bool> {
   )
 }
 
-// When the pointer closes an unpinned tab, and there's another, the next one's close button takes
+// When the pointer closes an unpinned tab, and another is shown afterwards, a close button takes
 // the very same place, wherever a drag had put it. A click on any part of it that's in view then
-// lands on it. At the end of the row, the next is the one before.
+// lands on it. Strip.close says whose it is.
 pub fn next_close_button_arrives(edit strip: Strip, at: Int, point: Point) -> ProofOnly<Bool> {
-  require 0 <= at < strip.tabs().size
   claim succeeds and result
 
   before = strip.layout()
-  strip.close(before.tabs[at].tab.id, :pointer)
+  closed = before.tabs.get(at) else return proof_only(true)
+  spec from = strip.tabs().find_where(tab => tab.id == closed.tab.id) else 0
+  prove strip.tabs()[from].id == closed.tab.id
+    and (strip.tabs()[from].section is :pinned) == (closed.tab.section is :pinned)
+  prove strip.view.drawn_at(strip.row, from).1 == closed.rect.x
+    and is_shown(strip.row, closed.tab.id)
+  strip.close(closed.tab.id, :pointer)
   after = strip.layout()
-  next = min(at, after.tabs.size - 1)
-  spec applies = before.tabs[at].tab.section is not :pinned
+  spec applies = closed.tab.section is not :pinned
     and any placed in after.tabs { placed.tab.section is not :pinned }
-  spec is_aimed = before.tabs[at].close_button is some(button)
+  spec is_aimed = closed.close_button is some(button)
     and button.contains(point)
     and 0 <= point.x < before.strip_width
-  prove if applies { after.tabs[next].tab.section is not :pinned }
+  prove strip.tabs().is_empty() or after.dragged is none
+  prove if applies {
+    any tab in strip.tabs() { tab.section is not :pinned and is_shown(strip.row, tab.id) }
+  }
 
+  prove if applies {
+    any next, tab in strip.tabs() {
+      tab.section is not :pinned
+        and not strip.row.outline.hidden.has(next)
+        and strip.view.left(strip.row, next) == closed.rect.x
+    }
+  }
+
+  prove if applies {
+    any next in after.tabs {
+      next.tab.section is not :pinned and next.rect.x == closed.rect.x
+    }
+  }
+
+  prove if applies {
+    every next in after.tabs {
+      next.tab.section is :pinned or next.rect.width == closed.rect.width
+    }
+  }
+
+  prove if applies {
+    any next in after.tabs { next.tab.section is not :pinned and next.rect == closed.rect }
+  }
+
+  next = after.tabs.first_where(
+    placed => placed.tab.section is not :pinned and placed.rect == closed.rect
+  ) else return proof_only(not applies)
+  prove if applies {
+    next.close_button is not none and next.close_button == closed.close_button
+  }
+
+  prove if applies and is_aimed { next.rect.contains(point) }
+  prove after.is_apart()
+    and after.dragged is none
+    and after.dragged_header is none
+    and after.strip_width == before.strip_width
   hit = after.hit(point)
+  prove if applies and is_aimed { hit == :close_button(next.tab.id) }
   proof_only(
     if applies {
-      after.tabs[next].close_button is not none
-        and after.tabs[next].close_button == before.tabs[at].close_button
-        and if is_aimed { hit == :close_button(after.tabs[next].tab.id) }
+      next.close_button is not none
+        and next.close_button == closed.close_button
+        and if is_aimed { hit == :close_button(next.tab.id) }
     }
   )
 }
 
+// When the pointer collapses a group, or expands one in a spree, no tab changes its width, and the
+// header stays where it was drawn. A second click on it, if that's in view, then lands on it.
+pub fn header_stays_put(edit strip: Strip, group: GroupId, point: Point) -> ProofOnly<Bool> {
+  claim if succeeds { result }
+
+  before = strip.layout()
+  was = before.headers.first_where(header => header.group == group) else return proof_only(true)
+  if not was.is_collapsed {
+    strip.collapse(group, :pointer)
+  } else if strip.is_in_spree() {
+    strip.expand(group, :pointer)
+  } else {
+    return proof_only(true)
+  }
+
+  after = strip.layout()
+  prove after.dragged is none
+  prove any header in after.headers { header.group == group and header.rect.x == was.rect.x }
+  spec stays = any header in after.headers { header.group == group and header.rect == was.rect }
+  spec holds_widths = every placed in after.tabs {
+    every other in before.tabs {
+      if other.tab.id == placed.tab.id { placed.rect.width == other.rect.width }
+    }
+  }
+
+  prove stays
+  prove holds_widths
+  spec is_aimed = was.rect.contains(point) and 0 <= point.x < before.strip_width
+  hit = after.hit(point)
+  prove if is_aimed { hit == :header(group) }
+  proof_only(stays and holds_widths and if is_aimed { hit == :header(group) })
+}
+
+// Collapsing or expanding never closes, reorders or regroups a tab, whether or not it fails.
+pub fn collapsing_leaves_tabs_alone(
+  edit strip: Strip,
+  group: GroupId,
+  by: Cause,
+  collapses: Bool,
+) -> ProofOnly<Bool> {
+  claim result
+
+  spec before = strip.tabs()
+  (if collapses { strip.collapse(group, by) } else { strip.expand(group, by) }) catch _ {}
+  spec are_alike = every at, tab in before {
+    strip.tabs().get(at)?.id == tab.id and strip.tabs()[at].section == tab.section
+  }
+
+  proof_only(strip.tabs().size == before.size and are_alike)
+}
+
 // A press and release in the middle of a spree leaves it going on, with every tab drawn as it was.
 pub fn click_keeps_spree(edit strip: Strip, at: Int, point: Point) -> ProofOnly<Bool> {
-  require 0 <= at < strip.tabs().size, strip.is_in_spree()
+  require strip.is_in_spree()
   claim succeeds and result
 
   before = strip.layout()
-  strip.start_drag(strip.tabs()[at].id, point)
+  pressed = before.tabs.get(at) else return proof_only(true)
+  strip.start_drag(pressed.tab.id, point)
   strip.drop()
   prove strip.is_in_spree()
   after = strip.layout()
+  prove before.dragged is none and after.dragged is none and after.tabs.size == before.tabs.size
   prove every i, placed in after.tabs {
     placed.tab == before.tabs[i].tab and placed.rect.x == before.tabs[i].rect.x
   }
@@ -89,5 +197,14 @@ pub fn drop_does_what_was_shown(edit strip: Strip) -> ProofOnly<Bool> {
 
   before = strip.layout()
   strip.drop()
-  proof_only(every at, placed in before.tabs { strip.tabs()[at].id == placed.tab.id })
+  spec is_as_drawn = every j, later in before.tabs {
+    every earlier in before.tabs[..j] {
+      any right, second in strip.tabs() {
+        second.id == later.tab.id
+          and any first in strip.tabs()[..right] { first.id == earlier.tab.id }
+      }
+    }
+  }
+
+  proof_only(is_as_drawn)
 }

@@ -3,11 +3,11 @@
 import ./changes { has_opener, is_added, is_only_kept, is_only_moved, without }
 import ./limits { max_tabs, out_of_room }
 import ./lineage { Lineage }
-import ./outline { Outline }
+import ./outline { Outline, may_be_collapsed }
 import ./placement { place_for_new }
 import ./sections { groups_are_whole, nearest_fit, pinned_come_first }
-import ./succession { heir, is_rightful_heir, nearest_shown }
-import ./tab { GroupError, GroupId, Section, Tab, TabId, index_of, is_open }
+import ./succession { heir, is_nearest_shown, is_rightful_heir, nearest_shown }
+import ./tab { GroupError, GroupId, Section, Tab, TabId, ids_differ, index_of, is_open }
 
 // Whether a new tab becomes the active one.
 pub type Focus = foreground | background
@@ -31,16 +31,24 @@ pub type Row {
   claim every tab in @tabs {
     if tab.opener is some(opener) { 1 <= opener.number < tab.id.number }
   }
-  claim every i in 0..@tabs.size {
-    every j in 0..i { @tabs[i].id != @tabs[j].id }
-  }
+  claim ids_differ(@tabs)
   claim every i in 0..@tabs.size {
     every j in 0..i { not (@tabs[i].is_preview and @tabs[j].is_preview) }
   }
-  // A preview is active when it opens, and whatever could hide it afterwards keeps it.
-  claim every tab in @tabs {
-    if tab.is_preview or @active == tab.id { not tab.is_hidden(@outline.collapsed) }
+  claim @outline.describes(@tabs)
+  claim every group: GroupId {
+    if @is_collapsed(group) {
+      @outline.has_headers and may_be_collapsed(group, @tabs, @active)
+    }
   }
+  // A group only expands by itself if it has to, and never collapses by itself.
+  claim every method except [set_collapsed] {
+    every group: GroupId {
+      @is_collapsed(group)
+        == ((old self).is_collapsed(group) and may_be_collapsed(group, @tabs, @active))
+    }
+  }
+  claim every method { @outline.has_headers == old @outline.has_headers }
   // Nothing but a close takes away a tab that isn't a preview, or makes a preview of it.
   claim every method except [close] {
     every id: TabId {
@@ -53,11 +61,18 @@ pub spec fn is_kept(tabs: [Tab], id: TabId) -> Bool {
   any tab in tabs { tab.id == id and not tab.is_preview }
 }
 
+// Whether the tab is open, and isn't in a collapsed group.
+pub spec fn is_shown(row: Row, id: TabId) -> Bool {
+  any tab in row.tabs { tab.id == id and not tab.is_hidden(row.outline.collapsed) }
+}
+
 pub fn Row.new(has_headers: Bool) -> Row {
   Row { outline: Outline.of([], has_headers, Set()), lineage: Lineage.new() }
 }
 
 pub fn Row.active_index(self) -> Int? { @tabs.find_where(tab => @active == tab.id) }
+
+pub fn Row.is_collapsed(self, group: GroupId) -> Bool { @outline.collapsed.has(group) }
 
 // Returns the index of a group's first tab.
 pub fn Row.first_of(self, group: GroupId) -> Int? {
@@ -129,6 +144,7 @@ pub fn Row.preview(edit self, opener: TabId?) -> Previewed {
   @lineage.remove(replaced.id)
   @tabs[at] = Tab { ..replaced, id, opener: parent }
   @active = id
+  @outline = @outline.updated(@tabs, @active)
   Previewed { id, replaced: replaced.id }
 }
 
@@ -137,7 +153,7 @@ pub fn Row.keep(edit self, at: Int) {
   require 0 <= at < @tabs.size
   claim is_kept(@tabs, (old @tabs)[at].id)
   claim is_only_kept(old @tabs, @tabs, (old @tabs)[at].id)
-  claim @active == old @active
+  claim @active == old @active and identical(@outline, old @outline)
 
   @tabs[at].is_preview = false
 }
@@ -145,6 +161,7 @@ pub fn Row.keep(edit self, at: Int) {
 pub fn Row.activate(edit self, id: TabId) {
   claim @tabs == old @tabs
   claim @active == if succeeds { some(id) } else { old @active }
+  claim if is_shown(old self, id) { identical(@outline, old @outline) }
 
   at = index_of(@tabs, id)
   @active = id
@@ -190,6 +207,16 @@ pub fn Row.move(edit self, from: Int, to: Int, section: Section) {
     @tabs[to].id == before[from].id
   }
 
+  // It only joins a group that it's given, or that it lands inside.
+  claim every at, tab in @tabs {
+    if tab.id == before[from].id {
+      tab.section == section
+        or tab.section is :loose
+        or (0 < at < @tabs.size - 1
+          and @tabs[at - 1].section == tab.section == @tabs[at + 1].section)
+    }
+  }
+
   landed = sections.move(edit @tabs, from, to, section)
   @tabs[landed].is_preview = false
   @outline = @outline.updated(@tabs, @active)
@@ -198,14 +225,52 @@ pub fn Row.move(edit self, from: Int, to: Int, section: Section) {
 // Collapses or expands a group. If that would hide the active tab, the nearest shown tab takes
 // over.
 pub fn Row.set_collapsed(edit self, group: GroupId, is_collapsed: Bool) fails GroupError {
+  spec before = old @tabs
+  spec is_in = Section.grouped(group)
+  claim succeeds
+    == (@outline.has_headers
+      and (any tab in before { tab.section == is_in })
+      and (not is_collapsed or any tab in before {
+        tab.section != is_in and not tab.is_hidden(old @outline.collapsed)
+      }))
+
+  claim if fails or is_collapsed == (old self).is_collapsed(group) { identical(self, old self) }
+  claim if succeeds {
+    every other: GroupId {
+      @is_collapsed(other)
+        == if other == group { is_collapsed } else { (old self).is_collapsed(other) }
+    }
+  }
+
+  claim @tabs.size == before.size and every at, tab in before {
+    @tabs[at] == Tab { ..tab, is_preview: @tabs[at].is_preview }
+      and @tabs[at].is_preview
+        == (tab.is_preview
+          and not (tab.section == is_in
+            and @is_collapsed(group)
+            and not (old self).is_collapsed(group)))
+  }
+
+  claim every at, tab in before {
+    if old @active == tab.id {
+      if tab.is_hidden(@outline.collapsed) {
+        is_nearest_shown(@active, before, at, @outline.collapsed)
+      } else {
+        @active == old @active
+      }
+    }
+  }
+
   if not @outline.has_headers { fail :no_headers }
   if @first_of(group) is none { fail :no_such_group(group) }
+  if is_collapsed == @is_collapsed(group) { return }
   var collapsed = copy @outline.collapsed
   if is_collapsed { collapsed.add(group) } else { collapsed.swap_remove(group) }
   active = @active_index() else panic("one of the open tabs is active")
   shown = nearest_shown(@tabs, active, collapsed) else fail :hides_every_tab(group)
   @active = @tabs[shown].id
-  if @tabs.find_where(tab => tab.is_preview and tab.is_hidden(collapsed)) is some(at) {
+  if @tabs.find_where(tab => tab.is_preview and tab.section == :grouped(group)) is some(at)
+      and is_collapsed {
     @tabs[at].is_preview = false
   }
 

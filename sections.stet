@@ -48,6 +48,11 @@ pub fn group_around(tabs: [Tab], slot: Int) -> Section? {
 // Whether the tab at this index is the first of a group.
 pub fn starts_group(tabs: [Tab], at: Int) -> Bool {
   require 0 <= at < tabs.size
+  claim if groups_are_whole(tabs) {
+    result
+      == (tabs[at].section is :grouped(_)
+        and every i in 0..at { tabs[i].section != tabs[at].section })
+  }
 
   tabs[at].section is :grouped(_) and (at == 0 or tabs[at - 1].section != tabs[at].section)
 }
@@ -96,6 +101,10 @@ pub fn move(edit tabs: List<Tab>, from: Int, to: Int, wanted: Section) -> Int {
   claim tabs[..result] + tabs[result + 1..] == (old tabs)[..from] + (old tabs)[from + 1..]
   claim tabs[result] == Tab { ..(old tabs)[from], section: tabs[result].section }
   claim (tabs[result].section is :pinned) == ((old tabs)[from].section is :pinned)
+  claim tabs[result].section == wanted
+    or tabs[result].section is :loose
+    or (0 < result < tabs.size - 1
+      and tabs[result - 1].section == tabs[result].section == tabs[result + 1].section)
   claim if 0 <= to < tabs.size
       and ((old tabs)[to].section is :pinned) == (tabs[result].section is :pinned) {
     result == to

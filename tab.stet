@@ -38,8 +38,14 @@ GroupError is Shown {
   }
 }
 
-pub fn Tab.is_hidden(self, collapsed: Set<GroupId>) -> Bool {
+internal fn Tab.is_hidden(self, collapsed: Set<GroupId>) -> Bool {
   @section is :grouped(group) and collapsed.has(group)
+}
+
+pub spec fn ids_differ(tabs: [Tab]) -> Bool {
+  every i in 0..tabs.size {
+    every j in 0..i { tabs[i].id != tabs[j].id }
+  }
 }
 
 pub fn is_open(tabs: [Tab], id: TabId) -> Bool { tabs.any(tab => tab.id == id) }

@@ -5,12 +5,14 @@ pub module
 
 must only panic explicitly
 
+import ./anchor { is_next_shown }
 import ./changes { has_opener, is_added, is_only_kept, is_only_moved, without }
 import ./geometry
-import ./layout { is_well_drawn }
+import ./layout { is_header_well_drawn, is_well_drawn }
 import ./limits { out_of_room }
-import ./row { Row, is_kept }
-import ./succession { is_rightful_heir }
+import ./outline { may_be_collapsed }
+import ./row { Row, is_kept, is_shown }
+import ./succession { is_nearest_shown, is_rightful_heir }
 import ./tab { index_of, is_open }
 import ./view { View }
 
@@ -36,13 +38,28 @@ pub type TabId = tab.TabId
 // anything else, such as a key or a menu.
 pub type Cause = pointer | command
 
-pub type Strip { row: Row, view: View }
-  claim if @row.tabs.is_empty() { @view.is_idle() and @view.follows_active }
+// The fields are only visible to the rest of the package so that proved.stet can name them.
+pub type Strip { internal readonly row: Row, internal readonly view: View }
+  claim if @row.tabs.is_empty() {
+    @view.is_idle() and @view.follows_active and @view.follows_header
+  }
   claim @view.is_dragging_within(@row)
   claim @view.is_settled(@row)
+  claim @row.outline.has_headers == (@view.metrics.header_width > 0)
   // Only scrolling leaves the active tab behind, and only until another becomes active.
   claim every pub method except [scroll_by] {
     if old @view.follows_active or @active() != (old self).active() { @view.follows_active }
+  }
+  claim every pub method except [scroll_by] {
+    if old @view.follows_header or @active() != (old self).active() { @view.follows_header }
+  }
+  // A group never collapses by itself. It only expands by itself if it would hide the active tab,
+  // or has lost its last.
+  claim every pub method except [collapse, expand] {
+    every group: GroupId {
+      @is_collapsed(group)
+        == ((old self).is_collapsed(group) and may_be_collapsed(group, @tabs(), @active()))
+    }
   }
   claim every pub method {
     if fails { identical(self, old self) }
@@ -60,16 +77,24 @@ pub type Strip { row: Row, view: View }
     }
   }
   // The sizes and the pointer that the other claims speak of are the caller's.
-  claim every pub method except [pointer_moved, start_drag, close] {
+  claim every pub method except [pointer_moved, start_drag, close, collapse, expand] {
     @view.pointer_x == old @view.pointer_x
   }
   claim every pub method { @view.metrics == old @view.metrics }
   claim every pub method except [resize] { @view.width == old @view.width }
   // Each call that's left out of these two says for itself what it changes.
-  claim every pub method except [open, preview, keep, mark_edited, close, set_section, move, drop] {
-    @tabs() == (old self).tabs()
-  }
-  claim every pub method except [open, preview, activate, close, start_drag] {
+  claim every pub method except [
+    open,
+    preview,
+    keep,
+    mark_edited,
+    close,
+    set_section,
+    move,
+    drop,
+    collapse,
+  ] { @tabs() == (old self).tabs() }
+  claim every pub method except [open, preview, activate, close, start_drag, collapse] {
     @active() == (old self).active()
   }
   // For as long as a spree or a drag lasts, or one leads to the other, no call changes the width of
@@ -79,9 +104,9 @@ pub type Strip { row: Row, view: View }
       @view.tab_width(@row) == (old @view).tab_width(old @row)
     }
   }
-  // Nor does the row move, unless the user scrolls or picks a tab. An open and a close say for
-  // themselves what they hold still.
-  claim every pub method except [open, close, activate, scroll_by] {
+  // Nor does the row move, unless the user scrolls or picks a tab. The other calls that are left
+  // out say for themselves what they hold still.
+  claim every pub method except [open, close, activate, scroll_by, collapse, expand] {
     if not (old @view).is_idle() and not @view.is_idle() { @view.scroll == old @view.scroll }
   }
   // Only the pointer and the wheel can turn a click into a move.
@@ -99,6 +124,8 @@ pub type Strip { row: Row, view: View }
     pointer_moved,
     pointer_left,
     drop,
+    collapse,
+    expand,
   ] { @view.has_spree() == (old @view).has_spree() }
 
 // Makes an empty strip. Its width is the room that the tabs have on the screen.
@@ -112,13 +139,20 @@ pub fn Strip.new(width: Length, metrics: Metrics = Metrics {}) -> Strip {
 // Returns what to draw.
 pub fn Strip.layout(self) -> Layout {
   claim never panics
-  claim result.tabs.size == @tabs().size and result.dragged == @view.dragged()
+  claim result.dragged == @view.dragged() and result.is_apart()
   claim result.active == @active()
     and result.scroll == @view.scroll
     and result.strip_width == @view.width
-  claim every at, placed in result.tabs {
-    if result.dragged is none {
-      placed.tab == @tabs()[at] and placed.rect.x == @view.left(@row, at)
+  claim if result.dragged is none { @view.draws_in_place(@row, result) }
+
+  // A tab is drawn unless it's in a collapsed group.
+  claim every placed in result.tabs { is_shown(@row, placed.tab.id) }
+  claim every at, tab in @tabs() {
+    @row.outline.hidden.has(at) or any placed in result.tabs {
+      placed.tab.id == tab.id
+        and if result.dragged is none {
+          placed.tab == tab and placed.rect.x == @view.left(@row, at)
+        }
     }
   }
 
@@ -132,6 +166,12 @@ pub fn Strip.layout(self) -> Layout {
   }
 
   claim every placed in result.tabs { is_well_drawn(placed, @view.metrics) }
+  claim every header in result.headers { is_header_well_drawn(header, @row.outline, @view.metrics) }
+  claim every at, tab in @tabs() {
+    if result.dragged is none and @view.header_left(@row, at) is some(x) {
+      any header in result.headers { tab.section == :grouped(header.group) and header.rect.x == x }
+    }
+  }
 
   // At rest, the active tab is in view, or starts at the edge if it's too wide for that.
   claim every placed in result.tabs {
@@ -140,34 +180,33 @@ pub fn Strip.layout(self) -> Layout {
     }
   }
 
-  // The row starts at its first tab and ends at its last. At rest, it hasn't scrolled past either.
-  claim if result.dragged is none and result.tabs.size > 0 {
-    spec (first, last) = (result.tabs[0].rect, result.tabs[result.tabs.size - 1].rect)
-    first.x == -result.scroll and last.x + last.width == first.x + result.content_width
+  claim every at, tab in @tabs() {
+    if @view.is_idle()
+        and @view.follows_active
+        and @view.follows_header
+        and @active() == tab.id
+        and @view.header_left(@row, at) is some(x) {
+      x >= 0 or @view.left(@row, at) + @view.tab_width(@row) - x > @view.width
+    }
   }
 
+  // At rest, the row hasn't scrolled past either end.
   claim if @view.is_idle() {
     0 <= result.scroll <= max(result.content_width - @view.width, 0)
   }
 
   // A drag only changes where the tabs are drawn, and which group the dragged one seems to be in.
-  claim every placed in result.tabs { is_open(@tabs(), placed.tab.id) }
-  claim every slot, placed in result.tabs {
+  claim every index, placed in result.tabs {
     every at, tab in @tabs() {
       if tab.id == placed.tab.id {
-        @view.drawn_at(@row, at) == (slot, placed.rect.x)
+        @view.drawn_at(@row, at) == (@view.nth_shown(@row, index), placed.rect.x)
           and (placed.tab.section is :pinned) == (tab.section is :pinned)
       }
     }
   }
 
-  // Each tab is clear of those before it, apart from one that's being dragged.
-  claim every at, placed in result.tabs {
-    placed.rect.width > 0 and every earlier in result.tabs[..at] {
-      earlier.rect.x + earlier.rect.width <= placed.rect.x
-        or result.dragged == earlier.tab.id
-        or result.dragged == placed.tab.id
-    }
+  claim every j in 0..result.tabs.size {
+    every i in 0..j { @view.nth_shown(@row, i) < @view.nth_shown(@row, j) }
   }
 
   @view.layout(@row)
@@ -180,7 +219,7 @@ pub fn Strip.tabs(self) -> [Tab] { @row.tabs }
 pub fn Strip.active(self) -> TabId? { @row.active }
 
 // Whether a group shows only its header.
-pub fn Strip.is_collapsed(self, group: GroupId) -> Bool { @row.outline.collapsed.has(group) }
+pub fn Strip.is_collapsed(self, group: GroupId) -> Bool { @row.is_collapsed(group) }
 
 // Opens a tab beside its opener's family, or at the end if it has no opener. The first tab becomes
 // active even if it opens in the background.
@@ -257,7 +296,9 @@ pub fn Strip.mark_edited(edit self, id: TabId) fails NotOpen {
 pub fn Strip.activate(edit self, id: TabId) fails NotOpen {
   claim never panics except [out_of_room]
   claim succeeds == is_open(@tabs(), id)
-  claim if succeeds { @active() == id and @view.follows_active }
+  claim if succeeds {
+    @active() == id and @view.follows_active and @view.follows_header
+  }
 
   // A caller may echo back the tab that a close or a drag just activated, which mustn't scroll yet.
   if not @view.is_idle() and @row.active == id { return @view.show_active_later() }
@@ -273,6 +314,7 @@ pub fn Strip.activate(edit self, id: TabId) fails NotOpen {
 pub fn Strip.close(edit self, id: TabId, by: Cause) fails NotOpen {
   claim never panics except [out_of_room]
   spec before = (old self).tabs()
+  spec is_click = by is :pointer and is_shown(old @row, id)
   claim succeeds == is_open(before, id)
   claim every at, closed in before {
     if closed.id == id {
@@ -286,14 +328,14 @@ pub fn Strip.close(edit self, id: TabId, by: Cause) fails NotOpen {
   }
 
   claim if succeeds {
-    @view.has_spree() == (before.size > 1 and (by is :pointer or (old @view).has_spree()))
+    @view.has_spree() == (before.size > 1 and (is_click or (old @view).has_spree()))
   }
 
-  claim if succeeds and by is :pointer and before.size > 1 {
+  claim if succeeds and is_click and before.size > 1 {
     @is_in_spree() and @view.tab_width(@row) == (old @view).tab_width(old @row)
   }
 
-  claim if by is :command { @view.pointer_x == old @view.pointer_x }
+  claim if not is_click { @view.pointer_x == old @view.pointer_x }
   claim every at, closed in before {
     if closed.id == id
         and (old @view).dragged() is none
@@ -302,7 +344,7 @@ pub fn Strip.close(edit self, id: TabId, by: Cause) fails NotOpen {
     }
   }
 
-  claim if (old self).is_in_spree() and by is :command and before.size > 1 {
+  claim if (old self).is_in_spree() and not is_click and before.size > 1 {
     stays_put(old self, self)
   }
 
@@ -313,12 +355,29 @@ pub fn Strip.close(edit self, id: TabId, by: Cause) fails NotOpen {
     }
   }
 
-  // The tab that should arrive is the next one, or at the end of the row, the one before.
+  // The tab that should arrive is the next that's shown, or at the end of the row, the one before.
   claim every at, closed in before {
-    if closed.id == id and by is :pointer and before.size > 1 {
+    if closed.id == id and is_click {
       spec (slot, x) = (old @view).drawn_at(old @row, at)
-      spec next = min(slot, before.size - 2)
-      @tabs()[next].section is :pinned or @view.left(@row, next) == x
+      every next, tab in @tabs() {
+        if is_next_shown(@row, slot, next) and tab.section is not :pinned {
+          @view.left(@row, next) == x
+        }
+      }
+    }
+  }
+
+  // There's always such a tab, if the closed one wasn't pinned and nor is some other that's shown.
+  claim every at, closed in before {
+    if closed.id == id
+        and closed.section is not :pinned
+        and is_click
+        and any tab in @tabs() { tab.section is not :pinned and is_shown(@row, tab.id) } {
+      any next, tab in @tabs() {
+        tab.section is not :pinned
+          and not @row.outline.hidden.has(next)
+          and @view.left(@row, next) == (old @view).drawn_at(old @row, at).1
+      }
     }
   }
 
@@ -370,21 +429,68 @@ pub fn Strip.move(edit self, id: TabId, to: Int) fails NotOpen {
 // Hides a group's tabs, and keeps any preview among them. If one of them is active, the nearest
 // shown tab takes over. If the pointer did it, a spree begins, and the header stays where it is.
 pub fn Strip.collapse(edit self, group: GroupId, by: Cause) fails GroupError {
+  claim never panics except [out_of_room]
+  spec before = (old self).tabs()
+  claim succeeds
+    == ((old self).has_header(group) and any tab in before {
+      tab.section != :grouped(group) and is_shown(old @row, tab.id)
+    })
+
+  claim if succeeds { is_toggled(old self, self, group, true, by is :pointer) }
+  claim @tabs().size == before.size and every at, tab in before {
+    @tabs()[at]
+      == if succeeds and not (old self).is_collapsed(group) and tab.section == :grouped(group) {
+        Tab { ..tab, is_preview: false }
+      } else {
+        tab
+      }
+  }
+
+  claim every at, tab in before {
+    if (old self).active() == tab.id {
+      if succeeds and tab.section == :grouped(group) {
+        is_nearest_shown(@active(), before, at, @row.outline.collapsed)
+      } else {
+        @active() == tab.id
+      }
+    }
+  }
+
+  claim if succeeds and by is :pointer and not (old self).is_collapsed(group) {
+    holds_header(old self, self, group)
+  }
+
   @set_collapsed(group, true, holds: by is :pointer)
 }
 
 // Shows a group's tabs again. If the pointer did it in a spree, the header stays where it is.
 pub fn Strip.expand(edit self, group: GroupId, by: Cause) fails GroupError {
+  claim never panics except [out_of_room]
+  claim succeeds == (old self).has_header(group)
+  claim if succeeds {
+    is_toggled(old self, self, group, false, by is :pointer and (old @view).has_spree())
+  }
+
+  claim if succeeds and @view.has_spree() and (old self).is_collapsed(group) {
+    holds_header(old self, self, group)
+  }
+
   @set_collapsed(group, false, holds: by is :pointer and @view.has_spree())
 }
 
 fn Strip.set_collapsed(edit self, group: GroupId, is_collapsed: Bool, holds: Bool)
     fails GroupError {
-  (before, tab_width, was_collapsed) = (@layout(), @view.tab_width(@row), @is_collapsed(group))
+  claim if succeeds { is_toggled(old self, self, group, is_collapsed, holds) }
+  claim if succeeds and holds and (old self).is_collapsed(group) != is_collapsed {
+    holds_header(old self, self, group)
+  }
+
+  x = @layout().headers.first_where(header => header.group == group)?.rect.x
+  (tab_width, was_collapsed, was_active) = (@view.tab_width(@row), @is_collapsed(group), @active())
   @row.set_collapsed(group, is_collapsed)
   if is_collapsed == was_collapsed { return }
-  if @row.active != before.active { @view.show_active_later() }
-  if holds { @view.hold_header(@row, group, before, tab_width) } else { @view.end_gesture(@row) }
+  if @row.active != was_active { @view.show_active_later() }
+  if holds { @view.hold_header(@row, group, x, tab_width) } else { @view.end_gesture(@row) }
 }
 
 pub fn Strip.resize(edit self, width: Length) {
@@ -436,6 +542,7 @@ pub fn Strip.start_drag(edit self, id: TabId, point: Point) fails NotOpen {
     and @view.tab_width(@row) == (old @view).tab_width(old @row)
   claim if succeeds and @view.landing(@row) returns some(landing) { not landing.is_move(@row) }
   claim if succeeds { @view.is_clicking(@row) }
+  claim if is_shown(old @row, id) { identical(@row.outline, old @row.outline) }
 
   at = index_of(@row.tabs, id)
   tab_width = @view.tab_width(@row)
@@ -453,18 +560,38 @@ pub fn Strip.drop(edit self) {
     @tabs() == (old self).tabs() and @view.has_spree() == (old @view).has_spree()
   }
 
-  claim if (old @view).is_clicking(old @row) { @tabs() == (old self).tabs() }
+  claim every group: GroupId { @is_collapsed(group) == (old self).is_collapsed(group) }
+  claim every tab in @tabs() {
+    if (old @view).dragged() == tab.id { not tab.is_hidden(@row.outline.collapsed) }
+  }
+
   claim @view.dragged() is none and @tabs().size == (old self).tabs().size
   claim every at, tab in (old self).tabs() {
     @tabs()[(old @view).drawn_at(old @row, at).0].id == tab.id
   }
 
+  claim every index, placed in (old self).layout().tabs {
+    @tabs().get((old @view).nth_shown(old @row, index))?.id == placed.tab.id
+  }
+
+  claim if (old @view).is_clicking(old @row) { identical(@row, old @row) }
   claim if @view.has_spree() { @is_in_spree() and @view.scroll == old @view.scroll }
 
   landing = @view.landing(@row) else return
   if not landing.is_move(@row) { return @cancel_drag() }
   id = @row.tabs[landing.from].id
   @row.move(landing.from, landing.to, landing.section)
+  spec before = (old self).tabs()
+  prove landing.is_allowed(old @row)
+  prove @tabs()[landing.to].id == id
+  prove without(@tabs(), landing.to) == without(before, landing.from)
+  prove every at, tab in before {
+    at == landing.from or @tabs()[landing.index_after(at)] == tab
+  }
+
+  prove every at, tab in @tabs() { at == landing.to or before[landing.index_before(at)] == tab }
+  prove not @tabs()[landing.to].is_hidden(old @row.outline.collapsed)
+  prove every group: GroupId { @is_collapsed(group) == (old self).is_collapsed(group) }
   @view.after_placing(@row, id)
 }
 
@@ -484,8 +611,39 @@ pub fn Strip.is_in_spree(self) -> Bool {
   @view.is_in_spree()
 }
 
-// If the tab that was under the pointer is still open, it hasn't moved. If the pointer was beside
-// the row, the row hasn't.
+spec fn Strip.has_header(self, group: GroupId) -> Bool {
+  @view.metrics.header_width > 0 and any tab in @tabs() { tab.section == :grouped(group) }
+}
+
+// Just this group has been collapsed or expanded, which has ended any drag. If there's a spree
+// afterwards, the widths have held. If the group was that way already, nothing has changed.
+spec fn is_toggled(
+  before: Strip,
+  after: Strip,
+  group: GroupId,
+  is_collapsed: Bool,
+  has_spree: Bool,
+) -> Bool {
+  if before.is_collapsed(group) == is_collapsed { return identical(after, before) }
+  after.view.dragged() is none
+    and after.view.has_spree() == has_spree
+    and (not has_spree or after.view.tab_width(after.row) == before.view.tab_width(before.row))
+    and every other: GroupId {
+      after.is_collapsed(other)
+        == if other == group { is_collapsed } else { before.is_collapsed(other) }
+    }
+}
+
+// If the group's header was drawn, it's still in the same place.
+spec fn holds_header(before: Strip, after: Strip, group: GroupId) -> Bool {
+  was = before.layout().headers.first_where(header => header.group == group) else return true
+  any at, tab in after.tabs() {
+    tab.section == :grouped(group) and after.view.header_left(after.row, at) == was.rect.x
+  }
+}
+
+// If the tab or header that was under the pointer is still there, it hasn't moved. If the pointer
+// was beside the row, the row hasn't.
 spec fn stays_put(before: Strip, after: Strip) -> Bool {
   if before.view.is_beside_row(before.row) and after.view.scroll != before.view.scroll {
     return false
@@ -495,6 +653,10 @@ spec fn stays_put(before: Strip, after: Strip) -> Bool {
     every to, now in after.tabs() {
       if was.id == now.id and before.view.is_under_pointer(before.row, from) {
         after.view.left(after.row, to) == before.view.left(before.row, from)
+      } else if was.section == now.section
+          and before.view.is_on_header(before.row, from)
+          and after.view.header_left(after.row, to) is some(x) {
+        before.view.header_left(before.row, from) == x
       }
     }
   }

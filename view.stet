@@ -1,13 +1,14 @@
 // How a row is shown: how wide its tabs are, when that may change, and how far it has scrolled.
 
-import ./anchor { Anchor, Edge }
+import ./anchor { Anchor, Edge, is_next_shown }
 import ./geometry { Coordinate, Grid, Length, Metrics, Point, TabWidth, fitted_width }
-import ./geometry { places_are_apart }
-import ./landing { Landing, carries_header, land }
-import ./layout { Layout, is_well_drawn, lay_out, place }
+import ./geometry { places_are_apart, places_follow_on }
+import ./landing { Landing, land }
+import ./layout { Layout, is_header_well_drawn, is_tab_at, is_well_drawn, lay_out, reach }
 import ./limits { Offset, offset }
-import ./row { Row }
-import ./sections { groups_are_whole, pinned_come_first }
+import ./outline { shown_indexes_rise, shown_tabs_are_in_order }
+import ./row { Row, is_shown }
+import ./sections { groups_are_whole, pinned_come_first, starts_group }
 import ./tab { GroupId, TabId, index_of, is_open }
 
 // A gesture holds the unpinned tabs at the width that they had when it began.
@@ -39,37 +40,161 @@ pub fn View.new(width: Length, metrics: Metrics) -> View { View { metrics, width
 
 pub fn View.layout(self, row: Row) -> Layout {
   proved require @is_dragging_within(row)
-  claim result.tabs.size == row.tabs.size
-  claim every placed in result.tabs { is_well_drawn(placed, @metrics) }
-  claim pinned_come_first(result.tabs.map(placed => placed.tab))
-  claim groups_are_whole(result.tabs.map(placed => placed.tab))
-  claim every at, placed in result.tabs {
-    placed.rect.width == @grid(row).width(at)
-      and (result.dragged == placed.tab.id or placed.rect.x == @grid(row).left(at) - @scroll)
+  claim result.dragged == @dragged() and @draws(row, result)
+  claim if result.dragged is none { @draws_in_place(row, result) }
+
+  if @landing(row) is some(landing) { @layout_in_drag(row, landing) } else { @layout_in_place(row) }
+}
+
+// What holds of every layout, even in a drag. Strip.layout spells out what follows from it.
+spec fn View.draws(self, row: Row, layout: Layout) -> Bool {
+  opaque
+  drawn = layout.tabs.map(placed => placed.tab)
+  layout.active == row.active
+    and layout.scroll == @scroll
+    and layout.strip_width == @width
+    and layout.is_apart()
+    and pinned_come_first(drawn)
+    and groups_are_whole(drawn)
+    and (every header in layout.headers { is_header_well_drawn(header, row.outline, @metrics) })
+    and (every placed in layout.tabs { is_well_drawn(placed, @metrics) })
+    and draws_shown_tabs(row, layout)
+    and @draws_as_told(row, layout)
+    and every j in 0..layout.tabs.size {
+      every i in 0..j { @nth_shown(row, i) < @nth_shown(row, j) }
+    }
+}
+
+// A tab is drawn unless it's in a collapsed group.
+spec fn draws_shown_tabs(row: Row, layout: Layout) -> Bool {
+  (every placed in layout.tabs { is_shown(row, placed.tab.id) }) and every tab in row.tabs {
+    tab.is_hidden(row.outline.collapsed) or any placed in layout.tabs { placed.tab.id == tab.id }
+  }
+}
+
+// The tabs have the order and the places that `drawn_at` gives. A drag only changes those, and
+// which group the dragged tab seems to be in.
+spec fn View.draws_as_told(self, row: Row, layout: Layout) -> Bool {
+  opaque
+  @is_dragging_within(row) and every index, placed in layout.tabs {
+    every at, tab in row.tabs {
+      if tab.id == placed.tab.id {
+        @drawn_at(row, at).0 == @nth_shown(row, index)
+          and @drawn_at(row, at).1 == placed.rect.x
+          and (placed.tab.section is :pinned) == (tab.section is :pinned)
+          and placed.rect.width
+            == if tab.section is :pinned { @metrics.pinned_width } else { @tab_width(row) }
+      }
+    }
+  }
+}
+
+// With no drag, the tabs are drawn as they are, and each group has one header, a gap before its
+// first tab. The row starts at its first tab or header, and ends at its last.
+pub spec fn View.draws_in_place(self, row: Row, layout: Layout) -> Bool {
+  opaque
+  layout.dragged_header is none
+    and layout.content_width == @grid(row).content_width()
+    and (row.tabs.is_empty()
+      or reach(layout.tabs, layout.headers, -@scroll, layout.content_width - @scroll))
+    and layout.tabs.size == row.outline.shown_before(row.tabs.size)
+    and (every index, placed in layout.tabs {
+      is_tab_at(placed, row.tabs, row.outline.nth_shown(index), @grid(row), @scroll)
+    })
+    and layout.headers.size == row.outline.headers.total()
+    and every at, tab in row.tabs {
+      if row.outline.has_headers and starts_group(row.tabs, at) {
+        layout.headers.get(row.outline.headers.before(at)) is some(header)
+          and tab.section == :grouped(header.group)
+          and header.rect.x + header.rect.width + @metrics.gap == @left(row, at)
+      }
+    }
+}
+
+fn View.layout_in_place(self, row: Row) -> Layout {
+  proved require @dragged() is none
+  claim result.dragged is none and @draws(row, result) and @draws_in_place(row, result)
+
+  layout = lay_out(row.tabs, row.active, @grid(row), @scroll, @width)
+  proof shown_tabs_are_in_order(row.outline, row.tabs, layout.tabs.map(placed => placed.tab))
+  prove every at in 0..row.tabs.size {
+    @drawn_at(row, at).0 == at and @drawn_at(row, at).1 == @left(row, at)
   }
 
-  claim every at, placed in result.tabs {
-    every earlier in result.tabs[..at] {
-      earlier.rect.x + earlier.rect.width <= placed.rect.x
-        or result.dragged == earlier.tab.id
-        or result.dragged == placed.tab.id
+  prove every n in 0..layout.tabs.size { @nth_shown(row, n) == row.outline.nth_shown(n) }
+  proof shown_indexes_rise(row.outline)
+  prove draws_shown_tabs(row, layout)
+  prove @draws_as_told(row, layout)
+  prove row.tabs.is_empty() or not layout.tabs.is_empty()
+  prove every at, tab in row.tabs {
+    if row.outline.has_headers and starts_group(row.tabs, at) {
+      layout.headers.get(row.outline.headers.before(at)) is some(header)
+        and tab.section == :grouped(header.group)
+        and header.rect.x + header.rect.width + @metrics.gap == @left(row, at)
     }
   }
 
-  proof places_are_apart(@grid(row))
-  landing = @landing(row) else return lay_out(row.tabs, row.active, @grid(row), @scroll, @width)
+  layout
+}
+
+fn View.layout_in_drag(self, row: Row, landing: Landing) -> Layout {
+  proved require @is_dragging_within(row) and @landing(row) == landing
+  claim result.dragged == @dragged() and @draws(row, result)
+
   shown = landing.arrangement(row)
   grid = Grid { ..@grid(row), outline: shown.outline }
   var layout = lay_out(shown.tabs, row.active, grid, @scroll, @width)
   (at, x) = (landing.to, landing.x - @scroll)
-  layout.tabs[shown.outline.shown_before(at)] = place(shown.tabs[at], x, grid.width(at), @metrics)
-  layout.dragged = shown.tabs[at].id
-  if carries_header(shown.tabs, shown.outline, at) {
-    edit header = layout.headers[shown.outline.headers.before(at)]
-    header.rect.x = x - grid.header_room()
-    layout.dragged_header = header.group
+  layout.lift(shown.tabs, grid, at, x)
+  prove every n, placed in layout.tabs {
+    spec slot = shown.outline.nth_shown(n)
+    placed.tab == shown.tabs[slot]
+      and placed.rect.x == (if slot == at { x } else { grid.left(slot) - @scroll })
+      and placed.rect.width == grid.width(slot)
+      and is_well_drawn(placed, @metrics)
   }
 
+  proof shown_tabs_are_in_order(shown.outline, shown.tabs, layout.tabs.map(placed => placed.tab))
+  prove every i in 0..row.tabs.size {
+    spec slot = landing.index_after(i)
+    @drawn_at(row, i).0 == slot
+      and @drawn_at(row, i).1 == if slot == at { x } else { grid.left(slot) - @scroll }
+  }
+
+  prove every n in 0..layout.tabs.size { @nth_shown(row, n) == shown.outline.nth_shown(n) }
+  proof shown_indexes_rise(shown.outline)
+  prove every n, placed in layout.tabs {
+    spec i = landing.index_before(shown.outline.nth_shown(n))
+    0 <= i < row.tabs.size
+      and landing.index_after(i) == shown.outline.nth_shown(n)
+      and row.tabs[i].id == placed.tab.id
+      and not row.outline.hidden.has(i)
+  }
+
+  prove every i, tab in row.tabs {
+    spec slot = landing.index_after(i)
+    0 <= slot < row.tabs.size
+      and shown.tabs[slot].id == tab.id
+      and (shown.tabs[slot].section is :pinned) == (tab.section is :pinned)
+      and shown.outline.hidden.has(slot) == tab.is_hidden(row.outline.collapsed)
+  }
+
+  prove every slot, tab in shown.tabs {
+    shown.outline.hidden.has(slot)
+      or layout.tabs.get(shown.outline.shown_before(slot))?.tab.id == tab.id
+  }
+
+  prove every n, placed in layout.tabs {
+    every i, tab in row.tabs {
+      if tab.id == placed.tab.id { landing.index_after(i) == shown.outline.nth_shown(n) }
+    }
+  }
+
+  prove draws_shown_tabs(row, layout)
+  prove @draws_as_told(row, layout)
+  prove layout.is_apart()
+  prove every header in layout.headers { is_header_well_drawn(header, shown.outline, @metrics) }
+  prove every header in layout.headers { is_header_well_drawn(header, row.outline, @metrics) }
   layout
 }
 
@@ -90,9 +215,9 @@ pub fn View.dragged(self) -> TabId? {
   if @gesture is :drag(drag) { drag.id } else { none }
 }
 
-// A drag ends before its tab closes.
+// A drag ends before its tab closes or is hidden.
 pub spec fn View.is_dragging_within(self, row: Row) -> Bool {
-  if @dragged() is some(id) { is_open(row.tabs, id) } else { true }
+  if @dragged() is some(id) { is_shown(row, id) } else { true }
 }
 
 // The width of each unpinned tab.
@@ -111,10 +236,25 @@ pub fn View.left(self, row: Row, at: Int) -> Int {
 
 // That doesn't allow for a drag.
 pub spec fn View.is_under_pointer(self, row: Row, at: Int) -> Bool {
-  0 <= at < row.tabs.size and 0 <= @pointer_x - @left(row, at) < @grid(row).width(at)
+  0 <= at < row.tabs.size
+    and not row.outline.hidden.has(at)
+    and 0 <= @pointer_x - @left(row, at) < @grid(row).width(at)
 }
 
-// Whether the pointer is before the first tab, or past the last and its gap.
+// Where the header before a tab starts on the screen, if it has one.
+pub spec fn View.header_left(self, row: Row, at: Int) -> Int? {
+  if 0 <= at < row.tabs.size and row.outline.headers.has(at) {
+    some(@grid(row).start(at) - @scroll)
+  } else {
+    none
+  }
+}
+
+pub spec fn View.is_on_header(self, row: Row, at: Int) -> Bool {
+  @header_left(row, at) is some(x) and 0 <= @pointer_x - x < @metrics.header_width
+}
+
+// Whether the pointer is before the row, or past its end and the gap after that.
 pub spec fn View.is_beside_row(self, row: Row) -> Bool {
   not 0 <= @pointer_x + @scroll < @grid(row).start(row.tabs.size)
 }
@@ -130,13 +270,17 @@ pub spec fn View.is_clicking(self, row: Row) -> Bool {
 }
 
 // At rest, the row hasn't scrolled past either end, and the active tab is in view unless the user
-// has scrolled away from it. A tab that's wider than the strip shows its start.
+// has scrolled away from it. A tab that's wider than the strip shows its start, and one that fits
+// along with its header shows that too.
 pub spec fn View.is_settled(self, row: Row) -> Bool {
   grid = @grid(row)
   not @is_idle()
     or (0 <= @scroll <= max(grid.content_width() - @width, 0) and every at, tab in row.tabs {
       if @follows_active and row.active == tab.id {
         0 <= grid.left(at) - @scroll <= max(@width - grid.width(at), 0)
+          and if @follows_header and grid.right(at) - grid.start(at) <= @width {
+            @scroll <= grid.start(at)
+          }
       }
     })
 }
@@ -144,8 +288,37 @@ pub spec fn View.is_settled(self, row: Row) -> Bool {
 // Brings the scroll offset up to date after a change to the row. In a gesture, it only moves to
 // keep an anchor in place, even if that leaves it past an end of the row.
 pub fn View.settle(edit self, row: Row, anchor: Anchor? = none) {
+  proved require if anchor is some(held) and held.edge is :arrival(slot) {
+    0 <= slot <= row.tabs.size
+  }
+
   claim every at, tab in row.tabs {
     if anchor is some(held) and held.edge == :tab(tab.id) { @left(row, at) == held.x }
+  }
+
+  claim every at, tab in row.tabs {
+    if anchor is some(held)
+        and held.edge is :header(group)
+        and tab.section == :grouped(group)
+        and @header_left(row, at) is some(x) {
+      x == held.x
+    }
+  }
+
+  claim every at in row.outline.pinned..row.tabs.size {
+    if anchor is some(held) and held.edge is :arrival(slot) and is_next_shown(row, slot, at) {
+      @left(row, at) == held.x
+    }
+  }
+
+  claim identical(self, View {
+    ..old self,
+    scroll: @scroll,
+    gesture: if row.tabs.is_empty() { :idle } else { old @gesture },
+  })
+
+  claim if not @is_idle() and @scroll != old @scroll {
+    anchor is some(held) and held.edge.position(row, @grid(row)) is not none
   }
 
   claim if anchor is none or not (old self).is_idle() { @is_settled(row) }
@@ -218,6 +391,17 @@ pub fn View.pointer_left(edit self, row: Row) {
 pub fn View.start_spree(edit self, row: Row, at: Int) -> Anchor {
   require 0 <= at < row.tabs.size
   proved require @is_dragging_within(row)
+  spec was = (old self).drawn_at(row, at)
+  claim result.edge == :arrival(was.0) and result.x == was.1
+  claim identical(self, View {
+    ..old self,
+    gesture: :spree((old self).tab_width(row)),
+    pointer_x: @pointer_x,
+  })
+
+  claim if (old self).dragged() is none and (old self).is_under_pointer(row, at) {
+    @pointer_x == old @pointer_x
+  }
 
   grid = @grid(row)
   (slot, x) = @drawn_at(row, at)
@@ -228,20 +412,36 @@ pub fn View.start_spree(edit self, row: Row, at: Int) -> Anchor {
   Anchor { edge: :arrival(slot), x: offset(x) }
 }
 
-// Starts or continues a spree once the pointer has collapsed or expanded a group. `before` is the
-// layout that it clicked on, in which each unpinned tab was `tab_width` wide.
-pub fn View.hold_header(edit self, row: Row, group: GroupId, before: Layout, tab_width: TabWidth) {
-  @gesture = :spree(tab_width)
+// Starts or continues a spree once the pointer has collapsed or expanded a group. Until then, its
+// header was drawn at `x`, unless a drag had taken it away, and the tabs were `tab_width` wide.
+pub fn View.hold_header(edit self, row: Row, group: GroupId, x: Int?, tab_width: TabWidth) {
+  require @metrics.header_width > 0
+  proved require @metrics.min_width <= tab_width <= @metrics.max_width
+  proved require not row.tabs.is_empty()
+  claim identical(self, View {
+    ..old self,
+    gesture: :spree(tab_width),
+    scroll: @scroll,
+    pointer_x: @pointer_x,
+  })
 
-  // A drag can have taken the header away.
-  rect = before.headers.first_where(header => header.group == group)?.rect else return
-  @pointer_x = offset(@pointer_x.clamp(rect.x, rect.x + rect.width - 1))
-  @settle(row, Anchor { edge: :header(group), x: offset(rect.x) })
+  claim every at, tab in row.tabs {
+    if x is some(was) and tab.section == :grouped(group) and @header_left(row, at) is some(now) {
+      now == was
+    }
+  }
+
+  @gesture = :spree(tab_width)
+  left = offset(x else return)
+  @pointer_x = offset(@pointer_x.clamp(left, left + @metrics.header_width - 1))
+  @settle(row, Anchor { edge: :header(group), x: left })
 }
 
 // Picks up a tab. `tab_width` is from before the press, which may have expanded a group.
 pub fn View.start_drag(edit self, row: Row, at: Int, point: Point, tab_width: TabWidth) {
   require 0 <= at < row.tabs.size
+  proved require @metrics.min_width <= tab_width <= @metrics.max_width
+  proved require not row.outline.hidden.has(at)
   claim if @landing(row) returns some(landing) { not landing.is_move(row) }
 
   grid = Grid { ..@grid(row), tab_width }
@@ -267,10 +467,7 @@ pub fn View.landing(self, row: Row) -> Landing? {
   proved require @is_dragging_within(row)
   claim never panics
   claim if result is some(landing) {
-    0 <= landing.from < row.tabs.size
-      and 0 <= landing.to < row.tabs.size
-      and @dragged() == row.tabs[landing.from].id
-      and (row.tabs[landing.to].section is :pinned) == (row.tabs[landing.from].section is :pinned)
+    landing.is_allowed(row) and @dragged() == row.tabs[landing.from].id
   } else {
     @dragged() is none
   }
@@ -284,12 +481,23 @@ pub fn View.landing(self, row: Row) -> Landing? {
 
 // Lets the widths change again, and settles.
 pub fn View.end_gesture(edit self, row: Row) {
+  claim identical(self, View { ..old self, scroll: @scroll, gesture: :idle }) and @is_settled(row)
+
   @gesture = :idle
   @settle(row)
 }
 
 // The user has put a tab in a new place, which ends a spree or a drag.
 pub fn View.after_placing(edit self, row: Row, placed: TabId) {
+  spec shows = row.active == placed
+  claim @is_settled(row) and identical(self, View {
+    ..old self,
+    scroll: @scroll,
+    gesture: :idle,
+    follows_active: shows or old @follows_active,
+    follows_header: shows or old @follows_header,
+  })
+
   @end_gesture(row)
   if row.active == placed { @show_active(row) }
 }
@@ -310,8 +518,41 @@ pub fn View.anchor(self, row: Row, closing: TabId? = none) -> Anchor? {
     }
   }
 
+  claim every at, tab in row.tabs {
+    if @is_in_spree() and @is_on_header(row, at) {
+      result is some(held)
+        and held.edge is :header(group)
+        and tab.section == :grouped(group)
+        and @header_left(row, at) == held.x
+    }
+  }
+
+  claim if result is some(held) and held.edge is :arrival(slot) {
+    0 <= slot < row.tabs.size and closing == row.tabs[slot].id
+  }
+
+  claim if @is_in_spree() and result is some(held) {
+    match held.edge {
+      :tab(id) => any at, tab in row.tabs { tab.id == id and held.x == @left(row, at) }
+      :after(_) => false
+      else => true
+    }
+  }
+
+  claim if @is_idle() or (@is_in_spree() and @is_beside_row(row)) { result is none }
+
   if @is_idle() { return none }
   grid = @grid(row)
+  prove every at in 0..row.tabs.size {
+    row.outline.hidden.has(at) or grid.right(at) <= grid.start(at + 1)
+  } by {
+    places_follow_on(grid, at)
+  }
+
+  prove every at in 0..row.tabs.size { grid.left(at) <= grid.start(at + 1) } by {
+    places_follow_on(grid, at)
+  }
+
   under = grid.index_at(@pointer_x + @scroll)
 
   // A dragged tab is held by the place where it would land, unless it has left its own and the
@@ -331,6 +572,8 @@ pub fn View.anchor(self, row: Row, closing: TabId? = none) -> Anchor? {
 // Returns an anchor that keeps the place where a dragged tab would land, by holding what it last
 // passed on its way there.
 fn View.hold_place(self, row: Row, landing: Landing, closing: TabId?) -> Anchor {
+  proved require landing.is_allowed(row)
+
   (from, to) = (landing.from, landing.to)
   if not landing.is_move(row) { return @hold(row, from, closing, by_header: false) }
   if to >= from
@@ -357,19 +600,28 @@ fn View.hold(self, row: Row, at: Int, closing: TabId?, by_header: Bool) -> Ancho
   Anchor { edge, x: offset(@left(row, at)) }
 }
 
-// Returns the index that a tab has in the layout, and its left edge on the screen.
+// Returns the index that a tab has in the order that's shown, counting the hidden tabs too, and its
+// left edge on the screen.
 pub fn View.drawn_at(self, row: Row, at: Int) -> (Int, Int) {
   require 0 <= at < row.tabs.size
   proved require @is_dragging_within(row)
   claim 0 <= result.0 < row.tabs.size
+  claim result.0 == if @landing(row) is some(landing) { landing.index_after(at) } else { at }
   claim (row.tabs[result.0].section is :pinned) == (row.tabs[at].section is :pinned)
 
   landing = @landing(row) else return (at, @left(row, at))
   if at == landing.from { return (landing.to, landing.x - @scroll) }
-  among_others = if at < landing.from { at } else { at - 1 }
-  slot = if among_others < landing.to { among_others } else { among_others + 1 }
+  slot = landing.index_after(at)
   shown = landing.arrangement(row)
   (slot, Grid { ..@grid(row), outline: shown.outline }.left(slot) - @scroll)
+}
+
+// Turns an index in the layout into one that counts the hidden tabs too, as `drawn_at` does.
+pub spec fn View.nth_shown(self, row: Row, index: Int) -> Int {
+  opaque
+  if not @is_dragging_within(row) { return 0 }
+  landing = @landing(row) else return row.outline.nth_shown(index)
+  landing.arrangement(row).outline.nth_shown(index)
 }
 
 // Whether all of the active tab is in view, or its start if it's wider than the strip.
@@ -384,6 +636,7 @@ fn View.scroll_to_active(self, row: Row) -> Offset {
   claim every at, tab in row.tabs {
     if row.active == tab.id {
       0 <= grid.left(at) - result <= max(@width - grid.width(at), 0)
+        and if grid.right(at) - grid.start(at) <= @width { result <= grid.start(at) }
     }
   }
 
