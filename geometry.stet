@@ -131,7 +131,6 @@ pub proof fn places_are_apart(grid: Grid) {
     grid.outline.hidden.has(at) or grid.right(at) <= grid.content_width()
   } by {
     places_follow_on(grid, at)
-    places_are_in_order(grid, at + 1, count)
   }
 }
 

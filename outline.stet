@@ -106,8 +106,6 @@ pub proof fn shown_tabs_are_in_order(outline: Outline, tabs: [Tab], shown: [Tab]
   require every n, tab in shown { tab == tabs[outline.nth_shown(n)] }
   require pinned_come_first(tabs) and groups_are_whole(tabs)
   claim pinned_come_first(shown) and groups_are_whole(shown)
-
-  shown_indexes_rise(outline)
 }
 
 pub proof fn shown_indexes_rise(outline: Outline) {

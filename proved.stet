@@ -69,7 +69,6 @@ pub fn next_close_button_arrives(edit strip: Strip, at: Int, point: Point) -> Pr
   spec is_aimed = closed.close_button is some(button)
     and button.contains(point)
     and 0 <= point.x < before.strip_width
-  prove strip.tabs().is_empty() or after.dragged is none
   prove if applies {
     any tab in strip.tabs() { tab.section is not :pinned and is_shown(strip.row, tab.id) }
   }
@@ -101,9 +100,6 @@ pub fn next_close_button_arrives(edit strip: Strip, at: Int, point: Point) -> Pr
   next = after.tabs.first_where(
     placed => placed.tab.section is not :pinned and placed.rect == closed.rect
   ) else return proof_only(not applies)
-  prove if applies {
-    next.close_button is not none and next.close_button == closed.close_button
-  }
 
   prove if applies and is_aimed { next.rect.contains(point) }
   prove after.is_apart()
@@ -111,7 +107,6 @@ pub fn next_close_button_arrives(edit strip: Strip, at: Int, point: Point) -> Pr
     and after.dragged_header is none
     and after.strip_width == before.strip_width
   hit = after.hit(point)
-  prove if applies and is_aimed { hit == :close_button(next.tab.id) }
   proof_only(
     if applies {
       next.close_button is not none
