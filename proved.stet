@@ -123,6 +123,7 @@ pub fn header_stays_put(edit strip: Strip, group: GroupId, point: Point) -> Proo
 
   before = strip.layout()
   was = before.headers.first_where(header => header.group == group) else return proof_only(true)
+  spec held = strip.view.tab_width(strip.row)
   if not was.is_collapsed {
     strip.collapse(group, :pointer)
   } else if strip.is_in_spree() {
@@ -142,6 +143,15 @@ pub fn header_stays_put(edit strip: Strip, group: GroupId, point: Point) -> Proo
   }
 
   prove stays
+  prove strip.view.tab_width(strip.row) == held
+  prove every placed in after.tabs {
+    every other in before.tabs {
+      if other.tab.id == placed.tab.id {
+        (placed.tab.section is :pinned) == (other.tab.section is :pinned)
+      }
+    }
+  }
+
   prove holds_widths
   spec is_aimed = was.rect.contains(point) and 0 <= point.x < before.strip_width
   hit = after.hit(point)

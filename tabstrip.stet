@@ -180,13 +180,17 @@ pub fn Strip.layout(self) -> Layout {
     }
   }
 
+  // So is its header, if it has one and both fit.
   claim every at, tab in @tabs() {
     if @view.is_idle()
         and @view.follows_active
         and @view.follows_header
         and @active() == tab.id
         and @view.header_left(@row, at) is some(x) {
-      x >= 0 or @view.left(@row, at) + @view.tab_width(@row) - x > @view.width
+      spec both = @view.metrics.header_width + @view.metrics.gap + @view.tab_width(@row)
+      both > @view.width or any header in result.headers {
+        tab.section == :grouped(header.group) and header.rect.x == x >= 0
+      }
     }
   }
 
@@ -490,6 +494,9 @@ fn Strip.set_collapsed(edit self, group: GroupId, is_collapsed: Bool, holds: Boo
   @row.set_collapsed(group, is_collapsed)
   if is_collapsed == was_collapsed { return }
   if @row.active != was_active { @view.show_active_later() }
+
+  // The group still has a header to hold.
+  prove @row.first_of(group) is some(first) and @row.outline.headers.has(first)
   if holds { @view.hold_header(@row, group, x, tab_width) } else { @view.end_gesture(@row) }
 }
 

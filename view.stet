@@ -190,6 +190,19 @@ fn View.layout_in_drag(self, row: Row, landing: Landing) -> Layout {
     }
   }
 
+  prove every n, placed in layout.tabs {
+    every i, tab in row.tabs {
+      if tab.id == placed.tab.id {
+        @drawn_at(row, i).0 == @nth_shown(row, n) and @drawn_at(row, i).1 == placed.rect.x
+      }
+    }
+  }
+
+  prove every placed in layout.tabs {
+    placed.rect.width
+      == if placed.tab.section is :pinned { @metrics.pinned_width } else { @tab_width(row) }
+  }
+
   prove draws_shown_tabs(row, layout)
   prove @draws_as_told(row, layout)
   prove layout.is_apart()
