@@ -4,10 +4,11 @@ import ./geometry { Grid, places_are_in_order, places_follow_on }
 import ./limits { Offset }
 import ./outline { Outline }
 import ./row { Row }
-import ./sections { group_around, groups_are_whole, pinned_come_first }
+import ./sections { groups_are_whole, pinned_come_first }
 import ./tab { GroupId, Section, Tab, ids_differ }
 
-// Where a dragged tab's left edge is in the row, and the move that dropping it would make.
+// Where a dragged tab's left edge is in the row, and the move that dropping it would make. The tab
+// is loose instead if it has landed apart from the rest of `section`.
 pub data Landing { x: Offset, from: Int, to: Int, section: Section }
 
 // Whether a drop would change anything.
@@ -125,8 +126,8 @@ pub fn land(row: Row, grid: Grid, from: Int, wanted: Int) -> Landing {
   Landing { ..best, x }
 }
 
-// Returns the place at index `to` that's just after a header or the one that isn't, if it's
-// allowed.
+// Returns a place at index `to`, unless it isn't allowed. That's the one just after a header if
+// `is_past_header`, and otherwise the one that's before any header.
 fn place(row: Row, grid: Grid, from: Int, to: Int, is_past_header: Bool) -> Landing? {
   require 0 <= from < row.tabs.size and 0 <= to < row.tabs.size
   proved require identical(grid.outline, row.outline) and not row.outline.hidden.has(from)

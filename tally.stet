@@ -48,7 +48,7 @@ pub fn Tally.has(self, at: Int) -> Bool {
 
 pub fn Tally.total(self) -> TabCount { @before(@size) }
 
-// Returns the index of the mark that has `n` before it, or of the unmarked index that has.
+// Returns the nth of the marked indexes before `end`, or of the unmarked ones, counting from 0.
 pub spec fn Tally.nth(self, n: Int, is_marked: Bool, end: Int) -> Int {
   opaque
 
@@ -61,6 +61,7 @@ pub spec fn Tally.nth(self, n: Int, is_marked: Bool, end: Int) -> Int {
   if @rank(end - 1, is_marked) <= n { end - 1 } else { @nth(n, is_marked, end - 1) }
 }
 
+// How many of the indexes before this one are marked, or how many are unmarked.
 pub spec fn Tally.rank(self, at: Int, is_marked: Bool) -> Int {
   if not 0 <= at <= @size { 0 } else if is_marked { @before(at) } else { at - @before(at) }
 }

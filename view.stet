@@ -9,7 +9,7 @@ import ./limits { Offset, offset }
 import ./outline { shown_indexes_rise, shown_tabs_are_in_order }
 import ./row { Row, is_shown }
 import ./sections { groups_are_whole, pinned_come_first, starts_group }
-import ./tab { GroupId, TabId, index_of, is_open }
+import ./tab { GroupId, TabId, index_of }
 
 // A gesture holds the unpinned tabs at the width that they had when it began.
 type Gesture = idle | spree(TabWidth) | drag(Drag)
