@@ -30,65 +30,109 @@ tab 1 is at 0, 240 wide
 tab 2 is at 242, 240 wide
 ```
 
-demo/main.stet is a fuller example, which draws a strip as text. Run it with `stet run demo/main.stet`.
+demo/main.stet is a fuller example, which draws a strip as text, with a group that collapses. Run it with `stet run demo/main.stet`.
 
 ## Calls
 | Call | What it does |
 |-|-|
 | `Strip.new(width, metrics)` | Makes an empty strip. `Metrics` has the sizes, all with defaults. It's a panic to give sizes that contradict each other, such as a `min_width` above the `max_width`. |
-| `layout()` | Returns each tab in order with its rectangle and close button, the `scroll` offset, the `content_width` and `strip_width`, and the `active` and `dragged` tabs. The rectangles are already scrolled, so they're in the pointer's coordinates. Clip them to the strip. |
-| `layout().hit(point)` | Says which tab or close button is at a point. Outside the strip, there's none. |
-| `tabs()`, `active()`, `is_in_spree()` | Read the state without laying it out. |
+| `layout()` | Returns the `tabs` that aren't hidden, in order, with their rectangles and close buttons, and the groups' `headers`. It also has the `scroll` offset, the `content_width` and `strip_width`, the `active` and `dragged` tabs, and any `dragged_header`. The rectangles are already scrolled, so they're in the pointer's coordinates. Clip them to the strip. |
+| `layout().hit(point)` | Says which tab, close button or header is at a point. Outside the strip, there's none. |
+| `tabs()`, `active()`, `is_collapsed(group)`, `is_in_spree()` | Read the state without laying it out. `tabs()` includes the hidden ones. |
 | `open(opener, focus)` | Opens a tab and returns its id. It goes after its opener and the descendants that directly follow that, in the opener's group. With no opener, it goes at the end. |
 | `preview(opener)` | Opens a temporary tab in the place of the last one. The result names the tab that it `replaced`, whose contents you should discard. |
 | `mark_edited(id)`, `keep(id)` | Make an ordinary tab of a preview. |
-| `activate(id)` | Makes a tab active, and scrolls to it. While a tab is pressed, the scroll waits for the release. In a spree, it waits if the tab was active already. |
+| `activate(id)` | Makes a tab active, expands its group, and scrolls to it. While a tab is pressed, the scroll waits for the release. In a spree, it waits if the tab was active already. |
 | `close(id, by)` | Closes a tab. Pass `:pointer` for a click or a tap on that tab, and `:command` for anything else. |
 | `set_section(id, section)` | Makes a tab `:pinned`, `:grouped(GroupId { number })` or `:loose`. |
-| `move(id, to)` | Moves a tab as near to an index as it may go. |
+| `move(id, to)` | Moves a tab as near to an index of `tabs()` as it may go. |
+| `collapse(group, by)`, `expand(group, by)` | Hide or show a group's tabs. Pass `:pointer` for a click or a tap on its header, and `:command` for anything else. |
 | `start_drag(id, point)`, `drop()`, `cancel_drag()` | Drag a tab. You can call the first two on every press and release. If that includes a press on a close button, call `close` before `drop`, which may scroll the tab from under the pointer. |
 | `pointer_moved(point)`, `pointer_left()` | Report the pointer. On a touch screen, call `pointer_left` a moment after the last tap. |
 | `resize(width)`, `scroll_by(distance)` | Report the window and the wheel. |
 
-A call that acts on a tab fails with `NotOpen` if that has closed.
+A call that acts on a tab fails with `NotOpen` if that has closed. `collapse` and `expand` fail with a `GroupError`: `:no_headers`, `:no_such_group`, or `:hides_every_tab` if no tab would be left to be active.
 
-Each call takes time in proportion to the number of tabs. With 10,000 of them, a layout takes 100 to 200 µs, and a move about 20. An open takes about 20 µs if the tabs are unrelated, and about 350 if they all descend from its opener. test/large.stet measures these, and test/growth.stet checks the proportion.
+Each call takes time in proportion to the number of tabs. With 10,000 of them, a layout takes 100 to 200 µs, and a move about 20. An open takes about 20 µs if the tabs are unrelated, and about 350 if they all descend from its opener. With headers and 1,000 groups, an open takes about 150, and so does a collapse. test/large.stet measures these, and test/growth.stet checks the proportion.
+
+## Headers and collapsing
+Groups have no headers until you set the metrics' `header_width`. Each then has one just before its first tab, which is where to draw its name. A collapsed group shows only that:
+
+```stet
+import ui/tabstrip { GroupId, Metrics, Point, Strip }
+
+fn main() {
+  var strip = Strip.new(600, Metrics { header_width: 48 })
+  for _ in 0..2 { strip.set_section(strip.open(), :grouped(GroupId { number: 7 })) }
+  _ = strip.open()
+
+  if strip.layout().hit(Point { x: 20, y: 16 }) is some(:header(group)) {
+    strip.collapse(group, by: :pointer)
+  }
+
+  layout = strip.layout()
+  for header in layout.headers {
+    Console.print("group {header.group.number} is collapsed: {header.is_collapsed}")
+  }
+
+  Console.print("{layout.tabs.size} of {strip.tabs().size} tabs are drawn")
+}
+```
+```
+group 7 is collapsed: true
+1 of 3 tabs are drawn
+```
+
+The active tab is never hidden. Collapsing its group activates the nearest shown tab, and anything else that would hide it expands the group. So read each header's `is_collapsed`, and don't keep a copy of it.
+
+A dragged tab joins a group just after its header, and is outside it just before. It passes a collapsed group in one step. A group's only tab takes its header along, so draw the `dragged_header` on top, as you do the `dragged` tab.
 
 ## Closing sprees
-A close by the pointer starts a spree. The tabs keep their widths, and the next one takes the closed one's place. At the end of the row the tabs slide right instead, so `scroll` can be negative or past its usual limit until the spree ends.
+A close by the pointer starts a spree. The tabs keep their widths, and the next shown one takes the closed one's place, with the row sliding past any header. At the end of the row the tabs slide right instead, so `scroll` can be negative or past its usual limit until the spree ends. Closing a hidden tab always counts as a command.
 
-It ends when the pointer strays more than `slack` from the strip, the strip changes width or empties, a tab opens in the foreground or as a preview, or a tab is moved, is dropped in a new place or has its section set. `pointer_left` ends it too. A press and release doesn't, though `is_in_spree()` is false while the tab is pressed.
+A collapse by the pointer starts a spree too. In a spree, a header that the pointer collapses or expands stays where it is, so a second click reaches it.
+
+A spree ends when the pointer strays more than `slack` from the strip, the strip changes width or empties, a tab opens in the foreground or as a preview, a tab is moved, is dropped in a new place or group or has its section set, or a command collapses or expands a group. `pointer_left` ends it too. A press and release doesn't, though `is_in_spree()` is false while the tab is pressed.
 
 ## What's proved
 The tabs:
 - Pinned tabs come first and each group is contiguous, even in the order that's shown during a drag.
-- If any tab is open, an open tab is active. Only `open`, `preview`, `activate`, `start_drag` and `close` change which.
+- If any tab is open, an open tab is active, and it isn't hidden. Only `open`, `preview`, `activate`, `start_drag`, `close` and `collapse` change which.
 - A new tab remembers the opener that it was given, if that's open or has a link that is, and never has any other. A link that's followed within the preview gets the preview's opener instead.
-- Closing a tab removes just that one. If it was active, a sibling becomes active, or else its opener, or else the right neighbor, or else the left. Otherwise the active tab stays.
+- Closing a tab removes just that one. If it was active, a sibling becomes active, or else its opener, or else the nearest shown tab on the right, or else on the left. A shown sibling comes before a hidden one, and a hidden neighbor is only picked if no tab is shown. If it wasn't active, the active tab stays.
 - Once a tab has been edited, or is otherwise not a preview, nothing but closing it takes it away. There's at most one preview, and it only goes if it's closed or a new one takes its place.
-- A call that adds, keeps, moves or regroups a tab leaves the others as they were, in the same order. No other call but `close` changes the tabs. A drop leaves them in the order that was shown.
+- A call that adds, keeps, moves or regroups a tab leaves the others as they were, in the same order. No other call but `close` and `collapse` changes the tabs. A drop leaves them in the order that was shown.
 - A call that fails changes nothing.
 
+Collapsing:
+- Collapsing or expanding never closes, reorders or regroups a tab. The only change to a tab is that collapsing keeps a preview in the group.
+- Each call fails just when there are no headers, there's no such group, or a collapse would hide every tab. If the group is that way already, nothing changes. Otherwise just that group collapses or expands, and any drag ends.
+- Collapsing the active tab's group activates the nearest shown tab on the right, or else on the left.
+- No other call collapses a group, and one expands by itself just when it would hide the active tab or has lost its last. A drop never puts a tab in a collapsed group.
+
 The layout:
-- Every tab is drawn, and outside a drag, in order. None overlap, apart from one that's being dragged.
-- `hit` gives a tab or close button that's drawn at the point, and the dragged tab before any other. It gives none only if there's none, or the point is outside the strip.
-- With no spree or drag, the row hasn't scrolled past either end. The active tab is then in view, unless `scroll_by` has been called since it last became active or was passed to `activate`.
+- A tab is drawn just when its group isn't collapsed, and outside a drag, in order. No tabs or headers overlap, apart from the `dragged` tab and the `dragged_header`.
+- Outside a drag, each group has one header, a gap before its first tab, unless the header width is 0. A header always has that width and the strip's height, and says whether its group is collapsed.
+- `hit` gives a tab, close button or header that's drawn at the point, and what's dragged before any other. It gives none only if there's none, or the point is outside the strip.
+- With no spree or drag, the row hasn't scrolled past either end. The active tab is then in view, unless `scroll_by` has been called since it last became active or was passed to `activate`. So is its header, if it's a group's first tab and both fit.
 
 Sprees:
-- A close by the pointer changes no tab's width. If the tab was unpinned and another unpinned tab is left, a close button arrives exactly where its own was drawn, and `hit` finds it at any point of it that's inside the strip. That holds in the middle of a drag too.
+- Closing a shown tab by the pointer changes no tab's width. If the tab was unpinned and another unpinned tab is shown afterwards, the next one's close button arrives exactly where its own was drawn, and `hit` finds it at any point of it that's inside the strip. That holds in the middle of a drag too.
+- A collapse by the pointer changes no tab's width, and nor does an expand by the pointer in a spree. The header stays where it was drawn, and `hit` finds it there.
 - A spree starts and ends just as the section above says.
-- No call changes the unpinned tabs' width while a spree or a drag goes on, or one leads to the other. In a spree, a press and release with no move between them leaves every tab drawn as it was.
-- In a spree with no tab pressed, the tab under the pointer doesn't move when another opens in the background, or is closed by a command. If the pointer is beside the row, those don't scroll it. Nor does closing the only unpinned tab that's left.
-- While a spree or a drag goes on, no call but `open`, `close`, `activate` and `scroll_by` scrolls the row.
+- No call changes the unpinned tabs' width while a spree or a drag goes on, or one leads to the other. In a spree, a press and release of a shown tab, with no move between them, leaves every tab drawn as it was.
+- In a spree with no tab pressed, the tab or header under the pointer doesn't move when another tab opens in the background, or is closed by a command. If the pointer is beside the row, those don't scroll it. Nor does closing the only unpinned tab that's left.
+- While a spree or a drag goes on, no call but `open`, `close`, `activate`, `scroll_by`, `collapse` and `expand` scrolls the row.
 - A click never moves a tab. Once one is pressed, only `pointer_moved` and `scroll_by` can pull it half of its width from its place, and short of that a drop changes no tab.
 
 Whatever its ids, indexes and metrics, a call can reach no panic but `out_of_room` in limits.stet. That's called at three limits: 2^27 open tabs, 2^63 tabs ever opened, and a position 2^60 pixels away. No claim says that it's only called there. The rules above are about calls that return.
 
 ## What's only tested
 - Where new and rearranged tabs go, whether an opener that has gone without a trace is remembered, and which sibling is picked, are compared with a plain model. Another test checks that no family is split, so long as no tab is rearranged and no preview is replaced by an unrelated one.
-- Examples and long random sessions cover the rest of dragging: how the tab follows the pointer, which group it's dropped in, what cancels a drag, and that it stays put as other tabs open and close.
+- Where a dragged tab is drawn and where it lands, in which group, are compared with a model that tries every place.
+- Examples and long random sessions cover the rest of dragging: which headers are drawn and which one comes along, what cancels a drag, and that the tab stays put as others open and close.
 - They also cover the rest of scrolling: how far the row goes, that every tab can be reached, and which scrolls leave the active tab behind.
-- The same tests check that tabs at rest share the strip's width, and that after a tap with no `pointer_moved`, the pointer counts as being on that tab.
+- The same tests check that tabs at rest share the strip's width, and that after a tap with no `pointer_moved`, the pointer counts as being on that tab or header. Which `GroupError` a call fails with is only tested too.
 
 ## What's checked at run time
 The three limits above are, and so is that the coordinates and sizes you pass fit in 32 bits, that no size is negative, and that your `Metrics` don't contradict each other. Each of those is a panic.
