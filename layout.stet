@@ -148,6 +148,9 @@ pub fn lay_out(
   var placed = List<PlacedTab>(), headers = List<PlacedHeader>(), x = -scroll
   placed.reserve(tabs.size)
   metrics = grid.metrics
+
+  // Asking these once keeps a row with no headers from paying for them at each tab.
+  (any_hidden, any_headers) = (grid.outline.hidden.total() > 0, grid.outline.has_headers)
   for at, tab in tabs {
     invariant x == grid.start(at) - scroll
     invariant if placed.is_empty() and headers.is_empty() {
@@ -185,8 +188,8 @@ pub fn lay_out(
     }
 
     proof places_follow_on(grid, at)
-    is_hidden = grid.outline.hidden.has(at)
-    if grid.outline.headers.has(at) and tab.section is :grouped(group) {
+    is_hidden = any_hidden and grid.outline.hidden.has(at)
+    if any_headers and grid.outline.headers.has(at) and tab.section is :grouped(group) {
       rect = Rect { x, y: 0, width: metrics.header_width, height: metrics.height }
       headers.push(PlacedHeader { group, rect, is_collapsed: is_hidden })
       x += grid.header_room()
