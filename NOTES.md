@@ -1,7 +1,7 @@
 # Notes
 
 ## Open questions
-- **Should a group's only tab be able to land just before another group's header?** With its own header, it would be drawn there exactly where it would be as that group's first tab. That's a tie, so it takes the right one, and joins the group. The exception is a tab that's already there and is pulled left, which stays, since it would otherwise join a group that it's being pulled away from. The alternative is to choose by which side of that position it's pulled to.
+- **Where should a moved group go if its index is inside another group?** The ticket doesn't say, and rule 2 keeps it from landing there. It goes to that group's nearer end, and the right one on a tie, as a tab does when its section is set. So a move by one index may leave it where it is. The alternative is to always go on past that group.
 
 ## Rules that must always hold
 1. My pinned tabs always come first.
@@ -12,6 +12,8 @@
 6. Tabs and headers are drawn in order and don't overlap, apart from what I'm dragging, and I can scroll to any of them.
 7. A click never lands on something that's out of view, and never moves a tab.
 8. Collapsing or expanding never closes, reorders or regroups a tab.
+9. A group that I move has the same tabs as before, in the same order.
+10. Moving a group leaves my other tabs in the order that they had.
 
 ## Other rules that a user would notice
 - The first tab is active even if it opens in the background.
@@ -22,11 +24,14 @@
 - The sibling or neighbor that becomes active is the nearest on the right, or else on the left. A shown sibling comes before a hidden one, and either before the opener, even if that's shown. A hidden neighbor is only picked if no tab is shown.
 - A tab is never both pinned and grouped. Setting its section moves it to the nearest place that's allowed, and to the right on a tie.
 - A moved or dropped tab is never pinned or unpinned by that. It joins a group if it lands between two members, and leaves its own if it lands apart from the rest. A group's only tab takes the group along.
+- A moved group's first tab gets the index that's asked for, counting the hidden tabs, or else the nearest that's after the pinned tabs and not inside another group. A negative index counts as 0, and one that's too large puts the group at the end. Its tabs keep their openers, it stays collapsed if it was, and the same tab stays active. It needs no headers, and only fails if there's no such group.
+- Moving a group ends a spree, cancels a drag, keeps a preview that's in it, and scrolls to the active tab if that's in it, even if the group is at that index already.
 - With a header width above 0, each group has a header of that width just before its first tab. It goes with the group's last tab, and the group is then no longer collapsed. A group can't be dragged by its header.
 - A collapsed group shows only its header. Its tabs are still open and listed, but aren't drawn or hit, and take no room. Collapsing keeps a preview that's in the group.
 - Collapsing or expanding fails if there are no headers or no such group. Asking for the state that a group has does nothing, even to a spree or a drag.
 - Collapsing the active tab's group activates the nearest shown tab on the right, or else on the left, and fails if there's none. Whenever else the active tab would be hidden, its group expands. Any other tab that opens in or is put in a collapsed group is hidden.
 - A dragged tab lands in the allowed place that would draw it nearest to where it's pulled, and the right one on a tie. A pull of less than half its width changes nothing. Just after an expanded header it's that group's first tab, and just before a header it's outside that group. It passes a collapsed group in one step, and never joins it, though `move` can put it there.
+- A group's only tab would be drawn at the same position just before an expanded header and just after it, so the side that it's pulled to decides. To the left of that position, it lands before the header and keeps its own group. At it exactly, or to its right, it joins. A pull of less than half its width still changes nothing.
 - The header of a group's only tab follows the pointer with that tab, and goes if the tab would join another group. A drop that only changes a tab's group counts as a drop in a new place.
 - A new preview has a new id, and keeps the old one's place and group, whatever opened it. If the old preview opened it, it inherits that one's opener. So a preview can be left among another tab's links, and even in their group. That tab's later links then open before it, as they do if the user moves a stranger there.
 - Moving a preview or setting its section keeps it. Clicking it doesn't. Saving or undoing an edit doesn't make a tab a preview again.
