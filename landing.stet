@@ -88,7 +88,8 @@ pub fn Landing.arrangement(self, row: Row) -> Arrangement {
 }
 
 // Pulls a tab towards a position. It stays among the pinned tabs or among the rest, and lands in
-// the nearest place, or the right one on a tie.
+// the nearest place, or the right one on a tie. A group's only tab has the same position on both
+// sides of an expanded header, and takes the left one if it's pulled to the left of that.
 pub fn land(row: Row, grid: Grid, from: Int, wanted: Int) -> Landing {
   require 0 <= from < row.tabs.size and -(3 << 60) <= wanted <= 3 << 60
   proved require identical(grid.outline, row.outline) and not row.outline.hidden.has(from)
@@ -116,7 +117,8 @@ pub fn land(row: Row, grid: Grid, from: Int, wanted: Int) -> Landing {
     next = place(row, grid, from, number / 2, number % 2 == 1) else continue
     gain = (wanted - best.x).abs() - (wanted - next.x).abs()
     if gain < 0 { break }
-    if gain > 0 or pull > 0 { best = next }
+    tie_goes_left = next.x == best.x and wanted < next.x
+    if gain > 0 or tie_goes_left == (pull < 0) { best = next }
   }
 
   proof places_follow_on(grid, from)

@@ -124,6 +124,51 @@ test "a group's only tab doesn't join the next group by being pulled away from i
   expect sketch(strip) == "g8:1* g7:2 g7:3 4 5"
 }
 
+test "a group's only tab lands before a header or joins it, by the side that it's pulled to" {
+  (x, order, drawn, tab_width) = each(
+    (150, "1 g8:5* g7:2 g7:3 4", "1@0 H8@100 5@150 H7@250 2@300 3@400 4@500", 98),
+    (159, "1 g8:5* g7:2 g7:3 4", "1@0 H8@100 5@150 H7@250 2@300 3@400 4@500", 98),
+    (160, "1 g7:5* g7:2 g7:3 4", "1@0 H7@110 5@160 2@270 3@380 4@490", 108),
+    (161, "1 g7:5* g7:2 g7:3 4", "1@0 H7@110 5@160 2@270 3@380 4@490", 108),
+  )
+
+  var strip = the_five()
+  strip.set_section(tab(5), group(8))
+  expect picture(strip).ends_with(" 5@500") and width(strip) == 98
+  strip.start_drag(tab(5), Point { x: 510, y: 16 })
+  strip.pointer_moved(Point { x, y: 16 })
+  strip.drop()
+  expect sketch(strip) == order and picture(strip) == drawn and width(strip) == tab_width
+}
+
+test "the side decides for a pull to the right too" {
+  (distance, order) = each((99, "2 g8:1* g7:3 4 5"), (100, "2 g7:1* g7:3 4 5"))
+  var strip = the_five()
+  strip.set_section(tab(2), :loose)
+  strip.set_section(tab(1), group(8))
+  pull(edit strip, tab(1), distance)
+  strip.drop()
+  expect sketch(strip) == order
+}
+
+test "a group's only tab can be pulled before a header that starts the row" {
+  var strip = the_five()
+  strip.close(tab(1), :command)
+  strip.set_section(tab(5), group(8))
+  pull(edit strip, tab(5), -900)
+  strip.drop()
+  expect sketch(strip) == "g8:5* g7:2 g7:3 4"
+}
+
+test "a group's only tab that's just before a header joins it once it's pulled half its width" {
+  (distance, section) = each((0, 8), (48, 8), (49, 7))
+  var strip = the_five()
+  strip.set_section(tab(1), group(8))
+  pull(edit strip, tab(1), distance)
+  strip.drop()
+  expect sketch(strip) == "g{section}:1* g7:2 g7:3 4 5"
+}
+
 test "a link that opens before a header doesn't take a dragged tab out of that group" {
   var strip = the_five()
   strip.move(tab(5), 0)

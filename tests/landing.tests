@@ -85,9 +85,12 @@ test "a dragged tab lands in the nearest allowed place, however far it's pulled"
     for wanted in -9..strip.layout().content_width + 9 {
       distance = wanted - placed.rect.x
 
-      // NOTES.md has the exception for a pull to the left. On a tie, the first one here wins.
-      open = all[..if distance < 0 { own + 1 } else { all.size }].reversed()
-      nearest = open.min_by(place => (place.x - wanted).abs()) else panic("there's its own place")
+      // Of two positions that are equally near, the right one wins. If it has a place on each side
+      // of a header, the side of it that the tab is pulled to decides.
+      x = all.map(place => place.x).min_by(other => ((other - wanted).abs(), -other))
+        else panic("there's its own place")
+      there = all.filter(place => place.x == x)
+      nearest = there[if wanted < x { 0 } else { there.size - 1 }]
       expected = if 2 * distance.abs() < placed.rect.width { all[own] } else { nearest }
 
       var dragging = copy strip
