@@ -5,7 +5,7 @@ import ./limits { max_tabs, out_of_room }
 import ./lineage { Lineage }
 import ./outline { Outline, may_be_collapsed }
 import ./placement { place_for_new }
-import ./sections { groups_are_whole, nearest_fit, pinned_come_first }
+import ./sections { groups_are_whole, nearest_fit, pinned_come_first, span }
 import ./succession { heir, is_nearest_shown, is_rightful_heir, nearest_shown }
 import ./tab { GroupError, GroupId, Section, Tab, TabId, ids_differ, index_of, is_open }
 
@@ -220,6 +220,15 @@ pub fn Row.move(edit self, from: Int, to: Int, section: Section) {
   landed = sections.move(edit @tabs, from, to, section)
   @tabs[landed].is_preview = false
   @outline = @outline.updated(@tabs, @active)
+}
+
+// Moves a group, keeps any preview that's in it, and returns the index of its first tab.
+pub fn Row.move_group(edit self, group: GroupId, to: Int) -> Int fails GroupError {
+  (start, end) = span(@tabs, :grouped(group)) else fail :no_such_group(group)
+  if @tabs.find_where(tab => tab.is_preview) is some(at) and start <= at < end { @keep(at) }
+  landed = sections.move_group(edit @tabs, start, end, to)
+  @outline = @outline.updated(@tabs, @active)
+  landed
 }
 
 // Collapses or expands a group. If that would hide the active tab, the nearest shown tab takes

@@ -83,7 +83,7 @@ pub fn nearest_fit(tabs: [Tab], slot: Int, section: Section) -> Int {
 }
 
 // Returns the slots before a group's first member and after its last.
-fn span(tabs: [Tab], group: Section) -> (Int, Int)? {
+pub fn span(tabs: [Tab], group: Section) -> (Int, Int)? {
   first = try tabs.find_where(tab => tab.section == group)
   last = try tabs.find_last_where(tab => tab.section == group)
   (first, last + 1)
@@ -115,6 +115,18 @@ pub fn move(edit tabs: List<Tab>, from: Int, to: Int, wanted: Section) -> Int {
   slot = if tab.section is :pinned { to.clamp(0, pinned) } else { to.clamp(pinned, tabs.size) }
   section = if fits(tabs, slot, wanted) { wanted } else { group_around(tabs, slot) else :loose }
   insert(edit tabs, slot, Tab { ..tab, section })
+  slot
+}
+
+// Moves the group that's between two slots as near to index `to` as it may go, and returns where
+// its first tab landed.
+pub fn move_group(edit tabs: List<Tab>, start: Int, end: Int, to: Int) -> Int {
+  require 0 <= start < end <= tabs.size
+
+  members = copy tabs[start..end]
+  tabs.remove_range(start, end)
+  slot = nearest_fit(tabs, to.clamp(0, tabs.size), members[0].section)
+  tabs.replace_range(slot, slot, members)
   slot
 }
 

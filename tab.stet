@@ -22,7 +22,7 @@ NotOpen is Shown {
   fn text(self) -> Text { "tab {@id.number} isn't open" }
 }
 
-// Why a group can't be collapsed or expanded.
+// Why a group can't be moved, collapsed or expanded.
 pub type GroupError =
   | no_headers  // The header width is 0.
   | no_such_group(GroupId)

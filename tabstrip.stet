@@ -430,6 +430,18 @@ pub fn Strip.move(edit self, id: TabId, to: Int) fails NotOpen {
   @view.after_placing(@row, id)
 }
 
+// Moves a whole group, and returns the index that its first tab got. That's the nearest to `to`
+// that's after the pinned tabs and not inside another group. It keeps any preview in the group.
+pub fn Strip.move_group(edit self, group: GroupId, to: Int) -> Int fails GroupError {
+  landed = @row.move_group(group, to)
+  @view.end_gesture(@row)
+  if @row.tabs.any(tab => @row.active == tab.id and tab.section == :grouped(group)) {
+    @view.show_active(@row)
+  }
+
+  landed
+}
+
 // Hides a group's tabs, and keeps any preview among them. If one of them is active, the nearest
 // shown tab takes over. If the pointer did it, a spree begins, and the header stays where it is.
 pub fn Strip.collapse(edit self, group: GroupId, by: Cause) fails GroupError {
