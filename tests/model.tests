@@ -148,8 +148,23 @@ fn Model.move(edit self, at: Int, to: Int) {
   @tabs.insert(slot, best)
 }
 
+// Returns the index of the group's first tab, or none if there's no such group.
+fn Model.move_group(edit self, id: GroupId, to: Int) -> Int? {
+  members =
+    @tabs.filter(one => one.section == :grouped(id)).map(one => Tab { ..one, is_preview: false })
+  first = try members.first()
+  @tabs.retain(one => one.section != :grouped(id))
+  slot = @nearest_slot(first, to)
+  for i, one in members { @tabs.insert(slot + i, one) }
+  slot
+}
+
+fn move_group(edit strip: Strip, id: GroupId, to: Int) -> Int? {
+  some(strip.move_group(id, to)) catch :no_such_group(_) { none }
+}
+
 test "a strip agrees with the model" (seed: u32) {
-  (header_width, steps, kinds) = each((0, 60, 12), (48, 120, 19))
+  (header_width, steps, kinds) = each((0, 65, 13), (48, 126, 20))
   var rng = random.new(seed), strip = Strip.new(600, Metrics { header_width }), model = Model {}
   for _ in 0..steps {
     // An opener may be open, closed or not given out yet.
@@ -176,7 +191,7 @@ test "a strip agrees with the model" (seed: u32) {
         strip.close(model.tabs[at].id, :pointer)
         model.close(at)
       }
-      7 | 12 => {
+      7 | 13 => {
         strip.activate(model.tabs[at].id)
         strip.close(model.tabs[at].id, :command)
         model.active = model.tabs[at].id
@@ -188,13 +203,17 @@ test "a strip agrees with the model" (seed: u32) {
         strip.set_section(model.tabs[at].id, section)
         model.set_section(at, section)
       }
-      13 | 14 => {
+      12 => {
+        (id, to) = (GroupId { number: 1 + rng.below(3) }, rng.below(model.tabs.size + 2) - 1)
+        expect move_group(edit strip, id, to) == model.move_group(id, to)
+      }
+      14 | 15 => {
         section = group(1 + rng.below(3))
         strip.set_section(model.tabs[at].id, section)
         model.set_section(at, section)
       }
-      15..=18 => {
-        (id, is_collapsed) = (GroupId { number: 1 + rng.below(3) }, kind < 18)
+      16..=19 => {
+        (id, is_collapsed) = (GroupId { number: 1 + rng.below(3) }, kind < 19)
         expect set_collapsed(edit strip, id, is_collapsed, Cause.all[rng.below(2)])
           == model.set_collapsed(id, is_collapsed)
       }

@@ -41,6 +41,7 @@ type Call =
   | close(TabId, Cause)
   | set_section(TabId, Section)
   | move(TabId, Int)
+  | move_group(GroupId, Int)
   | set_collapsed(GroupId, Bool, Cause)
   | start_drag(TabId, Point)
   | pointer_moved(Point)
@@ -95,7 +96,7 @@ fn Session.pick(edit self, layout: Layout) -> Call {
 
   // An opener may be closed, or not given out yet. Links often come from the tab that's pressed.
   opener = [id, id, @dragged else id, tab(@rng.below(99))][@rng.below(4)]
-  match @rng.below(28) {
+  match @rng.below(29) {
     0 | 1 => :open(opener, :foreground)
     2..=7 => :open(opener, :background)
     8 => :preview(opener)
@@ -110,6 +111,7 @@ fn Session.pick(edit self, layout: Layout) -> Call {
     24 => :drop
     25 => if @rng.below(2) == 0 { :cancel_drag } else { :pointer_left }
     26 => :scroll_by(@rng.below(2 * @width + 1) - @width)
+    27 => :move_group(GroupId { number: 1 + @rng.below(3) }, @rng.below(@strip.tabs().size))
     else => :resize(min(@rng.below(4 * @metrics.max_width), most))
   }
 }
@@ -123,7 +125,8 @@ fn make(edit strip: Strip, call: Call) {
     :close(id, by) => strip.close(id, by)
     :set_section(id, section) => strip.set_section(id, section)
     :move(id, to) => strip.move(id, to)
-    // The model says when these two fail.
+    // The model says when these three fail.
+    :move_group(id, to) => _ = strip.move_group(id, to) catch _ { return }
     :set_collapsed(id, true, by) => strip.collapse(id, by) catch _ {}
     :set_collapsed(id, false, by) => strip.expand(id, by) catch _ {}
     :start_drag(id, point) => strip.start_drag(id, point)
@@ -175,6 +178,9 @@ fn Session.follow_gesture(edit self, call: Call, earlier: Strip) {
   match call {
     :open(_, :foreground) | :preview(_) | :set_section(_, _) | :move(_, _) => ends_both = true
     :open(_, :background) | :mark_edited(_) | :activate(_) | :scroll_by(_) => {}
+    :move_group(id, _) => if earlier.tabs().any(one => one.section == :grouped(id)) {
+      ends_both = true
+    }
     :close(id, :pointer) if find(before, id) is some(placed) => {
       @has_spree = true
       @dragged = none
@@ -224,6 +230,9 @@ fn Session.follow_scrolling(edit self, call: Call, before: Layout, after: Layout
     :scroll_by(_) if after.scroll != before.scroll and @dragged is none =>
       @has_scrolled_away = not @shows_active(after)
     :activate(_) | :start_drag(_, _) => @has_scrolled_away = false
+    :move_group(id, _)
+      if after.active is some(active) and find(after, active)?.tab.section == :grouped(id) =>
+        @has_scrolled_away = false
     else => {}
   }
 }
