@@ -11,7 +11,7 @@ const grouped = Section.grouped(group)
 // Who opened each tab after the middle one: nobody, the middle one, or the tab before it.
 type Family = unrelated | siblings | chain
 
-type Call = open | preview | close | set_section | move | drag | collapse
+type Call = open | preview | close | set_section | move | move_group | drag | collapse
 
 // With headers, the tabs before the middle one are in groups of two, and every other is collapsed.
 type Look = bare | headers
@@ -51,6 +51,10 @@ fn make(edit strip: Strip, call: Call, id: TabId) {
     }
     :set_section => for section in [grouped, :pinned, :loose] { strip.set_section(id, section) }
     :move => strip.move(id, strip.tabs().size)
+    :move_group => {
+      strip.set_section(id, grouped)
+      for to in [0, strip.tabs().size] { _ = strip.move_group(group, to) }
+    }
     :drag => {
       point = Point { x: 599, y: 0 }
       strip.start_drag(id, Point { x: 0, y: 0 })

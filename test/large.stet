@@ -66,6 +66,11 @@ fn work_groups() {
 
   for number in 0..count / 10 by 2 { strip.collapse(GroupId { number }, by: :command) }
   timed("layout", _ => check(strip.layout().tabs.size == count / 2, "the layout"))
+  timed("move a group", round => {
+    to = if round % 2 == 0 { count - 10 } else { 0 }
+    check(strip.move_group(GroupId { number: 0 }, to) == to, "where a group lands")
+  })
+
   timed("open", _ => { _ = strip.open(focus: :background) })
 
   strip.activate(TabId { number: 11 })
@@ -86,7 +91,25 @@ fn work_groups() {
   check(strip.layout().headers.size == count / 10 - repeats / 10, "the number of headers")
 }
 
+// Half of the tabs are in one group, which goes from one end of the row to the other.
+fn work_one_group() {
+  Console.print("one group")
+  var strip = Strip.new(600)
+  group = GroupId { number: 1 }
+  for number in 0..count {
+    id = strip.open()
+    if number < count / 2 { strip.set_section(id, :grouped(group)) }
+  }
+
+  timed("move a group", round => {
+    landed = strip.move_group(group, if round % 2 == 0 { count } else { -1 })
+    check(landed == if round % 2 == 0 { count / 2 } else { 0 }, "where a group lands")
+    check(strip.tabs()[landed].id == TabId { number: 1 }, "the group's first tab")
+  })
+}
+
 fn main() {
   for family in Family.all { work(family) }
   work_groups()
+  work_one_group()
 }
