@@ -1,6 +1,6 @@
 // The terms in which claims say what a call does to the tabs, and that it does nothing else.
 
-import ./tab { Tab, TabId }
+import ./tab { GroupId, Tab, TabId }
 
 pub spec fn without(tabs: [Tab], at: Int) -> [Tab] {
   if 0 <= at < tabs.size { tabs[..at] + tabs[at + 1..] } else { tabs }
@@ -37,4 +37,36 @@ pub spec fn is_only_moved(before: [Tab], after: [Tab], id: TabId) -> Bool {
         and without(after, to) == without(before, from)
     }
   }
+}
+
+pub spec fn inside(tabs: [Tab], group: GroupId) -> [Tab] {
+  tabs.filter(tab => tab.section == :grouped(group))
+}
+
+pub spec fn outside(tabs: [Tab], group: GroupId) -> [Tab] {
+  tabs.filter(tab => tab.section != :grouped(group))
+}
+
+// The group has the same tabs in the same order, though none is a preview now, and they start at
+// this index. The rest are as they were, in the same order.
+pub spec fn is_only_group_moved(before: [Tab], after: [Tab], group: GroupId, to: Int) -> Bool {
+  members = inside(before, group).map(tab => Tab { ..tab, is_preview: false })
+  others = outside(before, group)
+  0 <= to <= others.size and after == others[..to] + members + others[to..]
+}
+
+pub proof fn group_is_one_run(tabs: [Tab], group: GroupId, start: Int, end: Int) {
+  require 0 <= start <= end <= tabs.size
+  require every at, tab in tabs { (tab.section == :grouped(group)) == (start <= at < end) }
+  claim inside(tabs, group) == tabs[start..end]
+  claim outside(tabs, group) == tabs[..start] + tabs[end..]
+
+  (left, run, right) = (tabs[..start], tabs[start..end], tabs[end..])
+  prove tabs == left + run + right
+  filter_none(left, tab => tab.section == :grouped(group))
+  filter_all(run, tab => tab.section == :grouped(group))
+  filter_none(right, tab => tab.section == :grouped(group))
+  filter_all(left, tab => tab.section != :grouped(group))
+  filter_none(run, tab => tab.section != :grouped(group))
+  filter_all(right, tab => tab.section != :grouped(group))
 }

@@ -1,11 +1,12 @@
 // The tabs from left to right, and which of them is active. Nothing here knows about pixels.
 
-import ./changes { has_opener, is_added, is_only_kept, is_only_moved, without }
+import ./changes { has_opener, is_added, is_only_group_moved, is_only_kept, is_only_moved }
+import ./changes { group_is_one_run, inside, outside, without }
 import ./limits { max_tabs, out_of_room }
 import ./lineage { Lineage }
 import ./outline { Outline, may_be_collapsed }
 import ./placement { place_for_new }
-import ./sections { groups_are_whole, nearest_fit, pinned_come_first, span }
+import ./sections { groups_are_whole, is_nearest_gap, nearest_fit, pinned_come_first, span }
 import ./succession { heir, is_nearest_shown, is_rightful_heir, nearest_shown }
 import ./tab { GroupError, GroupId, Section, Tab, TabId, ids_differ, index_of, is_open }
 
@@ -224,8 +225,20 @@ pub fn Row.move(edit self, from: Int, to: Int, section: Section) {
 
 // Moves a group, keeps any preview that's in it, and returns the index of its first tab.
 pub fn Row.move_group(edit self, group: GroupId, to: Int) -> Int fails GroupError {
+  claim succeeds == any tab in old @tabs { tab.section == :grouped(group) }
+  claim if fails { identical(self, old self) }
+  claim if succeeds { is_only_group_moved(old @tabs, @tabs, group, result) }
+  claim if succeeds { is_nearest_gap(outside(old @tabs, group), to, result) }
+  claim every id: TabId { is_open(@tabs, id) == is_open(old @tabs, id) }
+  claim every other: GroupId { @is_collapsed(other) == (old self).is_collapsed(other) }
+  claim @active == old @active
+
   (start, end) = span(@tabs, :grouped(group)) else fail :no_such_group(group)
   if @tabs.find_where(tab => tab.is_preview) is some(at) and start <= at < end { @keep(at) }
+  spec kept = @tabs
+  proof group_is_one_run(old @tabs, group, start, end)
+  prove kept[start..end] == inside(old @tabs, group).map(tab => Tab { ..tab, is_preview: false })
+  prove kept[..start] + kept[end..] == outside(old @tabs, group)
   landed = sections.move_group(edit @tabs, start, end, to)
   @outline = @outline.updated(@tabs, @active)
   landed

@@ -22,6 +22,24 @@ pub spec fn groups_are_whole(tabs: [Tab]) -> Bool {
   }
 }
 
+// Whether a whole group may stand at the slot, which is after the pinned tabs and inside no group.
+spec fn is_gap(tabs: [Tab], slot: Int) -> Bool {
+  0 <= slot <= tabs.size
+    and (slot == tabs.size or tabs[slot].section is not :pinned)
+    and not (0 < slot < tabs.size
+      and tabs[slot].section is :grouped(_)
+      and tabs[slot - 1].section == tabs[slot].section)
+}
+
+// No other gap is nearer to the index that's wanted, or as near and further right.
+pub spec fn is_nearest_gap(tabs: [Tab], wanted: Int, slot: Int) -> Bool {
+  is_gap(tabs, slot) and every other in 0..=tabs.size {
+    if is_gap(tabs, other) {
+      (other <= slot or 2 * wanted < slot + other) and (other >= slot or 2 * wanted >= slot + other)
+    }
+  }
+}
+
 // Whether a tab of this section can be inserted at the slot without breaking either rule.
 pub fn fits(tabs: [Tab], slot: Int, section: Section) -> Bool {
   require 0 <= slot <= tabs.size
@@ -69,6 +87,9 @@ pub fn nearest_fit(tabs: [Tab], slot: Int, section: Section) -> Int {
   proved require pinned_come_first(tabs) and groups_are_whole(tabs)
   claim 0 <= result <= tabs.size and fits(tabs, result, section)
   claim if fits(tabs, slot, section) { result == slot }
+  claim if section is :grouped(_) and every tab in tabs { tab.section != section } {
+    is_nearest_gap(tabs, slot, result)
+  }
 
   if section is :pinned { return min(slot, pinned_count(tabs)) }
   if section is :grouped(_) and span(tabs, section) is some((start, end)) {
@@ -84,6 +105,13 @@ pub fn nearest_fit(tabs: [Tab], slot: Int, section: Section) -> Int {
 
 // Returns the slots before a group's first member and after its last.
 pub fn span(tabs: [Tab], group: Section) -> (Int, Int)? {
+  claim (result is none) == every tab in tabs { tab.section != group }
+  claim if result is some((start, end)) {
+    0 <= start < end <= tabs.size
+      and tabs[start].section == group == tabs[end - 1].section
+      and every at, tab in tabs { tab.section != group or start <= at < end }
+  }
+
   first = try tabs.find_where(tab => tab.section == group)
   last = try tabs.find_last_where(tab => tab.section == group)
   (first, last + 1)
@@ -122,6 +150,19 @@ pub fn move(edit tabs: List<Tab>, from: Int, to: Int, wanted: Section) -> Int {
 // its first tab landed.
 pub fn move_group(edit tabs: List<Tab>, start: Int, end: Int, to: Int) -> Int {
   require 0 <= start < end <= tabs.size
+  proved require pinned_come_first(tabs) and groups_are_whole(tabs)
+  proved require tabs[start].section is :grouped(_)
+  proved require every at, tab in tabs {
+    (tab.section == tabs[start].section) == (start <= at < end)
+  }
+
+  spec others = (old tabs)[..start] + (old tabs)[end..]
+  claim is_nearest_gap(others, to, result)
+  claim tabs == others[..result] + (old tabs)[start..end] + others[result..]
+  claim pinned_come_first(tabs) and groups_are_whole(tabs)
+  claim tabs.size == old tabs.size
+  claim every tab in old tabs { tabs.has(tab) }
+  claim every tab in tabs { (old tabs).has(tab) }
 
   members = copy tabs[start..end]
   tabs.remove_range(start, end)

@@ -6,12 +6,14 @@ pub module
 must only panic explicitly
 
 import ./anchor { is_next_shown }
-import ./changes { has_opener, is_added, is_only_kept, is_only_moved, without }
+import ./changes { has_opener, is_added, is_only_group_moved, is_only_kept, is_only_moved }
+import ./changes { outside, without }
 import ./geometry
 import ./layout { is_header_well_drawn, is_well_drawn }
 import ./limits { out_of_room }
 import ./outline { may_be_collapsed }
 import ./row { Row, is_kept, is_shown }
+import ./sections { is_nearest_gap }
 import ./succession { is_nearest_shown, is_rightful_heir }
 import ./tab { index_of, is_open }
 import ./view { View }
@@ -91,6 +93,7 @@ pub type Strip { internal readonly row: Row, internal readonly view: View }
     close,
     set_section,
     move,
+    move_group,
     drop,
     collapse,
   ] { @tabs() == (old self).tabs() }
@@ -120,6 +123,7 @@ pub type Strip { internal readonly row: Row, internal readonly view: View }
     close,
     set_section,
     move,
+    move_group,
     resize,
     pointer_moved,
     pointer_left,
@@ -433,6 +437,19 @@ pub fn Strip.move(edit self, id: TabId, to: Int) fails NotOpen {
 // Moves a whole group, and returns the index that its first tab got. That's the nearest to `to`
 // that's after the pinned tabs and not inside another group. It keeps any preview in the group.
 pub fn Strip.move_group(edit self, group: GroupId, to: Int) -> Int fails GroupError {
+  claim never panics except [out_of_room]
+  spec before = (old self).tabs()
+  claim succeeds == any tab in before { tab.section == :grouped(group) }
+  claim if succeeds { is_only_group_moved(before, @tabs(), group, result) }
+  claim if succeeds { is_nearest_gap(outside(before, group), to, result) }
+  claim if succeeds { @view.is_idle() }
+  claim every other: GroupId { @is_collapsed(other) == (old self).is_collapsed(other) }
+  claim every tab in @tabs() {
+    if @active() == tab.id and tab.section == :grouped(group) {
+      @view.follows_active and @view.follows_header
+    }
+  }
+
   landed = @row.move_group(group, to)
   @view.end_gesture(@row)
   if @row.tabs.any(tab => @row.active == tab.id and tab.section == :grouped(group)) {
