@@ -39,6 +39,7 @@ pub spec fn is_only_moved(before: [Tab], after: [Tab], id: TabId) -> Bool {
   }
 }
 
+// A group's tabs, and all the others.
 pub spec fn inside(tabs: [Tab], group: GroupId) -> [Tab] {
   tabs.filter(tab => tab.section == :grouped(group))
 }
@@ -55,6 +56,7 @@ pub spec fn is_only_group_moved(before: [Tab], after: [Tab], group: GroupId, to:
   0 <= to <= others.size and after == others[..to] + members + others[to..]
 }
 
+// Picking a group's tabs out of the row comes to the same as cutting at its ends.
 pub proof fn group_is_one_run(tabs: [Tab], group: GroupId, start: Int, end: Int) {
   require 0 <= start <= end <= tabs.size
   require every at, tab in tabs { (tab.section == :grouped(group)) == (start <= at < end) }
@@ -62,7 +64,6 @@ pub proof fn group_is_one_run(tabs: [Tab], group: GroupId, start: Int, end: Int)
   claim outside(tabs, group) == tabs[..start] + tabs[end..]
 
   (left, run, right) = (tabs[..start], tabs[start..end], tabs[end..])
-  prove tabs == left + run + right
   filter_none(left, tab => tab.section == :grouped(group))
   filter_all(run, tab => tab.section == :grouped(group))
   filter_none(right, tab => tab.section == :grouped(group))
