@@ -46,14 +46,15 @@ demo/main.stet is a fuller example, which draws a strip as text, with a group th
 | `close(id, by)` | Closes a tab. Pass `:pointer` for a click or a tap on that tab, and `:command` for anything else. |
 | `set_section(id, section)` | Makes a tab `:pinned`, `:grouped(GroupId { number })` or `:loose`. |
 | `move(id, to)` | Moves a tab as near to an index of `tabs()` as it may go. |
+| `move_group(group, to)` | Moves a whole group, and returns the index of `tabs()` that its first tab got. That's the nearest to `to` that's after the pinned tabs and not inside another group, so 0 is the start and `tabs().size` is the end. It needs no headers. |
 | `collapse(group, by)`, `expand(group, by)` | Hide or show a group's tabs. Pass `:pointer` for a click or a tap on its header, and `:command` for anything else. |
 | `start_drag(id, point)`, `drop()`, `cancel_drag()` | Drag a tab. You can call the first two on every press and release. If that includes a press on a close button, call `close` before `drop`, which may scroll the tab from under the pointer. |
 | `pointer_moved(point)`, `pointer_left()` | Report the pointer. On a touch screen, call `pointer_left` a moment after the last tap. |
 | `resize(width)`, `scroll_by(distance)` | Report the window and the wheel. |
 
-A call that acts on a tab fails with `NotOpen` if that has closed. `collapse` and `expand` fail with a `GroupError`: `:no_headers`, `:no_such_group`, or `:hides_every_tab` if no tab would be left to be active.
+A call that acts on a tab fails with `NotOpen` if that has closed. `collapse` and `expand` fail with a `GroupError`: `:no_headers`, `:no_such_group`, or `:hides_every_tab` if no tab would be left to be active. `move_group` only fails with `:no_such_group`.
 
-Each call takes time in proportion to the number of tabs. With 10,000 of them, a layout takes 100 to 200 µs, and a move about 20. An open takes about 20 µs if the tabs are unrelated, and about 350 if they all descend from its opener. With headers and 1,000 groups, an open takes about 150, and so does a collapse. test/large.stet measures these, and test/growth.stet checks the proportion.
+Each call takes time in proportion to the number of tabs. With 10,000 of them, a layout takes 100 to 200 µs, and a move about 20. An open takes about 20 µs if the tabs are unrelated, and about 350 if they all descend from its opener. With headers and 1,000 groups, an open takes about 150, and so does a collapse or a move of a group. test/large.stet measures these, and test/growth.stet checks the proportion.
 
 ## Headers and collapsing
 Groups have no headers until you set the metrics' `header_width`. Each then has one just before its first tab, which is where to draw its name. A collapsed group shows only that:
@@ -85,14 +86,14 @@ group 7 is collapsed: true
 
 The active tab is never hidden. Collapsing its group activates the nearest shown tab, and anything else that would hide it expands the group. So read each header's `is_collapsed`, and don't keep a copy of it.
 
-A dragged tab joins a group just after its header, and is outside it just before. It passes a collapsed group in one step. A group's only tab takes its header along, so draw the `dragged_header` on top, as you do the `dragged` tab.
+A dragged tab joins a group just after its header, and is outside it just before. It passes a collapsed group in one step. A group's only tab takes its header along, so draw the `dragged_header` on top, as you do the `dragged` tab. It has the same position on both sides of an expanded header, so it lands before that header if it's pulled to the left of that position, and otherwise joins.
 
 ## Closing sprees
 A close by the pointer starts a spree. The tabs keep their widths, and the next shown one takes the closed one's place, with the row sliding past any header. At the end of the row the tabs slide right instead, so `scroll` can be negative or past its usual limit until the spree ends. Closing a hidden tab always counts as a command.
 
 A collapse by the pointer starts a spree too. In a spree, a header that the pointer collapses or expands stays where it is, so a second click reaches it.
 
-A spree ends when the pointer strays more than `slack` from the strip, the strip changes width or empties, a tab opens in the foreground or as a preview, a tab is moved, is dropped in a new place or group or has its section set, or a command collapses or expands a group. `pointer_left` ends it too. A press and release doesn't, though `is_in_spree()` is false while the tab is pressed.
+A spree ends when the pointer strays more than `slack` from the strip, the strip changes width or empties, a tab opens in the foreground or as a preview, a tab is moved, is dropped in a new place or group or has its section set, a group is moved, or a command collapses or expands a group. `pointer_left` ends it too. A press and release doesn't, though `is_in_spree()` is false while the tab is pressed.
 
 ## What's proved
 The tabs:
@@ -101,8 +102,13 @@ The tabs:
 - A new tab remembers the opener that it was given, if that's open or has a link that is, and never has any other. A link that's followed within the preview gets the preview's opener instead.
 - Closing a tab removes just that one. If it was active, a sibling becomes active, or else its opener, or else the nearest shown tab on the right, or else on the left. A shown sibling comes before a hidden one, and a hidden neighbor is only picked if no tab is shown. If it wasn't active, the active tab stays.
 - Once a tab has been edited, or is otherwise not a preview, nothing but closing it takes it away. There's at most one preview, and it only goes if it's closed or a new one takes its place.
-- A call that adds, keeps, moves or regroups a tab leaves the others as they were, in the same order. No other call but `close` and `collapse` changes the tabs. A drop leaves them in the order that was shown.
+- A call that adds, keeps, moves or regroups a tab leaves the others as they were, in the same order. No other call but `close`, `move_group` and `collapse` changes the tabs. A drop leaves them in the order that was shown.
 - A call that fails changes nothing.
+
+Moving a group:
+- The group has the same tabs as before, in the same order and with the same openers, and none of them is a preview. The other tabs are as they were, in the same order.
+- Its first tab gets the index that's returned. That's the nearest to the one asked for that's after the pinned tabs and not inside another group, and the right one on a tie.
+- The call fails just when there's no such group. Otherwise it ends any spree or drag, and if the active tab is in the group, that's in view afterwards. No group collapses or expands.
 
 Collapsing:
 - Collapsing or expanding never closes, reorders or regroups a tab. The only change to a tab is that collapsing keeps a preview in the group.
@@ -128,7 +134,7 @@ Sprees:
 Whatever its ids, indexes and metrics, a call can reach no panic but `out_of_room` in limits.stet. That's called at three limits: 2^27 open tabs, 2^63 tabs ever opened, and a position 2^60 pixels away. No claim says that it's only called there. The rules above are about calls that return.
 
 ## What's only tested
-- Where new and rearranged tabs go, whether an opener that has gone without a trace is remembered, and which sibling is picked, are compared with a plain model. Another test checks that no family is split, so long as no tab is rearranged and no preview is replaced by an unrelated one.
+- Where a single tab goes when it's opened or rearranged, whether an opener that has gone without a trace is remembered, and which sibling is picked, are compared with a plain model. Another test checks that no family is split, so long as no tab is rearranged and no preview is replaced by an unrelated one.
 - Where a dragged tab is drawn and where it lands, in which group, are compared with a model that tries every place.
 - Examples and long random sessions cover the rest of dragging: which headers are drawn and which one comes along, what cancels a drag, and that the tab stays put as others open and close.
 - They also cover the rest of scrolling: how far the row goes, that every tab can be reached, and which scrolls leave the active tab behind.
