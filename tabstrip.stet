@@ -454,9 +454,6 @@ pub fn Strip.move_group(edit self, group: GroupId, to: Int) -> Int fails GroupEr
   @view.end_gesture(@row)
   if @row.tabs.any(tab => @row.active == tab.id and tab.section == :grouped(group)) {
     @view.show_active(@row)
-
-    // The claim's proof is slow without this.
-    prove @view.follows_active and @view.follows_header
   }
 
   landed
