@@ -99,10 +99,11 @@ A spree ends when the pointer strays more than `slack` from the strip, the strip
 The tabs:
 - Pinned tabs come first and each group is contiguous, even in the order that's shown during a drag.
 - If any tab is open, an open tab is active, and it isn't hidden. Only `open`, `preview`, `activate`, `start_drag`, `close` and `collapse` change which.
-- A new tab remembers the opener that it was given, if that's open or has a link that is, and never has any other. A link that's followed within the preview gets the preview's opener instead.
+- A new tab remembers the opener that you give it, so long as that tab, or one that it opened, is still open. It never gets a different opener, except that a preview that's opened from the last preview inherits that one's opener.
 - Closing a tab removes just that one. If it was active, a sibling becomes active, or else its opener, or else the nearest shown tab on the right, or else on the left. A shown sibling comes before a hidden one, and a hidden neighbor is only picked if no tab is shown. If it wasn't active, the active tab stays.
 - Once a tab has been edited, or is otherwise not a preview, nothing but closing it takes it away. There's at most one preview, and it only goes if it's closed or a new one takes its place.
-- A call that adds, keeps, moves or regroups a tab leaves the others as they were, in the same order. No other call but `close`, `move_group` and `collapse` changes the tabs. A drop leaves them in the order that was shown.
+- A call that adds, keeps, moves or regroups one tab leaves the others as they were, in the same order. The only other calls that change the tabs are `close`, `move_group` and `collapse`.
+- A drop leaves the tabs in the order that was shown.
 - A call that fails changes nothing.
 
 Moving a group:
@@ -114,7 +115,8 @@ Collapsing:
 - Collapsing or expanding never closes, reorders or regroups a tab. The only change to a tab is that collapsing keeps a preview in the group.
 - Each call fails just when there are no headers, there's no such group, or a collapse would hide every tab. If the group is that way already, nothing changes. Otherwise just that group collapses or expands, and any drag ends.
 - Collapsing the active tab's group activates the nearest shown tab on the right, or else on the left.
-- No other call collapses a group, and one expands by itself just when it would hide the active tab or has lost its last. A drop never puts a tab in a collapsed group.
+- A group never collapses by itself. It stops being collapsed by itself just when it would hide the active tab, or has no tabs left.
+- A drop never puts a tab in a collapsed group.
 
 The layout:
 - A tab is drawn just when its group isn't collapsed, and outside a drag, in order. No tabs or headers overlap, apart from the `dragged` tab and the `dragged_header`.
@@ -122,23 +124,27 @@ The layout:
 - `hit` gives a tab, close button or header that's drawn at the point, and what's dragged before any other. It gives none only if there's none, or the point is outside the strip.
 - With no spree or drag, the row hasn't scrolled past either end. The active tab is then in view, unless `scroll_by` has been called since it last became active or was passed to `activate`. So is its header, if it's a group's first tab and both fit.
 
-Sprees:
-- Closing a shown tab by the pointer changes no tab's width. If the tab was unpinned and another unpinned tab is shown afterwards, the next one's close button arrives exactly where its own was drawn, and `hit` finds it at any point of it that's inside the strip. That holds in the middle of a drag too.
+Sprees and drags:
+- Closing a shown tab by the pointer changes no tab's width. If it was unpinned and another unpinned tab is shown afterwards, a close button arrives exactly where its own was drawn, and `hit` finds any part of that button that's in view.
+- That button is the next shown tab's, or at the end of the row the previous one's. But if a different tab was being dragged, the drag is canceled, and the dragged tab or one that it had passed may arrive instead.
 - A collapse by the pointer changes no tab's width, and nor does an expand by the pointer in a spree. The header stays where it was drawn, and `hit` finds it there.
 - A spree starts and ends just as the section above says.
-- No call changes the unpinned tabs' width while a spree or a drag goes on, or one leads to the other. In a spree, a press and release of a shown tab, with no move between them, leaves every tab drawn as it was.
+- The unpinned tabs keep their width throughout a spree or a drag, even when one turns into the other.
+- In a spree, a press and release of a shown tab, with no move between them, leaves every tab drawn as it was.
 - In a spree with no tab pressed, the tab or header under the pointer doesn't move when another tab opens in the background, or is closed by a command. If the pointer is beside the row, those don't scroll it. Nor does closing the only unpinned tab that's left.
 - While a spree or a drag goes on, no call but `open`, `close`, `activate`, `scroll_by`, `collapse` and `expand` scrolls the row.
-- A click never moves a tab. Once one is pressed, only `pointer_moved` and `scroll_by` can pull it half of its width from its place, and short of that a drop changes no tab.
+- A press and release never moves a tab, unless `pointer_moved` or `scroll_by` is called between them. That a slip of less than half the tab's width still counts as a click is only tested.
 
-Whatever its ids, indexes and metrics, a call can reach no panic but `out_of_room` in limits.stet. That's called at three limits: 2^27 open tabs, 2^63 tabs ever opened, and a position 2^60 pixels away. No claim says that it's only called there. The rules above are about calls that return.
+"The pointer" there is where `pointer_moved` or `start_drag` last put it. Where it counts as being after a click on a header, a close in a drag, or a tap with no `pointer_moved`, is only tested.
+
+Whatever its ids, indexes and metrics, the only panic that a call can reach is `out_of_room` in limits.stet. The code raises it at three limits: 2^27 open tabs, 2^63 tabs ever opened, and a position 2^60 pixels away. It isn't proved that it's only raised there. The rules above are about calls that return.
 
 ## What's only tested
-- Where a single tab goes when it's opened or rearranged, whether an opener that has gone without a trace is remembered, and which sibling is picked, are compared with a plain model. Another test checks that no family is split, so long as no tab is rearranged and no preview is replaced by an unrelated one.
+- Where a single tab goes when it's opened or rearranged, whether an opener is remembered once it and all of its links have closed, and which sibling is picked, are compared with a plain model. Another test checks that no family is split, so long as no tab is rearranged and no preview is replaced by an unrelated one.
 - Where a dragged tab is drawn and where it lands, in which group, are compared with a model that tries every place.
 - Examples and long random sessions cover the rest of dragging: which headers are drawn and which one comes along, what cancels a drag, and that the tab stays put as others open and close.
 - They also cover the rest of scrolling: how far the row goes, that every tab can be reached, and which scrolls leave the active tab behind.
-- The same tests check that tabs at rest share the strip's width, and that after a tap with no `pointer_moved`, the pointer counts as being on that tab or header. Which `GroupError` a call fails with is only tested too.
+- The same tests check that tabs at rest share the strip's width. Which `GroupError` a call fails with is only tested too.
 
 ## What's checked at run time
 The three limits above are, and so is that the coordinates and sizes you pass fit in 32 bits, that no size is negative, and that your `Metrics` don't contradict each other. Each of those is a panic.
