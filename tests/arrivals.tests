@@ -1,0 +1,57 @@
+// Which tab takes the place of one that closes under the pointer, if the close expands a group.
+
+import tabstrip { Point, Strip }
+import ./helpers { group, headed, picture, seven, strip_of, tab, width }
+
+// Returns tab 1, its links 2 to 4, and some more tabs. 2 is active, and 3 and 4 are put away in
+// group 7.
+fn with_hidden_siblings(more: Int) -> Strip {
+  var strip = strip_of(1, 600, headed)
+  for _ in 2..=4 { _ = strip.open(opener: tab(1)) }
+  for _ in 0..more { _ = strip.open() }
+  for number in [3, 4] { strip.set_section(tab(number), group(7)) }
+  strip.collapse(seven, :command)
+  strip.activate(tab(2))
+  strip
+}
+
+test "the row slides past the tabs that a close brings out" {
+  var strip = with_hidden_siblings(more: 1)
+  point = Point { x: 350, y: 16 }
+  strip.pointer_moved(point)
+  strip.close(tab(2), :pointer)
+  expect strip.active() == tab(3) and not strip.is_collapsed(seven)
+  expect strip.layout().hit(point) == :close_button(tab(5))
+  expect picture(strip).ends_with(" 3@-184 4@0 5@184") and width(strip) == 182
+  strip.pointer_left()
+  expect picture(strip) == "1@0 H7@138 3@188 4@326 5@464" and width(strip) == 136
+}
+
+test "if only hidden tabs followed the closed one, the one before it arrives" {
+  var strip = with_hidden_siblings(more: 0)
+  point = Point { x: 465, y: 16 }
+  strip.pointer_moved(point)
+  strip.close(tab(2), :pointer)
+  expect strip.active() == tab(3) and strip.layout().hit(point) == :close_button(tab(1))
+  expect picture(strip).starts_with("1@242 H7@484 3@534 ") and width(strip) == 240
+}
+
+test "if no other tab was shown, one that the close brings out arrives" {
+  var strip = strip_of(3, 600, headed)
+  for number in [2, 3] { strip.set_section(tab(number), group(7)) }
+  strip.activate(tab(1))
+  strip.collapse(seven, :command)
+  strip.pointer_moved(Point { x: 220, y: 16 })
+  strip.close(tab(1), :pointer)
+  expect strip.active() == tab(2) and picture(strip).starts_with("H7@-50 2@0 ")
+}
+
+test "a tab that was shown takes the place of one that a command closes under the pointer" {
+  var strip = with_hidden_siblings(more: 2)
+  strip.close(tab(6), :pointer)
+  point = Point { x: 400, y: 16 }
+  strip.pointer_moved(point)
+  expect picture(strip).contains(" 2@276 ")
+  strip.close(tab(2), :command)
+  expect strip.active() == tab(3) and strip.is_in_spree() and picture(strip).ends_with(" 5@276")
+}
