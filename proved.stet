@@ -116,6 +116,28 @@ pub fn next_close_button_arrives(edit strip: Strip, at: Int, point: Point) -> Pr
   )
 }
 
+// When the pointer closes a tab, the one that's then in its place was already shown, if any other
+// unpinned one was. So the next click can't close a tab that the user had put away.
+pub fn arriving_tab_was_shown(edit strip: Strip, at: Int) -> ProofOnly<Bool> {
+  claim succeeds and result
+
+  before = strip.layout()
+  closed = before.tabs.get(at) else return proof_only(true)
+  strip.close(closed.tab.id, :pointer)
+  after = strip.layout()
+  spec applies = any other in before.tabs {
+    other.tab.id != closed.tab.id and other.tab.section is not :pinned
+  }
+
+  proof_only(
+    every placed in after.tabs {
+      if applies and placed.rect.x == closed.rect.x {
+        any was in before.tabs { was.tab.id == placed.tab.id }
+      }
+    }
+  )
+}
+
 // When the pointer collapses a group, or expands one in a spree, no tab changes its width, and the
 // header stays where it was drawn. A second click on it, if that's in view, then lands on it.
 pub fn header_stays_put(edit strip: Strip, group: GroupId, point: Point) -> ProofOnly<Bool> {

@@ -1,7 +1,7 @@
 // Which tab takes the place of one that closes under the pointer, if the close expands a group.
 
-import tabstrip { Point, Strip }
-import ./helpers { group, headed, picture, seven, strip_of, tab, width }
+import tabstrip { Cause, Point, Strip }
+import ./helpers { any_strip, group, headed, picture, seven, strip_of, tab, width }
 
 // Returns tab 1, its links 2 to 4, and some more tabs. 2 is active, and 3 and 4 are put away in
 // group 7.
@@ -54,4 +54,26 @@ test "a tab that was shown takes the place of one that a command closes under th
   expect picture(strip).contains(" 2@276 ")
   strip.close(tab(2), :command)
   expect strip.active() == tab(3) and strip.is_in_spree() and picture(strip).ends_with(" 5@276")
+}
+
+test "in any row, the next tab that was shown arrives, or else the previous one" (seed: u32) {
+  var in_spree = any_strip(seed)
+  in_spree.close(in_spree.open(), :pointer)
+  by = each(Cause.all)
+  for at, closed in in_spree.tabs() {
+    var strip = copy in_spree
+    strip.activate(closed.id)
+    before = strip.layout().tabs
+    x = before.first_where(one => one.tab.id == closed.id)?.rect.x else panic("the tab is shown")
+    strip.pointer_moved(Point { x, y: 16 })
+    strip.close(closed.id, by)
+
+    // What the close has brought out only counts if no other unpinned tab was shown.
+    (others, after) = (before.filter(one => one.tab.id != closed.id), strip.layout().tabs)
+    choices = if others.any(one => one.tab.section is not :pinned) { others } else { after }
+    next = choices.first_where(one => strip.tabs()[at..].has(one.tab))
+      else choices.last_where(one => one.tab.section is not :pinned)
+      else continue
+    expect after.first_where(one => one.rect.x == x)?.tab.id == next.tab.id
+  }
 }

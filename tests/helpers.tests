@@ -1,3 +1,4 @@
+import random
 import tabstrip { GroupId, Length, Metrics, Point, Section, Strip, TabId }
 
 // Tabs are numbered from 1, in the order in which they were opened.
@@ -22,6 +23,23 @@ pub const seven = GroupId { number: 7 }
 pub fn the_five(metrics: Metrics = headed) -> Strip {
   var strip = strip_of(5, 600, metrics)
   for number in [2, 3] { strip.set_section(tab(number), group(7)) }
+  strip
+}
+
+// Returns a strip of up to 16 tabs, with headers. Most are links from its first two, and most of its
+// groups are collapsed, so a close often has a hidden heir.
+pub fn any_strip(seed: u32) -> Strip {
+  var rng = random.new(seed)
+  var strip = Strip.new([60, 300, 600][rng.below(3)], headed)
+  for _ in 0..=rng.below(16) { _ = strip.open(opener: tab(rng.below(3))) }
+  count = strip.tabs().size
+  for number in 1..=count {
+    section = [Section.pinned, :loose, :loose, group(1), group(1), group(2), group(3)][rng.below(7)]
+    strip.set_section(tab(number), section)
+  }
+
+  for _ in 0..5 { strip.collapse(GroupId { number: 1 + rng.below(3) }, :command) catch _ {} }
+  strip.scroll_by(rng.below(600) - 300)
   strip
 }
 
