@@ -14,6 +14,7 @@
 8. Collapsing or expanding never closes, reorders or regroups a tab.
 9. A group that I move has the same tabs as before, in the same order.
 10. Moving a group leaves my other tabs in the order that they had.
+11. While I close tabs with the pointer, the button that arrives is on a tab that was already shown, if any other unpinned one was.
 
 ## Other rules that a user would notice
 - The first tab is active even if it opens in the background.
@@ -36,7 +37,8 @@
 - A new preview has a new id, and keeps the old one's place and group, whatever opened it. If the old preview opened it, it inherits that one's opener. So a preview can be left among another tab's links, and even in their group. That tab's later links then open before it, as they do if the user moves a stranger there.
 - Moving a preview or setting its section keeps it. Clicking it doesn't. Saving or undoing an edit doesn't make a tab a preview again.
 - The shown unpinned tabs share equally what the pinned tabs and the headers leave, so up to a pixel for each of them can be left over on the right.
-- After a close by the pointer, the close button that arrives is the next shown tab's, or at the end of the row the previous one's, counted after any expanding. The row slides to bring it there, past any header, so the scroll offset can be negative, with a gap on the left, until the spree ends. Closing a hidden tab always counts as a command.
+- After a close by the pointer, the close button that arrives is the next unpinned tab's among those shown before the close, or at the end of the row the previous one's. If no other unpinned tab was shown, it's counted after any expanding. The row slides to bring it there, past any header and any tabs that the close has brought out, so the scroll offset can be negative, with a gap on the left, until the spree ends. Closing a hidden tab always counts as a command.
+- The same tab takes the place of one that a command closes under the pointer in a spree, or just after the place where a dragged tab would land. A pinned tab has no button to replace, so the next pinned tab takes its place, if there is one.
 - If the closed tab was being dragged, the next button arrives where it was drawn, so the row can slide by up to half a tab.
 - Collapsing by the pointer starts a spree, but expanding doesn't. In a spree, collapsing or expanding by the pointer changes no width and leaves that header where it's drawn. By a command, either ends the spree. Either cancels a drag.
 - A spree resumes when a pressed tab is released, but `is_in_spree()` is false till then.

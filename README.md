@@ -89,7 +89,7 @@ The active tab is never hidden. Collapsing its group activates the nearest shown
 A dragged tab joins a group just after its header, and is outside it just before. It passes a collapsed group in one step. A group's only tab takes its header along, so draw the `dragged_header` on top, as you do the `dragged` tab. It has the same position on both sides of an expanded header, so it lands before that header if it's pulled to the left of that position, and otherwise joins.
 
 ## Closing sprees
-A close by the pointer starts a spree. The tabs keep their widths, and the next shown one takes the closed one's place, with the row sliding past any header. At the end of the row the tabs slide right instead, so `scroll` can be negative or past its usual limit until the spree ends. Closing a hidden tab always counts as a command.
+A close by the pointer starts a spree. The tabs keep their widths, and the next one that was shown takes the closed one's place. The row slides past any header, and past any tabs that the close has brought out by expanding the new active tab's group. Those only arrive if no other unpinned tab was shown. At the end of the row the tabs slide right instead, so `scroll` can be negative or past its usual limit until the spree ends. In a spree, the same goes for a tab that a command closes under the pointer. Closing a hidden tab always counts as a command.
 
 A collapse by the pointer starts a spree too. In a spree, a header that the pointer collapses or expands stays where it is, so a second click reaches it.
 
@@ -126,7 +126,8 @@ The layout:
 
 Sprees and drags:
 - Closing a shown tab by the pointer changes no tab's width. If it was unpinned and another unpinned tab is shown afterwards, a close button arrives exactly where its own was drawn, and `hit` finds any part of that button that's in view.
-- That button is the next shown tab's, or at the end of the row the previous one's. But if a different tab was being dragged, the drag is canceled, and the dragged tab or one that it had passed may arrive instead.
+- That button is on a tab that was already shown, if any other unpinned one was. It's the next of those, or at the end of the row the previous one. If there was none, the tabs that the close has brought out count too. But if a different tab was being dragged, the drag is canceled, and the dragged tab or one that it had passed may arrive in place of the next.
+- In a spree with no tab pressed, the same tab takes the place of one that a command closes under the pointer.
 - A collapse by the pointer changes no tab's width, and nor does an expand by the pointer in a spree. The header stays where it was drawn, and `hit` finds it there.
 - A spree starts and ends just as the section above says.
 - The unpinned tabs keep their width throughout a spree or a drag, even when one turns into the other.

@@ -4,7 +4,7 @@ import ./geometry { Grid }
 import ./limits { Offset }
 import ./row { Row }
 import ./succession { nearest_shown }
-import ./tab { GroupId, TabId }
+import ./tab { GroupId, Tab, TabId }
 
 // This edge should be at `x` once the row has changed.
 pub data Anchor { edge: Edge, x: Offset }
@@ -13,41 +13,67 @@ pub type Edge =
   | tab(TabId)
   | header(GroupId)
   | after(TabId)  // The start of whatever follows this tab.
-  | arrival(Int)  // The tab that takes the place of one that has closed at this index.
+  // The tab that takes the place of one that closed at this index, while these were collapsed.
+  | arrival(Int, Set<GroupId>)
+
+// Whether this brings a tab to `x`, once the one at an index of this row has closed.
+pub spec fn Anchor.is_arrival(self, row: Row, at: Int, x: Int) -> Bool {
+  @edge is :arrival(slot, collapsed)
+    and slot == at
+    and identical(collapsed, row.outline.collapsed)
+    and @x == x
+}
 
 // Returns where the edge is in the row, unless it has gone.
 pub fn Edge.position(self, row: Row, grid: Grid) -> Offset? {
   proved require identical(grid.outline, row.outline)
-  proved require if self is :arrival(slot) { 0 <= slot <= row.tabs.size }
+  proved require if self is :arrival(slot, _) { 0 <= slot <= row.tabs.size }
 
   match self {
     :tab(id) => grid.left(try row.tabs.find_where(tab => tab.id == id))
     :header(group) => grid.start(try row.first_of(group))
     :after(id) => grid.start((try row.tabs.find_where(tab => tab.id == id)) + 1)
-    :arrival(slot) => grid.left(try arriving(row, slot))
+    :arrival(slot, was_collapsed) => grid.left(try arriving(row, slot, was_collapsed))
   }
+}
+
+// Whether the tab at `at` should take the place of one that has closed at `slot`. The tabs that the
+// close has brought out only count if no other unpinned tab was shown.
+pub spec fn is_arriving(row: Row, slot: Int, was_collapsed: Set<GroupId>, at: Int) -> Bool {
+  at >= min(slot, row.outline.pinned)
+    and if shows_unpinned(row.tabs, was_collapsed) {
+      is_next_shown(row.tabs, was_collapsed, slot, at)
+    } else {
+      is_next_shown(row.tabs, row.outline.collapsed, slot, at)
+    }
+}
+
+pub spec fn shows_unpinned(tabs: [Tab], collapsed: Set<GroupId>) -> Bool {
+  any tab in tabs { tab.section is not :pinned and not tab.is_hidden(collapsed) }
 }
 
 // Whether `at` is the first shown tab from `slot` on, or if there's none, the last.
-pub spec fn is_next_shown(row: Row, slot: Int, at: Int) -> Bool {
-  0 <= at < row.tabs.size and not row.outline.hidden.has(at) and every other in 0..row.tabs.size {
-    if slot <= other < at or (at < slot and at < other) { row.outline.hidden.has(other) }
+spec fn is_next_shown(tabs: [Tab], collapsed: Set<GroupId>, slot: Int, at: Int) -> Bool {
+  0 <= at < tabs.size and not tabs[at].is_hidden(collapsed) and every other, tab in tabs {
+    if slot <= other < at or (at < slot and at < other) { tab.is_hidden(collapsed) }
   }
 }
 
-// Returns the index of the first shown tab from `slot` on, or else of the last one. A pinned tab
-// isn't brought back along the row, since it's not one to close in passing.
-fn arriving(row: Row, slot: Int) -> Int? {
+// Returns the index of the tab that takes a closed one's place. A pinned tab isn't brought back
+// along the row, since it's not one to close in passing.
+fn arriving(row: Row, slot: Int, was_collapsed: Set<GroupId>) -> Int? {
   require 0 <= slot <= row.tabs.size
-  claim if result is some(at) { min(slot, row.outline.pinned) <= at < row.tabs.size }
-  claim if any at in row.outline.pinned..row.tabs.size { not row.outline.hidden.has(at) } {
-    result is some(at) and is_next_shown(row, slot, at)
+  claim if result is some(at) {
+    0 <= at < row.tabs.size and is_arriving(row, slot, was_collapsed, at)
   }
 
+  claim if shows_unpinned(row.tabs, row.outline.collapsed) { result is not none }
   claim every at in 0..row.tabs.size {
-    if is_next_shown(row, slot, at) and at >= row.outline.pinned { result == at }
+    if is_arriving(row, slot, was_collapsed, at) { result == at }
   }
 
+  pinned = row.outline.pinned
+  if nearest_shown(row.tabs, slot, was_collapsed) is some(at) and at >= pinned { return at }
   at = try nearest_shown(row.tabs, slot, row.outline.collapsed)
-  if at >= min(slot, row.outline.pinned) { at } else { none }
+  if at >= min(slot, pinned) { at } else { none }
 }

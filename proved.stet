@@ -1,6 +1,7 @@
 // Laws about what a caller draws, which take more than one call to state. This file is only here
 // for its proofs, and can't be imported.
 
+import ./anchor { is_arriving, shows_unpinned }
 import ./row { is_shown }
 import ./sections { groups_are_whole, pinned_come_first }
 import ./tabstrip { Cause, GroupId, Point, Strip }
@@ -62,7 +63,14 @@ pub fn next_close_button_arrives(edit strip: Strip, at: Int, point: Point) -> Pr
     and (strip.tabs()[from].section is :pinned) == (closed.tab.section is :pinned)
   prove strip.view.drawn_at(strip.row, from).1 == closed.rect.x
     and is_shown(strip.row, closed.tab.id)
+  spec (was, slot) = (strip.row, strip.view.drawn_at(strip.row, from).0)
+  prove closed.tab.section is :pinned or slot >= was.outline.pinned
   strip.close(closed.tab.id, :pointer)
+  prove strip.row.outline.pinned <= was.outline.pinned
+  prove every tab in strip.tabs() {
+    tab.is_hidden(was.outline.collapsed) or not tab.is_hidden(strip.row.outline.collapsed)
+  }
+
   after = strip.layout()
   spec applies = closed.tab.section is not :pinned
     and any placed in after.tabs { placed.tab.section is not :pinned }
@@ -71,6 +79,14 @@ pub fn next_close_button_arrives(edit strip: Strip, at: Int, point: Point) -> Pr
     and 0 <= point.x < before.strip_width
   prove if applies {
     any tab in strip.tabs() { tab.section is not :pinned and is_shown(strip.row, tab.id) }
+  }
+
+  prove if applies { shows_unpinned(strip.tabs(), strip.row.outline.collapsed) }
+  prove if applies {
+    any next in 0..strip.tabs().size {
+      is_arriving(strip.row, slot, was.outline.collapsed, next)
+        and strip.view.left(strip.row, next) == closed.rect.x
+    }
   }
 
   prove if applies {
@@ -123,19 +139,59 @@ pub fn arriving_tab_was_shown(edit strip: Strip, at: Int) -> ProofOnly<Bool> {
 
   before = strip.layout()
   closed = before.tabs.get(at) else return proof_only(true)
-  strip.close(closed.tab.id, :pointer)
-  after = strip.layout()
   spec applies = any other in before.tabs {
     other.tab.id != closed.tab.id and other.tab.section is not :pinned
   }
 
-  proof_only(
-    every placed in after.tabs {
-      if applies and placed.rect.x == closed.rect.x {
-        any was in before.tabs { was.tab.id == placed.tab.id }
-      }
+  spec from = strip.tabs().find_where(tab => tab.id == closed.tab.id) else 0
+  prove strip.tabs()[from].id == closed.tab.id
+  prove strip.view.drawn_at(strip.row, from).1 == closed.rect.x
+    and is_shown(strip.row, closed.tab.id)
+  spec (was, slot) = (strip.row, strip.view.drawn_at(strip.row, from).0)
+  prove if applies {
+    any i, tab in was.tabs {
+      i != from and tab.section is not :pinned and not tab.is_hidden(was.outline.collapsed)
     }
-  )
+  }
+
+  strip.close(closed.tab.id, :pointer)
+  prove strip.tabs() == was.tabs[..from] + was.tabs[from + 1..]
+  prove every tab in strip.tabs() {
+    tab.is_hidden(was.outline.collapsed) or not tab.is_hidden(strip.row.outline.collapsed)
+  }
+
+  prove if applies { shows_unpinned(strip.tabs(), was.outline.collapsed) }
+  prove if applies { shows_unpinned(strip.tabs(), strip.row.outline.collapsed) }
+  prove if applies {
+    any next, tab in strip.tabs() {
+      not tab.is_hidden(was.outline.collapsed) and strip.view.left(strip.row, next) == closed.rect.x
+    }
+  }
+
+  prove every tab in strip.tabs() {
+    tab.is_hidden(was.outline.collapsed) or any one in before.tabs { one.tab.id == tab.id }
+  }
+
+  after = strip.layout()
+  prove after.dragged is none and after.is_apart()
+  prove if applies {
+    any placed in after.tabs {
+      placed.rect.x == closed.rect.x and any one in before.tabs { one.tab.id == placed.tab.id }
+    }
+  }
+
+  prove every i, one in after.tabs {
+    every j, other in after.tabs { one.rect.x != other.rect.x or i == j }
+  }
+
+  spec was_shown = every placed in after.tabs {
+    if applies and placed.rect.x == closed.rect.x {
+      any one in before.tabs { one.tab.id == placed.tab.id }
+    }
+  }
+
+  prove was_shown
+  proof_only(was_shown)
 }
 
 // When the pointer collapses a group, or expands one in a spree, no tab changes its width, and the

@@ -5,7 +5,7 @@ pub module
 
 must only panic explicitly
 
-import ./anchor { is_next_shown }
+import ./anchor { is_arriving, shows_unpinned }
 import ./changes { has_opener, is_added, is_only_group_moved, is_only_kept, is_only_moved }
 import ./changes { outside, without }
 import ./geometry
@@ -318,7 +318,8 @@ pub fn Strip.activate(edit self, id: TabId) fails NotOpen {
 }
 
 // Closes a tab. If the pointer did it, a spree begins: the tabs keep their widths, and the next
-// shown one takes this one's place on the screen. Closing a hidden tab always counts as a command.
+// one that was shown takes this one's place on the screen. Closing a hidden tab always counts as a
+// command.
 pub fn Strip.close(edit self, id: TabId, by: Cause) fails NotOpen {
   claim never panics except [out_of_room]
   spec before = (old self).tabs()
@@ -363,28 +364,25 @@ pub fn Strip.close(edit self, id: TabId, by: Cause) fails NotOpen {
     }
   }
 
-  // The tab that should arrive is the next that's shown, or at the end of the row, the one before.
+  // The tab that should arrive is the next that was shown, or at the end of the row, the one
+  // before. In a spree, that goes for a command too, if the pointer is on the tab that it closes.
   claim every at, closed in before {
-    if closed.id == id and is_click {
+    if closed.id == id
+        and (is_click
+          or ((old self).is_in_spree() and (old @view).is_under_pointer(old @row, at))) {
       spec (slot, x) = (old @view).drawn_at(old @row, at)
-      every next, tab in @tabs() {
-        if is_next_shown(@row, slot, next) and tab.section is not :pinned {
-          @view.left(@row, next) == x
-        }
+      every next in 0..@tabs().size {
+        if is_arriving(@row, slot, old @row.outline.collapsed, next) { @view.left(@row, next) == x }
       }
     }
   }
 
-  // There's always such a tab, if the closed one wasn't pinned and nor is some other that's shown.
+  // There's always such a tab, if any unpinned one is shown afterwards.
   claim every at, closed in before {
-    if closed.id == id
-        and closed.section is not :pinned
-        and is_click
-        and any tab in @tabs() { tab.section is not :pinned and is_shown(@row, tab.id) } {
-      any next, tab in @tabs() {
-        tab.section is not :pinned
-          and not @row.outline.hidden.has(next)
-          and @view.left(@row, next) == (old @view).drawn_at(old @row, at).1
+    if closed.id == id and is_click and shows_unpinned(@tabs(), @row.outline.collapsed) {
+      spec (slot, x) = (old @view).drawn_at(old @row, at)
+      any next in 0..@tabs().size {
+        is_arriving(@row, slot, old @row.outline.collapsed, next) and @view.left(@row, next) == x
       }
     }
   }

@@ -1,6 +1,6 @@
 // How a row is shown: how wide its tabs are, when that may change, and how far it has scrolled.
 
-import ./anchor { Anchor, Edge, is_next_shown }
+import ./anchor { Anchor, Edge, is_arriving, shows_unpinned }
 import ./geometry { Coordinate, Grid, Length, Metrics, Point, TabWidth, fitted_width }
 import ./geometry { places_are_apart, places_follow_on }
 import ./landing { Landing, land }
@@ -301,7 +301,7 @@ pub spec fn View.is_settled(self, row: Row) -> Bool {
 // Brings the scroll offset up to date after a change to the row. In a gesture, it only moves to
 // keep an anchor in place, even if that leaves it past an end of the row.
 pub fn View.settle(edit self, row: Row, anchor: Anchor? = none) {
-  proved require if anchor is some(held) and held.edge is :arrival(slot) {
+  proved require if anchor is some(held) and held.edge is :arrival(slot, _) {
     0 <= slot <= row.tabs.size
   }
 
@@ -318,10 +318,18 @@ pub fn View.settle(edit self, row: Row, anchor: Anchor? = none) {
     }
   }
 
-  claim every at in row.outline.pinned..row.tabs.size {
-    if anchor is some(held) and held.edge is :arrival(slot) and is_next_shown(row, slot, at) {
+  claim every at in 0..row.tabs.size {
+    if anchor is some(held)
+        and held.edge is :arrival(slot, was_collapsed)
+        and is_arriving(row, slot, was_collapsed, at) {
       @left(row, at) == held.x
     }
+  }
+
+  claim if anchor is some(held)
+      and held.edge is :arrival(slot, was_collapsed)
+      and shows_unpinned(row.tabs, row.outline.collapsed) {
+    any at in 0..row.tabs.size { is_arriving(row, slot, was_collapsed, at) }
   }
 
   claim identical(self, View {
@@ -405,7 +413,7 @@ pub fn View.start_spree(edit self, row: Row, at: Int) -> Anchor {
   require 0 <= at < row.tabs.size
   proved require @is_dragging_within(row)
   spec was = (old self).drawn_at(row, at)
-  claim result.edge == :arrival(was.0) and result.x == was.1
+  claim result.is_arrival(row, was.0, was.1)
   claim identical(self, View {
     ..old self,
     gesture: :spree((old self).tab_width(row)),
@@ -422,7 +430,7 @@ pub fn View.start_spree(edit self, row: Row, at: Int) -> Anchor {
 
   // The pointer has to be on that tab, even if its last move wasn't reported, as with a finger.
   @pointer_x = offset(@pointer_x.clamp(x, x + grid.width(slot) - 1))
-  Anchor { edge: :arrival(slot), x: offset(x) }
+  Anchor { edge: :arrival(slot, row.outline.collapsed), x: offset(x) }
 }
 
 // Starts or continues a spree once the pointer has collapsed or expanded a group. Until then, its
@@ -540,7 +548,13 @@ pub fn View.anchor(self, row: Row, closing: TabId? = none) -> Anchor? {
     }
   }
 
-  claim if result is some(held) and held.edge is :arrival(slot) {
+  claim every at, tab in row.tabs {
+    if @is_in_spree() and @is_under_pointer(row, at) and closing == tab.id {
+      result is some(held) and held.is_arrival(row, at, @left(row, at))
+    }
+  }
+
+  claim if result is some(held) and held.edge is :arrival(slot, _) {
     0 <= slot < row.tabs.size and closing == row.tabs[slot].id
   }
 
@@ -609,7 +623,7 @@ fn View.hold(self, row: Row, at: Int, closing: TabId?, by_header: Bool) -> Ancho
     return Anchor { edge: :header(group), x: offset(@grid(row).start(at) - @scroll) }
   }
 
-  edge = if closing == tab.id { Edge.arrival(at) } else { :tab(tab.id) }
+  edge = if closing == tab.id { Edge.arrival(at, row.outline.collapsed) } else { :tab(tab.id) }
   Anchor { edge, x: offset(@left(row, at)) }
 }
 

@@ -173,15 +173,12 @@ test "the close button that arrives is the next shown tab's, or else the previou
   expect strip.layout().hit(point) is some(:close_button(_)) and width(strip) == 182
 }
 
-test "the close button that arrives is counted after the heir's group has expanded" {
+test "the heir's group only brings a close button under the pointer if no other tab was shown" {
   var strip = the_five()
   link = strip.open(opener: tab(3))
   strip.set_section(link, :loose)
-  (to, arriving) = each((1, 2), (5, 3))
-  if to == 5 {
-    for number in [4, 5] { strip.close(tab(number), :command) }
-  }
-
+  (to, closed, arriving) = each((1, 0, 4), (5, 2, 1), (5, 3, 3))
+  for number in [4, 5, 1][..closed] { strip.close(tab(number), :command) }
   strip.move(link, to)
   strip.collapse(seven, :command)
   point = aim_at(edit strip, link)

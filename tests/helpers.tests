@@ -26,8 +26,8 @@ pub fn the_five(metrics: Metrics = headed) -> Strip {
   strip
 }
 
-// Returns a strip of up to 16 tabs, with headers. Most are links from its first two, and most of its
-// groups are collapsed, so a close often has a hidden heir.
+// Returns a strip of up to 16 tabs, with headers. Most are links from its first two, and most of
+// its groups are collapsed, so a close often has a hidden heir.
 pub fn any_strip(seed: u32) -> Strip {
   var rng = random.new(seed)
   var strip = Strip.new([60, 300, 600][rng.below(3)], headed)
@@ -38,7 +38,10 @@ pub fn any_strip(seed: u32) -> Strip {
     strip.set_section(tab(number), section)
   }
 
-  for _ in 0..5 { strip.collapse(GroupId { number: 1 + rng.below(3) }, :command) catch _ {} }
+  for _ in 0..5 {
+    strip.collapse(GroupId { number: 1 + rng.below(3) }, :command) catch _ {}
+  }
+
   strip.scroll_by(rng.below(600) - 300)
   strip
 }
