@@ -1,0 +1,51 @@
+// Where the row scrolls to when a group is expanded outside a spree.
+
+import tabstrip { Point, Strip }
+import ./helpers { group, headed, picture, seven, strip_of, tab, width }
+
+// Returns some tabs, of which those from `first` to `last` are put away in group 7.
+fn put_away(count: Int, first: Int, last: Int, active: Int) -> Strip {
+  var strip = strip_of(count, 600, headed)
+  for number in first..=last { strip.set_section(tab(number), group(7)) }
+  strip.activate(tab(active))
+  strip.collapse(seven, :command)
+  strip
+}
+
+fn click_header(edit strip: Strip, x: Int) {
+  point = Point { x, y: 16 }
+  strip.pointer_moved(point)
+  expect strip.layout().hit(point) == :header(seven)
+  strip.expand(seven, :pointer)
+}
+
+test "a group that doesn't fit starts at the left edge, and leaves the active tab behind" {
+  var strip = put_away(16, first: 2, last: 12, active: 16)
+  click_header(edit strip, 120)
+  expect strip.layout().scroll == 74 and picture(strip).starts_with("1@-74 H7@0 2@50 ")
+  expect width(strip) == 72 and not strip.is_in_spree() and strip.active() == tab(16)
+  _ = strip.open(focus: :background)
+  expect strip.layout().scroll == 74
+  strip.activate(tab(16))
+  expect strip.layout().scroll == 632
+}
+
+test "expanding by a command keeps the active tab in view instead" {
+  var strip = put_away(16, first: 2, last: 12, active: 16)
+  strip.expand(seven, :command)
+  expect strip.layout().scroll == 632
+}
+
+test "the row scrolls just far enough to show a group that fits" {
+  var strip = put_away(10, first: 7, last: 10, active: 1)
+  click_header(edit strip, 570)
+  expect strip.layout().scroll == 188
+  expect picture(strip).ends_with(" H7@256 7@306 8@380 9@454 10@528")
+}
+
+test "the row doesn't scroll for a group that's in view" {
+  var strip = put_away(6, first: 3, last: 4, active: 6)
+  click_header(edit strip, 308)
+  expect strip.layout().scroll == 0 and picture(strip).contains(" H7@184 ")
+  expect width(strip) == 90 and not strip.is_in_spree()
+}
