@@ -237,6 +237,28 @@ pub fn header_stays_put(edit strip: Strip, group: GroupId, point: Point) -> Proo
   proof_only(stays and holds_widths and if is_aimed { hit == :header(group) })
 }
 
+// When the pointer expands a group outside a spree, its header is in view, or starts at the edge if
+// it's too wide for that. So are all of its tabs, unless they have the whole strip and don't fit.
+pub fn expanded_group_is_in_view(edit strip: Strip, group: GroupId) -> ProofOnly<Bool> {
+  claim succeeds and result
+
+  if not strip.is_collapsed(group) or strip.view.has_spree() { return proof_only(true) }
+  strip.expand(group, :pointer)
+  after = strip.layout()
+  spec is_in_view = any header in after.headers {
+    header.group == group
+      and 0 <= header.rect.x <= max(after.strip_width - header.rect.width, 0)
+      and every placed in after.tabs {
+        if placed.tab.section == :grouped(group) {
+          placed.rect.x > header.rect.x
+            and (placed.rect.x + placed.rect.width <= after.strip_width or header.rect.x == 0)
+        }
+      }
+  }
+
+  proof_only(is_in_view)
+}
+
 // Collapsing or expanding never closes, reorders or regroups a tab, whether or not it fails.
 pub fn collapsing_leaves_tabs_alone(
   edit strip: Strip,

@@ -1,7 +1,7 @@
 // Where the row scrolls to when a group is expanded outside a spree.
 
-import tabstrip { Point, Strip }
-import ./helpers { group, headed, picture, seven, strip_of, tab, width }
+import tabstrip { GroupId, Layout, Point, Strip }
+import ./helpers { any_strip, group, headed, picture, pull, seven, strip_of, tab, width }
 
 // Returns some tabs, of which those from `first` to `last` are put away in group 7.
 fn put_away(count: Int, first: Int, last: Int, active: Int) -> Strip {
@@ -48,4 +48,38 @@ test "the row doesn't scroll for a group that's in view" {
   click_header(edit strip, 308)
   expect strip.layout().scroll == 0 and picture(strip).contains(" H7@184 ")
   expect width(strip) == 90 and not strip.is_in_spree()
+}
+
+// Whether a header and all of its tabs would be in view, once the row had scrolled some more.
+fn would_show(layout: Layout, id: GroupId, distance: Int) -> Bool {
+  headers = layout.headers.filter(header => header.group == id).map(header => header.rect)
+  tabs = layout.tabs.filter(placed => placed.tab.section == :grouped(id)).map(placed => placed.rect)
+  (headers + tabs).all(rect => 0 <= rect.x - distance <= layout.strip_width - rect.width)
+}
+
+test "in any row, a click expands as a command would, and then wheels to the group" (seed: u32) {
+  var start = any_strip(seed)
+  if each(true, false) { pull(edit start, start.layout().tabs[0].tab.id, 100) }
+  for header in start.layout().headers {
+    if not header.is_collapsed { continue }
+    var clicked = copy start, wheeled = copy start
+    clicked.expand(header.group, :pointer)
+    wheeled.expand(header.group, :command)
+    layout = wheeled.layout()
+    x = layout.headers.first_where(one => one.group == header.group)?.rect.x else panic("no header")
+
+    // Start with the header at the left edge, and come back for as long as the group is in view.
+    var distance = x
+    while distance != 0 and would_show(layout, header.group, distance - x.sign()) {
+      distance -= x.sign()
+    }
+
+    wheeled.scroll_by(distance)
+    expect clicked.layout() == wheeled.layout() and not clicked.is_in_spree()
+
+    // This pulls the row back to the active tab, unless the user has scrolled away from it.
+    clicked.resize(200)
+    wheeled.resize(200)
+    expect clicked.layout() == wheeled.layout()
+  }
 }
