@@ -15,6 +15,7 @@
 9. A group that I move has the same tabs as before, in the same order.
 10. Moving a group leaves my other tabs in the order that they had.
 11. While I close tabs with the pointer, the button that arrives is on a tab that was already shown, if any other unpinned one was.
+12. When I expand a group by the pointer outside a spree, I see its header, and all of its tabs if they fit.
 
 ## Other rules that a user would notice
 - The first tab is active even if it opens in the background.
@@ -41,6 +42,7 @@
 - The same tab takes the place of one that a command closes under the pointer in a spree, or just after the place where a dragged tab would land. A pinned tab has no button to replace, so the next pinned tab takes its place, if there is one.
 - If the closed tab was being dragged, the next button arrives where it was drawn, so the row can slide by up to half a tab.
 - Collapsing by the pointer starts a spree, but expanding doesn't. In a spree, collapsing or expanding by the pointer changes no width and leaves that header where it's drawn. By a command, either ends the spree. Either cancels a drag.
+- Outside a spree, an expand by the pointer changes the widths and settles the row as a command would. It then scrolls the least distance that shows the header and all of the group's tabs, or, if they don't fit, puts the header at the left edge. That step counts as the user's own scrolling, so it can leave the active tab behind, as the wheel can.
 - A spree resumes when a pressed tab is released, but `is_in_spree()` is false till then.
 - Pinned tabs have no close button, and scroll with the rest. A spree doesn't slide the row over to bring one under the pointer, so if they've scrolled out of view, they stay there until it ends, even once every other tab has closed.
 - The active tab stays in view until the user scrolls away from it, and is scrolled to when it changes. That waits for a drag to end, and for a spree to end too, unless `activate` picks a different tab. Scrolling in a drag isn't scrolling away from it.

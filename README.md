@@ -86,6 +86,8 @@ group 7 is collapsed: true
 
 The active tab is never hidden. Collapsing its group activates the nearest shown tab, and anything else that would hide it expands the group. So read each header's `is_collapsed`, and don't keep a copy of it.
 
+Outside a spree, an expand by the pointer lets the widths change, and then scrolls the least distance that shows the header and all of the group's tabs. If they don't fit, the header goes to the left edge. That counts as the user's own scrolling, so it can leave the active tab behind, as the wheel can. An expand by a command doesn't scroll to the group.
+
 A dragged tab joins a group just after its header, and is outside it just before. It passes a collapsed group in one step. A group's only tab takes its header along, so draw the `dragged_header` on top, as you do the `dragged` tab. It has the same position on both sides of an expanded header, so it lands before that header if it's pulled to the left of that position, and otherwise joins.
 
 ## Closing sprees
@@ -115,6 +117,7 @@ Collapsing:
 - Collapsing or expanding never closes, reorders or regroups a tab. The only change to a tab is that collapsing keeps a preview in the group.
 - Each call fails just when there are no headers, there's no such group, or a collapse would hide every tab. If the group is that way already, nothing changes. Otherwise just that group collapses or expands, and any drag ends.
 - Collapsing the active tab's group activates the nearest shown tab on the right, or else on the left.
+- After an expand by the pointer outside a spree, the group's header is in view, or its start if it's wider than the strip. So are all of the group's tabs, unless they don't fit, and then the header is at the left edge.
 - A group never collapses by itself. It stops being collapsed by itself just when it would hide the active tab, or has no tabs left.
 - A drop never puts a tab in a collapsed group.
 
@@ -122,7 +125,7 @@ The layout:
 - A tab is drawn just when its group isn't collapsed, and outside a drag, in order. No tabs or headers overlap, apart from the `dragged` tab and the `dragged_header`.
 - Outside a drag, each group has one header, a gap before its first tab, unless the header width is 0. A header always has that width and the strip's height, and says whether its group is collapsed.
 - `hit` gives a tab, close button or header that's drawn at the point, and what's dragged before any other. It gives none only if there's none, or the point is outside the strip.
-- With no spree or drag, the row hasn't scrolled past either end. The active tab is then in view, unless `scroll_by` has been called since it last became active or was passed to `activate`. So is its header, if it's a group's first tab and both fit.
+- With no spree or drag, the row hasn't scrolled past either end. The active tab is then in view, unless `scroll_by` has been called, or the pointer has expanded a group outside a spree, since it last became active or was passed to `activate`. So is its header, if it's a group's first tab and both fit.
 
 Sprees and drags:
 - Closing a shown tab by the pointer changes no tab's width. If it was unpinned and another unpinned tab is shown afterwards, a close button arrives exactly where its own was drawn, and `hit` finds any part of that button that's in view.
@@ -144,7 +147,7 @@ Whatever its ids, indexes and metrics, the only panic that a call can reach is `
 - Where a single tab goes when it's opened or rearranged, whether an opener is remembered once it and all of its links have closed, and which sibling is picked, are compared with a plain model. Another test checks that no family is split, so long as no tab is rearranged and no preview is replaced by an unrelated one.
 - Where a dragged tab is drawn and where it lands, in which group, are compared with a model that tries every place.
 - Examples and long random sessions cover the rest of dragging: which headers are drawn and which one comes along, what cancels a drag, and that the tab stays put as others open and close.
-- They also cover the rest of scrolling: how far the row goes, that every tab can be reached, and which scrolls leave the active tab behind.
+- They also cover the rest of scrolling: how far the row goes, that an expand by the pointer goes no further than it has to, that every tab can be reached, and which scrolls leave the active tab behind.
 - The same tests check that tabs at rest share the strip's width. Which `GroupError` a call fails with is only tested too.
 
 ## What's checked at run time

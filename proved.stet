@@ -244,7 +244,33 @@ pub fn expanded_group_is_in_view(edit strip: Strip, group: GroupId) -> ProofOnly
 
   if not strip.is_collapsed(group) or strip.view.has_spree() { return proof_only(true) }
   strip.expand(group, :pointer)
+  prove strip.view.shows_group(strip.row, group) and strip.view.is_idle()
+  spec first = strip.row.first_of(group) else 0
+  prove strip.tabs()[first].section == :grouped(group) and strip.row.outline.headers.has(first)
+  spec x = strip.view.header_left(strip.row, first) else 0
+  prove not strip.row.outline.hidden.has(first)
+  prove 0 <= x <= max(strip.view.width - strip.view.metrics.header_width, 0)
   after = strip.layout()
+  prove after.dragged is none
+  prove any header in after.headers {
+    header.group == group
+      and header.rect.x == x
+      and header.rect.width == strip.view.metrics.header_width
+  }
+
+  prove every n, placed in after.tabs {
+    spec at = strip.row.outline.nth_shown(n)
+    0 <= at < strip.tabs().size
+      and placed.tab == strip.tabs()[at]
+      and placed.rect.x == strip.view.left(strip.row, at)
+  }
+
+  prove every placed in after.tabs {
+    if placed.tab.section == :grouped(group) {
+      placed.rect.x > x and (placed.rect.x + placed.rect.width <= after.strip_width or x == 0)
+    }
+  }
+
   spec is_in_view = any header in after.headers {
     header.group == group
       and 0 <= header.rect.x <= max(after.strip_width - header.rect.width, 0)
@@ -256,6 +282,7 @@ pub fn expanded_group_is_in_view(edit strip: Strip, group: GroupId) -> ProofOnly
       }
   }
 
+  prove is_in_view
   proof_only(is_in_view)
 }
 

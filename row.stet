@@ -257,6 +257,7 @@ pub fn Row.set_collapsed(edit self, group: GroupId, is_collapsed: Bool) fails Gr
       }))
 
   claim if fails or is_collapsed == (old self).is_collapsed(group) { identical(self, old self) }
+  claim if not is_collapsed { identical(@tabs, old @tabs) and @active == old @active }
   claim if succeeds {
     every other: GroupId {
       @is_collapsed(other)

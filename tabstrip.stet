@@ -48,11 +48,12 @@ pub type Strip { internal readonly row: Row, internal readonly view: View }
   claim @view.is_dragging_within(@row)
   claim @view.is_settled(@row)
   claim @row.outline.has_headers == (@view.metrics.header_width > 0)
-  // Only scrolling leaves the active tab behind, and only until another becomes active.
-  claim every pub method except [scroll_by] {
+  // Only scrolling leaves the active tab behind, and only until another becomes active. `expand`
+  // says for itself when it counts as scrolling.
+  claim every pub method except [scroll_by, expand] {
     if old @view.follows_active or @active() != (old self).active() { @view.follows_active }
   }
-  claim every pub method except [scroll_by] {
+  claim every pub method except [scroll_by, expand] {
     if old @view.follows_header or @active() != (old self).active() { @view.follows_header }
   }
   // A group never collapses by itself. It only expands by itself if it would hide the active tab,
@@ -494,7 +495,8 @@ pub fn Strip.collapse(edit self, group: GroupId, by: Cause) fails GroupError {
   @set_collapsed(group, true, holds: by is :pointer)
 }
 
-// Shows a group's tabs again. If the pointer did it in a spree, the header stays where it is.
+// Shows a group's tabs again. If the pointer did it in a spree, the header stays where it is. If it
+// did it outside one, the row scrolls to the group, which can leave the active tab behind.
 pub fn Strip.expand(edit self, group: GroupId, by: Cause) fails GroupError {
   claim never panics except [out_of_room]
   claim succeeds == (old self).has_header(group)
@@ -506,7 +508,17 @@ pub fn Strip.expand(edit self, group: GroupId, by: Cause) fails GroupError {
     holds_header(old self, self, group)
   }
 
+  // Only a click outside a spree counts as scrolling.
+  claim if by is :pointer and not (old @view).has_spree() and (old self).is_collapsed(group) {
+    @view.shows_group(@row, group)
+  } else {
+    @view.follows_active == old @view.follows_active
+      and @view.follows_header == old @view.follows_header
+  }
+
+  shows_group = by is :pointer and not @view.has_spree() and @is_collapsed(group)
   @set_collapsed(group, false, holds: by is :pointer and @view.has_spree())
+  if shows_group { @view.show_group(@row, group) }
 }
 
 fn Strip.set_collapsed(edit self, group: GroupId, is_collapsed: Bool, holds: Bool)
@@ -514,6 +526,12 @@ fn Strip.set_collapsed(edit self, group: GroupId, is_collapsed: Bool, holds: Boo
   claim if succeeds { is_toggled(old self, self, group, is_collapsed, holds) }
   claim if succeeds and holds and (old self).is_collapsed(group) != is_collapsed {
     holds_header(old self, self, group)
+  }
+
+  claim @view.follows_active == (old @view.follows_active or @active() != (old self).active())
+  claim @view.follows_header == (old @view.follows_header or @active() != (old self).active())
+  claim if not is_collapsed {
+    @tabs() == (old self).tabs() and @active() == (old self).active()
   }
 
   x = @layout().headers.first_where(header => header.group == group)?.rect.x

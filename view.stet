@@ -8,7 +8,7 @@ import ./layout { Layout, is_header_well_drawn, is_tab_at, is_well_drawn, lay_ou
 import ./limits { Offset, offset }
 import ./outline { shown_indexes_rise, shown_tabs_are_in_order }
 import ./row { Row, is_shown }
-import ./sections { groups_are_whole, pinned_come_first, starts_group }
+import ./sections { groups_are_whole, pinned_come_first, span, starts_group }
 import ./tab { GroupId, TabId, index_of }
 
 // A gesture holds the unpinned tabs at the width that they had when it began.
@@ -376,8 +376,39 @@ pub fn View.scroll_by(edit self, row: Row, distance: Coordinate) {
 
   // If a spree has gone past an end, a nudge of the wheel mustn't snap the row back.
   highest = max(@grid(row).max_scroll(@width), @scroll)
+  @scroll_to(row, (@scroll + distance).clamp(min(0, @scroll), highest))
+}
+
+// Scrolls the least distance that shows an expanded group's header and tabs. If they don't fit, the
+// header goes to the left edge. That counts as the user's own scrolling.
+pub fn View.show_group(edit self, row: Row, group: GroupId) {
+  proved require @metrics.header_width > 0 and not row.is_collapsed(group)
+  proved require @is_idle() and @is_settled(row)
+  claim @is_settled(row) and @shows_group(row, group)
+
+  (first, end) = span(row.tabs, :grouped(group)) else return
+  grid = @grid(row)
+  proof places_are_apart(grid)
+  @scroll_to(row, min(max(@scroll, grid.right(end - 1) - @width), grid.start(first)))
+}
+
+// A group's header is in view. So are its tabs, unless the header is at the left edge.
+pub spec fn View.shows_group(self, row: Row, group: GroupId) -> Bool {
+  every at, tab in row.tabs {
+    if tab.section == :grouped(group) and @header_left(row, at) is some(x) {
+      x >= 0 and every member, other in row.tabs {
+        if other.section == tab.section {
+          x < @left(row, member) and (x == 0 or @left(row, member) + @tab_width(row) <= @width)
+        }
+      }
+    }
+  }
+}
+
+// The user has scrolled, which may leave the active tab behind.
+fn View.scroll_to(edit self, row: Row, scroll: Offset) {
   before = @scroll
-  @scroll = (@scroll + distance).clamp(min(0, @scroll), highest)
+  @scroll = scroll
 
   // The user isn't leaving the active tab if nothing moved, or if a dragged tab came along.
   if @scroll != before and @dragged() is none {

@@ -147,7 +147,7 @@ fn Session.step(edit self) {
   make(edit @strip, call)
   after = @strip.layout()
   @follow_gesture(call, earlier)
-  @follow_scrolling(call, before, after)
+  @follow_scrolling(call, earlier)
 
   expect after.active == @strip.active() and after.tabs.size == shown(@strip).size
   expect after.tabs.is_empty() or after.tabs.any(placed => after.active == placed.tab.id)
@@ -224,11 +224,17 @@ fn Session.point_at(edit self, rect: Rect) {
   @pointer_x = @pointer_x.clamp(rect.x, rect.x + rect.width - 1)
 }
 
-fn Session.follow_scrolling(edit self, call: Call, before: Layout, after: Layout) {
+fn Session.follow_scrolling(edit self, call: Call, earlier: Strip) {
+  (before, after) = (earlier.layout(), @strip.layout())
   if after.active != before.active { @has_scrolled_away = false }
   match call {
     :scroll_by(_) if after.scroll != before.scroll and @dragged is none =>
       @has_scrolled_away = not @shows_active(after)
+    :set_collapsed(id, false, :pointer) if earlier.is_collapsed(id) and not @has_spree => {
+      var settled = copy earlier
+      settled.expand(id, :command)
+      if after.scroll != settled.layout().scroll { @has_scrolled_away = not @shows_active(after) }
+    }
     :activate(_) | :start_drag(_, _) => @has_scrolled_away = false
     :move_group(id, _)
       if after.active is some(active) and find(after, active)?.tab.section == :grouped(id) =>
