@@ -1,5 +1,5 @@
 import tabstrip { Metrics, Point, Strip }
-import ./helpers { aim_at, group, sketch, spans, strip_of, tab, width }
+import ./helpers { aim_at, group, picture, sketch, spans, strip_of, tab, width }
 
 // Six tabs of 100 pixels, of which the pointer has just closed the third.
 fn in_spree() -> Strip {
@@ -191,4 +191,16 @@ test "asking for the active tab in a spree shows it when the spree is over" {
   expect strip.layout().scroll == 0
   strip.pointer_left()
   expect spans(strip).last() == (550, 50)
+}
+
+test "closing tabs by a key ends a spree once no tab is wholly in view" {
+  var strip = strip_of(20, 600, Metrics {})
+  strip.pointer_moved(Point { x: 510, y: 16 })
+  strip.close(tab(19), :pointer)
+  strip.pointer_moved(Point { x: 590, y: 16 })
+  for number in [20, 18, 17, 16, 15, 14] { strip.close(tab(number), :command) }
+  expect strip.is_in_spree() and strip.active() == tab(13) and picture(strip).ends_with(" 13@10")
+  strip.close(tab(13), :command)
+  expect not strip.is_in_spree() and strip.layout().scroll == 286
+  expect strip.active() == tab(12) and picture(strip).ends_with(" 12@528")
 }
