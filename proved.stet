@@ -4,7 +4,7 @@
 import ./anchor { is_arriving, shows_unpinned }
 import ./row { is_shown }
 import ./sections { groups_are_whole, pinned_come_first }
-import ./tabstrip { Cause, GroupId, Point, Strip }
+import ./tabstrip { Cause, GroupId, Point, Strip, TabId }
 
 pub proof fn tabs_are_in_order(strip: Strip) {
   claim pinned_come_first(strip.tabs()) and groups_are_whole(strip.tabs())
@@ -192,6 +192,20 @@ pub fn arriving_tab_was_shown(edit strip: Strip, at: Int) -> ProofOnly<Bool> {
 
   prove was_shown
   proof_only(was_shown)
+}
+
+// A spree only outlasts a close by a command if the pointer is on the row, or some tab is wholly in
+// view. So a key can't leave the user with nothing to see.
+pub fn key_leaves_a_tab_in_view(edit strip: Strip, id: TabId) -> ProofOnly<Bool> {
+  claim if succeeds { result }
+
+  strip.close(id, :command)
+  after = strip.layout()
+  spec shows_a_tab = any placed in after.tabs {
+    0 <= placed.rect.x <= after.strip_width - placed.rect.width
+  }
+
+  proof_only(if strip.view.has_spree() and strip.view.is_beside_row(strip.row) { shows_a_tab })
 }
 
 // When the pointer collapses a group, or expands one in a spree, no tab changes its width, and the

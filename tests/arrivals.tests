@@ -1,7 +1,7 @@
 // Which tab takes the place of one that closes under the pointer, if the close expands a group.
 
 import tabstrip { Cause, Point, Strip }
-import ./helpers { any_strip, group, headed, picture, seven, strip_of, tab, width }
+import ./helpers { any_strip, arriving, group, headed, picture, seven, strip_of, tab, width }
 
 // Returns tab 1, its links 2 to 4, and some more tabs. 2 is active, and 3 and 4 are put away in
 // group 7.
@@ -60,20 +60,15 @@ test "in any row, the next tab that was shown arrives, or else the previous one"
   var in_spree = any_strip(seed)
   in_spree.close(in_spree.open(), :pointer)
   by = each(Cause.all)
-  for at, closed in in_spree.tabs() {
-    var strip = copy in_spree
-    strip.activate(closed.id)
-    before = strip.layout().tabs
-    x = before.first_where(one => one.tab.id == closed.id)?.rect.x else panic("the tab is shown")
-    strip.pointer_moved(Point { x, y: 16 })
-    strip.close(closed.id, by)
-
-    // What the close has brought out only counts if no other unpinned tab was shown.
-    (others, after) = (before.filter(one => one.tab.id != closed.id), strip.layout().tabs)
-    choices = if others.any(one => one.tab.section is not :pinned) { others } else { after }
-    next = choices.first_where(one => strip.tabs()[at..].has(one.tab))
-      else choices.last_where(one => one.tab.section is not :pinned)
-      else continue
-    expect after.first_where(one => one.rect.x == x)?.tab.id == next.tab.id
+  for closed in in_spree.tabs() {
+    var before = copy in_spree
+    before.activate(closed.id)
+    placed = before.layout().tabs.first_where(one => one.tab.id == closed.id)
+    x = placed?.rect.x else panic("the active tab is shown")
+    before.pointer_moved(Point { x, y: 16 })
+    var after = copy before
+    after.close(closed.id, by)
+    next = arriving(before, after, closed.id) else continue
+    expect after.layout().tabs.first_where(one => one.rect.x == x)?.tab.id == next
   }
 }

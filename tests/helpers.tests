@@ -82,6 +82,17 @@ pub fn picture(strip: Strip) -> Text {
 // Returns the width of the last tab that's drawn.
 pub fn width(strip: Strip) -> Int { spans(strip).last()?.1 else panic("the strip has a tab") }
 
+// Returns the tab that should take the place of one that has closed, given the strip before and
+// after. What the close has brought out only counts if no other unpinned tab was shown.
+pub fn arriving(before: Strip, after: Strip, closed: TabId) -> TabId? {
+  at = try before.tabs().find_where(one => one.id == closed)
+  others = before.layout().tabs.map(placed => placed.tab).filter(one => one.id != closed)
+  shown = after.layout().tabs.map(placed => placed.tab)
+  choices = if others.any(one => one.section is not :pinned) { others } else { shown }
+  next = choices.first_where(one => after.tabs()[at..].has(one))
+  (next else choices.last_where(one => one.section is not :pinned))?.id
+}
+
 // Presses a tab, and pulls it some way to the right, without releasing it.
 pub fn pull(edit strip: Strip, id: TabId, distance: Int) {
   strip.start_drag(id, Point { x: 30, y: 16 })

@@ -4,7 +4,7 @@
 import random
 import tabstrip { Cause, Coordinate, Focus, Layout, Metrics, PlacedTab, Point, Rect, Section }
 import tabstrip { GroupId, Hit, Strip, Tab, TabId }
-import ./helpers { group, plain, tab }
+import ./helpers { arriving, group, plain, tab }
 
 const tiny = Metrics {
   height: 1,
@@ -61,6 +61,7 @@ type Session {
   dragged: TabId? = none,
   has_spree: Bool = false,  // This stays true under a press.
   has_scrolled_away: Bool = false,
+  tab_width: Int = 0,  // As last drawn, since a spree holds it even while no such tab is shown.
 }
 
 fn coordinate(x: Int) -> Coordinate { x.clamp(-most - 1, most) }
@@ -143,6 +144,8 @@ fn Session.step(edit self) {
   earlier = @strip
   before = earlier.layout()
   was_in_gesture = @is_in_gesture()
+  @tab_width = before.tabs.first_where(placed => placed.tab.section is not :pinned)?.rect.width
+    else if was_in_gesture { @tab_width } else { @metrics.max_width }
   call = @pick(before)
   make(edit @strip, call)
   after = @strip.layout()
@@ -188,7 +191,15 @@ fn Session.follow_gesture(edit self, call: Call, earlier: Strip) {
       // The pointer must have gone to that tab, even if it didn't say so.
       @point_at(placed.rect)
     }
-    :close(id, _) => if @dragged == id { @dragged = none }
+    :close(id, _) => {
+      var held = copy earlier
+      if @dragged == id {
+        @dragged = none
+        held.cancel_drag()
+      }
+
+      if @has_spree and @would_be_stranded(held, id) { @has_spree = false }
+    }
     :set_collapsed(id, _, _) if @strip.is_collapsed(id) == earlier.is_collapsed(id) => {}
     :set_collapsed(id, collapses, :pointer) if collapses or @has_spree => {
       @has_spree = true
@@ -218,6 +229,57 @@ fn Session.follow_gesture(edit self, call: Call, earlier: Strip) {
     @has_spree = false
     @dragged = none
   }
+}
+
+// Whether a command that has closed a tab would leave the pointer beside the row, and no tab wholly
+// in view, if the spree went on.
+fn Session.would_be_stranded(self, earlier: Strip, closed: TabId) -> Bool {
+  (row, after) = (@held_row(), @strip.layout())
+  scroll = if @dragged is none { @held_scroll(earlier, closed, row) } else { after.scroll }
+  if 0 <= @pointer_x + scroll < @end_of(row.last()?.rect else return false) { return false }
+  tabs = row
+    .filter(part => part.hit is :tab(_))
+    .map(part => Rect { ..part.rect, x: part.rect.x - scroll })
+  drawn = if @dragged is none { tabs } else { after.tabs.map(placed => placed.rect) }
+  not drawn.any(rect => 0 <= rect.x <= @width - rect.width)
+}
+
+// Returns the row as a spree would hold it, with no scrolling.
+fn Session.held_row(self) -> List<Part> {
+  var parts = List<Part>(), x = 0
+  for one in @strip.tabs() {
+    if one.section is :grouped(id) {
+      if @header_room() > 0 and not parts.any(part => part.hit == :header(id)) {
+        rect = Rect { x, y: 0, width: @metrics.header_width, height: @metrics.height }
+        parts.push(Part { hit: :header(id), rect, is_pinned: false })
+        x = @end_of(rect)
+      }
+
+      if @strip.is_collapsed(id) { continue }
+    }
+
+    is_pinned = one.section is :pinned
+    width = if is_pinned { @metrics.pinned_width } else { @tab_width }
+    rect = Rect { x, y: 0, width, height: @metrics.height }
+    parts.push(Part { hit: :tab(one.id), rect, is_pinned })
+    x = @end_of(rect)
+  }
+
+  parts
+}
+
+// Returns the scroll offset that keeps what was under the pointer there, or brings a tab in its
+// place. With neither, the row holds still.
+fn Session.held_scroll(self, earlier: Strip, closed: TabId, row: [Part]) -> Int {
+  before = earlier.layout()
+  under = @in_hand(earlier) else return before.scroll
+  hit = if under.hit == :tab(closed) {
+    Hit.tab(arriving(earlier, @strip, closed) else closed)
+  } else {
+    under.hit
+  }
+
+  (row.first_where(part => part.hit == hit)?.rect.x else return before.scroll) - under.rect.x
 }
 
 fn Session.point_at(edit self, rect: Rect) {
