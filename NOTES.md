@@ -43,11 +43,12 @@
 - If the closed tab was being dragged, the next button arrives where it was drawn, so the row can slide by up to half a tab.
 - Collapsing by the pointer starts a spree, but expanding doesn't. In a spree, collapsing or expanding by the pointer changes no width and leaves that header where it's drawn. By a command, either ends the spree. Either cancels a drag.
 - Outside a spree, an expand by the pointer changes the widths and settles the row as a command would. It then scrolls the least distance that shows the header and all of the group's tabs, or, if they don't fit, puts the header at the left edge. That step counts as the user's own scrolling, so it can leave the active tab behind, as the wheel can.
+- A close by a command ends a spree, as if the pointer had left, if it leaves the pointer beside the row and no tab wholly in view. Beside the row means before its start, or past its end and the gap after that. A pinned tab counts as a tab, and a header doesn't. Under a press, the drag goes on, and the spree doesn't resume.
 - A spree resumes when a pressed tab is released, but `is_in_spree()` is false till then.
-- Pinned tabs have no close button, and scroll with the rest. A spree doesn't slide the row over to bring one under the pointer, so if they've scrolled out of view, they stay there until it ends, even once every other tab has closed.
+- Pinned tabs have no close button, and scroll with the rest. A spree doesn't slide the row over to bring one under the pointer, so if they've scrolled out of view, they stay there until it ends, even once the pointer has closed every other tab.
 - The active tab stays in view until the user scrolls away from it, and is scrolled to when it changes. That waits for a drag to end, and for a spree to end too, unless `activate` picks a different tab. Scrolling in a drag isn't scrolling away from it.
-- So if the active tab closes in a spree, even by a key, the row holds still, and its heir can be out of view until the pointer leaves. But `activate` on a different tab scrolls at once, which can put another tab under the pointer.
+- So if the active tab closes in a spree, even by a key, the row holds still, and its heir can be out of view until the spree ends. But `activate` on a different tab scrolls at once, which can put another tab under the pointer.
 - A release scrolls a tab that's half out of view into view. So an app that drags on a press of the close button has to report the close before the release.
 - Scrolling to a group's first tab shows its header too, if both fit. A user who scrolls just that header out of view hasn't scrolled away from the tab, and isn't pulled back to the header.
-- In a spree or a drag, a tab that opens in the background or closes by itself doesn't move the tab or header under the pointer. Nor does a group that expands for the active tab, though `activate` may then scroll. If the pointer is beside the row, the row doesn't scroll. A dragged tab counts as that tab, and only moves if the end of the row was stopping it, or now does.
+- In a spree or a drag, a tab that opens in the background or closes by itself doesn't move the tab or header under the pointer. Nor does a group that expands for the active tab, though `activate` may then scroll. If the pointer is beside the row, the row doesn't scroll, unless the spree ends. A dragged tab counts as that tab, and only moves if the end of the row was stopping it, or now does.
 - A drag holds the widths too. It's canceled if its tab closes, or by whatever would end a spree, apart from the pointer straying. A close by the pointer cancels it as well, and the next tab arrives where the closed one was drawn. A second press puts the first tab back. Picking up a hidden tab expands its group, at the widths that the tabs had.

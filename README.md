@@ -95,7 +95,7 @@ A close by the pointer starts a spree. The tabs keep their widths, and the next 
 
 A collapse by the pointer starts a spree too. In a spree, a header that the pointer collapses or expands stays where it is, so a second click reaches it.
 
-A spree ends when the pointer strays more than `slack` from the strip, the strip changes width or empties, a tab opens in the foreground or as a preview, a tab is moved, is dropped in a new place or group or has its section set, a group is moved, or a command collapses or expands a group. `pointer_left` ends it too. A press and release doesn't, though `is_in_spree()` is false while the tab is pressed.
+A spree ends when the pointer strays more than `slack` from the strip, the strip changes width or empties, a tab opens in the foreground or as a preview, a tab is moved, is dropped in a new place or group or has its section set, a group is moved, or a command collapses or expands a group. `pointer_left` ends it too, and so does a close by a command that leaves the pointer beside the row and no tab wholly in view. A press and release doesn't, though `is_in_spree()` is false while the tab is pressed.
 
 ## What's proved
 The tabs:
@@ -130,12 +130,12 @@ The layout:
 Sprees and drags:
 - Closing a shown tab by the pointer changes no tab's width. If it was unpinned and another unpinned tab is shown afterwards, a close button arrives exactly where its own was drawn, and `hit` finds any part of that button that's in view.
 - That button is on a tab that was already shown, if any other unpinned one was. It's the next of those, or at the end of the row the previous one. If there was none, the tabs that the close has brought out count too. But if a different tab was being dragged, the drag is canceled, and the dragged tab or one that it had passed may arrive in place of the next.
-- In a spree with no tab pressed, the same tab takes the place of one that a command closes under the pointer.
+- In a spree with no tab pressed, the same tab takes the place of an unpinned one that a command closes under the pointer.
 - A collapse by the pointer changes no tab's width, and nor does an expand by the pointer in a spree. The header stays where it was drawn, and `hit` finds it there.
-- A spree starts and ends just as the section above says.
+- A spree starts and ends just as the section above says, apart from a close by a command, of which a little less is proved. That never leaves a spree going on with the pointer beside the row and no tab wholly in view. With no tab pressed and the pointer already beside the row, it ends the spree in just that case. It doesn't end it if the tab or header under the pointer is still there, or another has taken an unpinned tab's place there. That it ends no other spree is only tested.
 - The unpinned tabs keep their width throughout a spree or a drag, even when one turns into the other.
 - In a spree, a press and release of a shown tab, with no move between them, leaves every tab drawn as it was.
-- In a spree with no tab pressed, the tab or header under the pointer doesn't move when another tab opens in the background, or is closed by a command. If the pointer is beside the row, those don't scroll it. Nor does closing the only unpinned tab that's left.
+- In a spree with no tab pressed, the tab or header under the pointer doesn't move when another tab opens in the background, or is closed by a command. If the pointer is beside the row, those don't scroll it, so long as the spree goes on. Nor does closing the only unpinned tab that's left.
 - While a spree or a drag goes on, no call but `open`, `close`, `activate`, `scroll_by`, `collapse` and `expand` scrolls the row.
 - A press and release never moves a tab, unless `pointer_moved` or `scroll_by` is called between them. That a slip of less than half the tab's width still counts as a click is only tested.
 

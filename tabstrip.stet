@@ -16,7 +16,7 @@ import ./row { Row, is_kept, is_shown }
 import ./sections { is_nearest_gap }
 import ./succession { is_nearest_shown, is_rightful_heir }
 import ./tab { index_of, is_open }
-import ./view { View }
+import ./view { View, pointer_is_on_row }
 
 pub type Coordinate = geometry.Coordinate
 pub type Focus = row.Focus
@@ -320,7 +320,8 @@ pub fn Strip.activate(edit self, id: TabId) fails NotOpen {
 
 // Closes a tab. If the pointer did it, a spree begins: the tabs keep their widths, and the next
 // one that was shown takes this one's place on the screen. Closing a hidden tab always counts as a
-// command.
+// command. A command ends a spree if it leaves the pointer beside the row, and no tab wholly in
+// view.
 pub fn Strip.close(edit self, id: TabId, by: Cause) fails NotOpen {
   claim never panics except [out_of_room]
   spec before = (old self).tabs()
@@ -337,8 +338,26 @@ pub fn Strip.close(edit self, id: TabId, by: Cause) fails NotOpen {
     }
   }
 
-  claim if succeeds {
-    @view.has_spree() == (before.size > 1 and (is_click or (old @view).has_spree()))
+  claim if succeeds and @view.has_spree() {
+    before.size > 1 and (is_click or (old @view).has_spree())
+  }
+
+  // A command ends a spree that has nothing left to show.
+  claim if succeeds and not is_click and @view.has_spree() and @view.is_beside_row(@row) {
+    @view.shows_a_tab(@row)
+  }
+
+  // It doesn't end one that has, or that's holding something under the pointer.
+  claim if succeeds and not is_click and (old self).is_in_spree() and before.size > 1 {
+    if (old @view).is_beside_row(old @row) {
+      @is_in_spree() == not (old @view).is_stranded(@row)
+    } else {
+      @is_in_spree() or not keeps_target(old self, self)
+    }
+  }
+
+  claim if @view.dragged() is not none and not @view.is_beside_row(@row) {
+    @view.has_spree() == (old @view).has_spree()
   }
 
   claim if succeeds and is_click and before.size > 1 {
@@ -354,7 +373,7 @@ pub fn Strip.close(edit self, id: TabId, by: Cause) fails NotOpen {
     }
   }
 
-  claim if (old self).is_in_spree() and not is_click and before.size > 1 {
+  claim if (old self).is_in_spree() and not is_click and @is_in_spree() {
     stays_put(old self, self)
   }
 
@@ -373,7 +392,9 @@ pub fn Strip.close(edit self, id: TabId, by: Cause) fails NotOpen {
           or ((old self).is_in_spree() and (old @view).is_under_pointer(old @row, at))) {
       spec (slot, x) = (old @view).drawn_at(old @row, at)
       every next in 0..@tabs().size {
-        if is_arriving(@row, slot, old @row.outline.collapsed, next) { @view.left(@row, next) == x }
+        if is_arriving(@row, slot, old @row.outline.collapsed, next) {
+          if @is_in_spree() { @view.left(@row, next) == x } else { closed.section is :pinned }
+        }
       }
     }
   }
@@ -390,16 +411,36 @@ pub fn Strip.close(edit self, id: TabId, by: Cause) fails NotOpen {
 
   at = index_of(@row.tabs, id)
   was_active = @row.active == id
-  anchor = if by is :pointer and not @row.outline.hidden.has(at) {
-    some(@view.start_spree(@row, at))
-  } else {
+  is_command = by is :command or @row.outline.hidden.has(at)
+  anchor = if is_command {
     if @view.dragged() == id { @view.cancel_drag(@row) }
     @view.anchor(@row, closing: id)
+  } else {
+    some(@view.start_spree(@row, at))
   }
 
   @row.close(at)
   if was_active { @view.show_active_later() }
   @view.settle(@row, anchor)
+  proof pointer_is_on_row(@view, @row)
+  prove if is_command and (old self).is_in_spree() and before.size > 1 {
+    stays_put(old self, self) and @is_in_spree()
+  }
+
+  prove if is_command and (old self).is_in_spree() and keeps_target(old self, self) {
+    not @view.is_beside_row(@row)
+  }
+
+  prove if is_command and (old self).is_in_spree() and (old @view).is_under_pointer(old @row, at) {
+    every next in 0..@tabs().size {
+      if is_arriving(@row, at, old @row.outline.collapsed, next) {
+        @view.left(@row, next) == (old @view).left(old @row, at)
+          and (before[at].section is :pinned or @view.is_under_pointer(@row, next))
+      }
+    }
+  }
+
+  if is_command { @view.end_spree_if_stranded(@row) }
 }
 
 // Pins a tab, puts it in a group, or with `:loose` undoes either. It moves no further than it has
@@ -691,6 +732,18 @@ spec fn holds_header(before: Strip, after: Strip, group: GroupId) -> Bool {
   was = before.layout().headers.first_where(header => header.group == group) else return true
   any at, tab in after.tabs() {
     tab.section == :grouped(group) and after.view.header_left(after.row, at) == was.rect.x
+  }
+}
+
+// Whether a tab or header was under the pointer, and is still there.
+spec fn keeps_target(before: Strip, after: Strip) -> Bool {
+  any from, was in before.tabs() {
+    any to, now in after.tabs() {
+      (was.id == now.id and before.view.is_under_pointer(before.row, from))
+        or (was.section == now.section
+          and before.view.is_on_header(before.row, from)
+          and after.row.outline.headers.has(to))
+    }
   }
 }
 

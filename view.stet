@@ -272,6 +272,31 @@ pub spec fn View.is_beside_row(self, row: Row) -> Bool {
   not 0 <= @pointer_x + @scroll < @grid(row).start(row.tabs.size)
 }
 
+// Whether all of a tab is in view. That doesn't allow for a drag.
+spec fn View.is_in_view(self, row: Row, at: Int) -> Bool {
+  0 <= at < row.tabs.size
+    and not row.outline.hidden.has(at)
+    and 0 <= @left(row, at) <= @width - @grid(row).width(at)
+}
+
+// Whether a spree would be holding the row still with nothing to point at, and no whole tab to see.
+pub spec fn View.is_stranded(self, row: Row) -> Bool {
+  @is_beside_row(row) and every at in 0..row.tabs.size { not @is_in_view(row, at) }
+}
+
+pub proof fn pointer_is_on_row(view: View, row: Row) {
+  claim every at in 0..row.tabs.size {
+    if view.is_under_pointer(row, at) or view.is_on_header(row, at) { not view.is_beside_row(row) }
+  }
+
+  places_are_apart(view.grid(row))
+  prove every at in 0..row.tabs.size {
+    view.grid(row).left(at) <= view.grid(row).start(at + 1)
+  } by {
+    places_follow_on(view.grid(row), at)
+  }
+}
+
 // Whether a tab is pressed, and has been pulled less than half of its width from its own place.
 pub spec fn View.is_clicking(self, row: Row) -> Bool {
   :drag(drag) = @gesture else return false
@@ -436,6 +461,58 @@ pub fn View.pointer_left(edit self, row: Row) {
     :spree(_) => @end_gesture(row)
     :drag(drag) => @gesture = :drag(Drag { ..drag, resumes_spree: false })
   }
+}
+
+// Ends a spree if the pointer is beside the row, and no tab is wholly in view.
+pub fn View.end_spree_if_stranded(edit self, row: Row) {
+  proved require @is_dragging_within(row) and @is_settled(row)
+  claim @is_settled(row) and @dragged() == (old self).dragged()
+  claim identical(self, View { ..old self, scroll: @scroll, gesture: @gesture })
+  claim if @has_spree() == (old self).has_spree() {
+    identical(self, old self)
+  } else {
+    (old self).has_spree() and (old self).is_beside_row(row)
+  }
+
+  claim if @has_spree() and @is_beside_row(row) { @shows_a_tab(row) }
+  claim if (old self).is_in_spree() { @is_in_spree() == not (old self).is_stranded(row) }
+  claim if @dragged() is not none {
+    @scroll == old @scroll
+      and @tab_width(row) == (old self).tab_width(row)
+      and @is_clicking(row) == (old self).is_clicking(row)
+      and @is_beside_row(row) == (old self).is_beside_row(row)
+  }
+
+  if not @has_spree() or @grid(row).index_at(@pointer_x + @scroll) is not none { return }
+  if not @shows_a_tab(row) { @pointer_left(row) }
+}
+
+// Whether any tab is drawn wholly in view.
+pub fn View.shows_a_tab(self, row: Row) -> Bool {
+  proved require @is_dragging_within(row)
+  claim never panics
+  claim if @dragged() is none {
+    result == any at in 0..row.tabs.size { @is_in_view(row, at) }
+  }
+
+  layout = @layout(row)
+  prove if @dragged() is none {
+    every n, placed in layout.tabs {
+      spec at = row.outline.nth_shown(n)
+      0 <= at < row.tabs.size
+        and @is_in_view(row, at) == (0 <= placed.rect.x <= @width - placed.rect.width)
+    }
+  }
+
+  prove if @dragged() is none {
+    every at in 0..row.tabs.size {
+      row.outline.hidden.has(at)
+        or (0 <= row.outline.shown_before(at) < layout.tabs.size
+          and row.outline.nth_shown(row.outline.shown_before(at)) == at)
+    }
+  }
+
+  layout.tabs.any(placed => 0 <= placed.rect.x <= @width - placed.rect.width)
 }
 
 // Starts or continues a spree, just before the pointer closes the tab at this index. The next tab

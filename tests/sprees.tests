@@ -193,14 +193,49 @@ test "asking for the active tab in a spree shows it when the spree is over" {
   expect spans(strip).last() == (550, 50)
 }
 
-test "closing tabs by a key ends a spree once no tab is wholly in view" {
+// Returns a spree in which keys have closed every tab after 13, with the pointer past the row's
+// end.
+fn nearly_stranded() -> Strip {
   var strip = strip_of(20, 600, Metrics {})
   strip.pointer_moved(Point { x: 510, y: 16 })
   strip.close(tab(19), :pointer)
   strip.pointer_moved(Point { x: 590, y: 16 })
   for number in [20, 18, 17, 16, 15, 14] { strip.close(tab(number), :command) }
+  strip
+}
+
+test "closing tabs by a key ends a spree once no tab is wholly in view" {
+  var strip = nearly_stranded()
   expect strip.is_in_spree() and strip.active() == tab(13) and picture(strip).ends_with(" 13@10")
   strip.close(tab(13), :command)
   expect not strip.is_in_spree() and strip.layout().scroll == 286
   expect strip.active() == tab(12) and picture(strip).ends_with(" 12@528")
+}
+
+test "a spree goes on with no tab wholly in view if the pointer is on one, or the gap after it" {
+  var strip = nearly_stranded()
+  strip.pointer_moved(Point { x: each(0, 9), y: 16 })
+  strip.close(tab(13), :command)
+  expect strip.is_in_spree() and picture(strip).ends_with(" 12@-64")
+}
+
+test "a spree that a key ends under a press isn't resumed" {
+  var strip = nearly_stranded()
+  strip.start_drag(tab(12), Point { x: 5, y: 16 })
+  (x, resumes) = each((9, true), (10, false))
+  strip.pointer_moved(Point { x, y: 16 })
+  strip.close(tab(13), :command)
+  expect strip.layout().dragged == tab(12) and strip.layout().scroll == 878
+  strip.drop()
+  expect strip.is_in_spree() == resumes
+}
+
+test "a key that closes the last unpinned tab brings back pinned ones that have scrolled away" {
+  var strip = strip_of(23)
+  for number in 1..=3 { strip.set_section(tab(number), :pinned) }
+  strip.activate(tab(4))
+  _ = aim_at(edit strip, tab(4))
+  for number in 4..=22 { strip.close(tab(number), :pointer) }
+  strip.close(tab(23), :command)
+  expect not strip.is_in_spree() and spans(strip)[0] == (0, 40)
 }
