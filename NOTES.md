@@ -48,7 +48,7 @@
 - Pinned tabs have no close button, and scroll with the rest. A spree doesn't slide the row over to bring one under the pointer, so if they've scrolled out of view, they stay there until it ends, even once the pointer has closed every other tab.
 - The active tab stays in view until the user scrolls away from it, and is scrolled to when it changes. That waits for a drag to end, and for a spree to end too, unless `activate` picks a different tab. Scrolling in a drag isn't scrolling away from it.
 - So if the active tab closes in a spree, even by a key, the row holds still, and its heir can be out of view until the spree ends. But `activate` on a different tab scrolls at once, which can put another tab under the pointer.
-- A release scrolls a tab that's half out of view into view. So an app that drags on a press of the close button has to report the close before the release.
+- A release scrolls a tab that's half out of view into view. That, or an expand outside a spree, can bring a close button under the pointer, and the strip has no clock to tell a double click by. It's for the app to ignore that second click, and to start no drag on a close button. If it starts one anyway, that activates the tab, and it has to report the close before the release.
 - Scrolling to a group's first tab shows its header too, if both fit. A user who scrolls just that header out of view hasn't scrolled away from the tab, and isn't pulled back to the header.
 - In a spree or a drag, a tab that opens in the background or closes by itself doesn't move the tab or header under the pointer. Nor does a group that expands for the active tab, though `activate` may then scroll. If the pointer is beside the row, the row doesn't scroll, unless the spree ends. A dragged tab counts as that tab, and only moves if the end of the row was stopping it, or now does.
 - A drag holds the widths too. It's canceled if its tab closes, or by whatever would end a spree, apart from the pointer straying. A close by the pointer cancels it as well, and the next tab arrives where the closed one was drawn. A second press puts the first tab back. Picking up a hidden tab expands its group, at the widths that the tabs had.

@@ -48,13 +48,20 @@ demo/main.stet is a fuller example, which draws a strip as text, with a group th
 | `move(id, to)` | Moves a tab as near to an index of `tabs()` as it may go. |
 | `move_group(group, to)` | Moves a whole group, and returns the index of `tabs()` that its first tab got. That's the nearest to `to` that's after the pinned tabs and not inside another group, so 0 is the start and `tabs().size` is the end. It needs no headers. |
 | `collapse(group, by)`, `expand(group, by)` | Hide or show a group's tabs. Pass `:pointer` for a click or a tap on its header, and `:command` for anything else. |
-| `start_drag(id, point)`, `drop()`, `cancel_drag()` | Drag a tab. You can call the first two on every press and release. If that includes a press on a close button, call `close` before `drop`, which may scroll the tab from under the pointer. |
+| `start_drag(id, point)`, `drop()`, `cancel_drag()` | Drag a tab. You can call the first two on every press and release, except on a close button (see Clicks, below). |
 | `pointer_moved(point)`, `pointer_left()` | Report the pointer. On a touch screen, call `pointer_left` a moment after the last tap. |
 | `resize(width)`, `scroll_by(distance)` | Report the window and the wheel. |
 
 A call that acts on a tab fails with `NotOpen` if that has closed. `collapse` and `expand` fail with a `GroupError`: `:no_headers`, `:no_such_group`, or `:hides_every_tab` if no tab would be left to be active. `move_group` only fails with `:no_such_group`.
 
 Each call takes time in proportion to the number of tabs. With 10,000 of them, a layout takes 100 to 200 µs, and a move about 20. An open takes about 20 µs if the tabs are unrelated, and about 350 if they all descend from its opener. With headers and 1,000 groups, an open takes about 150, and so does a collapse or a move of a group. test/large.stet measures these, and test/growth.stet checks the proportion.
+
+## Clicks
+Your app has to follow two rules, since the strip can't do so for it.
+
+**Start a drag only where `hit` gives `:tab`, and not on a close button.** `start_drag` activates its tab. So if you called it for a press on a background tab's close button, the close would take the user to that tab's heir, away from the tab that they were in.
+
+**The second click of a double click only closes a tab if the first one closed a tab too.** A click can change what's under the pointer. A tab that's half out of view scrolls into view at the release, and a collapsed header that's expanded outside a spree changes the widths and may scroll. Either can bring a close button there. The strip has no clock, so it can't tell a double click from two clicks, and closes whichever tab you ask it to.
 
 ## Headers and collapsing
 Groups have no headers until you set the metrics' `header_width`. Each then has one just before its first tab, which is where to draw its name. A collapsed group shows only that:

@@ -622,7 +622,8 @@ pub fn Strip.pointer_left(edit self) {
 }
 
 // Activates a tab and picks it up. It then follows `pointer_moved`, and the layout shows the order
-// that a drop would leave. It's fine to call this on every press, and `drop` on every release.
+// that a drop would leave. It's fine to call this on every press, and `drop` on every release, but
+// not on a close button, or closing a background tab would take the user away from their own.
 pub fn Strip.start_drag(edit self, id: TabId, point: Point) fails NotOpen {
   claim never panics except [out_of_room]
   claim succeeds == is_open(@tabs(), id)
