@@ -39,18 +39,20 @@ demo/main.stet is a fuller example, which draws a strip as text, with a group th
 | `layout()` | Returns the `tabs` that aren't hidden, in order, with their rectangles and close buttons, and the groups' `headers`. It also has the `scroll` offset, the `content_width` and `strip_width`, the `active` and `dragged` tabs, and any `dragged_header`. The rectangles are already scrolled, so they're in the pointer's coordinates. Clip them to the strip. |
 | `layout().hit(point)` | Says which tab, close button or header is at a point. Outside the strip, there's none. |
 | `tabs()`, `active()`, `is_collapsed(group)`, `is_in_spree()` | Read the state without laying it out. `tabs()` includes the hidden ones. |
-| `open(opener, focus)` | Opens a tab and returns its id. It goes after its opener and the descendants that directly follow that, in the opener's group. With no opener, it goes at the end. |
-| `preview(opener)` | Opens a temporary tab in the place of the last one. The result names the tab that it `replaced`, whose contents you should discard. |
+| `open(opener, focus)` | Opens a tab and returns its id. It goes after its opener and the descendants that directly follow that, in the opener's group. With no opener, it goes at the end. If the opener has closed, it goes after the last tab that that opened, in that tab's group, so in the background it can open hidden. |
+| `preview(opener)` | Opens a temporary tab in the place of the last one, and in that one's group, whatever its opener. It stays in that group once it's edited. The result names the tab that it `replaced`, whose contents you should discard. |
 | `mark_edited(id)`, `keep(id)` | Make an ordinary tab of a preview. |
-| `activate(id)` | Makes a tab active, expands its group, and scrolls to it. While a tab is pressed, the scroll waits for the release. In a spree, it waits if the tab was active already. |
+| `activate(id)` | Makes a tab active, expands its group, and scrolls to it. While a tab is pressed, the scroll waits for the release. In a spree, it waits for that to end if a tab is pressed, or if this one was active already. |
 | `close(id, by)` | Closes a tab. Pass `:pointer` for a click or a tap on that tab, and `:command` for anything else. |
 | `set_section(id, section)` | Makes a tab `:pinned`, `:grouped(GroupId { number })` or `:loose`. |
 | `move(id, to)` | Moves a tab as near to an index of `tabs()` as it may go. |
-| `move_group(group, to)` | Moves a whole group, and returns the index of `tabs()` that its first tab got. That's the nearest to `to` that's after the pinned tabs and not inside another group, so 0 is the start and `tabs().size` is the end. It needs no headers. |
+| `move_group(group, to)` | Moves a whole group, and returns the index of `tabs()` that its first tab got. That's the nearest to `to` that's after the pinned tabs and not inside another group, so 0 is the start and `tabs().size` is the end. An index inside another group counts as its nearer end, or the right one on a tie, so adding 1 may not move the group. To pass a neighboring group, go by its size. It needs no headers. |
 | `collapse(group, by)`, `expand(group, by)` | Hide or show a group's tabs. Pass `:pointer` for a click or a tap on its header, and `:command` for anything else. |
 | `start_drag(id, point)`, `drop()`, `cancel_drag()` | Drag a tab. You can call the first two on every press and release, except on a close button (see Clicks, below). |
 | `pointer_moved(point)`, `pointer_left()` | Report the pointer. On a touch screen, call `pointer_left` a moment after the last tap. |
 | `resize(width)`, `scroll_by(distance)` | Report the window and the wheel. |
+
+Each strip numbers its tabs from 1, so an id only means something to the strip that gave it out. If you pass it to another, even as an opener, that takes it for its own tab with the same number, with no failure.
 
 A call that acts on a tab fails with `NotOpen` if that has closed. `collapse` and `expand` fail with a `GroupError`: `:no_headers`, `:no_such_group`, or `:hides_every_tab` if no tab would be left to be active. `move_group` only fails with `:no_such_group`.
 
@@ -99,6 +101,8 @@ A dragged tab joins a group just after its header, and is outside it just before
 
 ## Closing sprees
 A close by the pointer starts a spree. The tabs keep their widths, and the next one that was shown takes the closed one's place. The row slides past any header, and past any tabs that the close has brought out by expanding the new active tab's group. Those only arrive if no other unpinned tab was shown. At the end of the row the tabs slide right instead, so `scroll` can be negative or past its usual limit until the spree ends. In a spree, the same goes for a tab that a command closes under the pointer. Closing a hidden tab always counts as a command.
+
+If the pointer closes one tab while another is dragged, as with a second finger, the drag is canceled. The tab that arrives may then be the dragged one, or one that it had passed.
 
 A collapse by the pointer starts a spree too. In a spree, a header that the pointer collapses or expands stays where it is, so a second click reaches it.
 

@@ -1,4 +1,5 @@
 # Reviews
+The owner has since decided all twelve of the questions below. README.md and NOTES.md say what holds today.
 
 ## 2027-01-07, at 9d41dee
 No bug was found.

@@ -1,5 +1,5 @@
 import tabstrip { Strip }
-import ./helpers { group, sketch, strip_of, tab }
+import ./helpers { group, headed, seven, sketch, strip_of, tab }
 
 test "a new tab opens at the end, and is active unless it opens in the background" {
   var strip = strip_of(2)
@@ -108,4 +108,21 @@ test "a preview that replaces another can't be its own opener" {
   var strip = strip_of(1)
   _ = strip.preview()
   expect strip.preview(opener: tab(3)).id == tab(3) and strip.tabs()[1].opener is none
+}
+
+test "a closed tab's link joins the group of its last one, even if that hides it" {
+  var strip = strip_of(2, 600, headed)
+  strip.set_section(strip.open(opener: tab(1), focus: :background), group(7))
+  strip.collapse(seven, :command)
+  strip.close(tab(1), :command)
+  _ = strip.open(opener: tab(1), focus: :background)
+  expect sketch(strip) == "g7:3 g7:4 2*" and strip.is_collapsed(seven)
+}
+
+test "a strip takes another's id for its own tab with that number" {
+  var one = strip_of(0), other = strip_of(2)
+  foreign = one.open()
+  _ = other.open(opener: foreign)
+  other.close(foreign, :command)
+  expect sketch(other) == "3* 2"
 }

@@ -60,3 +60,11 @@ test "a preview that's replaced inside a group doesn't split it" {
   _ = strip.preview()
   expect sketch(strip) == "g1:1 g1:4?* g1:2"
 }
+
+test "an unrelated preview takes the last one's group, and stays in it once it's edited" {
+  var strip = strip_of(2)
+  strip.set_section(tab(1), group(7))
+  for opener in [1, 2] { _ = strip.preview(opener: tab(opener)) }
+  strip.mark_edited(tab(4))
+  expect sketch(strip) == "g7:1 g7:4* 2"
+}

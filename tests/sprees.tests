@@ -239,3 +239,14 @@ test "a key that closes the last unpinned tab brings back pinned ones that have 
   strip.close(tab(23), :command)
   expect not strip.is_in_spree() and spans(strip)[0] == (0, 40)
 }
+
+test "a tab that's activated under a press is only scrolled to when the spree is over" {
+  var strip = strip_of(20, 600, Metrics {})
+  strip.close(tab(19), :pointer)
+  strip.start_drag(tab(20), Point { x: 470, y: 16 })
+  strip.activate(tab(1))
+  strip.drop()
+  expect strip.is_in_spree() and picture(strip).starts_with("1@-878 ")
+  strip.pointer_left()
+  expect picture(strip).starts_with("1@0 ")
+}
