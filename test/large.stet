@@ -52,6 +52,16 @@ fn work(family: Family) {
   })
 
   check(strip.tabs().size == count, "the number of tabs")
+
+  // With the pointer beside the row, each of these has to look for a tab that's in view.
+  strip.close(strip.tabs()[count - 1].id, by: :pointer)
+  strip.scroll_by(-0x8000_0000)
+  strip.pointer_moved(Point { x: -10, y: 16 })
+  timed("open, and close by a key beside the row", _ => {
+    strip.close(strip.open(focus: :background), by: :command)
+  })
+
+  check(strip.is_in_spree(), "the spree")
 }
 
 // The tabs are in groups of ten, and every other group is collapsed.
@@ -78,6 +88,15 @@ fn work_groups() {
     strip.collapse(GroupId { number: 1 }, by: :pointer)
     strip.expand(GroupId { number: 1 }, by: :pointer)
   })
+
+  strip.pointer_left()
+  timed("collapse, and expand by the pointer", _ => {
+    strip.collapse(GroupId { number: 999 }, by: :command)
+    strip.expand(GroupId { number: 999 }, by: :pointer)
+  })
+
+  shown = strip.layout().headers.first_where(header => header.group.number == 999)
+  check(shown?.rect.x == 0, "where an expanded group is")
 
   // From here, the pointer closes the shown tabs of twenty groups.
   strip.activate(TabId { number: 11 })
