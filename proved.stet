@@ -39,8 +39,26 @@ pub fn widths_hold(edit strip: Strip, at: Int) -> ProofOnly<Bool> {
 
   before = strip.layout()
   closed = before.tabs.get(at) else return proof_only(true)
+  spec (tabs, held) = (strip.tabs(), strip.view.tab_width(strip.row))
+  prove is_shown(strip.row, closed.tab.id)
+  prove every was in before.tabs {
+    every tab in tabs {
+      if tab.id == was.tab.id { (tab.section is :pinned) == (was.tab.section is :pinned) }
+    }
+  }
+
   strip.close(closed.tab.id, :pointer)
+  prove strip.tabs().is_empty() or strip.view.tab_width(strip.row) == held
+  prove every tab in strip.tabs() { tabs.has(tab) }
   after = strip.layout()
+  prove every placed in after.tabs {
+    every was in before.tabs {
+      if was.tab.id == placed.tab.id {
+        (placed.tab.section is :pinned) == (was.tab.section is :pinned)
+      }
+    }
+  }
+
   proof_only(
     every placed in after.tabs {
       every was in before.tabs {
@@ -81,7 +99,6 @@ pub fn next_close_button_arrives(edit strip: Strip, at: Int, point: Point) -> Pr
     any tab in strip.tabs() { tab.section is not :pinned and is_shown(strip.row, tab.id) }
   }
 
-  prove if applies { shows_unpinned(strip.tabs(), strip.row.outline.collapsed) }
   prove if applies {
     any next in 0..strip.tabs().size {
       is_arriving(strip.row, slot, was.outline.collapsed, next)
@@ -262,7 +279,6 @@ pub fn expanded_group_is_in_view(edit strip: Strip, group: GroupId) -> ProofOnly
   spec first = strip.row.first_of(group) else 0
   prove strip.tabs()[first].section == :grouped(group) and strip.row.outline.headers.has(first)
   spec x = strip.view.header_left(strip.row, first) else 0
-  prove not strip.row.outline.hidden.has(first)
   prove 0 <= x <= max(strip.view.width - strip.view.metrics.header_width, 0)
   after = strip.layout()
   prove after.dragged is none
@@ -279,12 +295,6 @@ pub fn expanded_group_is_in_view(edit strip: Strip, group: GroupId) -> ProofOnly
       and placed.rect.x == strip.view.left(strip.row, at)
   }
 
-  prove every placed in after.tabs {
-    if placed.tab.section == :grouped(group) {
-      placed.rect.x > x and (placed.rect.x + placed.rect.width <= after.strip_width or x == 0)
-    }
-  }
-
   spec is_in_view = any header in after.headers {
     header.group == group
       and 0 <= header.rect.x <= max(after.strip_width - header.rect.width, 0)
@@ -296,7 +306,6 @@ pub fn expanded_group_is_in_view(edit strip: Strip, group: GroupId) -> ProofOnly
       }
   }
 
-  prove is_in_view
   proof_only(is_in_view)
 }
 

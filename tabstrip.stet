@@ -422,6 +422,21 @@ pub fn Strip.close(edit self, id: TabId, by: Cause) fails NotOpen {
   @row.close(at)
   if was_active { @view.show_active_later() }
   @view.settle(@row, anchor)
+  prove if not is_command {
+    spec (slot, x) = (old @view).drawn_at(old @row, at)
+    every next in 0..@tabs().size {
+      if is_arriving(@row, slot, old @row.outline.collapsed, next) { @view.left(@row, next) == x }
+    }
+  }
+
+  prove if not is_command and shows_unpinned(@tabs(), @row.outline.collapsed) {
+    spec (slot, x) = (old @view).drawn_at(old @row, at)
+    any next in 0..@tabs().size {
+      is_arriving(@row, slot, old @row.outline.collapsed, next) and @view.left(@row, next) == x
+    }
+  }
+
+  // Whatever has been held under the pointer keeps it on the row, and so keeps the spree going.
   proof pointer_is_on_row(@view, @row)
   prove if is_command and (old self).is_in_spree() and before.size > 1 {
     stays_put(old self, self) and @is_in_spree()
