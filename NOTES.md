@@ -52,4 +52,4 @@ None.
 - A release scrolls a tab that's half out of view into view. That, or an expand outside a spree, can bring a close button under the pointer, and the strip has no clock to tell a double click by. It's for the app to ignore that second click, and to start no drag on a close button. If it starts one anyway, that activates the tab, and it has to report the close before the release.
 - Scrolling to a group's first tab shows its header too, if both fit. A user who scrolls just that header out of view hasn't scrolled away from the tab, and isn't pulled back to the header.
 - In a spree or a drag, a tab that opens in the background or closes by itself doesn't move the tab or header under the pointer. Nor does a group that expands for the active tab, though `activate` may then scroll. If the pointer is beside the row, the row doesn't scroll, unless the spree ends. A dragged tab counts as that tab, and only moves if the end of the row was stopping it, or now does.
-- A drag holds the widths too. It's canceled if its tab closes, or by whatever would end a spree, apart from the pointer straying. A close by the pointer cancels it as well, and a tab arrives where the closed one was drawn. That's counted from the index that the closed one was shown at, once the dragged tab is back in its place, so it may be the dragged tab or one that it had passed. A second press puts the first tab back. Picking up a hidden tab expands its group, at the widths that the tabs had.
+- A drag holds the widths too. It's canceled if its tab closes, or by whatever would end a spree, apart from the pointer straying, or a command leaving no tab wholly in view. A close by the pointer cancels it as well, and a tab arrives where the closed one was drawn. That's counted from the index that the closed one was shown at, once the dragged tab is back in its place, so it may be the dragged tab or one that it had passed. A second press puts the first tab back. Picking up a hidden tab expands its group, at the widths that the tabs had.

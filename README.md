@@ -39,7 +39,7 @@ demo/main.stet is a fuller example, which draws a strip as text, with a group th
 | `layout()` | Returns the `tabs` that aren't hidden, in order, with their rectangles and close buttons, and the groups' `headers`. It also has the `scroll` offset, the `content_width` and `strip_width`, the `active` and `dragged` tabs, and any `dragged_header`. The rectangles are already scrolled, so they're in the pointer's coordinates. Clip them to the strip. |
 | `layout().hit(point)` | Says which tab, close button or header is at a point. Outside the strip, there's none. |
 | `tabs()`, `active()`, `is_collapsed(group)`, `is_in_spree()` | Read the state without laying it out. `tabs()` includes the hidden ones. |
-| `open(opener, focus)` | Opens a tab and returns its id. It goes after its opener and the descendants that directly follow that, in the opener's group. With no opener, it goes at the end. If the opener has closed, it goes after the last tab that that opened, in that tab's group, so in the background it can open hidden. |
+| `open(opener, focus)` | Opens a tab and returns its id. It goes after its opener and the descendants that directly follow that, in the opener's group. With no opener, it goes at the end. If the opener has closed, it goes after the last of the opener's links, and joins that one's group. So it can open hidden, in a group that the opener was never in. |
 | `preview(opener)` | Opens a temporary tab in the place of the last one, and in that one's group, whatever its opener. It stays in that group once it's edited. The result names the tab that it `replaced`, whose contents you should discard. |
 | `mark_edited(id)`, `keep(id)` | Make an ordinary tab of a preview. |
 | `activate(id)` | Makes a tab active, expands its group, and scrolls to it. While a tab is pressed, the scroll waits for the release. In a spree, it waits for that to end if a tab is pressed, or if this one was active already. |
