@@ -1,6 +1,6 @@
 // Which tab takes the place of one that closes under the pointer, if the close expands a group.
 
-import tabstrip { Cause, Point, Strip }
+import tabstrip { Cause, Point, Strip, TabId }
 import ./helpers { any_strip, arriving, group, headed, picture, seven, strip_of, tab, width }
 
 // Returns tab 1, its links 2 to 4, and some more tabs. 2 is active, and 3 and 4 are put away in
@@ -56,6 +56,10 @@ test "a tab that was shown takes the place of one that a command closes under th
   expect strip.active() == tab(3) and strip.is_in_spree() and picture(strip).ends_with(" 5@276")
 }
 
+fn left_of(strip: Strip, id: TabId) -> Int {
+  strip.layout().tabs.first_where(one => one.tab.id == id)?.rect.x else panic("the tab is shown")
+}
+
 test "in any row, the next tab that was shown arrives, or else the previous one" (seed: u32) {
   var in_spree = any_strip(seed)
   in_spree.close(in_spree.open(), :pointer)
@@ -63,9 +67,12 @@ test "in any row, the next tab that was shown arrives, or else the previous one"
   for closed in in_spree.tabs() {
     var before = copy in_spree
     before.activate(closed.id)
-    placed = before.layout().tabs.first_where(one => one.tab.id == closed.id)
-    x = placed?.rect.x else panic("the active tab is shown")
+
+    // A spree doesn't scroll to a tab that was active already, and the pointer has to reach it.
+    before.scroll_by(left_of(before, closed.id))
+    x = left_of(before, closed.id)
     before.pointer_moved(Point { x, y: 16 })
+    expect before.is_in_spree()
     var after = copy before
     after.close(closed.id, by)
     next = arriving(before, after, closed.id) else continue
