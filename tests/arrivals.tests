@@ -1,7 +1,9 @@
 // Which tab takes the place of one that closes under the pointer, if the close expands a group.
 
 import tabstrip { Cause, Point, Strip, TabId }
-import ./helpers { any_strip, arriving, group, headed, picture, seven, strip_of, tab, width }
+import ./helpers {
+  any_strip, arriving, group, headed, picture, seven, sketch, strip_of, tab, width,
+}
 
 // Returns tab 1, its links 2 to 4, and some more tabs. 2 is active, and 3 and 4 are put away in
 // group 7.
@@ -78,4 +80,17 @@ test "in any row, the next tab that was shown arrives, or else the previous one"
     next = arriving(before, after, closed.id) else continue
     expect after.layout().tabs.first_where(one => one.rect.x == x)?.tab.id == next
   }
+}
+
+test "a tab that was shown takes the place of one that a command closes just after a dragged one" {
+  var strip = with_hidden_siblings(more: 2)
+  strip.start_drag(tab(6), Point { x: 500, y: 16 })
+  strip.pointer_moved(Point { x: 174, y: 16 })
+  expect picture(strip).contains(" 6@138 2@276 ")
+  strip.activate(tab(2))
+  strip.close(tab(2), :command)
+  expect strip.active() == tab(3) and not strip.is_collapsed(seven)
+  expect strip.layout().dragged == tab(6) and picture(strip).ends_with(" 4@0 6@138 5@276")
+  strip.drop()
+  expect sketch(strip) == "1 g7:3* g7:4 6 5"
 }

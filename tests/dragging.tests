@@ -1,5 +1,7 @@
 import tabstrip { Point }
-import ./helpers { group, sketch, spans, strip_of, tab }
+import ./helpers {
+  group, headed, picture, pull, seven, sketch, spans, strip_of, tab, the_five, width,
+}
 
 fn at(x: Int) -> Point { Point { x, y: 10 } }
 
@@ -129,4 +131,37 @@ test "a link that opens during a click doesn't move a tab whose hand slipped ont
   _ = strip.open(opener: tab(1), focus: :background)
   strip.drop()
   expect sketch(strip) == "^1 5 2* 3 4"
+}
+
+test "a second press puts the first tab back" {
+  var strip = strip_of(5, 600, headed)
+  pull(edit strip, tab(1), 240)
+  expect picture(strip) == "2@0 3@120 1@240 4@360 5@480"
+  strip.start_drag(tab(5), Point { x: 500, y: 16 })
+  expect picture(strip) == "1@0 2@120 3@240 4@360 5@480"
+  expect strip.active() == tab(5) and strip.layout().dragged == tab(5)
+  strip.drop()
+  expect sketch(strip) == "1 2 3 4 5*"
+}
+
+test "a resize only cancels a drag if the width changes" {
+  var strip = strip_of(5, 600, headed)
+  pull(edit strip, tab(1), 240)
+  strip.resize(600)
+  expect strip.layout().dragged == tab(1) and picture(strip) == "2@0 3@120 1@240 4@360 5@480"
+  strip.resize(500)
+  layout = strip.layout()
+  expect layout.dragged is none and sketch(strip) == "1* 2 3 4 5" and width(strip) == 98
+  strip.drop()
+  expect strip.layout() == layout
+}
+
+test "pressing a hidden tab expands its group, at the widths that the tabs had" {
+  var strip = the_five()
+  strip.collapse(seven, :command)
+  strip.start_drag(tab(2), Point { x: 200, y: 16 })
+  expect not strip.is_collapsed(seven) and width(strip) == 182
+  expect picture(strip).starts_with("1@0 H7@184 2@234 3@418 ")
+  strip.drop()
+  expect picture(strip).starts_with("1@0 H7@110 2@160 ") and width(strip) == 108
 }

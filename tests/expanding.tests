@@ -50,6 +50,17 @@ test "the row doesn't scroll for a group that's in view" {
   expect width(strip) == 90 and not strip.is_in_spree()
 }
 
+test "a header that's wider than the strip starts at the left edge" {
+  var strip = strip_of(3, 40, headed)
+  strip.set_section(tab(2), group(7))
+  strip.collapse(seven, :command)
+  strip.scroll_by(-60)
+  expect picture(strip).contains(" H7@10 ")
+  strip.expand(seven, :pointer)
+  expect strip.layout().scroll == 74 and picture(strip).contains(" H7@0 2@50 ")
+  expect strip.active() == tab(3)
+}
+
 // Whether a header and all of its tabs would be in view, once the row had scrolled some more.
 fn would_show(layout: Layout, id: GroupId, distance: Int) -> Bool {
   headers = layout.headers.filter(header => header.group == id).map(header => header.rect)

@@ -1,5 +1,5 @@
 import tabstrip { Metrics, Point, Strip }
-import ./helpers { aim_at, group, picture, sketch, spans, strip_of, tab, width }
+import ./helpers { aim_at, group, headed, picture, seven, sketch, spans, strip_of, tab, width }
 
 // Six tabs of 100 pixels, of which the pointer has just closed the third.
 fn in_spree() -> Strip {
@@ -249,4 +249,27 @@ test "a tab that's activated under a press is only scrolled to when the spree is
   expect strip.is_in_spree() and picture(strip).starts_with("1@-878 ")
   strip.pointer_left()
   expect picture(strip).starts_with("1@0 ")
+}
+
+test "a pinned tab that's in view keeps a spree going" {
+  var strip = strip_of(4, 600, headed)
+  strip.set_section(tab(1), :pinned)
+  strip.pointer_moved(Point { x: 210, y: 16 })
+  strip.close(tab(2), :pointer)
+  strip.pointer_moved(Point { x: 590, y: 16 })
+  for number in [3, 4] { strip.close(tab(number), :command) }
+  expect strip.is_in_spree() and picture(strip) == "1@0"
+}
+
+test "a header that's in view doesn't keep a spree going" {
+  var strip = strip_of(5, 600, headed)
+  strip.set_section(tab(3), group(7))
+  strip.collapse(seven, :command)
+  strip.pointer_moved(Point { x: 260, y: 16 })
+  strip.close(tab(2), :pointer)
+  strip.pointer_moved(Point { x: 590, y: 16 })
+  strip.close(tab(5), :command)
+  expect strip.is_in_spree() and picture(strip) == "1@-50 H7@88 4@138"
+  strip.close(tab(4), :command)
+  expect not strip.is_in_spree() and picture(strip) == "1@0 H7@242" and width(strip) == 240
 }
