@@ -1,7 +1,7 @@
 // Laws about what a caller draws, which take more than one call to state. This file is only here
 // for its proofs, and can't be imported.
 
-import ./anchor { is_arriving, shows_unpinned }
+import ./arrival { is_arriving, shows_unpinned }
 import ./row { is_shown }
 import ./sections { groups_are_whole, pinned_come_first }
 import ./tabstrip { Cause, GroupId, Point, Strip, TabId }

@@ -5,7 +5,7 @@ pub module
 
 must only panic explicitly
 
-import ./anchor { is_arriving, shows_unpinned }
+import ./arrival { is_arriving, shows_unpinned }
 import ./changes { has_opener, is_added, is_only_group_moved, is_only_kept, is_only_moved }
 import ./changes { outside, without }
 import ./geometry

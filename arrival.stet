@@ -1,41 +1,8 @@
-// What holds still on the screen while the row changes in a spree or a drag.
+// Decides which tab takes the place of one that closes under the pointer.
 
-import ./geometry { Grid }
-import ./limits { Offset }
 import ./row { Row }
 import ./succession { nearest_shown }
-import ./tab { GroupId, Tab, TabId }
-
-// This edge should be at `x` once the row has changed.
-pub data Anchor { edge: Edge, x: Offset }
-
-pub type Edge =
-  | tab(TabId)
-  | header(GroupId)
-  | after(TabId)  // The start of whatever follows this tab.
-  // The tab that takes the place of one that closed at this index, while these were collapsed.
-  | arrival(Int, Set<GroupId>)
-
-// Whether this brings a tab to `x`, once the one at an index of this row has closed.
-pub spec fn Anchor.is_arrival(self, row: Row, at: Int, x: Int) -> Bool {
-  @edge is :arrival(slot, collapsed)
-    and slot == at
-    and identical(collapsed, row.outline.collapsed)
-    and @x == x
-}
-
-// Returns where the edge is in the row, unless it has gone.
-pub fn Edge.position(self, row: Row, grid: Grid) -> Offset? {
-  proved require identical(grid.outline, row.outline)
-  proved require if self is :arrival(slot, _) { 0 <= slot <= row.tabs.size }
-
-  match self {
-    :tab(id) => grid.left(try row.tabs.find_where(tab => tab.id == id))
-    :header(group) => grid.start(try row.first_of(group))
-    :after(id) => grid.start((try row.tabs.find_where(tab => tab.id == id)) + 1)
-    :arrival(slot, was_collapsed) => grid.left(try arriving(row, slot, was_collapsed))
-  }
-}
+import ./tab { GroupId, Tab }
 
 // Whether the tab at `at` should take the place of one that has closed at `slot`. The tabs that the
 // close has brought out only count if no other unpinned tab was shown.
@@ -61,7 +28,7 @@ spec fn is_next_shown(tabs: [Tab], collapsed: Set<GroupId>, slot: Int, at: Int) 
 
 // Returns the index of the tab that takes a closed one's place. A pinned tab isn't brought back
 // along the row, since it's not one to close in passing.
-fn arriving(row: Row, slot: Int, was_collapsed: Set<GroupId>) -> Int? {
+pub fn arriving(row: Row, slot: Int, was_collapsed: Set<GroupId>) -> Int? {
   require 0 <= slot <= row.tabs.size
   claim if result is some(at) {
     0 <= at < row.tabs.size and is_arriving(row, slot, was_collapsed, at)

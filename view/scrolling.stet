@@ -1,0 +1,194 @@
+// Says what's in view, and scrolls for the user or to keep the active tab there.
+
+part of view
+
+// Whether all of a tab is in view. That doesn't allow for a drag.
+spec fn View.is_in_view(self, row: Row, at: Int) -> Bool {
+  0 <= at < row.tabs.size
+    and not row.outline.hidden.has(at)
+    and 0 <= @left(row, at) <= @width - @grid(row).width(at)
+}
+
+// Whether any tab is drawn wholly in view.
+pub fn View.shows_a_tab(self, row: Row) -> Bool {
+  proved require @is_dragging_within(row)
+  claim never panics
+  claim if @dragged() is none {
+    result == any at in 0..row.tabs.size { @is_in_view(row, at) }
+  }
+
+  layout = @layout(row)
+  prove if @dragged() is none {
+    every n, placed in layout.tabs {
+      spec at = row.outline.nth_shown(n)
+      0 <= at < row.tabs.size
+        and @is_in_view(row, at) == (0 <= placed.rect.x <= @width - placed.rect.width)
+    }
+  }
+
+  prove if @dragged() is none {
+    every at in 0..row.tabs.size {
+      row.outline.hidden.has(at)
+        or (0 <= row.outline.shown_before(at) < layout.tabs.size
+          and row.outline.nth_shown(row.outline.shown_before(at)) == at)
+    }
+  }
+
+  layout.tabs.any(placed => 0 <= placed.rect.x <= @width - placed.rect.width)
+}
+
+// Whether all of the active tab is in view, or its start if it's wider than the strip.
+fn View.shows_active(self, row: Row) -> Bool {
+  at = row.active_index() else return true
+  0 <= @left(row, at) <= max(@width - @grid(row).width(at), 0)
+}
+
+// A group's header is in view. So are its tabs, unless the header is at the left edge.
+pub spec fn View.shows_group(self, row: Row, group: GroupId) -> Bool {
+  every at, tab in row.tabs {
+    if tab.section == :grouped(group) and @header_left(row, at) is some(x) {
+      x >= 0 and every member, other in row.tabs {
+        if other.section == tab.section {
+          x < @left(row, member) and (x == 0 or @left(row, member) + @tab_width(row) <= @width)
+        }
+      }
+    }
+  }
+}
+
+// At rest, the row hasn't scrolled past either end, and the active tab is in view unless the user
+// has scrolled away from it. A tab that's wider than the strip shows its start, and one that fits
+// along with its header shows that too.
+pub spec fn View.is_settled(self, row: Row) -> Bool {
+  grid = @grid(row)
+  not @is_idle()
+    or (0 <= @scroll <= max(grid.content_width() - @width, 0) and every at, tab in row.tabs {
+      if @follows_active and row.active == tab.id {
+        0 <= grid.left(at) - @scroll <= max(@width - grid.width(at), 0)
+          and if @follows_header and grid.right(at) - grid.start(at) <= @width {
+            @scroll <= grid.start(at)
+          }
+      }
+    })
+}
+
+// Brings the scroll offset up to date after a change to the row. In a gesture, it only moves to
+// keep an anchor in place, even if that leaves it past an end of the row.
+pub fn View.settle(edit self, row: Row, anchor: Anchor? = none) {
+  proved require if anchor is some(held) and held.edge is :arrival(slot, _) {
+    0 <= slot <= row.tabs.size
+  }
+
+  claim every at, tab in row.tabs {
+    if anchor is some(held) and held.edge == :tab(tab.id) { @left(row, at) == held.x }
+  }
+
+  claim every at, tab in row.tabs {
+    if anchor is some(held)
+        and held.edge is :header(group)
+        and tab.section == :grouped(group)
+        and @header_left(row, at) is some(x) {
+      x == held.x
+    }
+  }
+
+  claim every at in 0..row.tabs.size {
+    if anchor is some(held)
+        and held.edge is :arrival(slot, was_collapsed)
+        and is_arriving(row, slot, was_collapsed, at) {
+      @left(row, at) == held.x
+    }
+  }
+
+  claim if anchor is some(held)
+      and held.edge is :arrival(slot, was_collapsed)
+      and shows_unpinned(row.tabs, row.outline.collapsed) {
+    any at in 0..row.tabs.size { is_arriving(row, slot, was_collapsed, at) }
+  }
+
+  claim identical(self, View {
+    ..old self,
+    scroll: @scroll,
+    gesture: if row.tabs.is_empty() { :idle } else { old @gesture },
+  })
+
+  claim if not @is_idle() and @scroll != old @scroll {
+    anchor is some(held) and held.edge.position(row, @grid(row)) is not none
+  }
+
+  claim if anchor is none or not (old self).is_idle() { @is_settled(row) }
+
+  if row.tabs.is_empty() { @gesture = :idle }
+  grid = @grid(row)
+  if anchor is some(held) and held.edge.position(row, grid) is some(position) {
+    @scroll = offset(position - held.x)
+  } else if @is_idle() {
+    @scroll = @scroll.clamp(0, grid.max_scroll(@width))
+    if @follows_active and (@follows_header or not @shows_active(row)) {
+      @scroll = @scroll_to_active(row)
+    }
+  }
+}
+
+pub fn View.show_active(edit self, row: Row) {
+  claim if (old self).is_settled(row) { @is_settled(row) }
+
+  @show_active_later()
+
+  // To scroll under a pressed tab would carry it to a new place, so that waits for the release.
+  if @dragged() is none { @scroll = @scroll_to_active(row) }
+}
+
+// The active tab will be shown when the view next settles with no gesture.
+pub fn View.show_active_later(edit self) {
+  @follows_active = true
+  @follows_header = true
+}
+
+fn View.scroll_to_active(self, row: Row) -> Offset {
+  spec grid = @grid(row)
+  claim if 0 <= @scroll <= grid.max_scroll(@width) { 0 <= result <= grid.max_scroll(@width) }
+  claim every at, tab in row.tabs {
+    if row.active == tab.id {
+      0 <= grid.left(at) - result <= max(@width - grid.width(at), 0)
+        and if grid.right(at) - grid.start(at) <= @width { result <= grid.start(at) }
+    }
+  }
+
+  proof places_are_apart(grid)
+  at = row.active_index() else return @scroll
+  @grid(row).scroll_to_show(at, @scroll, @width)
+}
+
+pub fn View.scroll_by(edit self, row: Row, distance: Coordinate) {
+  claim if (old self).is_settled(row) { @is_settled(row) }
+
+  // If a spree has gone past an end, a nudge of the wheel mustn't snap the row back.
+  highest = max(@grid(row).max_scroll(@width), @scroll)
+  @scroll_to(row, (@scroll + distance).clamp(min(0, @scroll), highest))
+}
+
+// Scrolls the least distance that shows an expanded group's header and tabs. If they don't fit, the
+// header goes to the left edge. That counts as the user's own scrolling.
+pub fn View.show_group(edit self, row: Row, group: GroupId) {
+  proved require @metrics.header_width > 0 and not row.is_collapsed(group)
+  proved require @is_idle() and @is_settled(row)
+  claim @is_settled(row) and @shows_group(row, group)
+
+  (first, end) = span(row.tabs, :grouped(group)) else return
+  grid = @grid(row)
+  proof places_are_apart(grid)
+  @scroll_to(row, min(max(@scroll, grid.right(end - 1) - @width), grid.start(first)))
+}
+
+// The user has scrolled, which may leave the active tab behind.
+fn View.scroll_to(edit self, row: Row, scroll: Offset) {
+  before = @scroll
+  @scroll = scroll
+
+  // The user isn't leaving the active tab if nothing moved, or if a dragged tab came along.
+  if @scroll != before and @dragged() is none {
+    @follows_active = @shows_active(row)
+    @follows_header = @scroll == @scroll_to_active(row)
+  }
+}
