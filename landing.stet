@@ -114,7 +114,7 @@ pub fn land(row: Row, grid: Grid, from: Int, wanted: Int) -> Landing {
 
     number += pull.sign()
     if not 2 * first <= number <= 2 * last + 1 { break }
-    next = place(row, grid, from, number / 2, number % 2 == 1) else continue
+    next = landing_at(row, grid, from, number / 2, number % 2 == 1) else continue
     gain = (wanted - best.x).abs() - (wanted - next.x).abs()
     if gain < 0 { break }
     tie_goes_left = next.x == best.x and wanted < next.x
@@ -130,7 +130,7 @@ pub fn land(row: Row, grid: Grid, from: Int, wanted: Int) -> Landing {
 
 // Returns a place at index `to`, unless it isn't allowed. That's the one just after a header if
 // `is_past_header`, and otherwise the one that's before any header.
-fn place(row: Row, grid: Grid, from: Int, to: Int, is_past_header: Bool) -> Landing? {
+fn landing_at(row: Row, grid: Grid, from: Int, to: Int, is_past_header: Bool) -> Landing? {
   require 0 <= from < row.tabs.size and 0 <= to < row.tabs.size
   proved require identical(grid.outline, row.outline) and not row.outline.hidden.has(from)
   proved require (to < row.outline.pinned) == (from < row.outline.pinned)

@@ -196,7 +196,7 @@ pub fn lay_out(
     }
 
     if not is_hidden {
-      placed.push(place(tab, x, grid.width(at), metrics))
+      placed.push(draw_tab(tab, x, grid.width(at), metrics))
       x += grid.width(at) + metrics.gap
     }
   }
@@ -224,13 +224,13 @@ internal fn Layout.lift(edit self, tabs: [Tab], grid: Grid, at: Int, x: Int) {
   claim @is_apart() and @dragged == tabs[at].id
   claim @tabs == (old @tabs).with_item_at(
     outline.shown_before(at),
-    place(tabs[at], x, grid.width(at), grid.metrics),
+    draw_tab(tabs[at], x, grid.width(at), grid.metrics),
   )
   claim @headers.size == old @headers.size and every n, was in old @headers {
     @headers[n] == PlacedHeader { ..was, rect: Rect { ..was.rect, x: @headers[n].rect.x } }
   }
 
-  @tabs[grid.outline.shown_before(at)] = place(tabs[at], x, grid.width(at), grid.metrics)
+  @tabs[grid.outline.shown_before(at)] = draw_tab(tabs[at], x, grid.width(at), grid.metrics)
   @dragged = tabs[at].id
   if grid.outline.has_own_header(tabs, at) {
     edit header = @headers[grid.outline.headers.before(at)]
@@ -239,7 +239,7 @@ internal fn Layout.lift(edit self, tabs: [Tab], grid: Grid, at: Int, x: Int) {
   }
 }
 
-fn place(tab: Tab, x: Int, width: Length, metrics: Metrics) -> PlacedTab {
+fn draw_tab(tab: Tab, x: Int, width: Length, metrics: Metrics) -> PlacedTab {
   require -(1 << 61) <= x <= 1 << 61
 
   close_button = Rect {

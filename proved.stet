@@ -275,7 +275,7 @@ pub fn expanded_group_is_in_view(edit strip: Strip, group: GroupId) -> ProofOnly
 
   if not strip.is_collapsed(group) or strip.view.has_spree() { return proof_only(true) }
   strip.expand(group, :pointer)
-  prove strip.view.shows_group(strip.row, group) and strip.view.is_idle()
+  prove strip.view.is_group_in_view(strip.row, group) and strip.view.is_idle()
   spec first = strip.row.first_of(group) else 0
   prove strip.tabs()[first].section == :grouped(group) and strip.row.outline.headers.has(first)
   spec x = strip.view.header_left(strip.row, first) else 0

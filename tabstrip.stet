@@ -310,12 +310,12 @@ pub fn Strip.activate(edit self, id: TabId) fails NotOpen {
   }
 
   // A caller may echo back the tab that a close or a drag just activated, which mustn't scroll yet.
-  if not @view.is_idle() and @row.active == id { return @view.show_active_later() }
+  if not @view.is_idle() and @row.active == id { return @view.follow_active() }
   anchor = @view.anchor(@row)
   @row.activate(id)
-  @view.show_active_later()
+  @view.follow_active()
   @view.settle(@row, anchor)
-  @view.show_active(@row)
+  @view.scroll_to_active(@row)
 }
 
 // Closes a tab. If the pointer did it, a spree begins: the tabs keep their widths, and the next
@@ -325,7 +325,7 @@ pub fn Strip.activate(edit self, id: TabId) fails NotOpen {
 pub fn Strip.close(edit self, id: TabId, by: Cause) fails NotOpen {
   claim never panics except [out_of_room]
   spec before = (old self).tabs()
-  spec is_click = by is :pointer and is_shown(old @row, id)
+  spec is_by_pointer = by is :pointer and is_shown(old @row, id)
   claim succeeds == is_open(before, id)
   claim every at, closed in before {
     if closed.id == id {
@@ -339,16 +339,16 @@ pub fn Strip.close(edit self, id: TabId, by: Cause) fails NotOpen {
   }
 
   claim if succeeds and @view.has_spree() {
-    before.size > 1 and (is_click or (old @view).has_spree())
+    before.size > 1 and (is_by_pointer or (old @view).has_spree())
   }
 
   // A command ends a spree that has nothing left to show.
-  claim if succeeds and not is_click and @view.has_spree() and @view.is_beside_row(@row) {
-    @view.shows_a_tab(@row)
+  claim if succeeds and not is_by_pointer and @view.has_spree() and @view.is_beside_row(@row) {
+    @view.has_tab_in_view(@row)
   }
 
   // It doesn't end one that has, or that's holding something under the pointer.
-  claim if succeeds and not is_click and (old self).is_in_spree() and before.size > 1 {
+  claim if succeeds and not is_by_pointer and (old self).is_in_spree() and before.size > 1 {
     if (old @view).is_beside_row(old @row) {
       @is_in_spree() == not (old @view).is_stranded(@row)
     } else {
@@ -360,11 +360,11 @@ pub fn Strip.close(edit self, id: TabId, by: Cause) fails NotOpen {
     @view.has_spree() == (old @view).has_spree()
   }
 
-  claim if succeeds and is_click and before.size > 1 {
+  claim if succeeds and is_by_pointer and before.size > 1 {
     @is_in_spree() and @view.tab_width(@row) == (old @view).tab_width(old @row)
   }
 
-  claim if not is_click { @view.pointer_x == old @view.pointer_x }
+  claim if not is_by_pointer { @view.pointer_x == old @view.pointer_x }
   claim every at, closed in before {
     if closed.id == id
         and (old @view).dragged() is none
@@ -373,7 +373,7 @@ pub fn Strip.close(edit self, id: TabId, by: Cause) fails NotOpen {
     }
   }
 
-  claim if (old self).is_in_spree() and not is_click and @is_in_spree() {
+  claim if (old self).is_in_spree() and not is_by_pointer and @is_in_spree() {
     stays_put(old self, self)
   }
 
@@ -388,7 +388,7 @@ pub fn Strip.close(edit self, id: TabId, by: Cause) fails NotOpen {
   // before. In a spree, that goes for a command too, if the pointer is on the tab that it closes.
   claim every at, closed in before {
     if closed.id == id
-        and (is_click
+        and (is_by_pointer
           or ((old self).is_in_spree() and (old @view).is_under_pointer(old @row, at))) {
       spec (slot, x) = (old @view).drawn_at(old @row, at)
       every next in 0..@tabs().size {
@@ -401,7 +401,7 @@ pub fn Strip.close(edit self, id: TabId, by: Cause) fails NotOpen {
 
   // There's always such a tab, if any unpinned one is shown afterwards.
   claim every at, closed in before {
-    if closed.id == id and is_click and shows_unpinned(@tabs(), @row.outline.collapsed) {
+    if closed.id == id and is_by_pointer and shows_unpinned(@tabs(), @row.outline.collapsed) {
       spec (slot, x) = (old @view).drawn_at(old @row, at)
       any next in 0..@tabs().size {
         is_arriving(@row, slot, old @row.outline.collapsed, next) and @view.left(@row, next) == x
@@ -416,11 +416,11 @@ pub fn Strip.close(edit self, id: TabId, by: Cause) fails NotOpen {
     if @view.dragged() == id { @view.cancel_drag(@row) }
     @view.anchor(@row, closing: id)
   } else {
-    some(@view.start_spree(@row, at))
+    some(@view.start_spree_at_tab(@row, at))
   }
 
   @row.close(at)
-  if was_active { @view.show_active_later() }
+  if was_active { @view.follow_active() }
   @view.settle(@row, anchor)
   prove if not is_command {
     spec (slot, x) = (old @view).drawn_at(old @row, at)
@@ -508,7 +508,7 @@ pub fn Strip.move_group(edit self, group: GroupId, to: Int) -> Int fails GroupEr
   landed = @row.move_group(group, to)
   @view.end_gesture(@row)
   if @row.tabs.any(tab => @row.active == tab.id and tab.section == :grouped(group)) {
-    @view.show_active(@row)
+    @view.scroll_to_active(@row)
   }
 
   landed
@@ -566,15 +566,15 @@ pub fn Strip.expand(edit self, group: GroupId, by: Cause) fails GroupError {
 
   // Only a click outside a spree counts as scrolling.
   claim if by is :pointer and not (old @view).has_spree() and (old self).is_collapsed(group) {
-    @view.shows_group(@row, group)
+    @view.is_group_in_view(@row, group)
   } else {
     @view.follows_active == old @view.follows_active
       and @view.follows_header == old @view.follows_header
   }
 
-  shows_group = by is :pointer and not @view.has_spree() and @is_collapsed(group)
+  scrolls_to_group = by is :pointer and not @view.has_spree() and @is_collapsed(group)
   @set_collapsed(group, false, holds: by is :pointer and @view.has_spree())
-  if shows_group { @view.show_group(@row, group) }
+  if scrolls_to_group { @view.scroll_to_group(@row, group) }
 }
 
 fn Strip.set_collapsed(edit self, group: GroupId, is_collapsed: Bool, holds: Bool)
@@ -594,11 +594,15 @@ fn Strip.set_collapsed(edit self, group: GroupId, is_collapsed: Bool, holds: Boo
   (tab_width, was_collapsed, was_active) = (@view.tab_width(@row), @is_collapsed(group), @active())
   @row.set_collapsed(group, is_collapsed)
   if is_collapsed == was_collapsed { return }
-  if @row.active != was_active { @view.show_active_later() }
+  if @row.active != was_active { @view.follow_active() }
 
   // The group still has a header to hold.
   prove @row.first_of(group) is some(first) and @row.outline.headers.has(first)
-  if holds { @view.hold_header(@row, group, x, tab_width) } else { @view.end_gesture(@row) }
+  if holds {
+    @view.start_spree_at_header(@row, group, x, tab_width)
+  } else {
+    @view.end_gesture(@row)
+  }
 }
 
 pub fn Strip.resize(edit self, width: Length) {
@@ -633,7 +637,7 @@ pub fn Strip.pointer_left(edit self) {
   claim never panics except [out_of_room]
   claim not @view.has_spree()
 
-  @view.pointer_left(@row)
+  @view.end_spree(@row)
 }
 
 // Activates a tab and picks it up. It then follows `pointer_moved`, and the layout shows the order

@@ -30,6 +30,7 @@ pub type View {
 
 pub fn View.new(width: Length, metrics: Metrics) -> View { View { metrics, width } }
 
+// Where each tab is in the row, at the width that fits or the one that a gesture is holding.
 fn View.grid(self, row: Row) -> Grid {
   from row
   claim never panics
@@ -52,7 +53,7 @@ pub fn View.tab_width(self, row: Row) -> TabWidth {
   @grid(row).tab_width
 }
 
-// Where a tab's left edge is on the screen, unless it's being dragged.
+// Where a tab's left edge is on the screen, unless a drag has moved it. `drawn_at` allows for that.
 pub fn View.left(self, row: Row, at: Int) -> Int {
   require 0 <= at < row.tabs.size
 
@@ -68,13 +69,15 @@ pub spec fn View.header_left(self, row: Row, at: Int) -> Int? {
   }
 }
 
-// That doesn't allow for a drag.
+// Whether the pointer is on the tab at this index. That goes by the tab's own place, wherever a
+// drag may have drawn it.
 pub spec fn View.is_under_pointer(self, row: Row, at: Int) -> Bool {
   0 <= at < row.tabs.size
     and not row.outline.hidden.has(at)
     and 0 <= @pointer_x - @left(row, at) < @grid(row).width(at)
 }
 
+// Whether the pointer is on the header before the tab at this index, again with no drag.
 pub spec fn View.is_on_header(self, row: Row, at: Int) -> Bool {
   @header_left(row, at) is some(x) and 0 <= @pointer_x - x < @metrics.header_width
 }

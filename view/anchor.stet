@@ -99,33 +99,33 @@ pub fn View.anchor(self, row: Row, closing: TabId? = none) -> Anchor? {
       and (not landing.is_move(row)
         or ((under else landing.from) < row.outline.pinned)
           == (landing.from < row.outline.pinned)) {
-    return @hold_place(row, landing, closing)
+    return @anchor_for_drag(row, landing, closing)
   }
 
   at = try under
-  @hold(row, at, closing, by_header: @pointer_x < @left(row, at))
+  @anchor_at(row, at, closing, by_header: @pointer_x < @left(row, at))
 }
 
 // Returns an anchor that keeps the place where a dragged tab would land, by holding what it last
 // passed on its way there.
-fn View.hold_place(self, row: Row, landing: Landing, closing: TabId?) -> Anchor {
+fn View.anchor_for_drag(self, row: Row, landing: Landing, closing: TabId?) -> Anchor {
   proved require landing.is_allowed(row)
 
   (from, to) = (landing.from, landing.to)
-  if not landing.is_move(row) { return @hold(row, from, closing, by_header: false) }
+  if not landing.is_move(row) { return @anchor_at(row, from, closing, by_header: false) }
   if to >= from
       and row.tabs.get(to + 1)?.section == landing.section
       and row.outline.headers.has(to + 1) {
-    return @hold(row, to + 1, closing, by_header: true)
+    return @anchor_at(row, to + 1, closing, by_header: true)
   }
 
-  if to <= from { return @hold(row, to, closing, by_header: true) }
+  if to <= from { return @anchor_at(row, to, closing, by_header: true) }
   passed = if closing == row.tabs[to].id { to - 1 } else { to }
   Anchor { edge: :after(row.tabs[passed].id), x: offset(@grid(row).start(to + 1) - @scroll) }
 }
 
 // Returns an anchor that keeps a tab where it is, or its header if it has one and that's asked for.
-fn View.hold(self, row: Row, at: Int, closing: TabId?, by_header: Bool) -> Anchor {
+fn View.anchor_at(self, row: Row, at: Int, closing: TabId?, by_header: Bool) -> Anchor {
   require 0 <= at < row.tabs.size
 
   tab = row.tabs[at]

@@ -64,7 +64,7 @@ pub fn View.landing(self, row: Row) -> Landing? {
 
 // Starts or continues a spree, just before the pointer closes the tab at this index. The next tab
 // should take its place, which is where it's drawn, even if a drag has moved it.
-pub fn View.start_spree(edit self, row: Row, at: Int) -> Anchor {
+pub fn View.start_spree_at_tab(edit self, row: Row, at: Int) -> Anchor {
   require 0 <= at < row.tabs.size
   proved require @is_dragging_within(row)
   spec was = (old self).drawn_at(row, at)
@@ -90,7 +90,13 @@ pub fn View.start_spree(edit self, row: Row, at: Int) -> Anchor {
 
 // Starts or continues a spree once the pointer has collapsed or expanded a group. Until then, its
 // header was drawn at `x`, unless a drag had taken it away, and the tabs were `tab_width` wide.
-pub fn View.hold_header(edit self, row: Row, group: GroupId, x: Int?, tab_width: TabWidth) {
+pub fn View.start_spree_at_header(
+  edit self,
+  row: Row,
+  group: GroupId,
+  x: Int?,
+  tab_width: TabWidth,
+) {
   require @metrics.header_width > 0
   proved require @metrics.min_width <= tab_width <= @metrics.max_width
   proved require not row.tabs.is_empty()
@@ -130,7 +136,7 @@ pub fn View.start_drag(edit self, row: Row, at: Int, point: Point, tab_width: Ta
   })
 
   // To scroll now would slide the row under a pointer that hasn't moved, and reorder it on a click.
-  @show_active_later()
+  @follow_active()
 }
 
 pub fn View.cancel_drag(edit self, row: Row) {
@@ -142,10 +148,11 @@ pub fn View.pointer_moved(edit self, row: Row, point: Point) {
   @pointer_x = point.x
   slack = @metrics.slack
   is_near = -slack <= point.x < @width + slack and -slack <= point.y < @metrics.height + slack
-  if not is_near { @pointer_left(row) }
+  if not is_near { @end_spree(row) }
 }
 
-pub fn View.pointer_left(edit self, row: Row) {
+// Ends any spree. Under a press, the drag goes on, but the spree won't resume at the release.
+pub fn View.end_spree(edit self, row: Row) {
   match @gesture {
     :idle => {}
     :spree(_) => @end_gesture(row)
@@ -169,7 +176,7 @@ pub fn View.end_spree_if_stranded(edit self, row: Row) {
     (old self).has_spree() and (old self).is_beside_row(row)
   }
 
-  claim if @has_spree() and @is_beside_row(row) { @shows_a_tab(row) }
+  claim if @has_spree() and @is_beside_row(row) { @has_tab_in_view(row) }
   claim if (old self).is_in_spree() { @is_in_spree() == not (old self).is_stranded(row) }
   claim if @dragged() is not none {
     @scroll == old @scroll
@@ -179,7 +186,7 @@ pub fn View.end_spree_if_stranded(edit self, row: Row) {
   }
 
   if not @has_spree() or @grid(row).index_at(@pointer_x + @scroll) is not none { return }
-  if not @shows_a_tab(row) { @pointer_left(row) }
+  if not @has_tab_in_view(row) { @end_spree(row) }
 }
 
 // Lets the widths change again, and settles.
@@ -202,7 +209,7 @@ pub fn View.after_placing(edit self, row: Row, placed: TabId) {
   })
 
   @end_gesture(row)
-  if row.active == placed { @show_active(row) }
+  if row.active == placed { @scroll_to_active(row) }
 }
 
 pub fn View.resize(edit self, row: Row, width: Length) {

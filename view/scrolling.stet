@@ -2,7 +2,7 @@
 
 part of view
 
-// Whether all of a tab is in view. That doesn't allow for a drag.
+// Whether all of a tab's own place is in view, wherever a drag may have drawn the tab.
 spec fn View.is_in_view(self, row: Row, at: Int) -> Bool {
   0 <= at < row.tabs.size
     and not row.outline.hidden.has(at)
@@ -10,7 +10,7 @@ spec fn View.is_in_view(self, row: Row, at: Int) -> Bool {
 }
 
 // Whether any tab is drawn wholly in view.
-pub fn View.shows_a_tab(self, row: Row) -> Bool {
+pub fn View.has_tab_in_view(self, row: Row) -> Bool {
   proved require @is_dragging_within(row)
   claim never panics
   claim if @dragged() is none {
@@ -38,13 +38,13 @@ pub fn View.shows_a_tab(self, row: Row) -> Bool {
 }
 
 // Whether all of the active tab is in view, or its start if it's wider than the strip.
-fn View.shows_active(self, row: Row) -> Bool {
+fn View.is_active_in_view(self, row: Row) -> Bool {
   at = row.active_index() else return true
   0 <= @left(row, at) <= max(@width - @grid(row).width(at), 0)
 }
 
 // A group's header is in view. So are its tabs, unless the header is at the left edge.
-pub spec fn View.shows_group(self, row: Row, group: GroupId) -> Bool {
+pub spec fn View.is_group_in_view(self, row: Row, group: GroupId) -> Bool {
   every at, tab in row.tabs {
     if tab.section == :grouped(group) and @header_left(row, at) is some(x) {
       x >= 0 and every member, other in row.tabs {
@@ -124,28 +124,29 @@ pub fn View.settle(edit self, row: Row, anchor: Anchor? = none) {
     @scroll = offset(position - held.x)
   } else if @is_idle() {
     @scroll = @scroll.clamp(0, grid.max_scroll(@width))
-    if @follows_active and (@follows_header or not @shows_active(row)) {
-      @scroll = @scroll_to_active(row)
+    if @follows_active and (@follows_header or not @is_active_in_view(row)) {
+      @scroll = @offset_for_active(row)
     }
   }
 }
 
-pub fn View.show_active(edit self, row: Row) {
+pub fn View.scroll_to_active(edit self, row: Row) {
   claim if (old self).is_settled(row) { @is_settled(row) }
 
-  @show_active_later()
+  @follow_active()
 
   // To scroll under a pressed tab would carry it to a new place, so that waits for the release.
-  if @dragged() is none { @scroll = @scroll_to_active(row) }
+  if @dragged() is none { @scroll = @offset_for_active(row) }
 }
 
 // The active tab will be shown when the view next settles with no gesture.
-pub fn View.show_active_later(edit self) {
+pub fn View.follow_active(edit self) {
   @follows_active = true
   @follows_header = true
 }
 
-fn View.scroll_to_active(self, row: Row) -> Offset {
+// Returns the nearest scroll offset that shows the active tab, and its header if both fit.
+fn View.offset_for_active(self, row: Row) -> Offset {
   spec grid = @grid(row)
   claim if 0 <= @scroll <= grid.max_scroll(@width) { 0 <= result <= grid.max_scroll(@width) }
   claim every at, tab in row.tabs {
@@ -170,10 +171,10 @@ pub fn View.scroll_by(edit self, row: Row, distance: Coordinate) {
 
 // Scrolls the least distance that shows an expanded group's header and tabs. If they don't fit, the
 // header goes to the left edge. That counts as the user's own scrolling.
-pub fn View.show_group(edit self, row: Row, group: GroupId) {
+pub fn View.scroll_to_group(edit self, row: Row, group: GroupId) {
   proved require @metrics.header_width > 0 and not row.is_collapsed(group)
   proved require @is_idle() and @is_settled(row)
-  claim @is_settled(row) and @shows_group(row, group)
+  claim @is_settled(row) and @is_group_in_view(row, group)
 
   (first, end) = span(row.tabs, :grouped(group)) else return
   grid = @grid(row)
@@ -188,7 +189,7 @@ fn View.scroll_to(edit self, row: Row, scroll: Offset) {
 
   // The user isn't leaving the active tab if nothing moved, or if a dragged tab came along.
   if @scroll != before and @dragged() is none {
-    @follows_active = @shows_active(row)
-    @follows_header = @scroll == @scroll_to_active(row)
+    @follows_active = @is_active_in_view(row)
+    @follows_header = @scroll == @offset_for_active(row)
   }
 }
