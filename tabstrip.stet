@@ -42,19 +42,15 @@ pub type Cause = pointer | command
 
 // The fields are only visible to the rest of the package so that proved.stet can name them.
 pub type Strip { internal readonly row: Row, internal readonly view: View }
-  claim if @row.tabs.is_empty() {
-    @view.is_idle() and @view.follows_active and @view.follows_header
-  }
+  claim if @row.tabs.is_empty() { @view.is_idle() and @view.following is :tab_and_header }
   claim @view.is_dragging_within(@row)
   claim @view.is_settled(@row)
   claim @row.outline.has_headers == (@view.metrics.header_width > 0)
   // Only scrolling leaves the active tab behind, and only until another becomes active. `expand`
   // says for itself when it counts as scrolling.
   claim every pub method except [scroll_by, expand] {
-    if old @view.follows_active or @active() != (old self).active() { @view.follows_active }
-  }
-  claim every pub method except [scroll_by, expand] {
-    if old @view.follows_header or @active() != (old self).active() { @view.follows_header }
+    @view.following is :tab_and_header
+      or (@view.following == old @view.following and @active() == (old self).active())
   }
   // A group never collapses by itself. It only expands by itself if it would hide the active tab,
   // or has lost its last.
@@ -180,7 +176,7 @@ pub fn Strip.layout(self) -> Layout {
 
   // At rest, the active tab is in view, or starts at the edge if it's too wide for that.
   claim every placed in result.tabs {
-    if @view.is_idle() and @view.follows_active and @active() == placed.tab.id {
+    if @view.is_idle() and @view.following is not :nothing and @active() == placed.tab.id {
       0 <= placed.rect.x <= max(@view.width - placed.rect.width, 0)
     }
   }
@@ -188,8 +184,7 @@ pub fn Strip.layout(self) -> Layout {
   // So is its header, if it has one and both fit.
   claim every at, tab in @tabs() {
     if @view.is_idle()
-        and @view.follows_active
-        and @view.follows_header
+        and @view.following is :tab_and_header
         and @active() == tab.id
         and @view.header_left(@row, at) is some(x) {
       spec both = @view.metrics.header_width + @view.metrics.gap + @view.tab_width(@row)
@@ -305,9 +300,7 @@ pub fn Strip.mark_edited(edit self, id: TabId) fails NotOpen {
 pub fn Strip.activate(edit self, id: TabId) fails NotOpen {
   claim never panics except [out_of_room]
   claim succeeds == is_open(@tabs(), id)
-  claim if succeeds {
-    @active() == id and @view.follows_active and @view.follows_header
-  }
+  claim if succeeds { @active() == id and @view.following is :tab_and_header }
 
   // A caller may echo back the tab that a close or a drag just activated, which mustn't scroll yet.
   if not @view.is_idle() and @row.active == id { return @view.follow_active() }
@@ -500,9 +493,7 @@ pub fn Strip.move_group(edit self, group: GroupId, to: Int) -> Int fails GroupEr
   claim if succeeds { @view.is_idle() }
   claim every other: GroupId { @is_collapsed(other) == (old self).is_collapsed(other) }
   claim every tab in @tabs() {
-    if @active() == tab.id and tab.section == :grouped(group) {
-      @view.follows_active and @view.follows_header
-    }
+    if @active() == tab.id and tab.section == :grouped(group) { @view.following is :tab_and_header }
   }
 
   landed = @row.move_group(group, to)
@@ -568,8 +559,7 @@ pub fn Strip.expand(edit self, group: GroupId, by: Cause) fails GroupError {
   claim if by is :pointer and not (old @view).has_spree() and (old self).is_collapsed(group) {
     @view.is_group_in_view(@row, group)
   } else {
-    @view.follows_active == old @view.follows_active
-      and @view.follows_header == old @view.follows_header
+    @view.following == old @view.following
   }
 
   scrolls_to_group = by is :pointer and not @view.has_spree() and @is_collapsed(group)
@@ -584,8 +574,8 @@ fn Strip.set_collapsed(edit self, group: GroupId, is_collapsed: Bool, holds: Boo
     holds_header(old self, self, group)
   }
 
-  claim @view.follows_active == (old @view.follows_active or @active() != (old self).active())
-  claim @view.follows_header == (old @view.follows_header or @active() != (old self).active())
+  claim @view.following
+    == if @active() == (old self).active() { old @view.following } else { :tab_and_header }
   claim if not is_collapsed {
     @tabs() == (old self).tabs() and @active() == (old self).active()
   }

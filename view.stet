@@ -18,10 +18,7 @@ pub type View {
   pub readonly metrics: Metrics,
   pub readonly width: Length,
   pub readonly scroll: Offset = 0,
-  // False once the user has scrolled away from the active tab.
-  pub readonly follows_active: Bool = true,
-  // False once they've scrolled away from its header, which may still leave the tab in view.
-  pub readonly follows_header: Bool = true,
+  pub readonly following: Following = :tab_and_header,
   pub readonly pointer_x: Offset = 0,
   gesture: Gesture = :idle,
 }

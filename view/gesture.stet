@@ -199,13 +199,11 @@ pub fn View.end_gesture(edit self, row: Row) {
 
 // The user has put a tab in a new place, which ends a spree or a drag.
 pub fn View.after_placing(edit self, row: Row, placed: TabId) {
-  spec shows = row.active == placed
   claim @is_settled(row) and identical(self, View {
     ..old self,
     scroll: @scroll,
     gesture: :idle,
-    follows_active: shows or old @follows_active,
-    follows_header: shows or old @follows_header,
+    following: if row.active == placed { :tab_and_header } else { old @following },
   })
 
   @end_gesture(row)

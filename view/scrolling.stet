@@ -2,6 +2,12 @@
 
 part of view
 
+// What the row keeps in view at rest. That's less once the user has scrolled away.
+pub type Following =
+  | tab_and_header  // The active tab, with its header if it has one and both fit.
+  | tab             // They've scrolled that header out of view, but not the tab.
+  | nothing
+
 // Whether all of a tab's own place is in view, wherever a drag may have drawn the tab.
 spec fn View.is_in_view(self, row: Row, at: Int) -> Bool {
   0 <= at < row.tabs.size
@@ -63,9 +69,9 @@ pub spec fn View.is_settled(self, row: Row) -> Bool {
   grid = @grid(row)
   not @is_idle()
     or (0 <= @scroll <= max(grid.content_width() - @width, 0) and every at, tab in row.tabs {
-      if @follows_active and row.active == tab.id {
+      if @following is not :nothing and row.active == tab.id {
         0 <= grid.left(at) - @scroll <= max(@width - grid.width(at), 0)
-          and if @follows_header and grid.right(at) - grid.start(at) <= @width {
+          and if @following is :tab_and_header and grid.right(at) - grid.start(at) <= @width {
             @scroll <= grid.start(at)
           }
       }
@@ -124,8 +130,10 @@ pub fn View.settle(edit self, row: Row, anchor: Anchor? = none) {
     @scroll = offset(position - held.x)
   } else if @is_idle() {
     @scroll = @scroll.clamp(0, grid.max_scroll(@width))
-    if @follows_active and (@follows_header or not @is_active_in_view(row)) {
-      @scroll = @offset_for_active(row)
+    match @following {
+      :tab_and_header => @scroll = @offset_for_active(row)
+      :tab => if not @is_active_in_view(row) { @scroll = @offset_for_active(row) }
+      :nothing => {}
     }
   }
 }
@@ -140,10 +148,7 @@ pub fn View.scroll_to_active(edit self, row: Row) {
 }
 
 // The active tab will be shown when the view next settles with no gesture.
-pub fn View.follow_active(edit self) {
-  @follows_active = true
-  @follows_header = true
-}
+pub fn View.follow_active(edit self) { @following = :tab_and_header }
 
 // Returns the nearest scroll offset that shows the active tab, and its header if both fit.
 fn View.offset_for_active(self, row: Row) -> Offset {
@@ -188,8 +193,12 @@ fn View.scroll_to(edit self, row: Row, scroll: Offset) {
   @scroll = scroll
 
   // The user isn't leaving the active tab if nothing moved, or if a dragged tab came along.
-  if @scroll != before and @dragged() is none {
-    @follows_active = @is_active_in_view(row)
-    @follows_header = @scroll == @offset_for_active(row)
+  if @scroll == before or @dragged() is not none { return }
+  @following = if not @is_active_in_view(row) {
+    :nothing
+  } else if @scroll == @offset_for_active(row) {
+    :tab_and_header
+  } else {
+    :tab
   }
 }
