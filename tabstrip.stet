@@ -239,7 +239,12 @@ pub fn Strip.open(edit self, opener: TabId? = none, focus: Focus = :foreground) 
 
   anchor = @view.anchor(@row)
   id = @row.open(opener, focus)
-  if focus is :foreground { @view.after_placing(@row, id) } else { @view.settle(@row, anchor) }
+  if focus is :foreground {
+    @view.after_placing(@row, id)
+  } else {
+    @view.after_change(@row, anchor)
+  }
+
   id
 }
 
@@ -307,7 +312,7 @@ pub fn Strip.activate(edit self, id: TabId) fails NotOpen {
   anchor = @view.anchor(@row)
   @row.activate(id)
   @view.follow_active()
-  @view.settle(@row, anchor)
+  @view.after_change(@row, anchor)
   @view.scroll_to_active(@row)
 }
 
@@ -414,7 +419,7 @@ pub fn Strip.close(edit self, id: TabId, by: Cause) fails NotOpen {
 
   @row.close(at)
   if was_active { @view.follow_active() }
-  @view.settle(@row, anchor)
+  @view.after_change(@row, anchor)
   prove if not is_command {
     spec (slot, x) = (old @view).drawn_at(old @row, at)
     every next in 0..@tabs().size {

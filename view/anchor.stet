@@ -21,7 +21,7 @@ pub spec fn Anchor.is_arrival(self, row: Row, at: Int, x: Int) -> Bool {
 }
 
 // Returns where the edge is in the row, unless it has gone.
-pub fn Edge.position(self, row: Row, grid: Grid) -> Offset? {
+fn Edge.position(self, row: Row, grid: Grid) -> Offset? {
   proved require identical(grid.outline, row.outline)
   proved require if self is :arrival(slot, _) { 0 <= slot <= row.tabs.size }
 
@@ -31,6 +31,48 @@ pub fn Edge.position(self, row: Row, grid: Grid) -> Offset? {
     :after(id) => grid.start((try row.tabs.find_where(tab => tab.id == id)) + 1)
     :arrival(slot, was_collapsed) => grid.left(try arriving(row, slot, was_collapsed))
   }
+}
+
+// Whether an anchor's edge is where it should be, unless that has gone from the row.
+pub spec fn View.holds(self, row: Row, anchor: Anchor) -> Bool {
+  match anchor.edge {
+    :tab(id) => every at, tab in row.tabs {
+      if tab.id == id { @left(row, at) == anchor.x }
+    }
+    :header(group) => every at, tab in row.tabs {
+      if tab.section == :grouped(group) and @header_left(row, at) is some(x) { x == anchor.x }
+    }
+    :after(_) => true  // Only a drag has this edge, and that it holds is only tested.
+    :arrival(slot, was_collapsed) => @has_arrival(row, slot, was_collapsed, anchor.x)
+  }
+}
+
+// The tab that should take the place of one that has closed at `slot` is at `x`. There's always
+// such a tab, if any unpinned one is shown.
+pub spec fn View.has_arrival(
+  self,
+  row: Row,
+  slot: Int,
+  was_collapsed: Set<GroupId>,
+  x: Int,
+) -> Bool {
+  (every at in 0..row.tabs.size {
+    if is_arriving(row, slot, was_collapsed, at) { @left(row, at) == x }
+  })
+    and if shows_unpinned(row.tabs, row.outline.collapsed) {
+      any at in 0..row.tabs.size { is_arriving(row, slot, was_collapsed, at) }
+    }
+}
+
+// Scrolls to put an anchor's edge back where it was, even if that leaves the row past an end.
+fn View.hold(edit self, row: Row, anchor: Anchor) {
+  proved require if anchor.edge is :arrival(slot, _) { 0 <= slot <= row.tabs.size }
+  proved require not @is_idle()
+  claim identical(self, View { ..old self, scroll: @scroll }) and @holds(row, anchor)
+  claim @scroll == old @scroll or anchor.edge.position(row, @grid(row)) is not none
+
+  position = anchor.edge.position(row, @grid(row)) else return
+  @scroll = offset(position - anchor.x)
 }
 
 // Returns what a change to the row has to leave under the pointer, which only matters in a gesture.

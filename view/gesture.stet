@@ -116,7 +116,7 @@ pub fn View.start_spree_at_header(
   @gesture = :spree(tab_width)
   left = offset(x else return)
   @pointer_x = offset(@pointer_x.clamp(left, left + @metrics.header_width - 1))
-  @settle(row, Anchor { edge: :header(group), x: left })
+  @hold(row, Anchor { edge: :header(group), x: left })
 }
 
 // Picks up a tab. `tab_width` is from before the press, which may have expanded a group.
@@ -195,6 +195,28 @@ pub fn View.end_gesture(edit self, row: Row) {
 
   @gesture = :idle
   @settle(row)
+}
+
+// The row has changed in a way that needn't end a gesture. If one goes on, the row only scrolls to
+// hold the anchor that was picked before the change. Otherwise it settles.
+pub fn View.after_change(edit self, row: Row, anchor: Anchor?) {
+  proved require if anchor is some(held) {
+    not @is_idle() and if held.edge is :arrival(slot, _) { 0 <= slot <= row.tabs.size }
+  }
+
+  claim @is_settled(row) and identical(self, View {
+    ..old self,
+    scroll: @scroll,
+    gesture: if row.tabs.is_empty() { :idle } else { old @gesture },
+  })
+
+  claim if anchor is some(held) { @holds(row, held) }
+  claim if not @is_idle() and @scroll != old @scroll {
+    anchor is some(held) and held.edge.position(row, @grid(row)) is not none
+  }
+
+  if @is_idle() or row.tabs.is_empty() { return @end_gesture(row) }
+  if anchor is some(held) { @hold(row, held) }
 }
 
 // The user has put a tab in a new place, which ends a spree or a drag.

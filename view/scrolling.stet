@@ -78,63 +78,16 @@ pub spec fn View.is_settled(self, row: Row) -> Bool {
     })
 }
 
-// Brings the scroll offset up to date after a change to the row. In a gesture, it only moves to
-// keep an anchor in place, even if that leaves it past an end of the row.
-pub fn View.settle(edit self, row: Row, anchor: Anchor? = none) {
-  proved require if anchor is some(held) and held.edge is :arrival(slot, _) {
-    0 <= slot <= row.tabs.size
-  }
+// Scrolls a row at rest back within its ends, and then to whatever it's following.
+fn View.settle(edit self, row: Row) {
+  proved require @is_idle()
+  claim identical(self, View { ..old self, scroll: @scroll }) and @is_settled(row)
 
-  claim every at, tab in row.tabs {
-    if anchor is some(held) and held.edge == :tab(tab.id) { @left(row, at) == held.x }
-  }
-
-  claim every at, tab in row.tabs {
-    if anchor is some(held)
-        and held.edge is :header(group)
-        and tab.section == :grouped(group)
-        and @header_left(row, at) is some(x) {
-      x == held.x
-    }
-  }
-
-  claim every at in 0..row.tabs.size {
-    if anchor is some(held)
-        and held.edge is :arrival(slot, was_collapsed)
-        and is_arriving(row, slot, was_collapsed, at) {
-      @left(row, at) == held.x
-    }
-  }
-
-  claim if anchor is some(held)
-      and held.edge is :arrival(slot, was_collapsed)
-      and shows_unpinned(row.tabs, row.outline.collapsed) {
-    any at in 0..row.tabs.size { is_arriving(row, slot, was_collapsed, at) }
-  }
-
-  claim identical(self, View {
-    ..old self,
-    scroll: @scroll,
-    gesture: if row.tabs.is_empty() { :idle } else { old @gesture },
-  })
-
-  claim if not @is_idle() and @scroll != old @scroll {
-    anchor is some(held) and held.edge.position(row, @grid(row)) is not none
-  }
-
-  claim if anchor is none or not (old self).is_idle() { @is_settled(row) }
-
-  if row.tabs.is_empty() { @gesture = :idle }
-  grid = @grid(row)
-  if anchor is some(held) and held.edge.position(row, grid) is some(position) {
-    @scroll = offset(position - held.x)
-  } else if @is_idle() {
-    @scroll = @scroll.clamp(0, grid.max_scroll(@width))
-    match @following {
-      :tab_and_header => @scroll = @offset_for_active(row)
-      :tab => if not @is_active_in_view(row) { @scroll = @offset_for_active(row) }
-      :nothing => {}
-    }
+  @scroll = @scroll.clamp(0, @grid(row).max_scroll(@width))
+  match @following {
+    :tab_and_header => @scroll = @offset_for_active(row)
+    :tab => if not @is_active_in_view(row) { @scroll = @offset_for_active(row) }
+    :nothing => {}
   }
 }
 
