@@ -12,6 +12,7 @@ import ./geometry
 import ./layout { is_header_well_drawn, is_well_drawn }
 import ./limits { out_of_room }
 import ./outline { may_be_collapsed }
+import ./promises { has_header, holds_header, is_toggled, keeps_target, stays_put }
 import ./row { Row, is_kept, is_shown }
 import ./sections { is_nearest_gap }
 import ./succession { is_nearest_shown, is_rightful_heir }
@@ -516,7 +517,7 @@ pub fn Strip.collapse(edit self, group: GroupId, by: Cause) fails GroupError {
   claim never panics except [out_of_room]
   spec before = (old self).tabs()
   claim succeeds
-    == ((old self).has_header(group) and any tab in before {
+    == (has_header(old self, group) and any tab in before {
       tab.section != :grouped(group) and is_shown(old @row, tab.id)
     })
 
@@ -551,7 +552,7 @@ pub fn Strip.collapse(edit self, group: GroupId, by: Cause) fails GroupError {
 // did it outside one, the row scrolls to the group, which can leave the active tab behind.
 pub fn Strip.expand(edit self, group: GroupId, by: Cause) fails GroupError {
   claim never panics except [out_of_room]
-  claim succeeds == (old self).has_header(group)
+  claim succeeds == has_header(old self, group)
   claim if succeeds {
     is_toggled(old self, self, group, false, by is :pointer and (old @view).has_spree())
   }
@@ -717,67 +718,4 @@ pub fn Strip.is_in_spree(self) -> Bool {
   claim result == (@view.has_spree() and @view.dragged() is none)
 
   @view.is_in_spree()
-}
-
-spec fn Strip.has_header(self, group: GroupId) -> Bool {
-  @view.metrics.header_width > 0 and any tab in @tabs() { tab.section == :grouped(group) }
-}
-
-// Just this group has been collapsed or expanded, which has ended any drag. If there's a spree
-// afterwards, the widths have held. If the group was that way already, nothing has changed.
-spec fn is_toggled(
-  before: Strip,
-  after: Strip,
-  group: GroupId,
-  is_collapsed: Bool,
-  has_spree: Bool,
-) -> Bool {
-  if before.is_collapsed(group) == is_collapsed { return identical(after, before) }
-  after.view.dragged() is none
-    and after.view.has_spree() == has_spree
-    and (not has_spree or after.view.tab_width(after.row) == before.view.tab_width(before.row))
-    and every other: GroupId {
-      after.is_collapsed(other)
-        == if other == group { is_collapsed } else { before.is_collapsed(other) }
-    }
-}
-
-// If the group's header was drawn, it's still in the same place.
-spec fn holds_header(before: Strip, after: Strip, group: GroupId) -> Bool {
-  was = before.layout().headers.first_where(header => header.group == group) else return true
-  any at, tab in after.tabs() {
-    tab.section == :grouped(group) and after.view.header_left(after.row, at) == was.rect.x
-  }
-}
-
-// Whether a tab or header was under the pointer, and is still there.
-spec fn keeps_target(before: Strip, after: Strip) -> Bool {
-  any from, was in before.tabs() {
-    any to, now in after.tabs() {
-      (was.id == now.id and before.view.is_under_pointer(before.row, from))
-        or (was.section == now.section
-          and before.view.is_on_header(before.row, from)
-          and after.row.outline.headers.has(to))
-    }
-  }
-}
-
-// If the tab or header that was under the pointer is still there, it hasn't moved. If the pointer
-// was beside the row, the row hasn't.
-spec fn stays_put(before: Strip, after: Strip) -> Bool {
-  if before.view.is_beside_row(before.row) and after.view.scroll != before.view.scroll {
-    return false
-  }
-
-  every from, was in before.tabs() {
-    every to, now in after.tabs() {
-      if was.id == now.id and before.view.is_under_pointer(before.row, from) {
-        after.view.left(after.row, to) == before.view.left(before.row, from)
-      } else if was.section == now.section
-          and before.view.is_on_header(before.row, from)
-          and after.view.header_left(after.row, to) is some(x) {
-        before.view.header_left(before.row, from) == x
-      }
-    }
-  }
 }
