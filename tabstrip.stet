@@ -5,19 +5,19 @@ pub module
 
 must only panic explicitly
 
-import ./arrival { is_arriving, shows_unpinned }
 import ./changes { has_opener, is_added, is_only_group_moved, is_only_kept, is_only_moved }
 import ./changes { outside, without }
 import ./geometry
 import ./layout { is_header_well_drawn, is_well_drawn }
 import ./limits { out_of_room }
 import ./outline { may_be_collapsed }
-import ./promises { has_header, holds_header, is_toggled, keeps_target, stays_put }
+import ./promises { has_header, held_target_is_on_row, holds_header, holds_target, is_toggled }
+import ./promises { is_closed_by_command, is_closed_by_pointer, is_only_closed, stays_put }
 import ./row { Row, is_kept, is_shown }
 import ./sections { is_nearest_gap }
-import ./succession { is_nearest_shown, is_rightful_heir }
+import ./succession { is_nearest_shown }
 import ./tab { index_of, is_open }
-import ./view { View, pointer_is_on_row }
+import ./view { Anchor, View }
 
 pub type Coordinate = geometry.Coordinate
 pub type Focus = row.Focus
@@ -323,138 +323,43 @@ pub fn Strip.activate(edit self, id: TabId) fails NotOpen {
 // view.
 pub fn Strip.close(edit self, id: TabId, by: Cause) fails NotOpen {
   claim never panics except [out_of_room]
-  spec before = (old self).tabs()
-  spec is_by_pointer = by is :pointer and is_shown(old @row, id)
-  claim succeeds == is_open(before, id)
-  claim every at, closed in before {
+  claim succeeds == is_open((old self).tabs(), id)
+  claim every at, closed in (old self).tabs() {
     if closed.id == id {
-      @tabs() == before[..at] + before[at + 1..]
-        and if (old self).active() == id {
-          is_rightful_heir(@active(), before, at, old @row.outline.collapsed)
+      is_only_closed(old self, self, at)
+        and if by is :pointer and is_shown(old @row, id) {
+          is_closed_by_pointer(old self, self, at)
         } else {
-          @active() == (old self).active()
+          is_closed_by_command(old self, self, at)
         }
-    }
-  }
-
-  claim if succeeds and @view.has_spree() {
-    before.size > 1 and (is_by_pointer or (old @view).has_spree())
-  }
-
-  // A command ends a spree that has nothing left to show.
-  claim if succeeds and not is_by_pointer and @view.has_spree() and @view.is_beside_row(@row) {
-    @view.has_tab_in_view(@row)
-  }
-
-  // It doesn't end one that has, or that's holding something under the pointer.
-  claim if succeeds and not is_by_pointer and (old self).is_in_spree() and before.size > 1 {
-    if (old @view).is_beside_row(old @row) {
-      @is_in_spree() == not (old @view).is_stranded(@row)
-    } else {
-      @is_in_spree() or not keeps_target(old self, self)
-    }
-  }
-
-  claim if @view.dragged() is not none and not @view.is_beside_row(@row) {
-    @view.has_spree() == (old @view).has_spree()
-  }
-
-  claim if succeeds and is_by_pointer and before.size > 1 {
-    @is_in_spree() and @view.tab_width(@row) == (old @view).tab_width(old @row)
-  }
-
-  claim if not is_by_pointer { @view.pointer_x == old @view.pointer_x }
-  claim every at, closed in before {
-    if closed.id == id
-        and (old @view).dragged() is none
-        and (old @view).is_under_pointer(old @row, at) {
-      @view.pointer_x == old @view.pointer_x
-    }
-  }
-
-  claim if (old self).is_in_spree() and not is_by_pointer and @is_in_spree() {
-    stays_put(old self, self)
-  }
-
-  // With the last unpinned tab gone, the pinned ones stay where they were.
-  claim every closed in before {
-    if closed.id == id and closed.section is not :pinned and @is_in_spree() {
-      @view.scroll == old @view.scroll or any tab in @tabs() { tab.section is not :pinned }
-    }
-  }
-
-  // The tab that should arrive is the next that was shown, or at the end of the row, the one
-  // before. In a spree, that goes for a command too, if the pointer is on the tab that it closes.
-  claim every at, closed in before {
-    if closed.id == id
-        and (is_by_pointer
-          or ((old self).is_in_spree() and (old @view).is_under_pointer(old @row, at))) {
-      spec (slot, x) = (old @view).drawn_at(old @row, at)
-      every next in 0..@tabs().size {
-        if is_arriving(@row, slot, old @row.outline.collapsed, next) {
-          if @is_in_spree() { @view.left(@row, next) == x } else { closed.section is :pinned }
-        }
-      }
-    }
-  }
-
-  // There's always such a tab, if any unpinned one is shown afterwards.
-  claim every at, closed in before {
-    if closed.id == id and is_by_pointer and shows_unpinned(@tabs(), @row.outline.collapsed) {
-      spec (slot, x) = (old @view).drawn_at(old @row, at)
-      any next in 0..@tabs().size {
-        is_arriving(@row, slot, old @row.outline.collapsed, next) and @view.left(@row, next) == x
-      }
     }
   }
 
   at = index_of(@row.tabs, id)
-  was_active = @row.active == id
-  is_command = by is :command or @row.outline.hidden.has(at)
-  anchor = if is_command {
-    if @view.dragged() == id { @view.cancel_drag(@row) }
-    @view.anchor(@row, closing: id)
+  if by is :pointer and not @row.outline.hidden.has(at) {
+    anchor = @view.start_spree_at_tab(@row, at)
+    @remove(at, anchor)
   } else {
-    some(@view.start_spree_at_tab(@row, at))
+    if @view.dragged() == id { @view.cancel_drag(@row) }
+    @remove(at, @view.anchor(@row, closing: id))
+    prove if (old self).is_in_spree() and @is_in_spree() { holds_target(old self, self, at) }
+    proof held_target_is_on_row(old self, self, at)
+    @view.end_spree_if_stranded(@row)
+  }
+}
+
+// Takes a tab out of the row, while the anchor holds still on the screen.
+fn Strip.remove(edit self, at: Int, anchor: Anchor?) {
+  require 0 <= at < @row.tabs.size
+  proved require @view.dragged() != @row.tabs[at].id
+  proved require if anchor is some(held) {
+    not @view.is_idle() and if held.edge is :arrival(slot, _) { 0 <= slot < @row.tabs.size }
   }
 
+  was_active = @row.active == @row.tabs[at].id
   @row.close(at)
   if was_active { @view.follow_active() }
   @view.after_change(@row, anchor)
-  prove if not is_command {
-    spec (slot, x) = (old @view).drawn_at(old @row, at)
-    every next in 0..@tabs().size {
-      if is_arriving(@row, slot, old @row.outline.collapsed, next) { @view.left(@row, next) == x }
-    }
-  }
-
-  prove if not is_command and shows_unpinned(@tabs(), @row.outline.collapsed) {
-    spec (slot, x) = (old @view).drawn_at(old @row, at)
-    any next in 0..@tabs().size {
-      is_arriving(@row, slot, old @row.outline.collapsed, next) and @view.left(@row, next) == x
-    }
-  }
-
-  // Whatever has been held under the pointer keeps it on the row, and so keeps the spree going.
-  proof pointer_is_on_row(@view, @row)
-  prove if is_command and (old self).is_in_spree() and before.size > 1 {
-    stays_put(old self, self) and @is_in_spree()
-  }
-
-  prove if is_command and (old self).is_in_spree() and keeps_target(old self, self) {
-    not @view.is_beside_row(@row)
-  }
-
-  prove if is_command and (old self).is_in_spree() and (old @view).is_under_pointer(old @row, at) {
-    every next in 0..@tabs().size {
-      if is_arriving(@row, at, old @row.outline.collapsed, next) {
-        @view.left(@row, next) == (old @view).left(old @row, at)
-          and (before[at].section is :pinned or @view.is_under_pointer(@row, next))
-      }
-    }
-  }
-
-  if is_command { @view.end_spree_if_stranded(@row) }
 }
 
 // Pins a tab, puts it in a group, or with `:loose` undoes either. It moves no further than it has
