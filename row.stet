@@ -86,8 +86,18 @@ fn Row.known(self, opener: TabId?) -> TabId? {
   if 1 <= id.number <= @issued { id } else { none }
 }
 
-pub fn Row.open(edit self, opener: TabId?, focus: Focus) -> TabId {
-  claim not is_open(old @tabs, result) and is_kept(@tabs, result)
+// Gives out the id for a tab that's about to open, and records which tab it descends from.
+fn Row.issue_id(edit self, parent: TabId?) -> TabId {
+  @issued = @issued.checked_add(1) else out_of_room()
+  id = TabId { number: @issued }
+  @lineage.add(@tabs, id, parent)
+  id
+}
+
+pub fn Row.open(edit self, opener: TabId?, focus: Focus, is_preview: Bool = false) -> TabId {
+  proved require not is_preview or every tab in @tabs { not tab.is_preview }
+  claim not is_open(old @tabs, result)
+  claim any tab in @tabs { tab.id == result and tab.is_preview == is_preview }
   claim is_added(old @tabs, @tabs, result) and has_opener(old @tabs, @tabs, result, opener)
   claim every tab in old @tabs { @tabs.has(tab) }
   claim every tab in @tabs { tab.id == result or (old @tabs).has(tab) }
@@ -96,11 +106,9 @@ pub fn Row.open(edit self, opener: TabId?, focus: Focus) -> TabId {
 
   if @tabs.size == max_tabs { out_of_room() }
   parent = @known(opener)
-  @issued = @issued.checked_add(1) else out_of_room()
-  id = TabId { number: @issued }
   (slot, section) = place_for_new(@tabs, @lineage, parent)
-  @lineage.add(@tabs, id, parent)
-  sections.insert(edit @tabs, slot, Tab { id, opener: parent, section, is_preview: false })
+  id = @issue_id(parent)
+  sections.insert(edit @tabs, slot, Tab { id, opener: parent, section, is_preview })
   if focus is :foreground or @active is none { @active = id }
   @outline = @outline.updated(@tabs, @active)
   id
@@ -129,19 +137,13 @@ pub fn Row.preview(edit self, opener: TabId?) -> Previewed {
     if tab.is_preview and opener == tab.id { has_opener(old @tabs, @tabs, result.id, tab.opener) }
   }
 
-  at = @tabs.find_where(tab => tab.is_preview) else {
-    id = @open(opener, :foreground)
-    added = index_of(@tabs, id) catch _ { panic("the tab has just been opened") }
-    @tabs[added].is_preview = true
-    return Previewed { id, replaced: none }
-  }
+  at = @tabs.find_where(tab => tab.is_preview)
+    else return Previewed { id: @open(opener, :foreground, is_preview: true), replaced: none }
 
   // A link that's followed within the preview still leads back to whatever opened the preview.
   replaced = @tabs[at]
   parent = if opener == replaced.id { replaced.opener } else { @known(opener) }
-  @issued = @issued.checked_add(1) else out_of_room()
-  id = TabId { number: @issued }
-  @lineage.add(@tabs, id, parent)
+  id = @issue_id(parent)
   @lineage.remove(replaced.id)
   @tabs[at] = Tab { ..replaced, id, opener: parent }
   @active = id
