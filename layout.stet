@@ -227,7 +227,9 @@ internal fn Layout.lift(edit self, tabs: [Tab], grid: Grid, at: Int, x: Int) {
     draw_tab(tabs[at], x, grid.width(at), grid.metrics),
   )
   claim @headers.size == old @headers.size and every n, was in old @headers {
+    spec is_carried = outline.has_own_header(tabs, at) and n == outline.headers.before(at)
     @headers[n] == PlacedHeader { ..was, rect: Rect { ..was.rect, x: @headers[n].rect.x } }
+      and @headers[n].rect.x == if is_carried { x - grid.header_room() } else { was.rect.x }
   }
 
   @tabs[grid.outline.shown_before(at)] = draw_tab(tabs[at], x, grid.width(at), grid.metrics)

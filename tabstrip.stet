@@ -146,6 +146,7 @@ pub fn Strip.layout(self) -> Layout {
     and result.scroll == @view.scroll
     and result.strip_width == @view.width
   claim if result.dragged is none { @view.draws_in_place(@row, result) }
+  claim @view.draws_headers(@row, result)
 
   // A tab is drawn unless it's in a collapsed group.
   claim every placed in result.tabs { is_shown(@row, placed.tab.id) }
@@ -491,7 +492,7 @@ fn Strip.set_collapsed(edit self, group: GroupId, is_collapsed: Bool, holds: Boo
     @tabs() == (old self).tabs() and @active() == (old self).active()
   }
 
-  x = @layout().headers.first_where(header => header.group == group)?.rect.x
+  x = @view.header_drawn_at(@row, group)
   (tab_width, was_collapsed, was_active) = (@view.tab_width(@row), @is_collapsed(group), @active())
   @row.set_collapsed(group, is_collapsed)
   if is_collapsed == was_collapsed { return }

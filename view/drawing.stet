@@ -4,7 +4,7 @@ part of view
 
 pub fn View.layout(self, row: Row) -> Layout {
   proved require @is_dragging_within(row)
-  claim result.dragged == @dragged() and @draws(row, result)
+  claim result.dragged == @dragged() and @draws(row, result) and @draws_headers(row, result)
   claim if result.dragged is none { @draws_in_place(row, result) }
 
   if @landing(row) is some(landing) { @layout_in_drag(row, landing) } else { @layout_in_place(row) }
@@ -24,6 +24,21 @@ pub fn View.drawn_at(self, row: Row, at: Int) -> (Int, Int) {
   slot = landing.index_after(at)
   shown = landing.arrangement(row)
   (slot, Grid { ..@grid(row), outline: shown.outline }.left(slot) - @scroll)
+}
+
+// Returns the left edge of a group's header on the screen. There's none if the group has no header,
+// or if its only tab is being dragged into another group.
+pub fn View.header_drawn_at(self, row: Row, group: GroupId) -> Int? {
+  proved require @is_dragging_within(row)
+  claim never panics
+
+  if not row.outline.has_headers { return none }
+  landing = @landing(row) else return @grid(row).start(try row.first_of(group)) - @scroll
+  shown = landing.arrangement(row)
+  grid = Grid { ..@grid(row), outline: shown.outline }
+  first = try shown.tabs.find_where(tab => tab.section == :grouped(group))
+  is_carried = first == landing.to and shown.outline.has_own_header(shown.tabs, first)
+  (if is_carried { landing.x - grid.header_room() } else { grid.start(first) }) - @scroll
 }
 
 // Turns an index in the layout into one that counts the hidden tabs too, as `drawn_at` does.
@@ -77,6 +92,13 @@ spec fn View.draws_as_told(self, row: Row, layout: Layout) -> Bool {
   }
 }
 
+// The headers have the places that `header_drawn_at` gives.
+pub spec fn View.draws_headers(self, row: Row, layout: Layout) -> Bool {
+  opaque
+  @is_dragging_within(row)
+    and every header in layout.headers { @header_drawn_at(row, header.group) == header.rect.x }
+}
+
 // With no drag, the tabs are drawn as they are, and each group has one header, a gap before its
 // first tab. The row starts at its first tab or header, and ends at its last.
 pub spec fn View.draws_in_place(self, row: Row, layout: Layout) -> Bool {
@@ -102,6 +124,7 @@ pub spec fn View.draws_in_place(self, row: Row, layout: Layout) -> Bool {
 fn View.layout_in_place(self, row: Row) -> Layout {
   proved require @dragged() is none
   claim result.dragged is none and @draws(row, result) and @draws_in_place(row, result)
+  claim @draws_headers(row, result)
 
   layout = lay_out(row.tabs, row.active, @grid(row), @scroll, @width)
   proof shown_tabs_are_in_order(row.outline, row.tabs, layout.tabs.map(placed => placed.tab))
@@ -113,6 +136,10 @@ fn View.layout_in_place(self, row: Row) -> Layout {
   proof shown_indexes_rise(row.outline)
   prove draws_shown_tabs(row, layout)
   prove @draws_as_told(row, layout)
+  prove every n, header in layout.headers {
+    row.first_of(header.group) == row.outline.nth_header(n)
+  }
+
   prove row.tabs.is_empty() or not layout.tabs.is_empty()
   prove every at, tab in row.tabs {
     if row.outline.has_headers and starts_group(row.tabs, at) {
@@ -127,7 +154,7 @@ fn View.layout_in_place(self, row: Row) -> Layout {
 
 fn View.layout_in_drag(self, row: Row, landing: Landing) -> Layout {
   proved require @is_dragging_within(row) and @landing(row) == landing
-  claim result.dragged == @dragged() and @draws(row, result)
+  claim result.dragged == @dragged() and @draws(row, result) and @draws_headers(row, result)
 
   shown = landing.arrangement(row)
   grid = Grid { ..@grid(row), outline: shown.outline }
@@ -193,6 +220,22 @@ fn View.layout_in_drag(self, row: Row, landing: Landing) -> Layout {
 
   prove draws_shown_tabs(row, layout)
   prove @draws_as_told(row, layout)
+  prove every n, header in layout.headers {
+    shown.tabs.find_where(tab => tab.section == :grouped(header.group))
+      == shown.outline.nth_header(n)
+  }
+
+  prove every n, header in layout.headers {
+    spec first = shown.outline.nth_header(n)
+    header.rect.x
+      == if first == at and shown.outline.has_own_header(shown.tabs, at) {
+        x - grid.header_room()
+      } else {
+        grid.start(first) - @scroll
+      }
+  }
+
+  prove @draws_headers(row, layout)
   prove layout.is_apart()
   prove every header in layout.headers { is_header_well_drawn(header, shown.outline, @metrics) }
   prove every header in layout.headers { is_header_well_drawn(header, row.outline, @metrics) }
