@@ -29,6 +29,13 @@ pub spec fn is_only_kept(before: [Tab], after: [Tab], id: TabId) -> Bool {
   }
 }
 
+// None of the group's tabs is a preview now, and nothing else has changed.
+pub spec fn is_only_group_kept(before: [Tab], after: [Tab], group: GroupId) -> Bool {
+  after.size == before.size and every at, tab in before {
+    after[at] == if tab.section == :grouped(group) { Tab { ..tab, is_preview: false } } else { tab }
+  }
+}
+
 // The tab may have a new place and section, and the rest are as they were, in the same order.
 pub spec fn is_only_moved(before: [Tab], after: [Tab], id: TabId) -> Bool {
   any from, was in before {

@@ -1,7 +1,7 @@
 // The tabs from left to right, and which of them is active. Nothing here knows about pixels.
 
 import ./changes { has_opener, is_added, is_only_group_moved, is_only_kept, is_only_moved }
-import ./changes { group_is_one_run, inside, outside, without }
+import ./changes { group_is_one_run, inside, is_only_group_kept, outside, without }
 import ./limits { max_tabs, out_of_room }
 import ./lineage { Lineage }
 import ./outline { Outline, may_be_collapsed }
@@ -43,7 +43,7 @@ pub type Row {
     }
   }
   // A group only expands by itself if it has to, and never collapses by itself.
-  claim every method except [set_collapsed] {
+  claim every method except [collapse, expand] {
     every group: GroupId {
       @is_collapsed(group)
         == ((old self).is_collapsed(group) and may_be_collapsed(group, @tabs, @active))
@@ -78,6 +78,11 @@ pub fn Row.is_collapsed(self, group: GroupId) -> Bool { @outline.collapsed.has(g
 // Returns the index of a group's first tab.
 pub fn Row.first_of(self, group: GroupId) -> Int? {
   @tabs.find_where(tab => tab.section == :grouped(group))
+}
+
+// Returns the slots before a group's first tab and after its last.
+fn Row.span_of(self, group: GroupId) -> (Int, Int) fails GroupError {
+  span(@tabs, :grouped(group)) else fail :no_such_group(group)
 }
 
 // An id that hasn't been given out counts as no opener, or a later tab would turn out to be it.
@@ -161,6 +166,18 @@ pub fn Row.keep(edit self, at: Int) {
   @tabs[at].is_preview = false
 }
 
+// Keeps the preview, if it's between these slots.
+fn Row.keep_between(edit self, start: Int, end: Int) {
+  require 0 <= start <= end <= @tabs.size
+  claim @tabs.size == old @tabs.size and every at, tab in old @tabs {
+    @tabs[at] == if start <= at < end { Tab { ..tab, is_preview: false } } else { tab }
+  }
+
+  claim @active == old @active and identical(@outline, old @outline)
+
+  if @tabs[start..end].find_where(tab => tab.is_preview) is some(at) { @keep(start + at) }
+}
+
 pub fn Row.activate(edit self, id: TabId) {
   claim @tabs == old @tabs
   claim @active == if succeeds { some(id) } else { old @active }
@@ -235,8 +252,8 @@ pub fn Row.move_group(edit self, group: GroupId, to: Int) -> Int fails GroupErro
   claim every other: GroupId { @is_collapsed(other) == (old self).is_collapsed(other) }
   claim @active == old @active
 
-  (start, end) = span(@tabs, :grouped(group)) else fail :no_such_group(group)
-  if @tabs.find_where(tab => tab.is_preview) is some(at) and start <= at < end { @keep(at) }
+  (start, end) = @span_of(group)
+  @keep_between(start, end)
   spec kept = @tabs
   proof group_is_one_run(old @tabs, group, start, end)
   prove kept[start..end] == inside(old @tabs, group).map(tab => Tab { ..tab, is_preview: false })
@@ -246,34 +263,28 @@ pub fn Row.move_group(edit self, group: GroupId, to: Int) -> Int fails GroupErro
   landed
 }
 
-// Collapses or expands a group. If that would hide the active tab, the nearest shown tab takes
-// over.
-pub fn Row.set_collapsed(edit self, group: GroupId, is_collapsed: Bool) fails GroupError {
+// Collapses a group, and keeps any preview that's in it. If that hides the active tab, the nearest
+// shown tab takes over.
+pub fn Row.collapse(edit self, group: GroupId) fails GroupError {
   spec before = old @tabs
-  spec is_in = Section.grouped(group)
+  spec section = Section.grouped(group)
   claim succeeds
     == (@outline.has_headers
-      and (any tab in before { tab.section == is_in })
-      and (not is_collapsed or any tab in before {
-        tab.section != is_in and not tab.is_hidden(old @outline.collapsed)
-      }))
+      and (any tab in before { tab.section == section })
+      and any tab in before {
+        tab.section != section and not tab.is_hidden(old @outline.collapsed)
+      })
 
-  claim if fails or is_collapsed == (old self).is_collapsed(group) { identical(self, old self) }
-  claim if not is_collapsed { identical(@tabs, old @tabs) and @active == old @active }
-  claim if succeeds {
-    every other: GroupId {
-      @is_collapsed(other)
-        == if other == group { is_collapsed } else { (old self).is_collapsed(other) }
-    }
+  claim if fails or (old self).is_collapsed(group) {
+    identical(self, old self)
+  } else {
+    is_only_group_kept(before, @tabs, group)
   }
 
-  claim @tabs.size == before.size and every at, tab in before {
-    @tabs[at] == Tab { ..tab, is_preview: @tabs[at].is_preview }
-      and @tabs[at].is_preview
-        == (tab.is_preview
-          and not (tab.section == is_in
-            and @is_collapsed(group)
-            and not (old self).is_collapsed(group)))
+  claim if succeeds {
+    every other: GroupId {
+      @is_collapsed(other) == (other == group or (old self).is_collapsed(other))
+    }
   }
 
   claim every at, tab in before {
@@ -287,17 +298,29 @@ pub fn Row.set_collapsed(edit self, group: GroupId, is_collapsed: Bool) fails Gr
   }
 
   if not @outline.has_headers { fail :no_headers }
-  if @first_of(group) is none { fail :no_such_group(group) }
-  if is_collapsed == @is_collapsed(group) { return }
+  (start, end) = @span_of(group)
+  if @is_collapsed(group) { return }
   var collapsed = copy @outline.collapsed
-  if is_collapsed { collapsed.add(group) } else { collapsed.swap_remove(group) }
+  collapsed.add(group)
   active = @active_index() else panic("one of the open tabs is active")
   shown = nearest_shown(@tabs, active, collapsed) else fail :hides_every_tab(group)
+  @keep_between(start, end)
   @active = @tabs[shown].id
-  if @tabs.find_where(tab => tab.is_preview and tab.section == :grouped(group)) is some(at)
-      and is_collapsed {
-    @tabs[at].is_preview = false
+  @outline = Outline.of(@tabs, true, collapsed)
+}
+
+pub fn Row.expand(edit self, group: GroupId) fails GroupError {
+  claim succeeds == (@outline.has_headers and any tab in @tabs { tab.section == :grouped(group) })
+  claim if not (old self).is_collapsed(group) { identical(self, old self) }
+  claim identical(@tabs, old @tabs) and @active == old @active
+  claim every other: GroupId {
+    @is_collapsed(other) == (other != group and (old self).is_collapsed(other))
   }
 
+  if not @outline.has_headers { fail :no_headers }
+  _ = @span_of(group)
+  if not @is_collapsed(group) { return }
+  var collapsed = copy @outline.collapsed
+  collapsed.swap_remove(group)
   @outline = Outline.of(@tabs, true, collapsed)
 }

@@ -6,7 +6,7 @@ pub module
 must only panic explicitly
 
 import ./changes { has_opener, is_added, is_only_group_moved, is_only_kept, is_only_moved }
-import ./changes { outside, without }
+import ./changes { is_only_group_kept, outside, without }
 import ./geometry
 import ./layout { is_header_well_drawn, is_well_drawn }
 import ./limits { out_of_room }
@@ -427,14 +427,14 @@ pub fn Strip.collapse(edit self, group: GroupId, by: Cause) fails GroupError {
       tab.section != :grouped(group) and is_shown(old @row, tab.id)
     })
 
-  claim if succeeds { is_toggled(old self, self, group, true, by is :pointer) }
-  claim @tabs().size == before.size and every at, tab in before {
-    @tabs()[at]
-      == if succeeds and not (old self).is_collapsed(group) and tab.section == :grouped(group) {
-        Tab { ..tab, is_preview: false }
-      } else {
-        tab
-      }
+  claim if succeeds {
+    is_toggled(old self, self, group, is_collapsed: true, has_spree: by is :pointer)
+  }
+
+  claim if succeeds and not (old self).is_collapsed(group) {
+    is_only_group_kept(before, @tabs(), group)
+  } else {
+    @tabs() == before
   }
 
   claim every at, tab in before {
@@ -451,7 +451,18 @@ pub fn Strip.collapse(edit self, group: GroupId, by: Cause) fails GroupError {
     holds_header(old self, self, group)
   }
 
-  @set_collapsed(group, true, holds: by is :pointer)
+  if @is_collapsed(group) { return }
+  (x, tab_width) = (@view.header_drawn_at(@row, group), @view.tab_width(@row))
+  was_active = @row.active
+  @row.collapse(group)
+  if @row.active != was_active { @view.follow_active() }
+
+  // The group still has a header to hold.
+  prove @row.first_of(group) is some(first) and @row.outline.headers.has(first)
+  match by {
+    :pointer => @view.start_spree_at_header(@row, group, x, tab_width)
+    :command => @view.end_gesture(@row)
+  }
 }
 
 // Shows a group's tabs again. If the pointer did it in a spree, the header stays where it is. If it
@@ -460,7 +471,8 @@ pub fn Strip.expand(edit self, group: GroupId, by: Cause) fails GroupError {
   claim never panics except [out_of_room]
   claim succeeds == has_header(old self, group)
   claim if succeeds {
-    is_toggled(old self, self, group, false, by is :pointer and (old @view).has_spree())
+    spec has_spree = by is :pointer and (old @view).has_spree()
+    is_toggled(old self, self, group, is_collapsed: false, has_spree: has_spree)
   }
 
   claim if succeeds and @view.has_spree() and (old self).is_collapsed(group) {
@@ -474,36 +486,20 @@ pub fn Strip.expand(edit self, group: GroupId, by: Cause) fails GroupError {
     @view.following == old @view.following
   }
 
-  scrolls_to_group = by is :pointer and not @view.has_spree() and @is_collapsed(group)
-  @set_collapsed(group, false, holds: by is :pointer and @view.has_spree())
-  if scrolls_to_group { @view.scroll_to_group(@row, group) }
-}
-
-fn Strip.set_collapsed(edit self, group: GroupId, is_collapsed: Bool, holds: Bool)
-    fails GroupError {
-  claim if succeeds { is_toggled(old self, self, group, is_collapsed, holds) }
-  claim if succeeds and holds and (old self).is_collapsed(group) != is_collapsed {
-    holds_header(old self, self, group)
-  }
-
-  claim @view.following
-    == if @active() == (old self).active() { old @view.following } else { :tab_and_header }
-  claim if not is_collapsed {
-    @tabs() == (old self).tabs() and @active() == (old self).active()
-  }
-
-  x = @view.header_drawn_at(@row, group)
-  (tab_width, was_collapsed, was_active) = (@view.tab_width(@row), @is_collapsed(group), @active())
-  @row.set_collapsed(group, is_collapsed)
-  if is_collapsed == was_collapsed { return }
-  if @row.active != was_active { @view.follow_active() }
+  (x, tab_width) = (@view.header_drawn_at(@row, group), @view.tab_width(@row))
+  was_collapsed = @is_collapsed(group)
+  @row.expand(group)
+  if not was_collapsed { return }
 
   // The group still has a header to hold.
   prove @row.first_of(group) is some(first) and @row.outline.headers.has(first)
-  if holds {
-    @view.start_spree_at_header(@row, group, x, tab_width)
-  } else {
-    @view.end_gesture(@row)
+  match by {
+    :pointer if @view.has_spree() => @view.start_spree_at_header(@row, group, x, tab_width)
+    :pointer => {
+      @view.end_gesture(@row)
+      @view.scroll_to_group(@row, group)
+    }
+    :command => @view.end_gesture(@row)
   }
 }
 
