@@ -1,6 +1,6 @@
 // Sizes and positions, in whole pixels or any finer unit that the caller likes.
 
-import ./limits { Offset, TabCount }
+import ./limits { Offset, TabCount, max_offset, max_room }
 import ./outline { Outline }
 
 // What comes from the caller fits in 32 bits, as it does in a window system.
@@ -70,7 +70,7 @@ pub data Grid { metrics: Metrics, outline: read Outline, tab_width: TabWidth }
 // the row and its gap.
 pub fn Grid.start(self, at: Int) -> Offset {
   require 0 <= at <= @outline.count
-  claim 0 <= result <= at << 33
+  claim 0 <= result <= at * 2 * max_room
 
   min(at, @outline.pinned) * (@metrics.pinned_width + @metrics.gap)
     + max(@outline.shown_before(at) - @outline.pinned, 0) * (@tab_width + @metrics.gap)
@@ -81,7 +81,9 @@ pub fn Grid.header_room(self) -> Int { @metrics.header_width + @metrics.gap }
 
 pub fn Grid.left(self, at: Int) -> Offset {
   require 0 <= at < @outline.count
-  claim @start(at) <= result <= (1 << 60) - (1 << 32)
+
+  // That leaves room for the tab itself, so its right edge is an Offset too.
+  claim @start(at) <= result <= max_offset - max_room
   claim if at < @outline.pinned { result == at * (@metrics.pinned_width + @metrics.gap) }
 
   @start(at) + if @outline.headers.has(at) { @header_room() } else { 0 }

@@ -1,7 +1,7 @@
 // Decides where a dragged tab lands.
 
 import ./geometry { Grid, places_are_in_order, places_follow_on }
-import ./limits { Offset }
+import ./limits { Offset, PulledX, max_tabs }
 import ./outline { Outline }
 import ./row { Row }
 import ./sections { groups_are_whole, pinned_come_first }
@@ -87,40 +87,54 @@ pub fn Landing.arrangement(self, row: Row) -> Arrangement {
   Arrangement { tabs, outline }
 }
 
-// Pulls a tab towards a position. It stays among the pinned tabs or among the rest, and lands in
-// the nearest place, or the right one on a tie. A group's only tab has the same position on both
-// sides of an expanded header, and takes the left one if it's pulled to the left of that.
-pub fn land(row: Row, grid: Grid, from: Int, wanted: Int) -> Landing {
-  require 0 <= from < row.tabs.size and -(3 << 60) <= wanted <= 3 << 60
+type Direction = left | right
+
+// Each index has two places for a dragged tab, one on each side of any header that stands there.
+data Place { index: Int, is_past_header: Bool }
+
+// The place that a tab has. A header that it carries along isn't one that it has passed.
+fn Place.of(row: Row, at: Int) -> Place {
+  require 0 <= at < row.tabs.size
+
+  is_past_header = row.outline.headers.has(at) and not row.outline.has_own_header(row.tabs, at)
+  Place { index: at, is_past_header }
+}
+
+fn Place.next(self, direction: Direction) -> Place {
+  require 0 <= @index < max_tabs
+
+  index = match direction {
+    :left => if @is_past_header { @index } else { @index - 1 }
+    :right => if @is_past_header { @index + 1 } else { @index }
+  }
+
+  Place { index, is_past_header: not @is_past_header }
+}
+
+// How many more places there are in one direction, between two indexes.
+spec fn Place.steps_left(self, direction: Direction, first: Int, last: Int) -> Int {
+  match direction {
+    :left => 2 * (@index - first) + if @is_past_header { 1 } else { 0 }
+    :right => 2 * (last - @index) + if @is_past_header { 0 } else { 1 }
+  }
+}
+
+// Pulls a tab's left edge towards a position. It stays among the pinned tabs or among the rest. A
+// pull of less than half its width changes nothing, and otherwise it lands in the nearest place.
+pub fn land(row: Row, grid: Grid, from: Int, wanted: PulledX) -> Landing {
+  require 0 <= from < row.tabs.size
   proved require identical(grid.outline, row.outline) and not row.outline.hidden.has(from)
   claim never panics
   claim terminates
   claim result.from == from and result.is_allowed(row)
   claim if 2 * (wanted - grid.left(from)).abs() < grid.width(from) { not result.is_move(row) }
 
-  pinned = row.outline.pinned
-  (first, last) = if from < pinned { (0, pinned - 1) } else { (pinned, row.tabs.size - 1) }
-  var best = Landing { x: grid.left(from), from, to: from, section: row.tabs[from].section }
+  own = Landing { x: grid.left(from), from, to: from, section: row.tabs[from].section }
+  is_click = (wanted - own.x).abs() < grid.width(from).ceil_div(2)
+  best = if is_click { own } else { nearest_landing(row, grid, own, wanted) }
 
-  // Each index has two places, before and after any header that would follow the tab. This walks
-  // through them the way that the tab is pulled, so it never lands on the other side of its own.
-  pull = wanted - best.x
-  is_past_header = row.outline.headers.has(from) and not row.outline.has_own_header(row.tabs, from)
-  var number = 2 * from + if is_past_header { 1 } else { 0 }
-  while pull.abs() >= grid.width(from).ceil_div(2) {
-    invariant 2 * first <= number <= 2 * last + 1 and best.from == from and best.is_allowed(row)
-    invariant pull.abs() >= grid.width(from).ceil_div(2) or not best.is_move(row)
-    decreases if pull > 0 { 2 * last + 1 - number } else { number }
-
-    number += pull.sign()
-    if not 2 * first <= number <= 2 * last + 1 { break }
-    next = landing_at(row, grid, from, number / 2, number % 2 == 1) else continue
-    gain = (wanted - best.x).abs() - (wanted - next.x).abs()
-    if gain < 0 { break }
-    tie_goes_left = next.x == best.x and wanted < next.x
-    if gain > 0 or tie_goes_left == (pull < 0) { best = next }
-  }
-
+  // The tab follows the pointer as far as its first and last places.
+  (first, last) = reach_of(row, from)
   proof places_follow_on(grid, from)
   proof places_are_in_order(grid, first, from)
   proof places_are_in_order(grid, from + 1, last + 1)
@@ -128,23 +142,59 @@ pub fn land(row: Row, grid: Grid, from: Int, wanted: Int) -> Landing {
   Landing { ..best, x }
 }
 
-// Returns a place at index `to`, unless it isn't allowed. That's the one just after a header if
-// `is_past_header`, and otherwise the one that's before any header.
-fn landing_at(row: Row, grid: Grid, from: Int, to: Int, is_past_header: Bool) -> Landing? {
-  require 0 <= from < row.tabs.size and 0 <= to < row.tabs.size
+// Returns the first and the last index that a drag can give a tab.
+fn reach_of(row: Row, from: Int) -> (Int, Int) {
+  pinned = row.outline.pinned
+  if from < pinned { (0, pinned - 1) } else { (pinned, row.tabs.size - 1) }
+}
+
+// Walks from a tab's `own` place the way that it's pulled, for as long as it's been pulled at least
+// halfway to the next place that's allowed.
+fn nearest_landing(row: Row, grid: Grid, own: Landing, wanted: PulledX) -> Landing {
+  proved require identical(grid.outline, row.outline) and own.is_allowed(row)
+  claim terminates
+  claim result.from == own.from and result.is_allowed(row)
+
+  direction = if wanted < own.x { Direction.left } else { :right }
+  (first, last) = reach_of(row, own.from)
+  var best = own, place = Place.of(row, own.from).next(direction)
+  while first <= place.index <= last {
+    invariant best.from == own.from and best.is_allowed(row)
+    decreases place.steps_left(direction, first, last)
+
+    if landing_at(row, grid, own.from, place) is some(next) {
+      if side_of_midpoint(wanted, best.x, next.x) != direction { break }
+      best = next
+    }
+
+    place = place.next(direction)
+  }
+
+  best
+}
+
+// Which of two places a tab is pulled nearer to. A tie goes to the right. That also decides for a
+// group's only tab, which has the same position on both sides of an expanded header.
+fn side_of_midpoint(wanted: PulledX, one: Offset, other: Offset) -> Direction {
+  if 2 * wanted < one + other { :left } else { :right }
+}
+
+// Returns how the tab at `from` would land in a place, unless that isn't allowed.
+fn landing_at(row: Row, grid: Grid, from: Int, place: Place) -> Landing? {
+  require 0 <= from < row.tabs.size and 0 <= place.index < row.tabs.size
   proved require identical(grid.outline, row.outline) and not row.outline.hidden.has(from)
-  proved require (to < row.outline.pinned) == (from < row.outline.pinned)
+  proved require (place.index < row.outline.pinned) == (from < row.outline.pinned)
   claim if result is some(landing) { landing.from == from and landing.is_allowed(row) }
 
-  own = row.tabs[from].section
+  (own, to) = (row.tabs[from].section, place.index)
   x = slot_start(row, grid, from, to)
   before = row.tabs.get(if to <= from { to - 1 } else { to })?.section
   after = row.tabs.get(if to < from { to } else { to + 1 })?.section else :loose
   is_inside = after is :grouped(_) and before == after
   is_at_header = after is :grouped(_) and not is_inside and row.outline.has_headers
   is_expanded = after is :grouped(group) and not row.outline.collapsed.has(group)
-  if (is_past_header or is_inside) and not is_expanded { return none }
-  if is_past_header {
+  if (place.is_past_header or is_inside) and not is_expanded { return none }
+  if place.is_past_header {
     if not is_at_header or own is :pinned { return none }
     return Landing { x: x + grid.header_room(), from, to, section: after }
   }

@@ -1,7 +1,7 @@
 // What the caller draws.
 
 import ./geometry { Grid, Length, Metrics, Point, Rect, places_follow_on }
-import ./limits { Offset }
+import ./limits { Offset, ScreenX }
 import ./outline { Outline }
 import ./tab { GroupId, Tab, TabId }
 
@@ -214,8 +214,8 @@ pub fn lay_out(
 }
 
 // Picks up the tab at this index of the row and draws it at `x`, with any header that's its own.
-internal fn Layout.lift(edit self, tabs: [Tab], grid: Grid, at: Int, x: Int) {
-  require 0 <= at < tabs.size and -(1 << 61) <= x <= 1 << 61
+internal fn Layout.lift(edit self, tabs: [Tab], grid: Grid, at: Int, x: ScreenX) {
+  require 0 <= at < tabs.size
   spec outline = grid.outline
   proved require outline.describes(tabs) and not outline.hidden.has(at)
   proved require @tabs.size == outline.shown_before(tabs.size)
@@ -241,9 +241,7 @@ internal fn Layout.lift(edit self, tabs: [Tab], grid: Grid, at: Int, x: Int) {
   }
 }
 
-fn draw_tab(tab: Tab, x: Int, width: Length, metrics: Metrics) -> PlacedTab {
-  require -(1 << 61) <= x <= 1 << 61
-
+fn draw_tab(tab: Tab, x: ScreenX, width: Length, metrics: Metrics) -> PlacedTab {
   close_button = Rect {
     x: x + width - metrics.close_inset - metrics.close_size,
     y: (metrics.height - metrics.close_size) / 2,
