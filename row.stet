@@ -146,14 +146,14 @@ pub fn Row.preview(edit self, opener: TabId?) -> Previewed {
     else return Previewed { id: @open(opener, :foreground, is_preview: true), replaced: none }
 
   // A link that's followed within the preview still leads back to whatever opened the preview.
-  replaced = @tabs[at]
-  parent = if opener == replaced.id { replaced.opener } else { @known(opener) }
+  replaced = @tabs[at].id
+  parent = if opener == replaced { @tabs[at].opener } else { @known(opener) }
   id = @issue_id(parent)
-  @lineage.remove(replaced.id)
-  @tabs[at] = Tab { ..replaced, id, opener: parent }
+  @lineage.remove(replaced)
+  @tabs[at] = Tab { ..@tabs[at], id, opener: parent }
   @active = id
   @outline = @outline.updated(@tabs, @active)
-  Previewed { id, replaced: replaced.id }
+  Previewed { id, replaced }
 }
 
 // Makes an ordinary tab of a preview.
