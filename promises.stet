@@ -167,6 +167,7 @@ pub proof fn held_target_is_on_row(before: Strip, after: Strip, at: Int) {
   }
 }
 
+// Whether there's such a group, in a strip that has headers.
 pub spec fn has_header(strip: Strip, group: GroupId) -> Bool {
   strip.view.metrics.header_width > 0 and any tab in strip.tabs() { tab.section == :grouped(group) }
 }

@@ -84,6 +84,8 @@ pub fn next_close_button_arrives(edit strip: Strip, at: Int, point: Point) -> Pr
   spec (was, slot) = (strip.row, strip.view.drawn_at(strip.row, from).0)
   prove closed.tab.section is :pinned or slot >= was.outline.pinned
   strip.close(closed.tab.id, :pointer)
+  prove strip.tabs() == was.tabs[..from] + was.tabs[from + 1..]
+  prove strip.view.has_arrival(strip.row, slot, was.outline.collapsed, closed.rect.x)
   prove strip.row.outline.pinned <= was.outline.pinned
   prove every tab in strip.tabs() {
     tab.is_hidden(was.outline.collapsed) or not tab.is_hidden(strip.row.outline.collapsed)
@@ -173,6 +175,7 @@ pub fn arriving_tab_was_shown(edit strip: Strip, at: Int) -> ProofOnly<Bool> {
 
   strip.close(closed.tab.id, :pointer)
   prove strip.tabs() == was.tabs[..from] + was.tabs[from + 1..]
+  prove strip.view.has_arrival(strip.row, slot, was.outline.collapsed, closed.rect.x)
   prove every tab in strip.tabs() {
     tab.is_hidden(was.outline.collapsed) or not tab.is_hidden(strip.row.outline.collapsed)
   }
@@ -232,7 +235,13 @@ pub fn header_stays_put(edit strip: Strip, group: GroupId, point: Point) -> Proo
 
   before = strip.layout()
   was = before.headers.first_where(header => header.group == group) else return proof_only(true)
-  spec held = strip.view.tab_width(strip.row)
+  spec (tabs, held) = (strip.tabs(), strip.view.tab_width(strip.row))
+  prove every other in before.tabs {
+    every tab in tabs {
+      if tab.id == other.tab.id { (tab.section is :pinned) == (other.tab.section is :pinned) }
+    }
+  }
+
   if not was.is_collapsed {
     strip.collapse(group, :pointer)
   } else if strip.is_in_spree() {
@@ -241,8 +250,16 @@ pub fn header_stays_put(edit strip: Strip, group: GroupId, point: Point) -> Proo
     return proof_only(true)
   }
 
+  prove strip.tabs().size == tabs.size
+    and every at, tab in strip.tabs() { tab.id == tabs[at].id and tab.section == tabs[at].section }
+
   after = strip.layout()
   prove after.dragged is none
+  prove every n, placed in after.tabs {
+    spec at = strip.row.outline.nth_shown(n)
+    0 <= at < tabs.size and placed.tab.id == tabs[at].id and placed.tab.section == tabs[at].section
+  }
+
   prove any header in after.headers { header.group == group and header.rect.x == was.rect.x }
   spec stays = any header in after.headers { header.group == group and header.rect == was.rect }
   spec holds_widths = every placed in after.tabs {
@@ -264,6 +281,17 @@ pub fn header_stays_put(edit strip: Strip, group: GroupId, point: Point) -> Proo
   prove holds_widths
   spec is_aimed = was.rect.contains(point) and 0 <= point.x < before.strip_width
   hit = after.hit(point)
+  prove after.is_apart()
+    and after.dragged_header is none
+    and after.strip_width == before.strip_width
+  prove if is_aimed {
+    every placed in after.tabs { not placed.rect.contains(point) }
+  }
+
+  prove if is_aimed {
+    every header in after.headers { header.group == group or not header.rect.contains(point) }
+  }
+
   prove if is_aimed { hit == :header(group) }
   proof_only(stays and holds_widths and if is_aimed { hit == :header(group) })
 }

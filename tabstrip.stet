@@ -366,7 +366,7 @@ fn Strip.remove(edit self, at: Int, anchor: Anchor?) {
 // Pins a tab, puts it in a group, or with `:loose` undoes either. It moves no further than it has
 // to.
 pub fn Strip.set_section(edit self, id: TabId, section: Section) fails NotOpen {
-  claim never panics except [out_of_room]
+  claim never panics
   claim succeeds == is_open((old self).tabs(), id)
   claim if succeeds {
     is_only_moved((old self).tabs(), @tabs(), id) and not @view.has_spree()
@@ -383,7 +383,7 @@ pub fn Strip.set_section(edit self, id: TabId, section: Section) fails NotOpen {
 // Moves a tab as near to an index as it may go, without pinning or unpinning it. It joins a group
 // if it lands inside one, and leaves its own group if it lands apart from it.
 pub fn Strip.move(edit self, id: TabId, to: Int) fails NotOpen {
-  claim never panics except [out_of_room]
+  claim never panics
   claim succeeds == is_open((old self).tabs(), id)
   claim if succeeds {
     is_only_moved((old self).tabs(), @tabs(), id) and not @view.has_spree()
@@ -397,7 +397,7 @@ pub fn Strip.move(edit self, id: TabId, to: Int) fails NotOpen {
 // Moves a whole group, and returns the index that its first tab got. That's the nearest to `to`
 // that's after the pinned tabs and not inside another group. It keeps any preview in the group.
 pub fn Strip.move_group(edit self, group: GroupId, to: Int) -> Int fails GroupError {
-  claim never panics except [out_of_room]
+  claim never panics
   spec before = (old self).tabs()
   claim succeeds == any tab in before { tab.section == :grouped(group) }
   claim if succeeds { is_only_group_moved(before, @tabs(), group, result) }
@@ -504,7 +504,7 @@ pub fn Strip.expand(edit self, group: GroupId, by: Cause) fails GroupError {
 }
 
 pub fn Strip.resize(edit self, width: Length) {
-  claim never panics except [out_of_room]
+  claim never panics
   claim @view.has_spree() == ((old @view).has_spree() and width == old @view.width)
   claim @view.width == width
 
@@ -520,7 +520,7 @@ pub fn Strip.scroll_by(edit self, distance: Coordinate) {
 
 // Reports where the pointer is. A spree ends when it strays from the strip.
 pub fn Strip.pointer_moved(edit self, point: Point) {
-  claim never panics except [out_of_room]
+  claim never panics
   spec metrics = old @view.metrics
   spec strays = max(-point.x, point.x - (old @view.width - 1)) > metrics.slack
     or max(-point.y, point.y - (metrics.height - 1)) > metrics.slack
@@ -532,7 +532,7 @@ pub fn Strip.pointer_moved(edit self, point: Point) {
 
 // Ends a spree. Call it when the pointer leaves the window, or a moment after a finger's last tap.
 pub fn Strip.pointer_left(edit self) {
-  claim never panics except [out_of_room]
+  claim never panics
   claim not @view.has_spree()
 
   @view.end_spree(@row)
@@ -563,7 +563,7 @@ pub fn Strip.start_drag(edit self, id: TabId, point: Point) fails NotOpen {
 
 // Moves the dragged tab to where it's shown. If nothing is being dragged, this does nothing.
 pub fn Strip.drop(edit self) {
-  claim never panics except [out_of_room]
+  claim never panics
   claim if (old @view).landing(old @row) is some(landing) and landing.is_move(old @row) {
     is_only_moved((old self).tabs(), @tabs(), (old self).tabs()[landing.from].id)
       and not @view.has_spree()
@@ -608,7 +608,7 @@ pub fn Strip.drop(edit self) {
 
 // Puts the dragged tab back, if there is one.
 pub fn Strip.cancel_drag(edit self) {
-  claim never panics except [out_of_room]
+  claim never panics
   claim @view.dragged() is none
 
   @view.cancel_drag(@row)

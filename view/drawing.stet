@@ -194,6 +194,12 @@ fn View.layout_in_drag(self, row: Row, landing: Landing) -> Layout {
       and shown.outline.hidden.has(slot) == tab.is_hidden(row.outline.collapsed)
   }
 
+  prove every slot in 0..shown.tabs.size {
+    shown.outline.hidden.has(slot)
+      or (0 <= shown.outline.shown_before(slot) < layout.tabs.size
+        and shown.outline.nth_shown(shown.outline.shown_before(slot)) == slot)
+  }
+
   prove every slot, tab in shown.tabs {
     shown.outline.hidden.has(slot)
       or layout.tabs.get(shown.outline.shown_before(slot))?.tab.id == tab.id
