@@ -1,9 +1,9 @@
 // Which tab takes the place of one that closes under the pointer, if the close expands a group.
 
-import tabstrip { Cause, Point, Strip, TabId }
-import ./helpers {
-  any_strip, arriving, group, headed, picture, seven, sketch, strip_of, tab, width,
-}
+import random
+import tabstrip { Cause, Point, Strip }
+import ./helpers { arriving, headed, picture, placed_tab, put_away, random_strip }
+import ./helpers { seven, sketch, strip_of, tab, width }
 
 // Returns tab 1, its links 2 to 4, and some more tabs. 2 is active, and 3 and 4 are put away in
 // group 7.
@@ -11,8 +11,7 @@ fn with_hidden_siblings(more: Int) -> Strip {
   var strip = strip_of(1, 600, headed)
   for _ in 2..=4 { _ = strip.open(opener: tab(1)) }
   for _ in 0..more { _ = strip.open() }
-  for number in [3, 4] { strip.set_section(tab(number), group(7)) }
-  strip.collapse(seven, :command)
+  put_away(edit strip, [3, 4])
   strip.activate(tab(2))
   strip
 }
@@ -40,9 +39,8 @@ test "if only hidden tabs followed the closed one, the one before it arrives" {
 
 test "if no other tab was shown, one that the close brings out arrives" {
   var strip = strip_of(3, 600, headed)
-  for number in [2, 3] { strip.set_section(tab(number), group(7)) }
   strip.activate(tab(1))
-  strip.collapse(seven, :command)
+  put_away(edit strip, [2, 3])
   strip.pointer_moved(Point { x: 220, y: 16 })
   strip.close(tab(1), :pointer)
   expect strip.active() == tab(2) and picture(strip).starts_with("H7@-50 2@0 ")
@@ -58,12 +56,8 @@ test "a tab that was shown takes the place of one that a command closes under th
   expect strip.active() == tab(3) and strip.is_in_spree() and picture(strip).ends_with(" 5@276")
 }
 
-fn left_of(strip: Strip, id: TabId) -> Int {
-  strip.layout().tabs.first_where(one => one.tab.id == id)?.rect.x else panic("the tab is shown")
-}
-
 test "in any row, the next tab that was shown arrives, or else the previous one" (seed: u32) {
-  var in_spree = any_strip(seed)
+  var rng = random.new(seed), in_spree = random_strip(edit rng)
   in_spree.close(in_spree.open(), :pointer)
   by = each(Cause.all)
   for closed in in_spree.tabs() {
@@ -71,8 +65,8 @@ test "in any row, the next tab that was shown arrives, or else the previous one"
     before.activate(closed.id)
 
     // A spree doesn't scroll to a tab that was active already, and the pointer has to reach it.
-    before.scroll_by(left_of(before, closed.id))
-    x = left_of(before, closed.id)
+    before.scroll_by(placed_tab(before.layout(), closed.id).rect.x)
+    x = placed_tab(before.layout(), closed.id).rect.x
     before.pointer_moved(Point { x, y: 16 })
     expect before.is_in_spree()
     var after = copy before

@@ -1,7 +1,7 @@
 // What README.md tells apps to do with a click, and what happens if they don't.
 
 import tabstrip { Metrics, Point, Strip }
-import ./helpers { aim_at, group, headed, seven, strip_of, tab }
+import ./helpers { aim_at, headed, put_away, strip_of, tab }
 
 // Reports a press and a release, and returns whether that closed a tab.
 fn click(edit strip: Strip, point: Point, may_close: Bool = true) -> Bool {
@@ -30,8 +30,7 @@ test "a click on a tab that's half out of view can bring its close button under 
 
 test "a click on a collapsed header can bring a close button under the pointer" {
   var strip = strip_of(6, 600, headed)
-  for number in [3, 4] { strip.set_section(tab(number), group(7)) }
-  strip.collapse(seven, :command)
+  put_away(edit strip, [3, 4])
   point = Point { x: 308, y: 16 }
   expect not click(edit strip, point) and strip.layout().hit(point) == :close_button(tab(3))
 }

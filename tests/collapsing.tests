@@ -1,7 +1,6 @@
-import tabstrip { Cause, GroupId, Metrics, Point, Strip }
-import ./helpers {
-  aim_at, group, headed, picture, pull, seven, sketch, strip_of, tab, the_five, width,
-}
+import tabstrip { Cause, GroupId, Metrics, Point }
+import ./helpers { aim_at, group, headed, picture, pull, put_away, seven }
+import ./helpers { sketch, strip_of, tab, the_five, the_five_collapsed, width }
 
 test "a group can't be collapsed or expanded if it has no tab, or there are no headers" {
   eight = GroupId { number: 8 }
@@ -39,8 +38,7 @@ test "collapsing the active tab's group picks the nearest shown tab on the right
 }
 
 test "a close picks a shown neighbor, and only expands a group if there's none" {
-  var strip = the_five()
-  strip.collapse(seven, :command)
+  var strip = the_five_collapsed()
   strip.activate(tab(1))
   strip.close(tab(1), :command)
   expect strip.active() == tab(4) and strip.is_collapsed(seven)
@@ -75,16 +73,14 @@ test "a collapse that fails doesn't keep the preview" {
 test "a shown sibling comes before a hidden one" {
   var strip = strip_of(1, 600, headed)
   for _ in 0..3 { _ = strip.open(opener: tab(1)) }
-  strip.set_section(tab(4), group(7))
   strip.activate(tab(3))
-  strip.collapse(seven, :command)
+  put_away(edit strip, [4])
   strip.close(tab(3), :command)
   expect strip.active() == tab(2) and strip.is_collapsed(seven)
 }
 
 test "a tab that enters a collapsed group is hidden, unless it's active and so expands it" {
-  var strip = the_five()
-  strip.collapse(seven, :command)
+  var strip = the_five_collapsed()
   is_active = each(true, false)
   id = tab(if is_active { 5 } else { 4 })
   match each(0..3) {
@@ -100,8 +96,7 @@ test "a tab that enters a collapsed group is hidden, unless it's active and so e
 }
 
 test "a group that loses its last tab is no longer collapsed" {
-  var strip = the_five()
-  strip.collapse(seven, :command)
+  var strip = the_five_collapsed()
   strip.close(tab(2), :command)
   strip.move(tab(3), 0)
   strip.set_section(tab(3), group(7))
@@ -160,8 +155,7 @@ test "a header that's tapped stays put as tabs open and close, though the row ha
 }
 
 test "the close button that arrives is the next shown tab's, or else the previous one's" {
-  var strip = the_five()
-  strip.collapse(seven, :command)
+  var strip = the_five_collapsed()
   point = aim_at(edit strip, tab(each(1, 4)))
   for _ in 0..3 {
     :close_button(id) = strip.layout().hit(point) else panic("no close button arrived")
@@ -187,8 +181,7 @@ test "the heir's group only brings a close button under the pointer if no other 
 }
 
 test "closing a hidden tab counts as a command" {
-  var strip = the_five()
-  strip.collapse(seven, :command)
+  var strip = the_five_collapsed()
   strip.close(tab(2), :pointer)
   strip.close(tab(3), :pointer)
   expect not strip.is_in_spree() and picture(strip) == "1@0 4@200 5@400"
@@ -205,8 +198,7 @@ test "a group that expands for the active tab doesn't move the tab that's aimed 
 }
 
 test "a dragged tab passes a collapsed group in one step, and doesn't join it" {
-  var strip = the_five()
-  strip.collapse(seven, :command)
+  var strip = the_five_collapsed()
   pull(edit strip, tab(1), 100)
   strip.drop()
   expect sketch(strip) == "g7:2 g7:3 1* 4 5" and picture(strip) == "H7@0 1@50 4@234 5@418"
@@ -216,8 +208,7 @@ test "a dragged tab passes a collapsed group in one step, and doesn't join it" {
 }
 
 test "a tab that has been dragged past a group stays past it as that changes" {
-  var strip = the_five()
-  strip.collapse(seven, :command)
+  var strip = the_five_collapsed()
   pull(edit strip, tab(1), 100)
   match each(0..3) {
     0 => strip.activate(tab(2))
@@ -245,8 +236,7 @@ test "collapsing or expanding cancels a drag, and the header stays where it was 
 }
 
 test "a group that expands during a click doesn't move the pressed tab" {
-  var strip = the_five()
-  strip.collapse(seven, :command)
+  var strip = the_five_collapsed()
   pull(edit strip, tab(each(2, 4)), 0)
   strip.activate(tab(3))
   strip.drop()

@@ -1,7 +1,6 @@
 import tabstrip { Point }
-import ./helpers {
-  group, headed, picture, pull, seven, sketch, spans, strip_of, tab, the_five, width,
-}
+import ./helpers { group, headed, picture, pull, seven, sketch }
+import ./helpers { spans, strip_of, tab, the_five_collapsed, width }
 
 fn at(x: Int) -> Point { Point { x, y: 10 } }
 
@@ -157,8 +156,7 @@ test "a resize only cancels a drag if the width changes" {
 }
 
 test "pressing a hidden tab expands its group, at the widths that the tabs had" {
-  var strip = the_five()
-  strip.collapse(seven, :command)
+  var strip = the_five_collapsed()
   strip.start_drag(tab(2), Point { x: 200, y: 16 })
   expect not strip.is_collapsed(seven) and width(strip) == 182
   expect picture(strip).starts_with("1@0 H7@184 2@234 3@418 ")

@@ -1,14 +1,15 @@
 // Where the row scrolls to when a group is expanded outside a spree.
 
+import random
 import tabstrip { GroupId, Layout, Point, Strip }
-import ./helpers { any_strip, group, headed, picture, pull, seven, strip_of, tab, width }
+import ./helpers { find_header, headed, picture, pull, put_away }
+import ./helpers { random_strip, seven, strip_of, tab, width }
 
 // Returns some tabs, of which those from `first` to `last` are put away in group 7.
-fn put_away(count: Int, first: Int, last: Int, active: Int) -> Strip {
+fn with_hidden_run(count: Int, first: Int, last: Int, active: Int) -> Strip {
   var strip = strip_of(count, 600, headed)
-  for number in first..=last { strip.set_section(tab(number), group(7)) }
   strip.activate(tab(active))
-  strip.collapse(seven, :command)
+  put_away(edit strip, List.filled_by(last - first + 1, i => first + i))
   strip
 }
 
@@ -20,7 +21,7 @@ fn click_header(edit strip: Strip, x: Int) {
 }
 
 test "a group that doesn't fit starts at the left edge, and leaves the active tab behind" {
-  var strip = put_away(16, first: 2, last: 12, active: 16)
+  var strip = with_hidden_run(16, first: 2, last: 12, active: 16)
   click_header(edit strip, 120)
   expect strip.layout().scroll == 74 and picture(strip).starts_with("1@-74 H7@0 2@50 ")
   expect width(strip) == 72 and not strip.is_in_spree() and strip.active() == tab(16)
@@ -31,20 +32,20 @@ test "a group that doesn't fit starts at the left edge, and leaves the active ta
 }
 
 test "expanding by a command keeps the active tab in view instead" {
-  var strip = put_away(16, first: 2, last: 12, active: 16)
+  var strip = with_hidden_run(16, first: 2, last: 12, active: 16)
   strip.expand(seven, :command)
   expect strip.layout().scroll == 632
 }
 
 test "the row scrolls just far enough to show a group that fits" {
-  var strip = put_away(10, first: 7, last: 10, active: 1)
+  var strip = with_hidden_run(10, first: 7, last: 10, active: 1)
   click_header(edit strip, 570)
   expect strip.layout().scroll == 188
   expect picture(strip).ends_with(" H7@256 7@306 8@380 9@454 10@528")
 }
 
 test "the row doesn't scroll for a group that's in view" {
-  var strip = put_away(6, first: 3, last: 4, active: 6)
+  var strip = with_hidden_run(6, first: 3, last: 4, active: 6)
   click_header(edit strip, 308)
   expect strip.layout().scroll == 0 and picture(strip).contains(" H7@184 ")
   expect width(strip) == 90 and not strip.is_in_spree()
@@ -52,8 +53,7 @@ test "the row doesn't scroll for a group that's in view" {
 
 test "a header that's wider than the strip starts at the left edge" {
   var strip = strip_of(3, 40, headed)
-  strip.set_section(tab(2), group(7))
-  strip.collapse(seven, :command)
+  put_away(edit strip, [2])
   strip.scroll_by(-60)
   expect picture(strip).contains(" H7@10 ")
   strip.expand(seven, :pointer)
@@ -69,7 +69,7 @@ fn would_show(layout: Layout, id: GroupId, distance: Int) -> Bool {
 }
 
 test "in any row, a click expands as a command would, and then wheels to the group" (seed: u32) {
-  var start = any_strip(seed)
+  var rng = random.new(seed), start = random_strip(edit rng)
   if each(true, false) { pull(edit start, start.layout().tabs[0].tab.id, 100) }
   for header in start.layout().headers {
     if not header.is_collapsed { continue }
@@ -77,7 +77,7 @@ test "in any row, a click expands as a command would, and then wheels to the gro
     clicked.expand(header.group, :pointer)
     wheeled.expand(header.group, :command)
     layout = wheeled.layout()
-    x = layout.headers.first_where(one => one.group == header.group)?.rect.x else panic("no header")
+    x = find_header(layout, header.group)?.rect.x else panic("no header")
 
     // Start with the header at the left edge, and come back for as long as the group is in view.
     var distance = x

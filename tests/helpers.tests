@@ -1,5 +1,6 @@
 import random
-import tabstrip { GroupId, Length, Metrics, Point, Section, Strip, TabId }
+import tabstrip { GroupId, Layout, Length, Metrics, PlacedHeader }
+import tabstrip { PlacedTab, Point, Section, Strip, TabId }
 
 // Tabs are numbered from 1, in the order in which they were opened.
 pub fn tab(number: Int) -> TabId { TabId { number } }
@@ -19,6 +20,12 @@ pub fn group(number: Int) -> Section { :grouped(GroupId { number }) }
 pub const headed = Metrics { header_width: 48 }
 pub const seven = GroupId { number: 7 }
 
+// Puts these tabs in group 7, and collapses it by a command.
+pub fn put_away(edit strip: Strip, numbers: [Int]) {
+  for number in numbers { strip.set_section(tab(number), group(7)) }
+  strip.collapse(seven, :command)
+}
+
 // Returns tabs 1 to 5 with headers, of which 2 and 3 are in group 7, and 5 is active.
 pub fn the_five(metrics: Metrics = headed) -> Strip {
   var strip = strip_of(5, 600, metrics)
@@ -26,20 +33,38 @@ pub fn the_five(metrics: Metrics = headed) -> Strip {
   strip
 }
 
-// Returns a strip of up to 16 tabs, with headers. Most are links from its first two, and most of
-// its groups are collapsed, so a close often has a hidden heir.
-pub fn any_strip(seed: u32) -> Strip {
-  var rng = random.new(seed)
-  var strip = Strip.new([60, 300, 600][rng.below(3)], headed)
-  for _ in 0..=rng.below(16) { _ = strip.open(opener: tab(rng.below(3))) }
+// Returns the same five tabs, with group 7 collapsed.
+pub fn the_five_collapsed() -> Strip {
+  var strip = strip_of(5, 600, headed)
+  put_away(edit strip, [2, 3])
+  strip
+}
+
+// By default, a random strip has headers and most of its groups are collapsed, so a close often
+// activates a hidden tab.
+pub data Recipe {
+  widths: List<Length> = [60, 300, 600],
+  metrics: Metrics = headed,
+  max_tabs: Int = 16,
+  percent_collapsed: Int = 87,
+}
+
+// Returns a strip in which most tabs are links from the first two, each has any section, and the
+// row may have scrolled.
+pub fn random_strip(edit rng: random.Rng, recipe: Recipe = Recipe {}) -> Strip {
+  var strip = Strip.new(recipe.widths[rng.below(recipe.widths.size)], recipe.metrics)
+  for _ in 0..=rng.below(recipe.max_tabs) { _ = strip.open(opener: tab(rng.below(3))) }
   count = strip.tabs().size
   for number in 1..=count {
     section = [Section.pinned, :loose, :loose, group(1), group(1), group(2), group(3)][rng.below(7)]
     strip.set_section(tab(number), section)
   }
 
-  for _ in 0..5 {
-    strip.collapse(GroupId { number: 1 + rng.below(3) }, :command) catch _ {}
+  var groups = strip.layout().headers.map(header => header.group)
+  rng.shuffle(edit groups)
+  for id in groups {
+    if rng.below(100) >= recipe.percent_collapsed { continue }
+    strip.collapse(id, :command) catch :hides_every_tab(_) {}
   }
 
   strip.scroll_by(rng.below(600) - 300)
@@ -63,6 +88,20 @@ pub fn sketch(strip: Strip) -> Text {
   }
 
   words.join(" ")
+}
+
+// Returns a tab as it's drawn, or none if it's hidden or closed.
+pub fn find_tab(layout: Layout, id: TabId) -> PlacedTab? {
+  layout.tabs.first_where(placed => placed.tab.id == id)
+}
+
+pub fn find_header(layout: Layout, id: GroupId) -> PlacedHeader? {
+  layout.headers.first_where(header => header.group == id)
+}
+
+// Returns a tab that has to be drawn.
+pub fn placed_tab(layout: Layout, id: TabId) -> PlacedTab {
+  find_tab(layout, id) else panic("the tab is shown")
 }
 
 // Returns each tab's left edge and width.
@@ -101,8 +140,7 @@ pub fn pull(edit strip: Strip, id: TabId, distance: Int) {
 
 // Moves the pointer to the middle of a tab's close button, and returns that point.
 pub fn aim_at(edit strip: Strip, id: TabId) -> Point {
-  placed = strip.layout().tabs.first_where(other => other.tab.id == id)
-  button = placed?.close_button else panic("the tab has a close button")
+  button = placed_tab(strip.layout(), id).close_button else panic("the tab has a close button")
   point = Point { x: button.x + button.width / 2, y: button.y + button.height / 2 }
   strip.pointer_moved(point)
   point

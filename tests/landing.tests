@@ -3,7 +3,7 @@
 
 import random
 import tabstrip { Metrics, Section, Strip, Tab }
-import ./helpers { group, pull, strip_of }
+import ./helpers { Recipe, placed_tab, pull, random_strip }
 import ./model { is_legal }
 
 const sizes = Metrics { pinned_width: 5, min_width: 8, max_width: 8, close_size: 0, close_inset: 0 }
@@ -60,24 +60,13 @@ fn places(strip: Strip, metrics: Metrics, from: Int) -> List<Place> {
   found
 }
 
-fn random_strip(edit rng: random.Rng, metrics: Metrics) -> Strip {
-  var strip = strip_of(1 + rng.below(7), 600, metrics)
-  for one in copy strip.tabs() {
-    strip.set_section(one.id, [Section.pinned, :loose, group(1), group(2), group(3)][rng.below(5)])
-  }
-
-  for header in strip.layout().headers {
-    can_collapse = strip.layout().tabs.any(placed => placed.tab.section != :grouped(header.group))
-    if can_collapse and rng.below(3) == 0 { strip.collapse(header.group, :command) }
-  }
-
-  strip
-}
-
 test "a dragged tab lands in the nearest allowed place, however far it's pulled" (seed: u32) {
   var rng = random.new(seed)
   metrics = Metrics { ..sizes, gap: rng.below(4), header_width: [0, 1, 4, 15][rng.below(4)] }
-  strip = random_strip(edit rng, metrics)
+
+  // These rows fit in the strip, so they never scroll.
+  strip =
+    random_strip(edit rng, Recipe { widths: [600], metrics, max_tabs: 7, percent_collapsed: 33 })
   for placed in strip.layout().tabs {
     from = strip.tabs().find(placed.tab) else panic("the tab is open")
     all = places(strip, metrics, from)
@@ -95,8 +84,8 @@ test "a dragged tab lands in the nearest allowed place, however far it's pulled"
 
       var dragging = copy strip
       pull(edit dragging, placed.tab.id, distance)
-      drawn = dragging.layout().tabs.first_where(other => other.tab.id == placed.tab.id)
-      expect drawn?.rect.x == wanted.clamp(all[0].x, all[all.size - 1].x)
+      drawn = placed_tab(dragging.layout(), placed.tab.id)
+      expect drawn.rect.x == wanted.clamp(all[0].x, all[all.size - 1].x)
       dragging.drop()
       expect dragging.tabs() == expected.tabs
     }

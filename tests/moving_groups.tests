@@ -1,5 +1,6 @@
 import tabstrip { GroupId, Metrics, Point }
-import ./helpers { group, headed, picture, pull, seven, sketch, strip_of, tab, the_five, width }
+import ./helpers { group, headed, picture, pull, seven, sketch }
+import ./helpers { strip_of, tab, the_five, the_five_collapsed, width }
 
 const eight = GroupId { number: 8 }
 
@@ -22,8 +23,7 @@ test "a group moves without headers too, and stops at the ends" {
 }
 
 test "a collapsed group moves, and stays collapsed" {
-  var strip = the_five()
-  strip.collapse(seven, :command)
+  var strip = the_five_collapsed()
   expect strip.move_group(seven, 2) == 2
   expect sketch(strip) == "1 4 g7:2 g7:3 5*" and strip.is_collapsed(seven)
   expect picture(strip) == "1@0 4@184 H7@368 5@418" and width(strip) == 182

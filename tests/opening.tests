@@ -1,5 +1,5 @@
 import tabstrip { Strip }
-import ./helpers { group, headed, seven, sketch, strip_of, tab }
+import ./helpers { group, headed, put_away, seven, sketch, strip_of, tab }
 
 test "a new tab opens at the end, and is active unless it opens in the background" {
   var strip = strip_of(2)
@@ -112,8 +112,8 @@ test "a preview that replaces another can't be its own opener" {
 
 test "a closed tab's link joins the group of its last one, even if that hides it" {
   var strip = strip_of(2, 600, headed)
-  strip.set_section(strip.open(opener: tab(1), focus: :background), group(7))
-  strip.collapse(seven, :command)
+  _ = strip.open(opener: tab(1), focus: :background)
+  put_away(edit strip, [3])
   strip.close(tab(1), :command)
   _ = strip.open(opener: tab(1), focus: :background)
   expect sketch(strip) == "g7:3 g7:4 2*" and strip.is_collapsed(seven)

@@ -2,9 +2,9 @@
 // make sense, and has to follow from what was drawn before.
 
 import random
-import tabstrip { Cause, Coordinate, Focus, Layout, Metrics, PlacedTab, Point, Rect, Section }
-import tabstrip { GroupId, Hit, Strip, Tab, TabId }
-import ./helpers { arriving, group, plain, tab }
+import tabstrip { Cause, Coordinate, Focus, GroupId, Hit, Layout, Metrics }
+import tabstrip { Point, Rect, Section, Strip, Tab, TabId }
+import ./helpers { arriving, find_header, find_tab, group, placed_tab, plain, tab }
 
 const tiny = Metrics {
   height: 1,
@@ -184,7 +184,7 @@ fn Session.follow_gesture(edit self, call: Call, earlier: Strip) {
     :move_group(id, _) => if earlier.tabs().any(one => one.section == :grouped(id)) {
       ends_both = true
     }
-    :close(id, :pointer) if find(before, id) is some(placed) => {
+    :close(id, :pointer) if find_tab(before, id) is some(placed) => {
       @has_spree = true
       @dragged = none
 
@@ -299,7 +299,7 @@ fn Session.follow_scrolling(edit self, call: Call, earlier: Strip) {
     }
     :activate(_) | :start_drag(_, _) => @has_scrolled_away = false
     :move_group(id, _)
-      if after.active is some(active) and find(after, active)?.tab.section == :grouped(id) =>
+      if after.active is some(active) and find_tab(after, active)?.tab.section == :grouped(id) =>
         @has_scrolled_away = false
     else => {}
   }
@@ -352,14 +352,14 @@ fn Session.check_at_rest(self, after: Layout) {
 fn Session.check_in_gesture(self, call: Call, earlier: Strip) {
   (before, after) = (earlier.layout(), @strip.layout())
   for placed in after.tabs {
-    if find(before, placed.tab.id) is some(was) { expect placed.rect.width == was.rect.width }
+    if find_tab(before, placed.tab.id) is some(was) { expect placed.rect.width == was.rect.width }
   }
 
   match call {
     :activate(_) if after.active != before.active and after.dragged is none =>
       expect @shows_active(after)
-    :activate(id) if find(before, id) is none => @check_stays_put(earlier)
-    :close(id, :pointer) if find(before, id) is some(closed) => {
+    :activate(id) if find_tab(before, id) is none => @check_stays_put(earlier)
+    :close(id, :pointer) if find_tab(before, id) is some(closed) => {
       if closed.close_button is some(button)
           and after.tabs.any(one => one.close_button is not none) {
         expect after.tabs.any(placed => placed.close_button == button)
@@ -394,7 +394,7 @@ fn Session.check_stays_put(self, earlier: Strip) {
 fn Session.in_hand(self, strip: Strip) -> Part? {
   layout = strip.layout()
   under = standing(layout).first_where(part => part.rect.x <= @pointer_x < @end_of(part.rect))
-  dragged = find(layout, layout.dragged else return under) else panic("the tab is shown")
+  dragged = placed_tab(layout, layout.dragged else return under)
   is_pinned = dragged.tab.section is :pinned
   if is_reordered(strip) and under is some(other) and other.is_pinned != is_pinned { return other }
   Part { hit: :tab(dragged.tab.id), rect: dragged.rect, is_pinned }
@@ -421,7 +421,7 @@ fn Session.slot_of(self, layout: Layout) -> Int {
 // a nearer one once its surroundings change, or once it gains or loses a header of its own.
 fn Session.has_new_places(self, earlier: Strip) -> Bool {
   before = earlier.layout()
-  dragged = find(before, before.dragged else return false) else panic("the tab is shown")
+  dragged = placed_tab(before, before.dragged else return false)
   slot = @slot_of(before)
   is_click = not is_reordered(earlier) and 2 * (dragged.rect.x - slot).abs() < dragged.rect.width
   if @metrics.header_width == 0 or is_click { return false }
@@ -445,7 +445,7 @@ fn is_alone(strip: Strip, id: TabId) -> Bool {
 // Whether the dragged tab is as far as it may go, where it stops following the pointer.
 fn Session.is_at_an_end(self, strip: Strip) -> Bool {
   layout = strip.layout()
-  dragged = find(layout, layout.dragged else return false) else panic("the tab is shown")
+  dragged = placed_tab(layout, layout.dragged else return false)
   pinned = layout.tabs.count(placed => placed.tab.section is :pinned)
   room = dragged.rect.width + @metrics.gap
   if dragged.tab.section is :pinned {
@@ -496,13 +496,9 @@ fn standing(layout: Layout) -> List<Part> {
 
 fn rect_of(layout: Layout, hit: Hit) -> Rect? {
   match hit {
-    :tab(id) | :close_button(id) => find(layout, id)?.rect
-    :header(id) => layout.headers.first_where(header => header.group == id)?.rect
+    :tab(id) | :close_button(id) => find_tab(layout, id)?.rect
+    :header(id) => find_header(layout, id)?.rect
   }
-}
-
-fn find(layout: Layout, id: TabId) -> PlacedTab? {
-  layout.tabs.first_where(placed => placed.tab.id == id)
 }
 
 fn are_apart(rects: [Rect], gap: Int) -> Bool {

@@ -1,5 +1,5 @@
 import tabstrip { Metrics, Point, Strip }
-import ./helpers { aim_at, group, headed, picture, seven, sketch, spans, strip_of, tab, width }
+import ./helpers { aim_at, group, headed, picture, put_away, sketch, spans, strip_of, tab, width }
 
 // Six tabs of 100 pixels, of which the pointer has just closed the third.
 fn in_spree() -> Strip {
@@ -263,8 +263,7 @@ test "a pinned tab that's in view keeps a spree going" {
 
 test "a header that's in view doesn't keep a spree going" {
   var strip = strip_of(5, 600, headed)
-  strip.set_section(tab(3), group(7))
-  strip.collapse(seven, :command)
+  put_away(edit strip, [3])
   strip.pointer_moved(Point { x: 260, y: 16 })
   strip.close(tab(2), :pointer)
   strip.pointer_moved(Point { x: 590, y: 16 })
