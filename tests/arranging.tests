@@ -1,3 +1,5 @@
+// Pinning, grouping and moving one tab.
+
 import ./helpers { group, sketch, strip_of, tab }
 
 test "a tab is pinned after the other pinned tabs, and unpinned just after them" {

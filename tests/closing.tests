@@ -1,5 +1,7 @@
+// Which tab is active after a close.
+
 import tabstrip { NotOpen }
-import ./helpers { sketch, strip_of, tab }
+import ./helpers { headed, picture, put_away, seven, sketch, strip_of, tab, the_five_collapsed }
 
 test "closing the active tab picks its right neighbor, or else its left" {
   var strip = strip_of(3)
@@ -61,4 +63,25 @@ test "tabs that had no opener aren't siblings" {
   child = strip.open(opener: tab(1))
   strip.close(strip.open(), :command)
   expect strip.active() == child
+}
+
+test "a close picks a shown neighbor, and only expands a group if there's none" {
+  var strip = the_five_collapsed()
+  strip.activate(tab(1))
+  strip.close(tab(1), :command)
+  expect strip.active() == tab(4) and strip.is_collapsed(seven)
+  for number in [4, 5] { strip.close(tab(number), :command) }
+  expect strip.active() == tab(3) and picture(strip) == "H7@0 2@50 3@292"
+  layout = strip.layout()
+  expect strip.collapse(seven, :command) fails :hides_every_tab(seven)
+  expect strip.layout() == layout
+}
+
+test "a shown sibling comes before a hidden one" {
+  var strip = strip_of(1, 600, headed)
+  for _ in 0..3 { _ = strip.open(opener: tab(1)) }
+  strip.activate(tab(3))
+  put_away(edit strip, [4])
+  strip.close(tab(3), :command)
+  expect strip.active() == tab(2) and strip.is_collapsed(seven)
 }

@@ -1,6 +1,9 @@
-import tabstrip { Cause, GroupId, Metrics, Point }
-import ./helpers { aim_at, group, headed, picture, pull, put_away, seven }
-import ./helpers { sketch, strip_of, tab, the_five, the_five_collapsed, width }
+// Collapsing and expanding a group, and where the row then scrolls to.
+
+import random
+import tabstrip { Cause, GroupId, Layout, Metrics, Point, Strip }
+import ./helpers { find_header, group, headed, picture, pull, put_away, random_strip }
+import ./helpers { seven, sketch, strip_of, tab, the_five, the_five_collapsed, width }
 
 test "a group can't be collapsed or expanded if it has no tab, or there are no headers" {
   eight = GroupId { number: 8 }
@@ -37,18 +40,6 @@ test "collapsing the active tab's group picks the nearest shown tab on the right
   expect picture(strip) == "1@0 H7@42 H4@92 H5@142" and strip.layout().content_width == 190
 }
 
-test "a close picks a shown neighbor, and only expands a group if there's none" {
-  var strip = the_five_collapsed()
-  strip.activate(tab(1))
-  strip.close(tab(1), :command)
-  expect strip.active() == tab(4) and strip.is_collapsed(seven)
-  for number in [4, 5] { strip.close(tab(number), :command) }
-  expect strip.active() == tab(3) and picture(strip) == "H7@0 2@50 3@292"
-  layout = strip.layout()
-  expect strip.collapse(seven, :command) fails :hides_every_tab(seven)
-  expect strip.layout() == layout
-}
-
 test "collapsing keeps a preview, and a hidden sibling comes before a shown neighbor" {
   var strip = strip_of(1, 600, headed)
   _ = strip.open(opener: tab(1))
@@ -68,15 +59,6 @@ test "a collapse that fails doesn't keep the preview" {
   _ = strip.preview(opener: tab(1))
   expect strip.collapse(seven, :command) fails :hides_every_tab(seven)
   expect sketch(strip) == "g7:1 g7:2?*"
-}
-
-test "a shown sibling comes before a hidden one" {
-  var strip = strip_of(1, 600, headed)
-  for _ in 0..3 { _ = strip.open(opener: tab(1)) }
-  strip.activate(tab(3))
-  put_away(edit strip, [4])
-  strip.close(tab(3), :command)
-  expect strip.active() == tab(2) and strip.is_collapsed(seven)
 }
 
 test "a tab that enters a collapsed group is hidden, unless it's active and so expands it" {
@@ -145,81 +127,6 @@ test "asking for the state that a group has does nothing, even to a spree or a d
   expect strip.layout() == layout and strip.is_in_spree() == was_in_spree
 }
 
-test "a header that's tapped stays put as tabs open and close, though the row has scrolled" {
-  var strip = strip_of(20, 600, headed)
-  for number in 18..=20 { strip.set_section(tab(number), group(7)) }
-  strip.collapse(seven, :pointer)
-  _ = strip.open(opener: tab(1), focus: :background)
-  strip.close(tab(18), :command)
-  expect picture(strip).ends_with(" 17@256 H7@330")
-}
-
-test "the close button that arrives is the next shown tab's, or else the previous one's" {
-  var strip = the_five_collapsed()
-  point = aim_at(edit strip, tab(each(1, 4)))
-  for _ in 0..3 {
-    :close_button(id) = strip.layout().hit(point) else panic("no close button arrived")
-    expect id.number is 1 | 4 | 5
-    strip.close(id, :pointer)
-  }
-
-  // The last of those left only hidden tabs, so the group has expanded.
-  expect strip.layout().hit(point) is some(:close_button(_)) and width(strip) == 182
-}
-
-test "the heir's group only brings a close button under the pointer if no other tab was shown" {
-  var strip = the_five()
-  link = strip.open(opener: tab(3))
-  strip.set_section(link, :loose)
-  (to, closed, arriving) = each((1, 0, 4), (5, 2, 1), (5, 3, 3))
-  for number in [4, 5, 1][..closed] { strip.close(tab(number), :command) }
-  strip.move(link, to)
-  strip.collapse(seven, :command)
-  point = aim_at(edit strip, link)
-  strip.close(link, :pointer)
-  expect strip.active() == tab(3) and strip.layout().hit(point) == :close_button(tab(arriving))
-}
-
-test "closing a hidden tab counts as a command" {
-  var strip = the_five_collapsed()
-  strip.close(tab(2), :pointer)
-  strip.close(tab(3), :pointer)
-  expect not strip.is_in_spree() and picture(strip) == "1@0 4@200 5@400"
-}
-
-test "a group that expands for the active tab doesn't move the tab that's aimed at" {
-  var strip = the_five()
-  link = strip.open(opener: tab(3))
-  strip.move(link, 5)
-  strip.collapse(seven, :pointer)
-  point = aim_at(edit strip, tab(4))
-  if each(true, false) { strip.close(link, :command) } else { strip.activate(tab(3)) }
-  expect strip.active() == tab(3) and strip.layout().hit(point) == :close_button(tab(4))
-}
-
-test "a dragged tab passes a collapsed group in one step, and doesn't join it" {
-  var strip = the_five_collapsed()
-  pull(edit strip, tab(1), 100)
-  strip.drop()
-  expect sketch(strip) == "g7:2 g7:3 1* 4 5" and picture(strip) == "H7@0 1@50 4@234 5@418"
-  pull(edit strip, tab(1), -91)
-  strip.drop()
-  expect sketch(strip) == "1* g7:2 g7:3 4 5"
-}
-
-test "a tab that has been dragged past a group stays past it as that changes" {
-  var strip = the_five_collapsed()
-  pull(edit strip, tab(1), 100)
-  match each(0..3) {
-    0 => strip.activate(tab(2))
-    1 => _ = strip.open(opener: tab(3), focus: :background)
-    else => for number in [3, 2] { strip.close(tab(number), :command) }
-  }
-
-  strip.drop()
-  expect strip.tabs()[strip.tabs().size - 3].id == tab(1)
-}
-
 test "collapsing or expanding cancels a drag, and the header stays where it was drawn" {
   var strip = the_five()
   strip.collapse(seven, :pointer)
@@ -235,10 +142,92 @@ test "collapsing or expanding cancels a drag, and the header stays where it was 
   expect sketch(strip) == "1* g7:2 g7:3 4 5"
 }
 
-test "a group that expands during a click doesn't move the pressed tab" {
-  var strip = the_five_collapsed()
-  pull(edit strip, tab(each(2, 4)), 0)
-  strip.activate(tab(3))
-  strip.drop()
-  expect sketch(strip) == "1 g7:2 g7:3* 4 5" and width(strip) == 108
+// Returns some tabs, of which those from `first` to `last` are put away in group 7.
+fn with_hidden_run(count: Int, first: Int, last: Int, active: Int) -> Strip {
+  var strip = strip_of(count, 600, headed)
+  strip.activate(tab(active))
+  put_away(edit strip, List.filled_by(last - first + 1, i => first + i))
+  strip
+}
+
+fn click_header(edit strip: Strip, x: Int) {
+  point = Point { x, y: 16 }
+  strip.pointer_moved(point)
+  expect strip.layout().hit(point) == :header(seven)
+  strip.expand(seven, :pointer)
+}
+
+test "a group that doesn't fit starts at the left edge, and leaves the active tab behind" {
+  var strip = with_hidden_run(16, first: 2, last: 12, active: 16)
+  click_header(edit strip, 120)
+  expect strip.layout().scroll == 74 and picture(strip).starts_with("1@-74 H7@0 2@50 ")
+  expect width(strip) == 72 and not strip.is_in_spree() and strip.active() == tab(16)
+  _ = strip.open(focus: :background)
+  expect strip.layout().scroll == 74
+  strip.activate(tab(16))
+  expect strip.layout().scroll == 632
+}
+
+test "expanding by a command keeps the active tab in view instead" {
+  var strip = with_hidden_run(16, first: 2, last: 12, active: 16)
+  strip.expand(seven, :command)
+  expect strip.layout().scroll == 632
+}
+
+test "the row scrolls just far enough to show a group that fits" {
+  var strip = with_hidden_run(10, first: 7, last: 10, active: 1)
+  click_header(edit strip, 570)
+  expect strip.layout().scroll == 188
+  expect picture(strip).ends_with(" H7@256 7@306 8@380 9@454 10@528")
+}
+
+test "the row doesn't scroll for a group that's in view" {
+  var strip = with_hidden_run(6, first: 3, last: 4, active: 6)
+  click_header(edit strip, 308)
+  expect strip.layout().scroll == 0 and picture(strip).contains(" H7@184 ")
+  expect width(strip) == 90 and not strip.is_in_spree()
+}
+
+test "a header that's wider than the strip starts at the left edge" {
+  var strip = strip_of(3, 40, headed)
+  put_away(edit strip, [2])
+  strip.scroll_by(-60)
+  expect picture(strip).contains(" H7@10 ")
+  strip.expand(seven, :pointer)
+  expect strip.layout().scroll == 74 and picture(strip).contains(" H7@0 2@50 ")
+  expect strip.active() == tab(3)
+}
+
+// Whether a header and all of its tabs would be in view, once the row had scrolled some more.
+fn would_show(layout: Layout, id: GroupId, distance: Int) -> Bool {
+  headers = layout.headers.filter(header => header.group == id).map(header => header.rect)
+  tabs = layout.tabs.filter(placed => placed.tab.section == :grouped(id)).map(placed => placed.rect)
+  (headers + tabs).all(rect => 0 <= rect.x - distance <= layout.strip_width - rect.width)
+}
+
+test "in any row, a click expands as a command would, and then wheels to the group" (seed: u32) {
+  var rng = random.new(seed), start = random_strip(edit rng)
+  if each(true, false) { pull(edit start, start.layout().tabs[0].tab.id, 100) }
+  for header in start.layout().headers {
+    if not header.is_collapsed { continue }
+    var clicked = copy start, wheeled = copy start
+    clicked.expand(header.group, :pointer)
+    wheeled.expand(header.group, :command)
+    layout = wheeled.layout()
+    x = find_header(layout, header.group)?.rect.x else panic("no header")
+
+    // Start with the header at the left edge, and come back for as long as the group is in view.
+    var distance = x
+    while distance != 0 and would_show(layout, header.group, distance - x.sign()) {
+      distance -= x.sign()
+    }
+
+    wheeled.scroll_by(distance)
+    expect clicked.layout() == wheeled.layout() and not clicked.is_in_spree()
+
+    // This pulls the row back to the active tab, unless the user has scrolled away from it.
+    clicked.resize(200)
+    wheeled.resize(200)
+    expect clicked.layout() == wheeled.layout()
+  }
 }

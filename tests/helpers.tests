@@ -1,3 +1,5 @@
+// What the tests share: strips to start from, ways to read one, and the moves of a hand.
+
 import random
 import tabstrip { GroupId, Layout, Length, Metrics, PlacedHeader }
 import tabstrip { PlacedTab, Point, Section, Strip, TabId }
@@ -131,6 +133,9 @@ pub fn arriving(before: Strip, after: Strip, closed: TabId) -> TabId? {
   next = choices.first_where(one => after.tabs()[at..].has(one))
   (next else choices.last_where(one => one.section is not :pinned))?.id
 }
+
+// Returns a point that's this far along the strip.
+pub fn at_x(x: Int) -> Point { Point { x, y: 10 } }
 
 // Presses a tab, and pulls it some way to the right, without releasing it.
 pub fn pull(edit strip: Strip, id: TabId, distance: Int) {

@@ -1,3 +1,5 @@
+// Moving a whole group.
+
 import tabstrip { GroupId, Metrics, Point }
 import ./helpers { group, headed, picture, pull, seven, sketch }
 import ./helpers { strip_of, tab, the_five, the_five_collapsed, width }

@@ -1,3 +1,5 @@
+// Where a new tab opens, and which tab counts as its opener.
+
 import tabstrip { Strip }
 import ./helpers { group, headed, put_away, seven, sketch, strip_of, tab }
 

@@ -1,3 +1,5 @@
+// When a preview is replaced, and when it's kept.
+
 import tabstrip { NotOpen, Previewed }
 import ./helpers { group, sketch, strip_of, tab }
 

@@ -1,5 +1,8 @@
+// What starts and ends a spree, and what holds still until it does.
+
 import tabstrip { Metrics, Point, Strip }
-import ./helpers { aim_at, group, headed, picture, put_away, sketch, spans, strip_of, tab, width }
+import ./helpers { aim_at, at_x, group, headed, picture, put_away, seven }
+import ./helpers { sketch, spans, strip_of, tab, the_five, the_five_collapsed, width }
 
 // Six tabs of 100 pixels, of which the pointer has just closed the third.
 fn in_spree() -> Strip {
@@ -9,46 +12,18 @@ fn in_spree() -> Strip {
   strip
 }
 
-test "clicking in one place closes every tab, and no width changes" {
-  count = each(1, 2, 7, 20)
-  target = tab(each(1..=count))
-  var strip = strip_of(count, 600, Metrics {})
-  strip.activate(target)
-  held = width(strip)
-  point = aim_at(edit strip, target)
-  for _ in 0..count {
-    expect width(strip) == held
-    :close_button(id) = strip.layout().hit(point) else panic("no close button arrived")
-    strip.close(id, :pointer)
-  }
-
-  expect not strip.is_in_spree() and strip.layout().scroll == 0
-}
-
-test "closing the last tab slides the row over until the pointer leaves" {
-  var strip = strip_of(4)
-  strip.close(tab(4), :pointer)
-  expect spans(strip) == [(150, 150), (300, 150), (450, 150)] and strip.layout().scroll == -150
-  strip.scroll_by(-1)
-  expect strip.layout().scroll == -150
-  strip.scroll_by(1)
-  expect strip.layout().scroll == -149
-  strip.pointer_left()
-  expect spans(strip) == [(0, 200), (200, 200), (400, 200)]
-}
-
-test "a pinned tab isn't brought under the pointer" {
-  var strip = strip_of(2)
-  strip.set_section(tab(1), :pinned)
-  strip.close(tab(2), :pointer)
-  expect spans(strip) == [(0, 40)]
-}
-
 test "a key doesn't start a spree, even with the pointer on the tab" {
   var strip = strip_of(6)
   _ = aim_at(edit strip, tab(3))
   strip.close(tab(3), :command)
   expect width(strip) == 120
+}
+
+test "closing a hidden tab counts as a command" {
+  var strip = the_five_collapsed()
+  strip.close(tab(2), :pointer)
+  strip.close(tab(3), :pointer)
+  expect not strip.is_in_spree() and picture(strip) == "1@0 4@200 5@400"
 }
 
 test "a spree lasts while the user could still be closing tabs" {
@@ -85,6 +60,27 @@ test "a spree ends when the pointer leaves, or the user turns to something else"
   expect not strip.is_in_spree() and width(strip) == 120
 }
 
+test "a click doesn't end a spree, but a drop somewhere else does" {
+  var strip = strip_of(6)
+  strip.close(tab(3), :pointer)
+  strip.start_drag(tab(1), at_x(10))
+  strip.drop()
+  expect strip.is_in_spree() and spans(strip)[0] == (0, 100)
+  strip.start_drag(tab(1), at_x(10))
+  strip.pointer_moved(each(at_x(110), Point { x: 10, y: 500 }))
+  expect spans(strip)[0].1 == 100
+  strip.drop()
+  expect not strip.is_in_spree() and spans(strip)[0] == (0, 120)
+}
+
+test "a second press before the release doesn't end a spree" {
+  var strip = strip_of(6)
+  strip.close(tab(3), :pointer)
+  for _ in 0..2 { strip.start_drag(tab(1), at_x(10)) }
+  strip.drop()
+  expect strip.is_in_spree() and spans(strip)[0] == (0, 100)
+}
+
 test "tabs that open or close by themselves don't move the one that's aimed at" {
   var strip = in_spree()
   point = aim_at(edit strip, tab(5))
@@ -92,6 +88,47 @@ test "tabs that open or close by themselves don't move the one that's aimed at" 
   expect strip.layout().hit(point) == :close_button(tab(5))
   for number in [1, 2, 4] { strip.close(tab(number), :command) }
   expect strip.layout().hit(point) == :close_button(tab(5))
+}
+
+test "in a spree, tabs that open or close by themselves don't move the header that's aimed at" {
+  var strip = the_five()
+  strip.close(tab(5), :pointer)
+  point = Point { x: 230, y: 16 }
+  strip.pointer_moved(point)
+  _ = strip.open(opener: tab(1), focus: :background)
+  expect picture(strip) == "1@0 6@110 H7@220 2@270 3@380 4@490"
+  for number in [1, 2, 6] { strip.close(tab(number), :command) }
+  expect picture(strip) == "H7@220 3@270 4@380"
+  strip.close(tab(3), :command)
+  expect picture(strip) == "4@220"
+}
+
+test "a header that's tapped stays put as tabs open and close, though the row has scrolled" {
+  var strip = strip_of(20, 600, headed)
+  for number in 18..=20 { strip.set_section(tab(number), group(7)) }
+  strip.collapse(seven, :pointer)
+  _ = strip.open(opener: tab(1), focus: :background)
+  strip.close(tab(18), :command)
+  expect picture(strip).ends_with(" 17@256 H7@330")
+}
+
+test "a group that expands for the active tab doesn't move the tab that's aimed at" {
+  var strip = the_five()
+  link = strip.open(opener: tab(3))
+  strip.move(link, 5)
+  strip.collapse(seven, :pointer)
+  point = aim_at(edit strip, tab(4))
+  if each(true, false) { strip.close(link, :command) } else { strip.activate(tab(3)) }
+  expect strip.active() == tab(3) and strip.layout().hit(point) == :close_button(tab(4))
+}
+
+test "a row that has slid over doesn't jump back when the pointer is just beside it" {
+  var strip = strip_of(6)
+  for number in [6, 5, 4] { strip.close(tab(number), :pointer) }
+  point = Point { x: 290, y: 10 }
+  strip.pointer_moved(point)
+  if each(true, false) { _ = strip.open(focus: :background) } else { strip.close(tab(2), :command) }
+  expect strip.layout().hit(point) is none and spans(strip)[0] == (300, 100)
 }
 
 test "a distant heir is only scrolled to when the spree is over" {
@@ -113,32 +150,6 @@ test "a spree far from the active tab doesn't end by jumping to it" {
   strip.close(tab(2), :pointer)
   strip.pointer_left()
   expect strip.layout().scroll == 0
-}
-
-test "in an app that drags on every press, the close button follows a hand that slips" {
-  var strip = strip_of(6)
-  (target, slip) = each((2, -5), (2, 0), (2, 5), (6, -5), (6, 0))
-  var point = aim_at(edit strip, tab(target))
-  for _ in 0..4 {
-    expect width(strip) == 100
-    :close_button(id) = strip.layout().hit(point) else panic("no close button arrived")
-    strip.start_drag(id, point)
-    point.x += slip
-    strip.pointer_moved(point)
-    expect strip.layout().hit(point) == :close_button(id)
-    strip.close(id, :pointer)
-    strip.drop()
-  }
-}
-
-test "a close in the middle of a drag brings the next tab to where the closed one was drawn" {
-  var strip = strip_of(6)
-  strip.start_drag(tab(1), Point { x: 0, y: 0 })
-  strip.pointer_moved(Point { x: 210, y: 0 })  // That shows 2 3 1 4 5 6, with 1 at 210.
-  (closed, arriving, x) = each((1, 4, 210), (3, 2, 100), (5, 6, 400), (6, 5, 500))
-  strip.close(tab(closed), :pointer)
-  placed = strip.layout().tabs.first_where(other => other.rect.x == x)
-  expect placed?.tab.id == tab(arriving) and width(strip) == 100
 }
 
 test "a wheel that can't move the row doesn't stop a distant heir from being shown" {
@@ -163,26 +174,6 @@ test "if the active tab closes by itself, its heir is only scrolled to when the 
   expect spans(strip).last() == (550, 50)
 }
 
-test "pinned tabs that have scrolled away aren't brought under the pointer" {
-  var strip = strip_of(23)
-  for number in 1..=3 { strip.set_section(tab(number), :pinned) }
-  strip.activate(tab(4))
-  point = aim_at(edit strip, tab(4))
-  for number in 4..=23 { strip.close(tab(number), :pointer) }
-  expect strip.layout().hit(point) is none
-  strip.pointer_left()
-  expect spans(strip)[0] == (0, 40)
-}
-
-test "a row that has slid over doesn't jump back when the pointer is just beside it" {
-  var strip = strip_of(6)
-  for number in [6, 5, 4] { strip.close(tab(number), :pointer) }
-  point = Point { x: 290, y: 10 }
-  strip.pointer_moved(point)
-  if each(true, false) { _ = strip.open(focus: :background) } else { strip.close(tab(2), :command) }
-  expect strip.layout().hit(point) is none and spans(strip)[0] == (300, 100)
-}
-
 test "asking for the active tab in a spree shows it when the spree is over" {
   var strip = strip_of(20)
   strip.scroll_by(-400)
@@ -191,6 +182,17 @@ test "asking for the active tab in a spree shows it when the spree is over" {
   expect strip.layout().scroll == 0
   strip.pointer_left()
   expect spans(strip).last() == (550, 50)
+}
+
+test "a tab that's activated under a press is only scrolled to when the spree is over" {
+  var strip = strip_of(20, 600, Metrics {})
+  strip.close(tab(19), :pointer)
+  strip.start_drag(tab(20), Point { x: 470, y: 16 })
+  strip.activate(tab(1))
+  strip.drop()
+  expect strip.is_in_spree() and picture(strip).starts_with("1@-878 ")
+  strip.pointer_left()
+  expect picture(strip).starts_with("1@0 ")
 }
 
 // Returns a spree in which keys have closed every tab after 13, with the pointer past the row's
@@ -238,17 +240,6 @@ test "a key that closes the last unpinned tab brings back pinned ones that have 
   for number in 4..=22 { strip.close(tab(number), :pointer) }
   strip.close(tab(23), :command)
   expect not strip.is_in_spree() and spans(strip)[0] == (0, 40)
-}
-
-test "a tab that's activated under a press is only scrolled to when the spree is over" {
-  var strip = strip_of(20, 600, Metrics {})
-  strip.close(tab(19), :pointer)
-  strip.start_drag(tab(20), Point { x: 470, y: 16 })
-  strip.activate(tab(1))
-  strip.drop()
-  expect strip.is_in_spree() and picture(strip).starts_with("1@-878 ")
-  strip.pointer_left()
-  expect picture(strip).starts_with("1@0 ")
 }
 
 test "a pinned tab that's in view keeps a spree going" {

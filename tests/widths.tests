@@ -1,3 +1,5 @@
+// How wide the tabs are at rest, and what a point is on.
+
 import tabstrip { Metrics, Point, Rect }
 import ./helpers { spans, strip_of, tab }
 
