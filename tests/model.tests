@@ -163,61 +163,84 @@ fn move_group(edit strip: Strip, id: GroupId, to: Int) -> Int? {
   some(strip.move_group(id, to)) catch :no_such_group(_) { none }
 }
 
+// Each kind of step, and how often it's picked in a strip without headers and in one with them.
+table Step           | weight: Int | weight_with_headers: Int {
+  open               | 4           | 4
+  preview            | 1           | 1
+  mark_edited        | 1           | 1
+  close_by_pointer   | 1           | 1
+  activate_and_close | 1           | 2
+  set_section        | 2           | 2
+  join_group         | 0           | 2
+  move               | 2           | 2
+  move_group         | 1           | 1
+  collapse           | 0           | 3
+  expand             | 0           | 1
+}
+
+// Returns the steps to pick from, with each repeated by its weight.
+fn weighted_steps(has_headers: Bool) -> List<Step> {
+  Step.all.flat_map(
+    step => List.filled(if has_headers { step.weight_with_headers } else { step.weight }, step)
+  )
+}
+
 test "a strip agrees with the model" (seed: u32) {
-  (header_width, steps, kinds) = each((0, 65, 13), (48, 126, 20))
+  (header_width, count) = each((0, 65), (48, 126))
+  steps = weighted_steps(has_headers: header_width > 0)
   var rng = random.new(seed), strip = Strip.new(600, Metrics { header_width }), model = Model {}
-  for _ in 0..steps {
+  for _ in 0..count {
     // An opener may be open, closed or not given out yet.
     number = rng.below(model.parents.size + 3)
     opener = if number == 0 { none } else { some(tab(number)) }
     known = if number <= model.parents.size { opener } else { none }
-    kind = if model.tabs.is_empty() { 0 } else { rng.below(kinds) }
+    step = if model.tabs.is_empty() { Step.open } else { steps[rng.below(steps.size)] }
     at = if model.tabs.is_empty() { 0 } else { rng.below(model.tabs.size) }
-    match kind {
-      0..=3 => {
+    match step {
+      :open => {
         focus = Focus.all[rng.below(2)]
         _ = strip.open(opener, focus)
         model.open(known, focus, false)
       }
-      4 => {
+      :preview => {
         expect strip.preview(opener).replaced == model.tabs.first_where(one => one.is_preview)?.id
         model.preview(known)
       }
-      5 => {
+      :mark_edited => {
         strip.mark_edited(model.tabs[at].id)
         model.tabs[at].is_preview = false
       }
-      6 => {
+      :close_by_pointer => {
         strip.close(model.tabs[at].id, :pointer)
         model.close(at)
       }
-      7 | 13 => {
+      :activate_and_close => {
         strip.activate(model.tabs[at].id)
         strip.close(model.tabs[at].id, :command)
         model.active = model.tabs[at].id
         model.expand_as_needed()
         model.close(at)
       }
-      8 | 9 => {
+      :set_section => {
         section = [Section.pinned, :loose, group(1), group(2)][rng.below(4)]
         strip.set_section(model.tabs[at].id, section)
         model.set_section(at, section)
       }
-      12 => {
+      :move_group => {
         (id, to) = (GroupId { number: 1 + rng.below(3) }, rng.below(model.tabs.size + 2) - 1)
         expect move_group(edit strip, id, to) == model.move_group(id, to)
       }
-      14 | 15 => {
+      :join_group => {
         section = group(1 + rng.below(3))
         strip.set_section(model.tabs[at].id, section)
         model.set_section(at, section)
       }
-      16..=19 => {
-        (id, is_collapsed) = (GroupId { number: 1 + rng.below(3) }, kind < 19)
+      :collapse | :expand => {
+        (id, is_collapsed) = (GroupId { number: 1 + rng.below(3) }, step is :collapse)
         expect set_collapsed(edit strip, id, is_collapsed, Cause.all[rng.below(2)])
           == model.set_collapsed(id, is_collapsed)
       }
-      else => {
+      :move => {
         to = rng.below(model.tabs.size + 2) - 1
         strip.move(model.tabs[at].id, to)
         model.move(at, to)
