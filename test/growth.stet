@@ -2,14 +2,12 @@
 // arranged. It compares a small strip with a large one, so the machine's speed doesn't matter.
 
 import tabstrip { GroupId, Metrics, Point, Section, Strip, TabId }
+import ./family { Family, open_family }
 
 const few = 250
 const many = 32 * few
 const group = GroupId { number: 1 }
 const grouped = Section.grouped(group)
-
-// Who opened each tab after the middle one: nobody, the middle one, or the tab before it.
-type Family = unrelated | siblings | chain
 
 type Call = open | preview | close | set_section | move | move_group | drag | collapse
 
@@ -18,25 +16,18 @@ type Look = bare | headers
 
 fn middle(count: Int) -> TabId { TabId { number: count / 2 } }
 
+// The tabs after the middle one are its family.
 fn strip_of(count: Int, family: Family, look: Look) -> Strip {
   var strip = Strip.new(600, Metrics { header_width: if look is :bare { 0 } else { 48 } })
-  var last = middle(count)
   for number in 1..=count / 2 {
     id = strip.open(focus: :background)
-    if look is :bare or id == last { continue }
+    if look is :bare or id == middle(count) { continue }
     pair = GroupId { number: -(number / 2) }
     strip.set_section(id, :grouped(pair))
     if number % 4 == 2 { strip.collapse(pair, by: :command) }
   }
 
-  for _ in 0..count / 2 {
-    last = strip.open(match family {
-      :unrelated => none
-      :siblings => middle(count)
-      :chain => last
-    })
-  }
-
+  _ = open_family(edit strip, family, middle(count), count / 2)
   strip
 }
 

@@ -2,12 +2,10 @@
 // README.md's figures, build it with `stet build test/large.stet`, which optimizes it.
 
 import tabstrip { GroupId, Metrics, Point, Strip, TabId }
+import ./family { Family, open_family }
 
 const count = 10_000
 const repeats = 200
-
-// Who opened each tab: nobody, the first tab, or the tab before it.
-type Family = unrelated | siblings | chain
 
 fn check(holds: Bool, about: Str) {
   if not holds { panic("wrong: {about}") }
@@ -23,14 +21,7 @@ fn work(family: Family) {
   Console.print(family.name)
   var strip = Strip.new(600)
   first = strip.open()
-  var last = first
-  for _ in 1..count {
-    last = strip.open(match family {
-      :unrelated => none
-      :siblings => first
-      :chain => last
-    })
-  }
+  var last = open_family(edit strip, family, first, count - 1)
 
   // The first tab's links go after all of its descendants.
   timed("open", _ => { last = strip.open(opener: first) })
