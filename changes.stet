@@ -71,6 +71,8 @@ pub proof fn group_is_one_run(tabs: [Tab], group: GroupId, start: Int, end: Int)
   claim outside(tabs, group) == tabs[..start] + tabs[end..]
 
   (left, run, right) = (tabs[..start], tabs[start..end], tabs[end..])
+
+  // Each filter takes all or none of each of the three runs.
   filter_none(left, tab => tab.section == :grouped(group))
   filter_all(run, tab => tab.section == :grouped(group))
   filter_none(right, tab => tab.section == :grouped(group))

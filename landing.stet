@@ -159,6 +159,7 @@ fn nearest_landing(row: Row, grid: Grid, own: Landing, wanted: PulledX) -> Landi
   (first, last) = reach_of(row, own.from)
   var best = own, place = Place.of(row, own.from).next(direction)
   while first <= place.index <= last {
+    // Only a place that's allowed ever becomes the best.
     invariant best.from == own.from and best.is_allowed(row)
     decreases place.steps_left(direction, first, last)
 

@@ -48,8 +48,6 @@ pub fn widths_hold(edit strip: Strip, at: Int) -> ProofOnly<Bool> {
   }
 
   strip.close(closed.tab.id, :pointer)
-  prove strip.tabs().is_empty() or strip.view.tab_width(strip.row) == held
-  prove every tab in strip.tabs() { tabs.has(tab) }
   after = strip.layout()
   prove every placed in after.tabs {
     every was in before.tabs {

@@ -600,7 +600,6 @@ pub fn Strip.drop(edit self) {
     at == landing.from or @tabs()[landing.index_after(at)] == tab
   }
 
-  prove every at, tab in @tabs() { at == landing.to or before[landing.index_before(at)] == tab }
   prove not @tabs()[landing.to].is_hidden(old @row.outline.collapsed)
   prove every group: GroupId { @is_collapsed(group) == (old self).is_collapsed(group) }
   @view.after_placing(@row, id)

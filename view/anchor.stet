@@ -128,9 +128,7 @@ pub fn View.anchor(self, row: Row, closing: TabId? = none) -> Anchor? {
     places_follow_on(grid, at)
   }
 
-  prove every at in 0..row.tabs.size { grid.left(at) <= grid.start(at + 1) } by {
-    places_follow_on(grid, at)
-  }
+  prove every at in 0..row.tabs.size { grid.left(at) <= grid.start(at + 1) }
 
   under = grid.index_at(@pointer_x + @scroll)
 
