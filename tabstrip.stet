@@ -447,6 +447,7 @@ pub fn Strip.collapse(edit self, group: GroupId, by: Cause) fails GroupError {
     }
   }
 
+  claim if @active() == (old self).active() { @view.following == old @view.following }
   claim if succeeds and by is :pointer and not (old self).is_collapsed(group) {
     holds_header(old self, self, group)
   }
