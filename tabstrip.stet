@@ -455,6 +455,9 @@ pub fn Strip.collapse(edit self, group: GroupId, by: Cause) fails GroupError {
   if @is_collapsed(group) { return }
   (x, tab_width) = (@view.header_drawn_at(@row, group), @view.tab_width(@row))
   was_active = @row.active
+
+  // `x` is where the user saw the header.
+  prove every header in @layout().headers { header.group != group or x == header.rect.x }
   @row.collapse(group)
   if @row.active != was_active { @view.follow_active() }
 
@@ -463,6 +466,11 @@ pub fn Strip.collapse(edit self, group: GroupId, by: Cause) fails GroupError {
   match by {
     :pointer => @view.start_spree_at_header(@row, group, x, tab_width)
     :command => @view.end_gesture(@row)
+  }
+
+  // After a click, it's still there.
+  prove if by is :pointer and x is some(was) {
+    @row.first_of(group) is some(first) and @view.header_left(@row, first) == was
   }
 }
 
